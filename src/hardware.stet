@@ -1,0 +1,18 @@
+// A laptop model, as an engineer registers it.
+import json { Json }
+import ./names { are_distinct, Identifier, Name }
+
+pub type Systems = List<Name>
+  where 1 <= it.size <= 16 and are_distinct(it), "must be 1 to 16 different names"
+
+// From the most specific to the most general.
+pub type DeviceIdentifiers = List<Identifier>
+  where 1 <= it.size <= 32 and are_distinct(it), "must be 1 to 32 different identifiers"
+
+pub data Device is Json { name: Name, identifiers: DeviceIdentifiers }
+
+pub type Devices = List<Device>
+  where it.size <= 256 and are_distinct(it.map(device => device.name)),
+    "must be at most 256 devices with different names"
+
+pub data Model is Json { systems: Systems, devices: Devices }
