@@ -1,5 +1,7 @@
 // These tests run the real server on a simulated network, disk and clock.
-import server/scenarios { TestClient, anonymous, as_user, kill, start }
+import json
+import tasks
+import server/scenarios { Reply, TestClient, anonymous, as_user, kill, start }
 
 fn with_server(scene: fn()) {
   scenarios.run(main, settings: ["ENGINEER_NAME=eve", "ENGINEER_PASSWORD=eve password"], scene)
@@ -12,6 +14,16 @@ fn sign_up(name: Str) -> TestClient {
 fn log_in(name: Str) -> TestClient {
   as_user(name)
     .with_login(anonymous().post("/login", "name={name}&password={name}+password", :form))
+}
+
+fn set_role(by: TestClient, name: Str, role: Role) -> Reply {
+  by.put("/members/{name}/role", json.object().put("role", role.name).finish())
+}
+
+fn add_member(eve: TestClient, name: Str, role: Role) -> TestClient {
+  member = sign_up(name)
+  expect set_role(eve, name, role).status() == 204
+  member
 }
 
 // Two laptops with the same audio chip, each wired in its own way.
@@ -45,5 +57,49 @@ test "a model that is ambiguous or incomplete is refused" with scenarios {
     ] {
       expect eve.put("/models/aero", body).status() == 400
     }
+  })
+}
+
+test "a member sees the models only while they are a vendor" with scenarios {
+  with_server(() => {
+    (eve, ann) = (log_in("eve"), sign_up("ann"))
+    expect eve.put("/models/aero", aero).status() == 201
+    expect eve.put("/models/bolt", bolt).status() == 201
+    expect ann.get("/models").status() == 403
+    expect set_role(ann, "ann", :vendor).status() == 403
+
+    expect set_role(eve, "ann", :vendor).status() == 204
+    first = ann.get("/models?limit=1")
+    expect first.text_at("items.0.name") == "aero"
+    expect ann.get("/models?from={first.text_at("next")}").text_at("items.0.name") == "bolt"
+    expect ann.delete("/models/aero").status() == 403
+    expect eve.delete("/models/aero").status() == 204
+    expect ann.get("/models/aero").status() == 404
+
+    expect set_role(eve, "ann", :pending).status() == 204
+    expect ann.get("/models/bolt").status() == 403
+  })
+}
+
+test "an engineer remains when two demote each other at once" with scenarios {
+  with_server(() => {
+    eve = log_in("eve")
+    expect set_role(eve, "eve", :vendor).status() == 409
+    duel = [(eve, "flo"), (add_member(eve, "flo", :engineer), "eve")]
+    statuses = simulate(
+      only: [],
+      () => tasks.map_index(2, i => set_role(duel[i].0, duel[i].1, :vendor).status()),
+    )
+    expect statuses.sorted() == [204, 403]
+  })
+}
+
+test "a new password ends the old sessions" with scenarios {
+  with_server(() => {
+    eve = log_in("eve")
+    reply =
+      eve.post("/password", `{"old_password":"eve password","new_password":"a longer secret"}`)
+    expect as_user("eve").with_login(reply).get("/models").status() == 200
+    expect eve.get("/models").status() == 401
   })
 }

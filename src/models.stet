@@ -1,13 +1,17 @@
 // The routes by which engineers register models.
 import error
+import json { Json }
 import server/http { Request, Response }
 import server/verbs { Verbs }
-import ./access { Engineer }
+import ./access { Engineer, Vendor }
 import ./hardware { Model }
 import ./names { Name }
+import ./paging
 import ./state { database }
 
 pub fn add_routes(edit router: http.Router<Text>) {
+  router.read("GET /models", list)
+  router.write("DELETE /models/:model", remove)
   router.read("GET /models/:model", show)
   router.with(
     http.Options { max_body: 4 << 20 },
@@ -16,12 +20,31 @@ pub fn add_routes(edit router: http.Router<Text>) {
   )
 }
 
-fn show(_: Engineer, model: Name) -> Model { error.found(database.state().models.get(model)) }
+data ModelSummary is Json { name: Text, systems: List<Name> }
+
+fn list(_: Vendor, request: Request, wanted: paging.Wanted) -> paging.Page<ModelSummary> {
+  database.read(request, state => {
+    paging.reply(state.models.all().page(wanted.from, wanted.limit, (name, model) => ModelSummary {
+      name,
+      systems: model.systems,
+    }))
+  })
+}
+
+fn show(_: Vendor, model: Name) -> Model { error.found(database.state().models.get(model)) }
 
 fn register(caller: Engineer, request: Request, model: Name, hardware: Model) -> Response {
   database.write(request, caller, (state, _) => {
     status: u16 = if state.models.has(model) { 200 } else { 201 }
     state.models.put(model, hardware)
     http.json_of(status, hardware)
+  })
+}
+
+fn remove(caller: Engineer, request: Request, model: Name) -> Response {
+  database.write(request, caller, (state, _) => {
+    if not state.models.has(model) { fail error.not_found() }
+    state.models.remove(model)
+    http.empty(204)
   })
 }
