@@ -1,5 +1,6 @@
 // Short ways to write offers and models in tests. Lists are words separated by spaces.
-import ./names { Identifier }
+import ./hardware { Device }
+import ./names { Identifier, Name }
 import ./ranking { Offer }
 import ./versions { Version }
 
@@ -22,3 +23,5 @@ pub fn offer(
     claims: Set.of(identifiers(claims)),
   }
 }
+
+pub fn device(name: Name, words: Str) -> Device { Device { name, identifiers: identifiers(words) } }
