@@ -16,3 +16,9 @@ pub type Devices = List<Device>
     "must be at most 256 devices with different names"
 
 pub data Model is Json { systems: Systems, devices: Devices }
+
+pub fn Model.runs(self, system: Str) -> Bool {
+  claim result == any listed in @systems { listed == system }
+
+  @systems.any(listed => listed == system)
+}

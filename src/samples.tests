@@ -1,5 +1,5 @@
 // Short ways to write offers and models in tests. Lists are words separated by spaces.
-import ./hardware { Device }
+import ./hardware { Device, Model }
 import ./names { Identifier, Name }
 import ./ranking { Offer }
 import ./versions { Version }
@@ -25,3 +25,64 @@ pub fn offer(
 }
 
 pub fn device(name: Name, words: Str) -> Device { Device { name, identifiers: identifiers(words) } }
+
+pub fn model(systems: Str, take devices: List<Device>) -> Model {
+  Model { systems: systems.words().map(word => Name(word)), devices }
+}
+
+// Generated catalogs have few identifiers, versions and systems, so that packages often compete.
+pub type Word = a | b | c | d | e
+pub type SomeSystems = older | newer | both
+pub data SmallPackage { major: Small, claims: List<Word> }
+pub type Small = u32 where it <= 2
+pub data SmallRelease { systems: SomeSystems, packages: List<SmallPackage> }
+pub data SmallModel { systems: SomeSystems, devices: List<(Word, List<Word>)> }
+
+table system_names(systems: SomeSystems) -> Str {
+  :older => "os-10"
+  :newer => "os-11"
+  :both  => "os-10 os-11"
+}
+
+fn spelled(words: [Word]) -> Text { Set.of(words).map(word => copy word.name).join(" ") }
+
+pub fn SmallRelease.offers(self, id: Str) -> List<Offer> {
+  var offers = List<Offer>()
+  for at, package in @packages {
+    offers.push(
+      offer("{id}-{at}", package.major, spelled(package.claims), system_names(@systems), id)
+    )
+  }
+
+  offers
+}
+
+pub fn live_offers(releases: [SmallRelease]) -> List<Offer> {
+  var offers = List<Offer>()
+  for at, release in releases { offers.append(release.offers("live{at}")) }
+  offers
+}
+
+pub fn SmallModel.model(self) -> Model {
+  var devices = List<Device>()
+  for at, (first, rest) in @devices.first_items(256) {
+    devices.push(device("d{at}", spelled([first] + rest)))
+  }
+
+  model(system_names(@systems), devices)
+}
+
+// The spec's rule, the slow way: score every pair of a package and an identifier, and take the
+// best.
+pub fn plain_choice(offers: [Offer], system: Str, wanted: Device) -> Text? {
+  var scores = List<(Int, Int, Int)>()
+  for at, candidate in offers {
+    for rank, identifier in wanted.identifiers {
+      if candidate.systems.has(system) and candidate.claims.has(identifier) {
+        scores.push((rank, -Int(candidate.version.major), at))
+      }
+    }
+  }
+
+  offers[(try scores.min()).2].name
+}

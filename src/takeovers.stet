@@ -1,0 +1,141 @@
+// Finds the devices whose package would change if an upload went live.
+import ./hardware { Model }
+import ./names { Identifier }
+import ./ranking { is_best, Match, Offer, Ranking }
+
+// The live offers, followed by those of one upload.
+pub data Trial { offers: List<Offer>, live_count: Size } where live_count <= offers.size
+
+pub fn Trial.new(take live: List<Offer>, upload: [Offer]) -> Trial {
+  claim result.live_count == live.size and identical(result.offers, live + upload)
+
+  live_count = live.size
+  var offers = live
+  offers.extend(upload)
+  Trial { offers, live_count }
+}
+
+pub fn Trial.live(self) -> [Offer] { @offers[..@live_count] }
+pub fn Trial.upload(self) -> [Offer] { @offers[@live_count..] }
+
+// The system versions that the upload supports.
+pub fn Trial.systems(self) -> List<Text> {
+  claim every at in @live_count..@offers.size {
+    every system in @offers[at].systems { result.has(system) }
+  }
+
+  var systems = List<Text>()
+  for at in @live_count..@offers.size {
+    for system in @offers[at].systems { systems.push_unique(system) }
+  }
+
+  systems
+}
+
+// `model` is a position in the list of models, and `device` is one in that model's devices.
+pub data Takeover { system: Text, model: Size, device: Size, from: Match?, to: Match }
+
+// The device exists, `from` and `to` are its choices before and after, and they differ.
+spec fn is_real(takeover: Takeover, trial: Trial, models: [Model]) -> Bool {
+  Takeover { system, model, device, from, to } = takeover
+  model < models.size
+    and device < models[model].devices.size
+    and models[model].runs(system)
+    and is_best(trial.live(), system, models[model].devices[device].identifiers, from)
+    and is_best(trial.offers, system, models[model].devices[device].identifiers, to)
+    and from?.offer != to.offer
+}
+
+spec fn keeps_package(trial: Trial, system: Str, identifiers: [Identifier]) -> Bool {
+  every before: Match? {
+    every after: Match? {
+      if is_best(trial.live(), system, identifiers, before)
+          and is_best(trial.offers, system, identifiers, after) {
+        before?.offer == after?.offer
+      }
+    }
+  }
+}
+
+spec fn is_listed(takeovers: [Takeover], system: Str, model: Int, device: Int) -> Bool {
+  any takeover in takeovers {
+    takeover.system == system and takeover.model == model and takeover.device == device
+  }
+}
+
+// Each device of the first `count` models is listed for this system, or else keeps its package.
+spec fn misses_none(
+  takeovers: [Takeover],
+  trial: Trial,
+  system: Str,
+  models: [Model],
+  count: Int,
+) -> Bool {
+  every at, model in models {
+    every position, device in model.devices {
+      if at < count and model.runs(system) {
+        is_listed(takeovers, system, at, position)
+          or keeps_package(trial, system, device.identifiers)
+      }
+    }
+  }
+}
+
+pub fn find(trial: Trial, models: [Model]) -> List<Takeover> {
+  claim every takeover in result { is_real(takeover, trial, models) }
+  claim every system: Text { misses_none(result, trial, system, models, models.size) }
+
+  var found = List<Takeover>()
+  systems = trial.systems()
+  for at, system in systems {
+    invariant every takeover in found { is_real(takeover, trial, models) }
+    invariant every done in systems[..at] { misses_none(found, trial, done, models, models.size) }
+
+    found.append(find_on(system, trial, models))
+  }
+
+  prove every system: Text { misses_none(found, trial, system, models, models.size) } by {
+    if not systems.has(system) { other_systems_are_untouched(trial, system) }
+  }
+
+  found
+}
+
+proof fn other_systems_are_untouched(trial: Trial, system: Str) {
+  require every at in trial.live_count..trial.offers.size {
+    not trial.offers[at].systems.has(system)
+  }
+
+  claim every identifiers: List<Identifier> { keeps_package(trial, system, identifiers) }
+}
+
+fn find_on(system: Str, trial: Trial, models: [Model]) -> List<Takeover> {
+  claim every takeover in result { is_real(takeover, trial, models) }
+  claim misses_none(result, trial, system, models, models.size)
+
+  (before, after) = (Ranking(trial.live(), system), Ranking(trial.offers, system))
+  var found = List<Takeover>()
+  for at, model in models {
+    invariant every takeover in found { is_real(takeover, trial, models) }
+    invariant misses_none(found, trial, system, models, at)
+
+    if not model.runs(system) { continue }
+    for position, device in model.devices {
+      invariant every takeover in found { is_real(takeover, trial, models) }
+      invariant misses_none(found, trial, system, models, at)
+      invariant every done in 0..position {
+        is_listed(found, system, at, done)
+          or keeps_package(trial, system, model.devices[done].identifiers)
+      }
+
+      from = before.choose(device.identifiers)
+      if after.choose(device.identifiers) is some(to) and from?.offer != to.offer {
+        found.push(Takeover { system, model: at, device: position, from, to })
+      } else {
+        prove keeps_package(trial, system, device.identifiers)
+      }
+    }
+  }
+
+  found
+}
