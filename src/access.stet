@@ -1,6 +1,12 @@
 // Who may do what. Handlers don't test the caller themselves.
+import error
 import server/http
+import server/saved_state { Tx }
+import server/store
 import server/verbs
+import ./paging
+import ./release { Release }
+import ./state { State }
 
 // Each role may do all that the ones above it in this table may. A new member is `pending`.
 pub table Role | rank: Int {
@@ -13,3 +19,43 @@ pub type Vendor = verbs.HasRole<Text, 1>
 pub type Engineer = http.Staff<Text>
 
 pub fn is_engineer(rank: Int) -> Bool { rank >= Role.engineer.rank }
+
+// Who is asking. The fields are private, so that handlers can't test them.
+pub check Viewer { id: Text, rank: Int }
+
+pub fn viewer_for(caller: http.SignedIn<Text>) -> Viewer {
+  Viewer { id: caller.id, rank: caller.role }
+}
+
+// Who a change is for, which a handler can't set.
+pub fn writer_for(tx: Tx) -> Viewer { Viewer { id: tx.user_id, rank: tx.role } }
+
+// A vendor works on their own releases, and an engineer on all of them.
+pub fn Viewer.manages(self, release: Release) -> Bool {
+  is_engineer(@rank) or (@rank >= Role.vendor.rank and release.vendor_id == @id)
+}
+
+// Another vendor's release gets 404, as if it didn't exist.
+pub fn release(state: State, viewer: Viewer, id: Str) -> Release {
+  claim if succeeds {
+    viewer.rank >= 2 or (viewer.rank == 1 and result.vendor_id == viewer.id)
+  }
+
+  found = error.found(state.releases.get(id))
+  if not viewer.manages(found) { fail error.not_found() }
+  found
+}
+
+// A page of the releases that the viewer manages, oldest first.
+pub fn releases_page<T: Owned>(
+  state: State,
+  viewer: Viewer,
+  wanted: paging.Wanted,
+  show: fn(Text, Release) -> T?,
+) -> store.Page<T> {
+  if is_engineer(viewer.rank) {
+    return state.releases.all().page(wanted.from, wanted.limit, show)
+  }
+
+  state.releases.all_with_key(it => it.vendor, viewer.id).page(wanted.from, wanted.limit, show)
+}

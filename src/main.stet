@@ -12,11 +12,13 @@ import server/saved_state
 import ./access { Role }
 import ./accounts
 import ./models
+import ./releases
 import ./state { database }
 
 fn add_routes(edit router: http.Router<Text>) {
   accounts.add_routes(edit router)
   models.add_routes(edit router)
+  releases.add_routes(edit router)
   router.health("/healthz", () => true)
 }
 
@@ -34,7 +36,7 @@ fn main() {
   http_config = http.Config {
     max_body: 65_536,
     staff_role: Role.engineer.rank,
-    logged_params: ["model"],
+    logged_params: ["model", "id"],
   }
 
   // Check the settings first, since opening the data may upgrade it, and that can't be undone.

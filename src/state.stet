@@ -3,9 +3,18 @@ import server/saved_state { Tx }
 import server/store
 import ./access
 import ./hardware { Model }
+import ./release { Release }
+
+pub data ReleaseIndexes { vendor: store.Index<Text> }
+
+pub ReleaseIndexes is store.Indexes<Text, Release> {
+  fn add_keys(edit self, _id: Text, release: Release) { @vendor.add(release.vendor_id) }
+}
 
 pub type State {
   pub models: store.Table<Text, Model> = store.Table(),  // by name
+  // by id
+  pub releases: store.Table<Text, Release, store.InMemory, ReleaseIndexes> = store.Table(),
 }
 
 pub State is store.Tables
@@ -17,10 +26,29 @@ pub State is saved_state.Stored {
 
   // This runs after every change, whichever route made it. If a rule is broken, nothing is saved.
   fn rules(before: State, after: State, edit tx: Tx) {
-    State { models } = after  // A new table won't compile until it's listed here.
+    State { models, releases } = after  // A new table won't compile until it's listed here.
     by_engineer = access.is_engineer(tx.role)
 
     same_models = models.all_changes(before.models, (_, _, _) => false)
     tx.guard_rule("only an engineer changes a model", by_engineer or same_models)
+
+    writer = access.writer_for(tx)
+    only_managed = releases.all_changes(before.releases, (_, was, now) => {
+      (was.map(release => writer.manages(release)) else true)
+        and (now.map(release => writer.manages(release)) else true)
+    })
+
+    tx.guard_rule("a vendor changes only their own releases", only_managed)
+
+    within_quota = releases.all_new_values(
+      before.releases,
+      release => release.vendor_id,
+      id => releases.count_by(it => it.vendor, id) <= 5_000,
+    )
+    tx.guard_rule(
+      "a vendor has at most 5,000 releases",
+      within_quota,
+      message: "You have too many releases. Delete some drafts.",
+    )
   }
 }

@@ -1,6 +1,8 @@
 // These tests break each rule in `State.rules` on purpose. The routes never do, so nothing else
 // would notice if a rule were weakened or removed.
 import ./access { Role }
+import ./release { Manifest, Package }
+import ./versions { Version }
 
 fn is_allowed(before: State, user_id: Str, role: Role, make_edit: fn(edit State)) -> Bool {
   var after = copy before, tx = saved_state.fake_tx(user_id, Moment.epoch(), role.rank)
@@ -15,4 +17,35 @@ test "only an engineer changes a model" {
   role = each(Role.all)
   allowed = is_allowed(State {}, "ann", role, state => state.models.put("aero", empty_model()))
   expect allowed == (role == :engineer)
+}
+
+fn draft_of(vendor: Str) -> Release {
+  package = Package { name: "codec", version: Version { major: 1 }, claims: [] }
+  manifest = Manifest { systems: ["os-11"], intended_models: [], packages: [package] }
+  Release { vendor_id: vendor, vendor_name: vendor, manifest }
+}
+
+fn holding(take release: Release) -> State {
+  var state = State {}
+  state.releases.put("r", release)
+  state
+}
+
+test "a vendor changes only their own releases" {
+  before = holding(draft_of("ann"))
+  expect is_allowed(before, "ann", :vendor, state => state.releases.remove("r"))
+  expect is_allowed(before, "eve", :engineer, state => state.releases.remove("r"))
+  expect not is_allowed(before, "ann", :pending, state => state.releases.remove("r"))
+  expect not is_allowed(before, "bo", :vendor, state => state.releases.remove("r"))
+  expect not is_allowed(before, "bo", :vendor, state => state.releases.put("r", draft_of("bo")))
+  expect not is_allowed(before, "bo", :vendor, state => state.releases.put("s", draft_of("ann")))
+}
+
+test "a vendor has at most 5,000 releases" {
+  count = each(5_000, 5_001)
+  allowed = is_allowed(State {}, "ann", :vendor, state => {
+    for i in 0..count { state.releases.put("{i}", draft_of("ann")) }
+  })
+
+  expect allowed == (count == 5_000)
 }

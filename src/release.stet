@@ -1,0 +1,26 @@
+// A release is what a vendor uploads: one package, or several that form a matched set. They share
+// one row, one status and one list of systems, so no part of a set can be live without the rest.
+import json { Json }
+import ./hardware { Systems }
+import ./names { are_distinct, Identifier, Name }
+import ./versions { Version }
+
+pub const max_claims = 1_000
+
+// This may be empty, as for a control panel that is only served with its set.
+pub type Claims = List<Identifier>
+  where it.size <= max_claims and are_distinct(it), "must be at most 1,000 different identifiers"
+
+pub data Package is Json { name: Name, version: Version, claims: Claims }
+
+pub type Packages = List<Package>
+  where 1 <= it.size <= 8 and are_distinct(it.map(package => package.name)),
+    "must be 1 to 8 packages with different names"
+
+pub type ModelNames = List<Name>
+  where it.size <= 2_000 and are_distinct(it), "must be at most 2,000 different names"
+
+// All that a vendor declares about a release.
+pub data Manifest is Json { systems: Systems, intended_models: ModelNames, packages: Packages }
+
+pub data Release { vendor_id: Text, vendor_name: Text, manifest: Manifest }

@@ -1,0 +1,84 @@
+// The routes by which vendors draft releases.
+import json { Json }
+import server/http { Created, Reply, Request, Response }
+import server/verbs { Verbs }
+import ./access { Vendor }
+import ./paging
+import ./release { Manifest, Release }
+import ./state { database }
+
+pub fn add_routes(edit router: http.Router<Text>) {
+  router.read("GET /releases", list)
+  router.read("GET /releases/:id", show)
+  router.write("DELETE /releases/:id", remove)
+  router.with(http.Options { max_body: 4 << 20 }, group => {
+    // allow(mass-assignment): a vendor sets every field of a manifest.
+    group.write("POST /releases", create)
+
+    // allow(mass-assignment): as above.
+    group.write("PUT /releases/:id", revise)
+  })
+}
+
+data ReleaseReply is Json { id: Text, vendor: Text, manifest: Manifest }
+
+fn reply(id: Str, release: Release) -> ReleaseReply {
+  ReleaseReply { id, vendor: release.vendor_name, manifest: release.manifest }
+}
+
+data ReleaseSummary is Json { id: Text, vendor: Text, packages: List<Text> }
+
+fn summary(id: Str, release: Release) -> ReleaseSummary {
+  ReleaseSummary {
+    id,
+    vendor: release.vendor_name,
+    packages: release.manifest.packages.map(package => "{package.name} {package.version}"),
+  }
+}
+
+fn list(vendor: Vendor, request: Request, wanted: paging.Wanted) -> paging.Page<ReleaseSummary> {
+  database.read(request, state => {
+    paging.reply(
+      access.releases_page(
+        state,
+        access.viewer_for(vendor.caller),
+        wanted,
+        (id, release) => summary(id, release),
+      )
+    )
+  })
+}
+
+fn show(vendor: Vendor, request: Request, id: Str) -> ReleaseReply {
+  database.read(
+    request,
+    state => reply(id, access.release(state, access.viewer_for(vendor.caller), id)),
+  )
+}
+
+fn create(vendor: Vendor, request: Request, manifest: Manifest) -> Response {
+  database.write(request, vendor.caller, (state, tx) => {
+    member = tx.members.get(tx.user_id) else panic("a signed-in caller is a member")
+    release = Release { vendor_id: member.id, vendor_name: member.name, manifest }
+    id = tx.new_id()
+    state.releases.insert(id, release)
+    Created(reply(id, release)).respond()
+  })
+}
+
+fn revise(vendor: Vendor, request: Request, id: Str, manifest: Manifest) -> Response {
+  database.write(request, vendor.caller, (state, tx) => {
+    var release = access.release(state, access.writer_for(tx), id)
+    release.manifest = manifest
+    state.releases.put(id, release)
+    http.json_of(200, reply(id, release))
+  })
+}
+
+fn remove(vendor: Vendor, request: Request, id: Str) -> Response {
+  database.write(request, vendor.caller, (state, tx) => {
+    _ = access.release(state, access.writer_for(tx), id)
+    state.releases.remove(id)
+    http.empty(204)
+  })
+}
