@@ -4,6 +4,7 @@
 import cores
 import settings
 import system
+import server/attachments
 import server/auth
 import server/config
 import server/http
@@ -12,6 +13,7 @@ import server/saved_state
 import ./access { Role }
 import ./accounts
 import ./models
+import ./package_files
 import ./releases
 import ./state { database }
 
@@ -19,6 +21,7 @@ fn add_routes(edit router: http.Router<Text>) {
   accounts.add_routes(edit router)
   models.add_routes(edit router)
   releases.add_routes(edit router)
+  package_files.add_routes(edit router)
   router.health("/healthz", () => true)
 }
 
@@ -41,7 +44,8 @@ fn main() {
 
   // Check the settings first, since opening the data may upgrade it, and that can't be undone.
   http_config.validate(host)
-  with saved_state.Store = database.open() {
+  files = attachments.Options { max_bytes_per_owner: 200 << 30 }
+  with saved_state.Store = database.open(saved_state.Options { files }) {
     members.add_admin_from_env("ENGINEER_NAME", "ENGINEER_PASSWORD", database, Role.engineer.rank)
     cores.each(config.core_count(port), _ => {
       http.serve(

@@ -148,3 +148,27 @@ test "a manifest that is ambiguous or incomplete is refused" with scenarios {
     }
   })
 }
+
+test "a file stays with its package until the version changes" with scenarios {
+  with_server(() => {
+    eve = log_in("eve")
+    (ann, bo) = (add_member(eve, "ann", :vendor), add_member(eve, "bo", :vendor))
+    path = "/releases/{ann.post("/releases", manifest("aero", [package("codec", "1", "SND")])).text_at("id")}"
+    file = "{path}/files/codec"
+    expect ann.get(file).status() == 404
+    expect ann.put(file, "", :text).status() == 400
+    expect ann.put("{path}/files/other", "abc", :text).status() == 404
+    expect bo.put(file, "abc", :text).status() == 404
+    expect ann.put(file, "abc", :text).status() == 204
+
+    narrowed = ann.put(path, manifest("aero", [package("codec", "1", "SND&AERO")]))
+    expect narrowed.text_at("files.codec.url") == file and narrowed.int_at("files.codec.size") == 3
+    expect narrowed.text_at("files.codec.sha256")
+      == "ba7816bf8f01cfea414140de5dae2223b00361a396177a9cb410ff61f20015ad"
+    expect eve.get(file).body == "abc" and bo.get(file).status() == 404
+
+    expect ann.put(path, manifest("aero", [package("codec", "2", "SND&AERO")])).json_at("files")
+      == "\{}"
+    expect ann.get(file).status() == 404
+  })
+}

@@ -1,6 +1,7 @@
 // A release is what a vendor uploads: one package, or several that form a matched set. They share
 // one row, one status and one list of systems, so no part of a set can be live without the rest.
 import json { Json }
+import server/attachments
 import ./hardware { Systems }
 import ./names { are_distinct, Identifier, Name }
 import ./versions { Version }
@@ -23,4 +24,24 @@ pub type ModelNames = List<Name>
 // All that a vendor declares about a release.
 pub data Manifest is Json { systems: Systems, intended_models: ModelNames, packages: Packages }
 
-pub data Release { vendor_id: Text, vendor_name: Text, manifest: Manifest }
+pub fn Manifest.package(self, name: Str) -> read Package? {
+  @packages.first_where(package => package.name == name)
+}
+
+pub data Release {
+  vendor_id: Text,
+  vendor_name: Text,
+  manifest: Manifest,
+  files: Map<Text, attachments.File> = Map(),  // by package name
+}
+
+// A package keeps its file if its name and version stay the same, so narrowing the claims takes no
+// new upload, and a new version can't go out with the old one's file.
+pub fn Release.revise(edit self, take manifest: Manifest) {
+  was = replace(edit @manifest, manifest)
+  for package in was.packages {
+    if @manifest.package(package.name)?.version != package.version {
+      @files.retain((name, _) => name != package.name)
+    }
+  }
+}

@@ -3,6 +3,7 @@ import json { Json }
 import server/http { Created, Reply, Request, Response }
 import server/verbs { Verbs }
 import ./access { Vendor }
+import ./package_files { FileInfo }
 import ./paging
 import ./release { Manifest, Release }
 import ./state { database }
@@ -20,10 +21,15 @@ pub fn add_routes(edit router: http.Router<Text>) {
   })
 }
 
-data ReleaseReply is Json { id: Text, vendor: Text, manifest: Manifest }
+data ReleaseReply is Json { id: Text, vendor: Text, manifest: Manifest, files: Map<Text, FileInfo> }
 
 fn reply(id: Str, release: Release) -> ReleaseReply {
-  ReleaseReply { id, vendor: release.vendor_name, manifest: release.manifest }
+  ReleaseReply {
+    id,
+    vendor: release.vendor_name,
+    manifest: release.manifest,
+    files: package_files.describe(id, release),
+  }
 }
 
 data ReleaseSummary is Json { id: Text, vendor: Text, packages: List<Text> }
@@ -69,7 +75,7 @@ fn create(vendor: Vendor, request: Request, manifest: Manifest) -> Response {
 fn revise(vendor: Vendor, request: Request, id: Str, manifest: Manifest) -> Response {
   database.write(request, vendor.caller, (state, tx) => {
     var release = access.release(state, access.writer_for(tx), id)
-    release.manifest = manifest
+    release.revise(manifest)
     state.releases.put(id, release)
     http.json_of(200, reply(id, release))
   })
