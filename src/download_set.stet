@@ -27,7 +27,7 @@ pub fn build(ranking: Ranking, devices: [Device]) -> DownloadSet {
     }
   }
 
-  choices = devices.map(device => ranking.choose(device.identifiers))
+  choices = ranking.choose_each(devices)
   releases = chosen_releases(ranking.offers, choices)
   var served = List<Size>()
   for at, offer in ranking.offers {

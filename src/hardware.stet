@@ -22,3 +22,6 @@ pub fn Model.runs(self, system: Str) -> Bool {
 
   @systems.any(listed => listed == system)
 }
+
+// Every model, with its name at the same position.
+pub data Fleet { names: List<Text>, models: List<Model> } where names.size == models.size

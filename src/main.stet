@@ -14,6 +14,7 @@ import ./access { Role }
 import ./accounts
 import ./models
 import ./package_files
+import ./publishing
 import ./releases
 import ./state { database }
 
@@ -22,6 +23,7 @@ fn add_routes(edit router: http.Router<Text>) {
   models.add_routes(edit router)
   releases.add_routes(edit router)
   package_files.add_routes(edit router)
+  publishing.add_routes(edit router)
   router.health("/healthz", () => true)
 }
 

@@ -172,3 +172,36 @@ test "a file stays with its package until the version changes" with scenarios {
     expect ann.get(file).status() == 404
   })
 }
+
+// Registers aero and bolt, and returns an engineer and a vendor.
+fn open_shop() -> (TestClient, TestClient) {
+  eve = log_in("eve")
+  expect eve.put("/models/aero", aero).status() == 201
+  expect eve.put("/models/bolt", bolt).status() == 201
+  (eve, add_member(eve, "ann", :vendor))
+}
+
+// Uploads a release and its files, and returns its path.
+fn draft(vendor: TestClient, intended: Str, packages: [Text]) -> Text {
+  created = vendor.post("/releases", manifest(intended, packages))
+  path = "/releases/{created.text_at("id")}"
+  for at in 0..packages.size {
+    name = created.text_at("manifest.packages.{at}.name")
+    expect vendor.put("{path}/files/{name}", "{name} for {intended}", :text).status() == 204
+  }
+
+  path
+}
+
+test "a preview shows the other model that an upload would take over" with scenarios {
+  with_server(() => {
+    (eve, ann) = open_shop()
+    path = draft(ann, "aero", [package("codec", "2", "snd")])
+    preview = ann.get("{path}/preview")
+    expect preview.json_at("unintended_models") == `["bolt"]`
+    expect preview.int_at("changes.size") == 2
+    expect preview.json_at("changes.1").replace(path.trim_prefix("/releases/"), "ID")
+      == `{"model":"bolt","system":"os-11","device":"audio","intended":false,"from":null,"to":{"release":"ID","package":"codec","version":"2.0.0.0","matched":"SND"}}`
+    expect add_member(eve, "bo", :vendor).get("{path}/preview").status() == 404
+  })
+}

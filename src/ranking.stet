@@ -1,4 +1,5 @@
 // Chooses a package for a device.
+import ./hardware { Device }
 import ./names { Identifier }
 import ./versions { Version }
 
@@ -128,4 +129,8 @@ pub fn Ranking.choose(self, identifiers: [Identifier]) -> Match? {
   }
 
   none
+}
+
+pub fn Ranking.choose_each(self, devices: [Device]) -> List<Match?> {
+  devices.map(device => @choose(device.identifiers))
 }

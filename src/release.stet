@@ -4,6 +4,7 @@ import json { Json }
 import server/attachments
 import ./hardware { Systems }
 import ./names { are_distinct, Identifier, Name }
+import ./ranking { Offer }
 import ./versions { Version }
 
 pub const max_claims = 1_000
@@ -28,11 +29,25 @@ pub fn Manifest.package(self, name: Str) -> read Package? {
   @packages.first_where(package => package.name == name)
 }
 
+pub fn Manifest.intended(self) -> Set<Text> { Set.of(@intended_models.map(name => Text(name))) }
+
+// One offer for each package, in the same order.
+pub fn Manifest.offers(self, release_id: Str) -> List<Offer> {
+  @packages.map(package => Offer {
+    release: release_id,
+    name: package.name,
+    version: package.version,
+    systems: @systems.map(system => Text(system)),
+    claims: Set.of(package.claims),
+  })
+}
+
 pub data Release {
   vendor_id: Text,
   vendor_name: Text,
   manifest: Manifest,
   files: Map<Text, attachments.File> = Map(),  // by package name
+  live_since: Int? = none,  // Its turn in the order of going live, or none for a draft.
 }
 
 // A package keeps its file if its name and version stay the same, so narrowing the claims takes no

@@ -2,13 +2,17 @@
 import server/saved_state { Tx }
 import server/store
 import ./access
-import ./hardware { Model }
+import ./hardware { Fleet, Model }
+import ./ranking { Offer }
 import ./release { Release }
 
-pub data ReleaseIndexes { vendor: store.Index<Text> }
+pub data ReleaseIndexes { vendor: store.Index<Text>, live_since: store.Index<Int> }
 
 pub ReleaseIndexes is store.Indexes<Text, Release> {
-  fn add_keys(edit self, _id: Text, release: Release) { @vendor.add(release.vendor_id) }
+  fn add_keys(edit self, _id: Text, release: Release) {
+    @vendor.add(release.vendor_id)
+    if release.live_since is some(turn) { @live_since.add_unique(turn) }
+  }
 }
 
 pub type State {
@@ -20,6 +24,20 @@ pub type State {
 pub State is store.Tables
 
 pub const database = saved_state.Database<State>.new()
+
+pub fn State.fleet(self) -> Fleet {
+  Fleet { names: @models.all().keys(), models: @models.all().values() }
+}
+
+// In the order that they went live.
+pub fn State.live_offers(self) -> List<Offer> {
+  var offers = List<Offer>()
+  for row in @releases.all_by(it => it.live_since) {
+    offers.append(row.value().manifest.offers(row.key()))
+  }
+
+  offers
+}
 
 pub State is saved_state.Stored {
   keeps_members = true
