@@ -46,6 +46,16 @@ pub fn release(state: State, viewer: Viewer, id: Str) -> Release {
   found
 }
 
+// The same, for what can't be done to a live release.
+pub fn draft(state: State, viewer: Viewer, id: Str) -> Release {
+  found = release(state, viewer, id)
+  if found.is_live() {
+    fail error.conflict("It is live. An engineer can withdraw it.", code: "live")
+  }
+
+  found
+}
+
 // A page of the releases that the viewer manages, oldest first.
 pub fn releases_page<T: Owned>(
   state: State,

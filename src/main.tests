@@ -205,3 +205,123 @@ test "a preview shows the other model that an upload would take over" with scena
     expect add_member(eve, "bo", :vendor).get("{path}/preview").status() == 404
   })
 }
+
+// The body that publishes a draft as it previews now, with these flags set.
+fn approval(eve: TestClient, path: Str, flags: [Str] = []) -> Text {
+  var body = json.object().put("fingerprint", eve.get("{path}/preview").text_at("fingerprint"))
+  for flag in flags { body = body.put(flag, true) }
+  body.finish()
+}
+
+fn publish(eve: TestClient, path: Str, flags: [Str] = []) -> Reply {
+  eve.post("{path}/publish", approval(eve, path, flags))
+}
+
+fn is_refused(reply: Reply, code: Str) -> Bool {
+  reply.status() == 409 and reply.contains("\"{code}\"")
+}
+
+test "an engineer has to accept a takeover or a split set" with scenarios {
+  with_server(() => {
+    (eve, ann) = open_shop()
+    set = draft(ann, "aero", [package("codec", "1", "SND"), package("amp", "1", "AMP")])
+    expect publish(ann, set, ["accept_unintended"]).status() == 403
+    expect is_refused(publish(eve, set, ["accept_split_sets"]), "unintended_changes")
+    expect publish(eve, set, ["accept_unintended"]).text_at("status") == "live"
+
+    loud = draft(ann, "aero", [package("loud", "1", "AMP&AERO")])
+    expect is_refused(publish(eve, loud, ["accept_unintended"]), "split_sets")
+    expect publish(eve, loud, ["accept_split_sets"]).status() == 200
+  })
+}
+
+test "a set can't go live while one of its files is missing" with scenarios {
+  with_server(() => {
+    (eve, ann) = open_shop()
+    path = draft(ann, "aero", [package("amp", "1", "AMP")])
+    expect ann.put(path, manifest("aero", [package("amp", "1", "AMP"), package("panel", "1", "")]))
+        .status()
+      == 200
+    expect is_refused(publish(eve, path), "missing_file")
+  })
+}
+
+test "a live release is frozen until it is withdrawn" with scenarios {
+  with_server(() => {
+    (eve, ann) = open_shop()
+    path = draft(ann, "aero", [package("amp", "1", "AMP")])
+    (retrying, body) = (eve.with_header("idempotency-key", "k"), approval(eve, path))
+    for _ in 0..2 { expect retrying.post("{path}/publish", body).status() == 200 }
+
+    for reply in [
+      eve.post("{path}/publish", body),
+      ann.put(path, manifest("aero", [package("amp", "1", "SND")])),
+      ann.put("{path}/files/amp", "swapped", :text),
+      ann.delete(path),
+    ] {
+      expect is_refused(reply, "live")
+    }
+
+    expect ann.post("{path}/withdraw", "").status() == 403
+    expect eve.post("{path}/withdraw", "").text_at("status") == "draft"
+    expect is_refused(eve.post("{path}/withdraw", ""), "not_live")
+    expect ann.delete(path).status() == 204
+  })
+}
+
+type Meanwhile = new_file | new_claim | new_target | rival_goes_live | unrelated_model
+
+test "an approval lasts only while the draft and its effects are the same" with scenarios {
+  meanwhile = each(Meanwhile.all)
+  with_server(() => {
+    (eve, ann) = open_shop()
+    path = draft(ann, "aero", [package("amp", "2", "AMP")])
+    body = approval(eve, path, ["accept_unintended"])
+    changed = match meanwhile {
+      :new_file => ann.put("{path}/files/amp", "swapped", :text)
+      :new_claim => ann.put(path, manifest("aero", [package("amp", "2", "AMP UNUSED")]))
+      :new_target => eve.put("/models/cub", aero)
+      :rival_goes_live => publish(eve, draft(ann, "aero", [package("rival", "1", "AMP")]))
+      :unrelated_model => eve.put("/models/cub", bolt)
+    }
+
+    expect changed.status() < 300
+    reply = eve.post("{path}/publish", body)
+    expect if meanwhile is :unrelated_model {
+      reply.status() == 200
+    } else {
+      is_refused(reply, "stale_preview")
+    }
+  })
+}
+
+test "of two rivals approved at once, only one goes live" with scenarios {
+  with_server(() => {
+    (eve, ann) = open_shop()
+    paths = ["1", "2"].map(version => draft(ann, "aero", [package("amp", version, "AMP")]))
+    bodies = paths.map(path => approval(eve, path))
+    statuses = simulate(
+      only: [],
+      () => tasks.map_index(2, i => eve.post("{paths[i]}/publish", bodies[i]).status()),
+    )
+    expect statuses.sorted() == [200, 409]
+  })
+}
+
+test "a vendor can't swap a file while its release is being published" with scenarios {
+  with_server(() => {
+    (eve, ann) = open_shop()
+    path = draft(ann, "aero", [package("amp", "1", "AMP")])
+    body = approval(eve, path)
+    statuses = simulate(only: [], () => tasks.map_index(2, i => {
+      if i == 0 {
+        eve.post("{path}/publish", body).status()
+      } else {
+        ann.put("{path}/files/amp", "swapped", :text).status()
+      }
+    }))
+
+    expect statuses == [200, 409] or statuses == [409, 204]
+    expect (eve.get("{path}/files/amp").body == "amp for aero") == (statuses[0] == 200)
+  })
+}

@@ -37,6 +37,7 @@ fn register(caller: Engineer, request: Request, model: Name, hardware: Model) ->
   database.write(request, caller, (state, _) => {
     status: u16 = if state.models.has(model) { 200 } else { 201 }
     state.models.put(model, hardware)
+    _ = state.next_revision()
     http.json_of(status, hardware)
   })
 }
@@ -45,6 +46,7 @@ fn remove(caller: Engineer, request: Request, model: Name) -> Response {
   database.write(request, caller, (state, _) => {
     if not state.models.has(model) { fail error.not_found() }
     state.models.remove(model)
+    _ = state.next_revision()
     http.empty(204)
   })
 }

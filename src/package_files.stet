@@ -58,7 +58,7 @@ fn upload(vendor: Vendor, edit out: http.Stream, request: Request, id: Str, pack
 }
 
 fn release_with(package: Name, state: State, viewer: access.Viewer, id: Str) -> Release {
-  release = access.release(state, viewer, id)
+  release = access.draft(state, viewer, id)
   if release.manifest.package(package) is none { fail error.not_found() }
   release
 }

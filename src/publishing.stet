@@ -1,23 +1,134 @@
-// The routes that preview a release.
-import server/http { Request }
+// The routes that preview a draft, put it live and withdraw it.
+import codec
+import error
+import format { Flat }
+import json { Json }
+import sha256
+import server/http { Request, Response }
 import server/verbs { Verbs }
-import ./access { Vendor }
+import ./access { Engineer, Vendor }
 import ./preview { Preview }
 import ./release { Release }
+import ./releases { ReleaseReply }
 import ./state { database, State }
 import ./takeovers { Trial }
 
 pub fn add_routes(edit router: http.Router<Text>) {
   router.read("GET /releases/:id/preview", show_preview)
+  router.write("POST /releases/:id/publish", publish)
+  router.write("POST /releases/:id/withdraw", withdraw)
 }
 
-fn show_preview(vendor: Vendor, request: Request, id: Str) -> Preview {
+// `fingerprint` is a hash of the draft and its effects, and an engineer publishes by quoting it.
+data PreviewReply is Json { fingerprint: Text, draft: ReleaseReply, effects: Flat<Preview> }
+
+fn show_preview(vendor: Vendor, request: Request, id: Str) -> PreviewReply {
   database.read(request, state => {
-    draft = access.release(state, access.viewer_for(vendor.caller), id)
-    preview.build(trial_of(state, id, draft), state.fleet(), draft.manifest.intended())
+    draft = access.draft(state, access.viewer_for(vendor.caller), id)
+    effects = preview.build(trial_of(state, id, draft), state.fleet(), draft.manifest.intended())
+    PreviewReply {
+      fingerprint: fingerprint(id, draft, effects),
+      draft: releases.reply(id, draft),
+      effects: Flat(effects),
+    }
   })
 }
 
 fn trial_of(state: State, id: Str, draft: Release) -> Trial {
   Trial(state.live_offers(), draft.manifest.offers(id))
+}
+
+fn fingerprint(id: Str, draft: Release, effects: Preview) -> Text {
+  var hash = sha256.Sha256()
+  hash.add(json.encode(releases.reply(id, draft)))
+  hash.add(json.encode(effects))
+  codec.hex(hash.digest())
+}
+
+data Approval is Json {
+  fingerprint: Text,
+  accept_unintended: Bool = false,
+  accept_split_sets: Bool = false,
+}
+
+// What publishing needs of a preview, and the revision and the draft that it was worked out from.
+data Review {
+  revision: Int,
+  draft: Release,
+  fingerprint: Text,
+  has_unintended: Bool,
+  has_split_sets: Bool,
+}
+
+fn review_of(state: State, id: Str) -> Review? {
+  draft = try state.releases.get(id)
+  if draft.is_live() { return none }
+  effects = preview.build(trial_of(state, id, draft), state.fleet(), draft.manifest.intended())
+  Review {
+    revision: state.revision,
+    draft,
+    fingerprint: fingerprint(id, draft, effects),
+    has_unintended: not effects.unintended_models.is_empty(),
+    has_split_sets: not effects.split_sets.is_empty(),
+  }
+}
+
+// The preview may take seconds, so it is worked out before the change, which would hold up other
+// writers. The change then checks that nothing it was worked out from has moved.
+fn publish(caller: Engineer, request: Request, id: Str, approval: Approval) -> Response {
+  review = database.read(request, state => review_of(state, id))
+  database.write(request, caller, (state, tx) => {
+    var draft = access.draft(state, access.writer_for(tx), id)
+    check_approval(approval, review, draft, state.revision)
+    draft.live_since = state.next_revision()
+    state.releases.put(id, draft)
+    http.json_of(200, releases.reply(id, draft))
+  })
+}
+
+fn check_approval(approval: Approval, review: Review?, draft: Release, revision: Int) {
+  claim succeeds
+    == (draft.has_all_files()
+      and review is some(seen)
+      and seen.revision == revision
+      and seen.draft == draft
+      and seen.fingerprint == approval.fingerprint
+      and (approval.accept_unintended or not seen.has_unintended)
+      and (approval.accept_split_sets or not seen.has_split_sets))
+
+  if not draft.has_all_files() {
+    fail error.conflict("A package has no file yet.", code: "missing_file")
+  }
+
+  stale = error.conflict("Something has changed. Look at the preview again.", code: "stale_preview")
+  reviewed = review else fail stale
+  if reviewed.revision != revision
+      or reviewed.draft != draft
+      or reviewed.fingerprint != approval.fingerprint {
+    fail stale
+  }
+
+  if reviewed.has_unintended and not approval.accept_unintended {
+    fail error.conflict(
+      "It would take over models that it isn't meant for.",
+      code: "unintended_changes",
+    )
+  }
+
+  if reviewed.has_split_sets and not approval.accept_split_sets {
+    fail error.conflict("It would split a matched set.", code: "split_sets")
+  }
+}
+
+// The release becomes a draft again, and its devices go back to their next best packages.
+fn withdraw(caller: Engineer, request: Request, id: Str) -> Response {
+  database.write(request, caller, (state, tx) => {
+    var release = access.release(state, access.writer_for(tx), id)
+    if not release.is_live() { fail error.conflict("It isn't live.", code: "not_live") }
+    tx.allow_when_full()
+    release.live_since = none
+    _ = state.next_revision()
+    state.releases.put(id, release)
+    http.json_of(200, releases.reply(id, release))
+  })
 }

@@ -50,6 +50,12 @@ pub data Release {
   live_since: Int? = none,  // Its turn in the order of going live, or none for a draft.
 }
 
+pub fn Release.is_live(self) -> Bool { @live_since is not none }
+
+pub fn Release.has_all_files(self) -> Bool {
+  @manifest.packages.all(package => @files.has(package.name))
+}
+
 // A package keeps its file if its name and version stay the same, so narrowing the claims takes no
 // new upload, and a new version can't go out with the old one's file.
 pub fn Release.revise(edit self, take manifest: Manifest) {

@@ -21,23 +21,37 @@ pub fn add_routes(edit router: http.Router<Text>) {
   })
 }
 
-data ReleaseReply is Json { id: Text, vendor: Text, manifest: Manifest, files: Map<Text, FileInfo> }
+pub type Status = draft | live
 
-fn reply(id: Str, release: Release) -> ReleaseReply {
+fn status_of(release: Release) -> Status {
+  if release.is_live() { :live } else { :draft }
+}
+
+pub data ReleaseReply is Json {
+  id: Text,
+  vendor: Text,
+  status: Status,
+  manifest: Manifest,
+  files: Map<Text, FileInfo>,
+}
+
+pub fn reply(id: Str, release: Release) -> ReleaseReply {
   ReleaseReply {
     id,
     vendor: release.vendor_name,
+    status: status_of(release),
     manifest: release.manifest,
     files: package_files.describe(id, release),
   }
 }
 
-data ReleaseSummary is Json { id: Text, vendor: Text, packages: List<Text> }
+data ReleaseSummary is Json { id: Text, vendor: Text, status: Status, packages: List<Text> }
 
 fn summary(id: Str, release: Release) -> ReleaseSummary {
   ReleaseSummary {
     id,
     vendor: release.vendor_name,
+    status: status_of(release),
     packages: release.manifest.packages.map(package => "{package.name} {package.version}"),
   }
 }
@@ -74,7 +88,7 @@ fn create(vendor: Vendor, request: Request, manifest: Manifest) -> Response {
 
 fn revise(vendor: Vendor, request: Request, id: Str, manifest: Manifest) -> Response {
   database.write(request, vendor.caller, (state, tx) => {
-    var release = access.release(state, access.writer_for(tx), id)
+    var release = access.draft(state, access.writer_for(tx), id)
     release.revise(manifest)
     state.releases.put(id, release)
     http.json_of(200, reply(id, release))
@@ -83,7 +97,7 @@ fn revise(vendor: Vendor, request: Request, id: Str, manifest: Manifest) -> Resp
 
 fn remove(vendor: Vendor, request: Request, id: Str) -> Response {
   database.write(request, vendor.caller, (state, tx) => {
-    _ = access.release(state, access.writer_for(tx), id)
+    _ = access.draft(state, access.writer_for(tx), id)
     state.releases.remove(id)
     http.empty(204)
   })

@@ -18,12 +18,18 @@ pub ReleaseIndexes is store.Indexes<Text, Release> {
 pub type State {
   pub models: store.Table<Text, Model> = store.Table(),  // by name
   // by id
+  pub readonly revision: Int = 0,  // It rises whenever the models or the live releases change.
   pub releases: store.Table<Text, Release, store.InMemory, ReleaseIndexes> = store.Table(),
 }
 
 pub State is store.Tables
 
 pub const database = saved_state.Database<State>.new()
+
+pub fn State.next_revision(edit self) -> Int {
+  @revision += 1
+  @revision
+}
 
 pub fn State.fleet(self) -> Fleet {
   Fleet { names: @models.all().keys(), models: @models.all().values() }
@@ -45,7 +51,8 @@ pub State is saved_state.Stored {
 
   // This runs after every change, whichever route made it. If a rule is broken, nothing is saved.
   fn rules(before: State, after: State, edit tx: Tx) {
-    State { models, releases } = after  // A new table won't compile until it's listed here.
+    // A new table won't compile until it's listed here.
+    State { models, releases, revision } = after
     by_engineer = access.is_engineer(tx.role)
 
     same_models = models.all_changes(before.models, (_, _, _) => false)
@@ -58,6 +65,30 @@ pub State is saved_state.Stored {
     })
 
     tx.guard_rule("a vendor changes only their own releases", only_managed)
+
+    same_live =
+      releases.all_changes(before.releases, (_, was, now) => was?.live_since == now?.live_since)
+    tx.guard_rule("only an engineer publishes or withdraws", by_engineer or same_live)
+    tx.guard_rule(
+      "a change to what is served has a new revision",
+      revision > before.revision or (same_models and same_live),
+    )
+
+    only_status = releases.all_changes(before.releases, (_, was, now) => match (was, now) {
+      (some(earlier), some(later)) => not (earlier.is_live() or later.is_live())
+        or later == Release { ..earlier, live_since: later.live_since }
+      (some(only), none) | (none, some(only)) => not only.is_live()
+      (none, none) => true
+    })
+
+    tx.guard_rule("only a draft is added, edited or removed", only_status)
+
+    complete = releases.all_new_values(
+      before.releases,
+      release => release.is_live() and not release.has_all_files(),
+      lacks_file => not lacks_file,
+    )
+    tx.guard_rule("a live release has all of its files", complete)
 
     within_quota = releases.all_new_values(
       before.releases,

@@ -1,5 +1,6 @@
 // These tests break each rule in `State.rules` on purpose. The routes never do, so nothing else
 // would notice if a rule were weakened or removed.
+import server/attachments
 import ./access { Role }
 import ./release { Manifest, Package }
 import ./versions { Version }
@@ -15,7 +16,11 @@ fn empty_model() -> Model { Model { systems: ["os-11"], devices: [] } }
 
 test "only an engineer changes a model" {
   role = each(Role.all)
-  allowed = is_allowed(State {}, "ann", role, state => state.models.put("aero", empty_model()))
+  allowed = is_allowed(State {}, "ann", role, state => {
+    state.models.put("aero", empty_model())
+    _ = state.next_revision()
+  })
+
   expect allowed == (role == :engineer)
 }
 
@@ -48,4 +53,46 @@ test "a vendor has at most 5,000 releases" {
   })
 
   expect allowed == (count == 5_000)
+}
+
+fn complete_draft() -> Release {
+  Release { ..draft_of("ann"), files: Map.of_pairs([("codec", attachments.fake_file("abc"))]) }
+}
+
+fn live_release() -> Release { Release { ..complete_draft(), live_since: 0 } }
+
+// Whether Ann, in this role, may turn one release into another. None stands for no row.
+fn may_replace(role: Role, was: Release?, now: Release?) -> Bool {
+  is_allowed(was.map(release => holding(release)) else State {}, "ann", role, state => {
+    _ = state.next_revision()
+    if now is some(release) { state.releases.put("r", release) } else { state.releases.remove("r") }
+  })
+}
+
+test "only an engineer publishes or withdraws" {
+  role = each(Role.all)
+  expect may_replace(role, complete_draft(), live_release()) == (role == :engineer)
+  expect may_replace(role, live_release(), complete_draft()) == (role == :engineer)
+}
+
+test "only a draft is added, edited or removed" {
+  swapped = Release {
+    ..live_release(),
+    files: Map.of_pairs([("codec", attachments.fake_file("xyz"))]),
+  }
+
+  expect not may_replace(:engineer, live_release(), swapped)
+  expect not may_replace(:engineer, complete_draft(), swapped)
+  expect not may_replace(:engineer, live_release(), none)
+  expect not may_replace(:engineer, none, live_release())
+}
+
+test "a live release has all of its files" {
+  expect not may_replace(:engineer, draft_of("ann"), Release { ..draft_of("ann"), live_since: 1 })
+}
+
+test "a change to what is served has a new revision" {
+  before = holding(complete_draft())
+  expect not is_allowed(before, "eve", :engineer, state => state.models.put("aero", empty_model()))
+  expect not is_allowed(before, "eve", :engineer, state => state.releases.put("r", live_release()))
 }
