@@ -56,6 +56,19 @@ pub fn draft(state: State, viewer: Viewer, id: Str) -> Release {
   found
 }
 
+// Anyone may download a live release's files.
+pub fn downloadable(state: State, visitor: http.IfSignedIn<Text>, id: Str) -> Release {
+  claim if succeeds and not result.is_live() {
+    visitor.caller is some(caller)
+      and (caller.role >= 2 or (caller.role == 1 and result.vendor_id == caller.id))
+  }
+
+  found = error.found(state.releases.get(id))
+  if found.is_live() { return found }
+  caller = error.found(visitor.caller)
+  release(state, Viewer { id: caller.id, rank: caller.role }, id)
+}
+
 // A page of the releases that the viewer manages, oldest first.
 pub fn releases_page<T: Owned>(
   state: State,

@@ -12,6 +12,7 @@ import server/members
 import server/saved_state
 import ./access { Role }
 import ./accounts
+import ./downloads
 import ./models
 import ./package_files
 import ./publishing
@@ -24,6 +25,7 @@ fn add_routes(edit router: http.Router<Text>) {
   releases.add_routes(edit router)
   package_files.add_routes(edit router)
   publishing.add_routes(edit router)
+  downloads.add_routes(edit router)
   router.health("/healthz", () => true)
 }
 

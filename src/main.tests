@@ -325,3 +325,69 @@ test "a vendor can't swap a file while its release is being published" with scen
     expect (eve.get("{path}/files/amp").body == "amp for aero") == (statuses[0] == 200)
   })
 }
+
+// The names of the packages that a guest is told to download.
+fn served(model: Str, system: Str = "os-11") -> Text {
+  reply = anonymous().get("/models/{model}/downloads/{system}")
+  List
+    .filled_by(reply.int_at("packages.size"), at => reply.text_at("packages.{at}.package"))
+    .join(" ")
+}
+
+test "anyone downloads what is live, and a withdrawal brings back what was there" with scenarios {
+  with_server(() => {
+    (eve, ann) = open_shop()
+    set = draft(ann, "aero", [
+      package("codec", "1", "SND&AERO"),
+      package("amp", "1", "AMP"),
+      package("panel", "1", ""),
+    ])
+    expect served("aero") == "" and anonymous().get("{set}/files/amp").status() == 404
+    expect publish(eve, draft(ann, "aero bolt", [package("generic", "9", "SND")])).status() == 200
+    expect served("aero") == "generic"
+
+    expect publish(eve, set).status() == 200
+    kill()
+    start([])
+    expect served("aero") == "codec amp panel" and served("bolt") == "generic"
+    expect served("aero", "os-10") == ""
+    expect anonymous().get("/models/bolt/downloads/os-10").status() == 404
+
+    expect publish(eve, draft(ann, "aero", [package("loud", "1", "AMP&AERO")]), [
+      "accept_split_sets",
+    ]).status() == 200
+    downloads = anonymous().get("/models/aero/downloads/os-11")
+    expect served("aero") == "codec amp panel loud"
+    expect downloads.text_at("devices.1.choice.package") == "loud"
+    expect downloads.json_at("packages.1.outranked_on") == `["amp"]`
+    expect anonymous().get(downloads.text_at("packages.1.file.url")).body == "amp for aero"
+
+    expect eve.post("{set}/withdraw", "").status() == 200
+    expect served("aero") == "generic loud" and anonymous().get("{set}/files/amp").status() == 404
+  })
+}
+
+test "a tie stays with the release that went live first, not the one uploaded first"
+    with scenarios {
+  with_server(() => {
+    (eve, ann) = open_shop()
+    paths = ["early", "late"].map(name => draft(ann, "aero", [package(name, "1", "AMP")]))
+    expect publish(eve, paths[1]).status() == 200
+    expect eve.get("{paths[0]}/preview").int_at("changes.size") == 0
+    expect publish(eve, paths[0]).status() == 200 and served("aero") == "late"
+  })
+}
+
+test "whatever fails, a set goes live whole or not at all, and an acknowledged one stays"
+    with scenarios {
+  with_server(() => {
+    (eve, ann) = open_shop()
+    path = draft(ann, "aero", [package("codec", "1", "SND&AERO"), package("amp", "1", "AMP")])
+    (retrying, body) = (eve.with_header("idempotency-key", "k"), approval(eve, path))
+    reply = simulate(() => retrying.post("{path}/publish", body))
+    expect served("aero") == "codec amp" or (served("aero") == "" and reply.end is not :status(200))
+
+    expect retrying.post("{path}/publish", body).status() == 200
+    expect served("aero") == "codec amp"
+  })
+}

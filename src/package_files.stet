@@ -21,18 +21,13 @@ pub fn add_routes(edit router: http.Router<Text>) {
 
 pub data FileInfo is Json { url: Text, size: Int, sha256: Text }
 
+pub fn FileInfo.new(id: Str, package: Str, file: attachments.File) -> FileInfo {
+  FileInfo { url: "/releases/{id}/files/{package}", size: file.blob.size, sha256: file.sha256 }
+}
+
 // The files that have been uploaded so far, by package name.
 pub fn describe(id: Str, release: Release) -> Map<Text, FileInfo> {
-  var files = Map<Text, FileInfo>()
-  for name, file in release.files {
-    files[name] = FileInfo {
-      url: "/releases/{id}/files/{name}",
-      size: file.blob.size,
-      sha256: file.sha256,
-    }
-  }
-
-  files
+  Map.of_pairs(release.files.map((name, file) => (copy name, FileInfo(id, name, file))))
 }
 
 fn upload(vendor: Vendor, edit out: http.Stream, request: Request, id: Str, package: Name) {
@@ -63,9 +58,15 @@ fn release_with(package: Name, state: State, viewer: access.Viewer, id: Str) -> 
   release
 }
 
-fn download(vendor: Vendor, edit out: http.Stream, request: Request, id: Str, package: Name) {
+fn download(
+  visitor: http.IfSignedIn<Text>,
+  edit out: http.Stream,
+  request: Request,
+  id: Str,
+  package: Name,
+) {
   (file, version) = database.read(request, state => {
-    release = access.release(state, access.viewer_for(vendor.caller), id)
+    release = access.downloadable(state, visitor, id)
     (
       error.found(release.files.get(package)),
       error.found(release.manifest.package(package)).version,

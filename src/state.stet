@@ -6,12 +6,21 @@ import ./hardware { Fleet, Model }
 import ./ranking { Offer }
 import ./release { Release }
 
-pub data ReleaseIndexes { vendor: store.Index<Text>, live_since: store.Index<Int> }
+pub data ReleaseIndexes {
+  vendor: store.Index<Text>,
+  live_since: store.Index<Int>,
+  live_claim: store.Index<Text>,
+}
 
 pub ReleaseIndexes is store.Indexes<Text, Release> {
   fn add_keys(edit self, _id: Text, release: Release) {
     @vendor.add(release.vendor_id)
-    if release.live_since is some(turn) { @live_since.add_unique(turn) }
+    if release.live_since is some(turn) {
+      @live_since.add_unique(turn)
+      for package in release.manifest.packages {
+        for identifier in package.claims { @live_claim.add("{identifier}") }
+      }
+    }
   }
 }
 
@@ -43,6 +52,20 @@ pub fn State.live_offers(self) -> List<Offer> {
   }
 
   offers
+}
+
+// The same, but only the releases that claim one of this model's identifiers.
+pub fn State.live_offers_for(self, model: Model) -> List<Offer> {
+  var ids = Set<Text>()
+  for identifier in Set.of(model.devices.flat_map(device => device.identifiers)) {
+    ids.extend(@releases.all_with_key(it => it.live_claim, "{identifier}").keys())
+  }
+
+  var found = @releases.get_all(ids.keys())
+  found.sort_by(
+    ((_, release)) => release.live_since else panic("only a live release's claims are indexed")
+  )
+  found.flat_map(((id, release)) => release.manifest.offers(id))
 }
 
 pub State is saved_state.Stored {
