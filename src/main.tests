@@ -391,3 +391,18 @@ test "whatever fails, a set goes live whole or not at all, and an acknowledged o
     expect served("aero") == "codec amp"
   })
 }
+
+test "a suggestion can be sent back as it is, and then spares the other model" with scenarios {
+  with_server(() => {
+    (eve, ann) = open_shop()
+    expect publish(eve, draft(ann, "aero bolt", [package("generic", "1", "SND")])).status() == 200
+    path = draft(ann, "aero", [package("codec", "2", "SND")])
+    expect ann.put(path, ann.get("{path}/preview").json_at("suggestion.manifest")).status() == 200
+
+    preview = ann.get("{path}/preview")
+    expect preview.json_at("draft.manifest.packages.0.claims") == json.encode(["SND&AERO"])
+    expect preview.json_at("unintended_models") == "[]" and preview.json_at("suggestion") == "null"
+    expect publish(eve, path).status() == 200
+    expect served("aero") == "codec" and served("bolt") == "generic"
+  })
+}

@@ -41,15 +41,16 @@ pub data Preview is Json {
   changes: List<Change>,
 }
 
-pub fn build(trial: Trial, fleet: Fleet, intended: Set<Text>) -> Preview {
-  var found = takeovers.find(trial, fleet.models)
-  found.sort_by(takeover => takeover.model)
+// `found` is the takeovers of `trial`.
+pub fn build(trial: Trial, fleet: Fleet, intended: Set<Text>, found: [Takeover]) -> Preview {
   changed = Set.of(found.map(takeover => fleet.names[takeover.model]))
   Preview {
     unintended_models: changed.difference(intended).keys(),
     unchanged_intended_models: intended.difference(changed).keys(),
     split_sets: new_splits(trial, fleet, found),
-    changes: found.map(takeover => describe(takeover, trial, fleet, intended)),
+    changes: found
+      .sorted_by(takeover => takeover.model)
+      .map(takeover => describe(takeover, trial, fleet, intended)),
   }
 }
 

@@ -12,7 +12,13 @@ fn fleet() -> Fleet {
 }
 
 fn preview_of(take live: List<Offer>, upload: [Offer]) -> Preview {
-  build(Trial(live, upload), fleet(), Set.of<Text>(["aero", "cub", "typo"]))
+  trial = Trial(live, upload)
+  build(
+    trial,
+    fleet(),
+    Set.of<Text>(["aero", "cub", "typo"]),
+    takeovers.find(trial, fleet().models),
+  )
 }
 
 fn split_packages(preview: Preview) -> List<Text> {

@@ -7,11 +7,13 @@ import sha256
 import server/http { Request, Response }
 import server/verbs { Verbs }
 import ./access { Engineer, Vendor }
+import ./hardware { Fleet }
+import ./narrowing { Suggestion }
 import ./preview { Preview }
 import ./release { Release }
 import ./releases { ReleaseReply }
 import ./state { database, State }
-import ./takeovers { Trial }
+import ./takeovers { Takeover, Trial }
 
 pub fn add_routes(edit router: http.Router<Text>) {
   router.read("GET /releases/:id/preview", show_preview)
@@ -20,22 +22,35 @@ pub fn add_routes(edit router: http.Router<Text>) {
 }
 
 // `fingerprint` is a hash of the draft and its effects, and an engineer publishes by quoting it.
-data PreviewReply is Json { fingerprint: Text, draft: ReleaseReply, effects: Flat<Preview> }
+data PreviewReply {
+  fingerprint: Text,
+  draft: ReleaseReply,
+  suggestion: Suggestion?,
+  effects: Flat<Preview>,
+}
+
+PreviewReply is Json { writes_null = true }
 
 fn show_preview(vendor: Vendor, request: Request, id: Str) -> PreviewReply {
   database.read(request, state => {
     draft = access.draft(state, access.viewer_for(vendor.caller), id)
-    effects = preview.build(trial_of(state, id, draft), state.fleet(), draft.manifest.intended())
+    Assessment { trial, fleet, found, effects } = assess(state, id, draft)
     PreviewReply {
       fingerprint: fingerprint(id, draft, effects),
       draft: releases.reply(id, draft),
+      suggestion: narrowing.suggest(id, draft.manifest, trial, fleet, found),
       effects: Flat(effects),
     }
   })
 }
 
-fn trial_of(state: State, id: Str, draft: Release) -> Trial {
-  Trial(state.live_offers(), draft.manifest.offers(id))
+data Assessment { trial: Trial, fleet: Fleet, found: List<Takeover>, effects: Preview }
+
+fn assess(state: State, id: Str, draft: Release) -> Assessment {
+  (trial, fleet) = (Trial(state.live_offers(), draft.manifest.offers(id)), state.fleet())
+  found = takeovers.find(trial, fleet.models)
+  effects = preview.build(trial, fleet, draft.manifest.intended(), found)
+  Assessment { trial, fleet, found, effects }
 }
 
 fn fingerprint(id: Str, draft: Release, effects: Preview) -> Text {
@@ -63,7 +78,7 @@ data Review {
 fn review_of(state: State, id: Str) -> Review? {
   draft = try state.releases.get(id)
   if draft.is_live() { return none }
-  effects = preview.build(trial_of(state, id, draft), state.fleet(), draft.manifest.intended())
+  effects = assess(state, id, draft).effects
   Review {
     revision: state.revision,
     draft,

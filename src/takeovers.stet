@@ -35,6 +35,8 @@ pub fn Trial.systems(self) -> List<Text> {
 // `model` is a position in the list of models, and `device` is one in that model's devices.
 pub data Takeover { system: Text, model: Size, device: Size, from: Match?, to: Match }
 
+pub fn Takeover.place(self) -> (Text, Int, Int) { (@system, @model, @device) }
+
 // The device exists, `from` and `to` are its choices before and after, and they differ.
 spec fn is_real(takeover: Takeover, trial: Trial, models: [Model]) -> Bool {
   Takeover { system, model, device, from, to } = takeover

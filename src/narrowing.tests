@@ -1,0 +1,107 @@
+import ./hardware { Model }
+import ./samples {
+  device, identifiers, live_offers, model, offer, plain_choice, SmallModel, SmallRelease,
+}
+
+fn fleet_of(models: [Model]) -> Fleet {
+  Fleet { names: List.filled_by(models.size, at => "m{at}"), models }
+}
+
+// A draft at version 2 for os-10 and os-11, meant for the first model.
+fn codec(claims: Str) -> Manifest {
+  package = Package { name: "codec", version: Version { major: 2 }, claims: identifiers(claims) }
+  Manifest { systems: ["os-10", "os-11"], intended_models: ["m0"], packages: [package] }
+}
+
+fn suggestion_for(manifest: Manifest, live: [Offer], models: [Model]) -> Suggestion? {
+  trial = Trial(live, manifest.offers("new"))
+  suggest("new", manifest, trial, fleet_of(models), takeovers.find(trial, models))
+}
+
+fn laptop(words: Str, systems: Str = "os-11") -> Model { model(systems, [device("audio", words)]) }
+
+test "it picks the most general identifier that the other models lack" {
+  models = [laptop("snd&a&rev1 snd&a snd"), laptop("snd&b&rev1 snd&b snd")]
+  expect suggestion_for(codec("snd spare"), [], models)
+    == Suggestion { manifest: codec("spare snd&a"), gives_up: [] }
+  expect suggestion_for(codec("snd&a"), [], models) is none
+}
+
+test "a shared identifier is harmless where the other model has something better" {
+  rival = each(offer("specific", 1, "b"), offer("tied", 2, "chip", "os-10"))
+  models = [laptop("a chip snd"), laptop("b chip snd", rival.systems[0]), laptop("c snd")]
+  expect suggestion_for(codec("snd"), [rival], models)?.manifest == codec("chip")
+}
+
+test "it drops a system where identifiers can't tell the models apart" {
+  models = [laptop("snd"), laptop("snd", "os-10")]
+  expect suggestion_for(codec("snd"), [], models)
+    == Suggestion { manifest: Manifest { ..codec("snd"), systems: ["os-11"] }, gives_up: [] }
+
+  both = try suggestion_for(codec("snd"), [], [laptop("snd", "os-10 os-11"), models[1]])
+  expect both.manifest.systems == ["os-11"]
+    and both.gives_up.map(change => change.system) == ["os-10"]
+}
+
+test "it says what is given up when nothing tells the models apart" {
+  suggestion = try suggestion_for(codec("snd"), [], [laptop("a snd"), laptop("a snd")])
+  expect suggestion.manifest == codec("")
+    and suggestion.gives_up.map(change => change.model) == ["m0"]
+}
+
+test "it stays within a package's limit on claims, and reports the rest as given up" {
+  models = List.filled_by(max_claims + 2, at => laptop("snd&{at} snd"))
+  manifest = Manifest {
+    ..codec("snd"),
+    intended_models: List.filled_by(max_claims + 1, at => Name("m{at}")),
+  }
+
+  suggestion = try suggestion_for(manifest, [], models)
+  expect suggestion.manifest.packages[0].claims.size == max_claims and suggestion.gives_up.size == 1
+}
+
+fn manifest_of(upload: [Offer], take intended_models: List<Name>) -> Manifest {
+  Manifest {
+    systems: upload[0].systems.map(system => Name(system)),
+    intended_models,
+    packages: upload.map(item => Package {
+      name: Name(item.name),
+      version: item.version,
+      claims: item.claims.keys(),
+    }),
+  }
+}
+
+test "following a suggestion changes only what was intended, less what it gives up" (
+  releases: List<SmallRelease>,
+  upload: SmallRelease,
+  small: List<(SmallModel, Bool)>,
+) {
+  if upload.packages.is_empty() { return }
+  live = live_offers(releases.first_items(2))  // A fuller catalog leaves little to take over.
+  models = small.map(((each_model, _)) => each_model.model())
+  var intended = List<Name>()
+  for at, (_, is_intended) in small {
+    if is_intended { intended.push(Name("m{at}")) }
+  }
+
+  manifest = manifest_of(upload.offers("new").first_items(8), intended)
+  suggestion = suggestion_for(manifest, live, models) else Suggestion { manifest, gives_up: [] }
+  (drafted, followed) = (live + manifest.offers("new"), live + suggestion.manifest.offers("new"))
+  for at, laptop_model in models {
+    for system in laptop_model.systems {
+      for part in laptop_model.devices {
+        before = plain_choice(live, system, part)
+        planned = if small[at].1 { plain_choice(drafted, system, part) } else { before }
+        after = plain_choice(followed, system, part)
+        is_given_up = suggestion.gives_up.any(
+          change => change.model == "m{at}"
+            and change.system == system
+            and change.device == part.name
+        )
+        expect is_given_up == (after != planned)
+        if planned == before { expect after == before }
+      }
+    }
+  }
+}
