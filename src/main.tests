@@ -1,7 +1,10 @@
 // These tests run the real server on a simulated network, disk and clock.
 import json
 import tasks
+import server/access_test { Customer }
+import server/request_search
 import server/scenarios { Reply, TestClient, anonymous, as_user, kill, start }
+import server/two_worlds
 
 fn with_server(scene: fn()) {
   scenarios.run(main, settings: ["ENGINEER_NAME=eve", "ENGINEER_PASSWORD=eve password"], scene)
@@ -404,5 +407,80 @@ test "a suggestion can be sent back as it is, and then spares the other model" w
     expect preview.json_at("unintended_models") == "[]" and preview.json_at("suggestion") == "null"
     expect publish(eve, path).status() == 200
     expect served("aero") == "codec" and served("bolt") == "generic"
+  })
+}
+
+// A vendor with a draft, and a second session of theirs that logs out.
+fn set_up_customer(name: Str) -> Customer {
+  eve = log_in("eve")
+  expect eve.put("/models/aero", aero).status() < 300
+  passwords =
+    json.object().put("old_password", "{name} password").put("new_password", "{name} password")
+  expect add_member(eve, name, :vendor).post("/password", passwords.finish()).status() == 200
+  (vendor, spare) = (log_in(name), log_in(name))
+  set = [package("{name}-amp", "1", "AMP"), package("{name}-panel", "1", "")]
+  expect vendor.put(draft(vendor, "aero", set), manifest("aero bolt", set)).status() == 200
+  Customer {
+    people: [vendor],
+    staff: [eve],
+    staff_only: [
+      "PUT DELETE /models/:model",
+      "/members/*",
+      "/releases/:id/publish",
+      "/releases/:id/withdraw",
+    ],
+    leavers: [(spare, spare.new_request("POST", "/logout", ""))],
+  }
+}
+
+test "each route keeps vendors apart" with scenarios {
+  set_time_limit(5m)
+  access_test.run(with_server, set_up_customer, [
+    // Every vendor sees the same models.
+    :shared_reply("GET /models"),
+    :shared("GET /models/*"),
+    // The staff may publish the draft, which makes its files public. The next test covers a
+    // draft's.
+    :outlives_removal("GET /releases/:id/files/:package"),
+  ])
+}
+
+test "a vendor loses their draft's files along with their role or their session" with scenarios {
+  loses_role = each(true, false)
+  with_server(() => {
+    (eve, ann) = open_shop()
+    file = "{draft(ann, "aero", [package("amp", "1", "AMP")])}/files/amp"
+    expect ann.get(file).status() == 200
+    ended = if loses_role { set_role(eve, "ann", :pending) } else { ann.post("/logout", "") }
+    expect ended.status() == 204 and ann.get(file).status() == 404
+  })
+}
+
+// The search replays parts of the set-up, so this one passes through every state of a release.
+fn set_up_busy_customer(name: Str) -> Customer {
+  customer = set_up_customer(name)
+  (vendor, eve) = (customer.people[0], customer.staff[0])
+  path = draft(vendor, "bolt", [package("codec", "1", "SND"), package("panel", "1", "")])
+  expect publish(eve, path, ["accept_unintended"]).status() == 200
+  expect eve.post("{path}/withdraw", "").status() == 200
+  expect publish(eve, path, ["accept_unintended"]).status() == 200
+  _ = served("aero")
+  customer
+}
+
+// This fails if a request breaks a rule in state.stet, causes a panic or gets a 500.
+test "no sequence of requests breaks a rule" (seed: request_search.Seed) with scenarios {
+  set_time_limit(5m)
+  request_search.run(with_server, seed, set_up_busy_customer)
+}
+
+test "no other vendor or guest can tell that Ann has a draft" with scenarios {
+  two_worlds.run(with_server, worlds => {
+    (ann, bo) = (set_up_customer("ann").people[0], set_up_customer("bo").people[0])
+    _ = worlds.secretly(
+      owner: ann,
+      outsiders: [bo, anonymous()],
+      () => ann.post("/releases", manifest("aero", [package("secret", "9", "AMP&AERO")])),
+    )
   })
 }
