@@ -23,5 +23,8 @@ pub fn Model.runs(self, system: Str) -> Bool {
   @systems.any(listed => listed == system)
 }
 
+// How many choices there are to make for this model, each of which a preview may have to list.
+pub fn Model.choice_count(self) -> Int { @systems.size * @devices.size }
+
 // Every model, with its name at the same position.
 pub data Fleet { names: List<Text>, models: List<Model> } where names.size == models.size

@@ -36,8 +36,7 @@ fn show(_: Vendor, model: Name) -> Model { error.found(database.state().models.g
 fn register(caller: Engineer, request: Request, model: Name, hardware: Model) -> Response {
   database.write(request, caller, (state, _) => {
     status: u16 = if state.models.has(model) { 200 } else { 201 }
-    state.models.put(model, hardware)
-    _ = state.next_revision()
+    state.put_model(model, hardware)
     http.json_of(status, hardware)
   })
 }
@@ -45,8 +44,7 @@ fn register(caller: Engineer, request: Request, model: Name, hardware: Model) ->
 fn remove(caller: Engineer, request: Request, model: Name) -> Response {
   database.write(request, caller, (state, _) => {
     if not state.models.has(model) { fail error.not_found() }
-    state.models.remove(model)
-    _ = state.next_revision()
+    state.remove_model(model)
     http.empty(204)
   })
 }

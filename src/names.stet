@@ -13,7 +13,7 @@ pub fn is_name(text: Str) -> Bool {
 }
 
 // A device identifier. It is kept in upper case, so that `==` ignores how it was typed.
-pub type Identifier { spelling: Text }
+pub type Identifier { pub readonly spelling: Text }
 pub Identifier is Equal
 
 pub Identifier is Shown {

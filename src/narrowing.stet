@@ -104,15 +104,13 @@ fn narrowed(manifest: Manifest, trial: Trial, fleet: Fleet, wanted: [Takeover]) 
   Manifest { ..manifest, packages }
 }
 
-// The identifiers by which a package would win a device that has to be left alone.
-type Hazards {
-  at_any_version: Set<Identifier> = Set(),
-  above_version: Map<Identifier, Version> = Map(),
-}
+// The identifiers by which a package would win a device that has to be left alone. They are
+// borrowed from the fleet, which may have millions.
+type Hazards { at_any_version: Set<Str> = Set(), above_version: Map<Str, Version> = Map() }
 
 fn Hazards.allow(self, identifier: Identifier, version: Version) -> Bool {
-  not @at_any_version.has(identifier)
-    and not (@above_version.get(identifier) is some(held) and version > held)
+  not @at_any_version.has(identifier.spelling)
+    and not (@above_version.get(identifier.spelling) is some(held) and version > held)
 }
 
 // Every device but the wanted ones has to be left alone, even on an intended model.
@@ -125,15 +123,17 @@ fn hazards_of(manifest: Manifest, live: [Offer], fleet: Fleet, wanted: [Takeover
       if not model.runs(system) { continue }
       for position, device in model.devices {
         if exempt.has((system, at, position)) { continue }
-        current = ranking.choose(device.identifiers) else {
-          hazards.at_any_version.extend(device.identifiers)
-          continue
-        }
+        current = ranking.choose(device.identifiers)
+        for rank, identifier in device.identifiers {
+          if current is some(held) and held.rank == rank {
+            version = live[held.offer].version
+            edit lowest = hazards.above_version.get_or_insert(identifier.spelling, version)
+            if version < lowest { lowest = version }
+            break
+          }
 
-        hazards.at_any_version.extend(device.identifiers[..current.rank])
-        version = live[current.offer].version
-        edit lowest = hazards.above_version.get_or_insert(device.identifiers[current.rank], version)
-        if version < lowest { lowest = version }
+          hazards.at_any_version.add(identifier.spelling)
+        }
       }
     }
   }

@@ -16,8 +16,12 @@ import ./state { database, State }
 import ./takeovers { Takeover, Trial }
 
 pub fn add_routes(edit router: http.Router<Text>) {
-  router.read("GET /releases/:id/preview", show_preview)
-  router.write("POST /releases/:id/publish", publish)
+  // These two look at every device of every model. `cpu` is for handing over the largest reply.
+  router.with(http.Options { time_limit: 5m, cpu: 10s, memory: 4 << 30 }, group => {
+    group.read("GET /releases/:id/preview", show_preview)
+    group.write("POST /releases/:id/publish", publish)
+  })
+
   router.write("POST /releases/:id/withdraw", withdraw)
 }
 
@@ -31,16 +35,19 @@ data PreviewReply {
 
 PreviewReply is Json { writes_null = true }
 
-fn show_preview(vendor: Vendor, request: Request, id: Str) -> PreviewReply {
+// The reply is encoded inside the read, since a large one would otherwise hold up its core.
+fn show_preview(vendor: Vendor, request: Request, id: Str) -> Response {
   database.read(request, state => {
     draft = access.draft(state, access.viewer_for(vendor.caller), id)
     Assessment { trial, fleet, found, effects } = assess(state, id, draft)
-    PreviewReply {
+    reply = PreviewReply {
       fingerprint: fingerprint(id, draft, effects),
       draft: releases.reply(id, draft),
       suggestion: narrowing.suggest(id, draft.manifest, trial, fleet, found),
       effects: Flat(effects),
     }
+
+    http.json_of(200, reply)
   })
 }
 

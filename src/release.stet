@@ -33,12 +33,21 @@ pub fn Manifest.intended(self) -> Set<Text> { Set.of(@intended_models.map(name =
 
 // One offer for each package, in the same order.
 pub fn Manifest.offers(self, release_id: Str) -> List<Offer> {
+  @offers_claiming(release_id, _ => true)
+}
+
+// The same, with only the claims that matter to the caller.
+pub fn Manifest.offers_claiming(
+  self,
+  release_id: Str,
+  matters: fn(Identifier) -> Bool,
+) -> List<Offer> {
   @packages.map(package => Offer {
     release: release_id,
     name: package.name,
     version: package.version,
     systems: @systems.map(system => Text(system)),
-    claims: Set.of(package.claims),
+    claims: Set.of(package.claims.filter(identifier => matters(identifier))),
   })
 }
 

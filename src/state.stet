@@ -18,7 +18,7 @@ pub ReleaseIndexes is store.Indexes<Text, Release> {
     if release.live_since is some(turn) {
       @live_since.add_unique(turn)
       for package in release.manifest.packages {
-        for identifier in package.claims { @live_claim.add("{identifier}") }
+        for identifier in package.claims { @live_claim.add(identifier.spelling) }
       }
     }
   }
@@ -27,6 +27,7 @@ pub ReleaseIndexes is store.Indexes<Text, Release> {
 pub type State {
   pub models: store.Table<Text, Model> = store.Table(),  // by name
   // by id
+  choice_count: Int = 0,  // of all the models
   pub readonly revision: Int = 0,  // It rises whenever the models or the live releases change.
   pub releases: store.Table<Text, Release, store.InMemory, ReleaseIndexes> = store.Table(),
 }
@@ -38,6 +39,18 @@ pub const database = saved_state.Database<State>.new()
 pub fn State.next_revision(edit self) -> Int {
   @revision += 1
   @revision
+}
+
+pub fn State.put_model(edit self, name: Str, take model: Model) {
+  @remove_model(name)
+  @choice_count += model.choice_count()
+  @models.insert(name, model)
+}
+
+pub fn State.remove_model(edit self, name: Str) {
+  if @models.get(name) is some(model) { @choice_count -= model.choice_count() }
+  @models.remove(name)
+  _ = @next_revision()
 }
 
 pub fn State.fleet(self) -> Fleet {
@@ -54,18 +67,23 @@ pub fn State.live_offers(self) -> List<Offer> {
   offers
 }
 
-// The same, but only the releases that claim one of this model's identifiers.
+// The same, but only the releases and the claims that match this model's devices.
 pub fn State.live_offers_for(self, model: Model) -> List<Offer> {
+  wanted = Set.of(model.devices.flat_map(device => device.identifiers))
   var ids = Set<Text>()
-  for identifier in Set.of(model.devices.flat_map(device => device.identifiers)) {
-    ids.extend(@releases.all_with_key(it => it.live_claim, "{identifier}").keys())
+  for identifier in wanted {
+    ids.extend(@releases.all_with_key(it => it.live_claim, identifier.spelling).keys())
   }
 
-  var found = @releases.get_all(ids.keys())
-  found.sort_by(
-    ((_, release)) => release.live_since else panic("only a live release's claims are indexed")
+  var found = ids.map(
+    id => @releases.read(id, release => {
+      turn = release.live_since else panic("only a live release's claims are indexed")
+      (turn, release.manifest.offers_claiming(id, identifier => wanted.has(identifier)))
+    }) else panic("an indexed release exists")
   )
-  found.flat_map(((id, release)) => release.manifest.offers(id))
+
+  found.sort_by(((turn, _)) => turn)
+  found.flat_map(((_, offers)) => offers)
 }
 
 pub State is saved_state.Stored {
@@ -75,11 +93,22 @@ pub State is saved_state.Stored {
   // This runs after every change, whichever route made it. If a rule is broken, nothing is saved.
   fn rules(before: State, after: State, edit tx: Tx) {
     // A new table won't compile until it's listed here.
-    State { models, releases, revision } = after
+    State { models, releases, choice_count, revision } = after
     by_engineer = access.is_engineer(tx.role)
 
     same_models = models.all_changes(before.models, (_, _, _) => false)
     tx.guard_rule("only an engineer changes a model", by_engineer or same_models)
+
+    counted = models.total_change(before.models, model => model.choice_count())
+      == i128(choice_count) - i128(before.choice_count)
+    tx.guard_rule("the count of choices adds up", counted)
+
+    // These keep the largest preview small enough to send whole.
+    tx.guard_rule(
+      "there are at most 2,000 models and 250,000 choices",
+      models.size() <= 2_000 and choice_count <= 250_000,
+      message: "There are too many models or devices.",
+    )
 
     writer = access.writer_for(tx)
     only_managed = releases.all_changes(before.releases, (_, was, now) => {

@@ -2,7 +2,9 @@
 // would notice if a rule were weakened or removed.
 import server/attachments
 import ./access { Role }
+import ./names { Name }
 import ./release { Manifest, Package }
+import ./samples { device }
 import ./versions { Version }
 
 fn is_allowed(before: State, user_id: Str, role: Role, make_edit: fn(edit State)) -> Bool {
@@ -16,10 +18,7 @@ fn empty_model() -> Model { Model { systems: ["os-11"], devices: [] } }
 
 test "only an engineer changes a model" {
   role = each(Role.all)
-  allowed = is_allowed(State {}, "ann", role, state => {
-    state.models.put("aero", empty_model())
-    _ = state.next_revision()
-  })
+  allowed = is_allowed(State {}, "ann", role, state => state.put_model("aero", empty_model()))
 
   expect allowed == (role == :engineer)
 }
@@ -95,4 +94,34 @@ test "a change to what is served has a new revision" {
   before = holding(complete_draft())
   expect not is_allowed(before, "eve", :engineer, state => state.models.put("aero", empty_model()))
   expect not is_allowed(before, "eve", :engineer, state => state.releases.put("r", live_release()))
+}
+
+// A model with 250 devices on this many systems.
+fn large_model(system_count: Int) -> Model {
+  Model {
+    systems: List.filled_by(system_count, at => Name("os-{at}")),
+    devices: List.filled_by(250, at => device(Name("d{at}"), "x")),
+  }
+}
+
+test "there are at most 2,000 models and 250,000 choices" {
+  extra = each(0, 1)
+  many = is_allowed(State {}, "eve", :engineer, state => {
+    for at in 0..2_000 + extra { state.put_model("m{at}", empty_model()) }
+  })
+
+  large = is_allowed(State {}, "eve", :engineer, state => {
+    model = large_model(10)
+    for at in 0..100 { state.put_model("m{at}", model) }
+    state.put_model("m0", large_model(10 + extra))
+  })
+
+  expect many == (extra == 0) and large == (extra == 0)
+}
+
+test "the count of choices adds up" {
+  expect not is_allowed(State {}, "eve", :engineer, state => {
+    state.models.put("aero", large_model(1))
+    _ = state.next_revision()
+  })
 }
