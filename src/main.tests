@@ -419,7 +419,7 @@ fn set_up_customer(name: Str) -> Customer {
   expect add_member(eve, name, :vendor).post("/password", passwords.finish()).status() == 200
   (vendor, spare) = (log_in(name), log_in(name))
   set = [package("{name}-amp", "1", "AMP"), package("{name}-panel", "1", "")]
-  expect vendor.put(draft(vendor, "aero", set), manifest("aero bolt", set)).status() == 200
+  expect vendor.put(draft(vendor, "aero", set), manifest("aero", set)).status() == 200
   Customer {
     people: [vendor],
     staff: [eve],
@@ -475,6 +475,7 @@ test "no sequence of requests breaks a rule" (seed: request_search.Seed) with sc
 }
 
 test "no other vendor or guest can tell that Ann has a draft" with scenarios {
+  set_time_limit(5m)
   two_worlds.run(with_server, worlds => {
     (ann, bo) = (set_up_customer("ann").people[0], set_up_customer("bo").people[0])
     _ = worlds.secretly(
@@ -482,5 +483,7 @@ test "no other vendor or guest can tell that Ann has a draft" with scenarios {
       outsiders: [bo, anonymous()],
       () => ann.post("/releases", manifest("aero", [package("secret", "9", "AMP&AERO")])),
     )
+
+    expect bo.delete("/models/aero").status() == 403
   })
 }

@@ -1,6 +1,7 @@
 import ./hardware { Model }
 import ./samples {
-  device, identifiers, live_offers, model, offer, plain_choice, SmallModel, SmallRelease,
+  device, identifiers, live_offers, manifest_of, model, offer, plain_choice, SmallModel,
+  SmallRelease,
 }
 
 fn fleet_of(models: [Model]) -> Fleet {
@@ -58,18 +59,6 @@ test "it stays within a package's limit on claims, and reports the rest as given
 
   suggestion = try suggestion_for(manifest, [], models)
   expect suggestion.manifest.packages[0].claims.size == max_claims and suggestion.gives_up.size == 1
-}
-
-fn manifest_of(upload: [Offer], take intended_models: List<Name>) -> Manifest {
-  Manifest {
-    systems: upload[0].systems.map(system => Name(system)),
-    intended_models,
-    packages: upload.map(item => Package {
-      name: Name(item.name),
-      version: item.version,
-      claims: item.claims.keys(),
-    }),
-  }
 }
 
 test "following a suggestion changes only what was intended, less what it gives up" (

@@ -51,9 +51,9 @@ fn show_preview(vendor: Vendor, request: Request, id: Str) -> Response {
   })
 }
 
-data Assessment { trial: Trial, fleet: Fleet, found: List<Takeover>, effects: Preview }
+pub data Assessment { trial: Trial, fleet: Fleet, found: List<Takeover>, effects: Preview }
 
-fn assess(state: State, id: Str, draft: Release) -> Assessment {
+pub fn assess(state: State, id: Str, draft: Release) -> Assessment {
   (trial, fleet) = (Trial(state.live_offers(), draft.manifest.offers(id)), state.fleet())
   found = takeovers.find(trial, fleet.models)
   effects = preview.build(trial, fleet, draft.manifest.intended(), found)

@@ -2,6 +2,7 @@
 import ./hardware { Device, Model }
 import ./names { Identifier, Name }
 import ./ranking { Offer }
+import ./release { Manifest, Package }
 import ./versions { Version }
 
 pub fn identifiers(words: Str) -> List<Identifier> {
@@ -85,4 +86,16 @@ pub fn plain_choice(offers: [Offer], system: Str, wanted: Device) -> Text? {
   }
 
   offers[(try scores.min()).2].name
+}
+
+pub fn manifest_of(upload: [Offer], take intended_models: List<Name>) -> Manifest {
+  Manifest {
+    systems: upload[0].systems.map(system => Name(system)),
+    intended_models,
+    packages: upload.map(item => Package {
+      name: Name(item.name),
+      version: item.version,
+      claims: item.claims.keys(),
+    }),
+  }
 }

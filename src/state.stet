@@ -36,6 +36,8 @@ pub State is store.Tables
 
 pub const database = saved_state.Database<State>.new()
 
+pub fn State.new() -> State { State {} }
+
 pub fn State.next_revision(edit self) -> Int {
   @revision += 1
   @revision
