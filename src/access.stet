@@ -48,6 +48,12 @@ pub fn release(state: State, viewer: Viewer, id: Str) -> Release {
 
 // The same, for what can't be done to a live release.
 pub fn draft(state: State, viewer: Viewer, id: Str) -> Release {
+  claim if succeeds {
+    viewer.rank >= 2 or (viewer.rank == 1 and result.vendor_id == viewer.id)
+  }
+
+  claim if succeeds { result.live_since is none }
+
   found = release(state, viewer, id)
   if found.is_live() {
     fail error.conflict("It is live. An engineer can withdraw it.", code: "live")

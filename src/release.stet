@@ -62,6 +62,8 @@ pub data Release {
 pub fn Release.is_live(self) -> Bool { @live_since is not none }
 
 pub fn Release.has_all_files(self) -> Bool {
+  claim result == every package in @manifest.packages { @files.get(package.name) is not none }
+
   @manifest.packages.all(package => @files.has(package.name))
 }
 
