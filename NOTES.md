@@ -19,3 +19,25 @@
 4. What goes live is what an engineer previewed. Nobody can swap its claims or files afterward.
 5. Following a suggestion never takes over a model that the upload wasn't meant for.
 6. A vendor can't see or change another vendor's draft, or change what any laptop downloads.
+
+## Other rules
+- Identifiers are opaque, and are compared whole, ignoring case. There are no wildcards. System
+  versions are labels, so `os-11` says nothing about `os-11.1`.
+- A version has up to four numbers, so 1.2 equals 1.2.0.0, and 1.10 is newer than 1.9.
+- A matched set comes from one vendor, and its packages share one list of systems. A package in it
+  may claim nothing, and is then served only along with the others.
+- A draft keeps a package's file while its name and version stay the same. A file can't be empty.
+- An approval goes stale when the draft or its effects change. It also does if any model or live
+  release changes while the publish request is running, and can then be sent again.
+- Only publishing is previewed. Withdrawing a release or registering a model takes effect at once,
+  so a new model gets whatever live packages match it.
+- A withdrawn release's files stop being public. If it's published again, it's last in a tie.
+- A suggestion keeps the harmless claims, and replaces the others by the most general harmless
+  identifiers of the intended devices. It drops systems only if that gives up less. It isn't sure to
+  be the best possible, and it may leave a package with no claims, so read `gives_up`.
+- An engineer can't change their own role. A demoted vendor's live releases stay live.
+- A name has 1 to 64 of `a-z 0-9 . _ -`, and an identifier 1 to 200 printable ASCII characters with
+  no spaces. A model has up to 16 systems and 256 devices, each with up to 32 identifiers. A release
+  has up to 8 packages, each with up to 1,000 claims and a file of up to 2 GiB.
+- The store takes 2,000 models, and 250,000 choices (each model's devices times its systems). A
+  vendor may have 5,000 releases and 200 GiB of files.
