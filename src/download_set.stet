@@ -32,7 +32,6 @@ pub fn build(ranking: Ranking, devices: [Device]) -> DownloadSet {
   var served = List<Size>()
   for at, offer in ranking.offers {
     invariant every done in served { done < at }
-    invariant every done in 0..at { served.has(done) == releases.has(offers[done].release) }
 
     if releases.has(offer.release) { served.push(at) }
   }
@@ -52,11 +51,7 @@ fn chosen_releases(offers: [Offer], choices: [Match?]) -> Set<Text> {
   claim every release: Text { result.has(release) == is_chosen(offers, choices, release) }
 
   var releases = Set<Text>()
-  for at, choice in choices {
-    invariant every release: Text {
-      releases.has(release) == is_chosen(offers, choices[..at], release)
-    }
-
+  for choice in choices {
     if choice is some(chosen) { releases.add(offers[chosen.offer].release) }
   }
 

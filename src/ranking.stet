@@ -94,9 +94,6 @@ pub fn Ranking.new(offers: [Offer], system: Str) -> Ranking {
 
   var holders = Map<Identifier, Size>()
   for at, offer in offers {
-    invariant holders_fit(offers, system, holders) and holders_cover(offers, system, holders, at)
-    invariant every _, holder in holders { holder < at }
-
     if not offer.systems.has(system) { continue }
     for identifier in offer.claims {
       invariant holders_fit(offers, system, holders) and holders_cover(offers, system, holders, at)

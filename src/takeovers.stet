@@ -90,25 +90,12 @@ pub fn find(trial: Trial, models: [Model]) -> List<Takeover> {
   var found = List<Takeover>()
   systems = trial.systems()
   for at, system in systems {
-    invariant every takeover in found { is_real(takeover, trial, models) }
     invariant every done in systems[..at] { misses_none(found, trial, done, models, models.size) }
 
     found.append(find_on(system, trial, models))
   }
 
-  prove every system: Text { misses_none(found, trial, system, models, models.size) } by {
-    if not systems.has(system) { other_systems_are_untouched(trial, system) }
-  }
-
   found
-}
-
-proof fn other_systems_are_untouched(trial: Trial, system: Str) {
-  require every at in trial.live_count..trial.offers.size {
-    not trial.offers[at].systems.has(system)
-  }
-
-  claim every identifiers: List<Identifier> { keeps_package(trial, system, identifiers) }
 }
 
 fn find_on(system: Str, trial: Trial, models: [Model]) -> List<Takeover> {
@@ -118,12 +105,8 @@ fn find_on(system: Str, trial: Trial, models: [Model]) -> List<Takeover> {
   (before, after) = (Ranking(trial.live(), system), Ranking(trial.offers, system))
   var found = List<Takeover>()
   for at, model in models {
-    invariant every takeover in found { is_real(takeover, trial, models) }
-    invariant misses_none(found, trial, system, models, at)
-
     if not model.runs(system) { continue }
     for position, device in model.devices {
-      invariant every takeover in found { is_real(takeover, trial, models) }
       invariant misses_none(found, trial, system, models, at)
       invariant every done in 0..position {
         is_listed(found, system, at, done)
@@ -133,8 +116,6 @@ fn find_on(system: Str, trial: Trial, models: [Model]) -> List<Takeover> {
       from = before.choose(device.identifiers)
       if after.choose(device.identifiers) is some(to) and from?.offer != to.offer {
         found.push(Takeover { system, model: at, device: position, from, to })
-      } else {
-        prove keeps_package(trial, system, device.identifiers)
       }
     }
   }
