@@ -410,6 +410,137 @@ test "a suggestion can be sent back as it is, and then spares the other model" w
   })
 }
 
+// Registers an aero whose two audio devices share an identifier, and returns an engineer.
+fn open_docked_shop() -> TestClient {
+  eve = log_in("eve")
+  docked = `{"systems":["os-11"],"devices":[{"name":"gpu","identifiers":["GPU&AERO","GPU"]},{"name":"hdmi","identifiers":["SND&HDMI","SND"]},{"name":"dock","identifiers":["SND&DOCK","SND"]}]}`
+  expect eve.put("/models/aero", docked).status() == 201
+  eve
+}
+
+fn gfx_and_snd() -> List<Text> { [package("gfx", "1", "GPU"), package("snd", "1", "SND")] }
+fn hdmi_driver(version: Str) -> List<Text> { [package("other", version, "SND&HDMI")] }
+
+fn previewed_splits(eve: TestClient, path: Str) -> Text {
+  eve.get("{path}/preview").json_at("split_sets")
+}
+
+// The `split_sets` of a preview that only splits `snd`, of the release at `path`, on this device.
+fn snd_split(path: Str, device: Str) -> Text {
+  split = json.object()
+    .put("model", "aero")
+    .put("system", "os-11")
+    .put("device", device)
+    .put("release", path.trim_prefix("/releases/"))
+    .put("package", "snd")
+  "[{split.finish()}]"
+}
+
+// Each package that aero downloads, followed by its `outranked_on`.
+fn outranked() -> Text {
+  reply = anonymous().get("/models/aero/downloads/os-11")
+  List
+    .filled_by(
+      reply.int_at("packages.size"),
+      at => reply.text_at("packages.{at}.package") + reply.json_at("packages.{at}.outranked_on"),
+    )
+    .join(" ")
+}
+
+test "an upload splits a live set though the member keeps another device" with scenarios {
+  with_server(() => {
+    eve = open_docked_shop()
+    set = draft(eve, "aero", gfx_and_snd())
+    expect publish(eve, set).status() == 200
+
+    other = draft(eve, "aero", hdmi_driver("5"))
+    expect previewed_splits(eve, other) == snd_split(set, "hdmi")
+    expect is_refused(publish(eve, other), "split_sets")
+    expect publish(eve, other, ["accept_split_sets"]).status() == 200
+    expect outranked() == `gfx[] snd["hdmi"] other[]`
+  })
+}
+
+test "a new set is split by a live package though the member wins another device" with scenarios {
+  with_server(() => {
+    eve = open_docked_shop()
+    expect publish(eve, draft(eve, "aero", hdmi_driver("5"))).status() == 200
+
+    set = draft(eve, "aero", gfx_and_snd())
+    preview = eve.get("{set}/preview")
+    changed =
+      List.filled_by(preview.int_at("changes.size"), at => preview.text_at("changes.{at}.device"))
+    expect changed == ["gpu", "dock"]
+    expect previewed_splits(eve, set) == snd_split(set, "hdmi")
+    expect is_refused(publish(eve, set), "split_sets")
+  })
+}
+
+// Publishes gfx and snd, and then a package that takes hdmi from them. Returns the set's path.
+fn publish_split_set(eve: TestClient) -> Text {
+  set = draft(eve, "aero", gfx_and_snd())
+  expect publish(eve, set).status() == 200
+  expect publish(eve, draft(eve, "aero", hdmi_driver("5")), ["accept_split_sets"]).status() == 200
+  set
+}
+
+test "a split that stands needn't be accepted again, and is still shown" with scenarios {
+  with_server(() => {
+    eve = open_docked_shop()
+    _ = publish_split_set(eve)
+
+    newer = draft(eve, "aero", hdmi_driver("6"))
+    expect previewed_splits(eve, newer) == "[]"
+    expect publish(eve, newer).status() == 200
+    expect outranked() == `gfx[] snd["hdmi"] other[]`
+  })
+}
+
+test "a member that loses a second device has one more split" with scenarios {
+  with_server(() => {
+    eve = open_docked_shop()
+    set = publish_split_set(eve)
+
+    rival = draft(eve, "aero", [package("port", "1", "SND&DOCK")])
+    expect previewed_splits(eve, rival) == snd_split(set, "dock")
+    expect publish(eve, rival, ["accept_split_sets"]).status() == 200
+    expect outranked() == `gfx[] snd["hdmi","dock"] other[] port[]`
+  })
+}
+
+test "a release of one package is never split" with scenarios {
+  with_server(() => {
+    eve = open_docked_shop()
+    expect publish(eve, draft(eve, "aero", [package("snd", "1", "SND")])).status() == 200
+
+    other = draft(eve, "aero", hdmi_driver("5"))
+    expect previewed_splits(eve, other) == "[]"
+    expect publish(eve, other).status() == 200
+    expect outranked() == "snd[] other[]"
+  })
+}
+
+test "a set isn't split by one of its own members" with scenarios {
+  with_server(() => {
+    eve = open_docked_shop()
+    set = draft(eve, "aero", gfx_and_snd() + hdmi_driver("5"))
+    expect previewed_splits(eve, set) == "[]"
+    expect publish(eve, set).status() == 200
+  })
+}
+
+test "a set that is replaced on every device isn't split" with scenarios {
+  with_server(() => {
+    eve = open_docked_shop()
+    expect publish(eve, draft(eve, "aero", gfx_and_snd())).status() == 200
+
+    all = draft(eve, "aero", [package("all", "2", "GPU SND")])
+    expect previewed_splits(eve, all) == "[]"
+    expect publish(eve, all).status() == 200
+    expect outranked() == "all[]"
+  })
+}
+
 // A vendor with a draft, and a second session of theirs that logs out.
 fn set_up_customer(name: Str) -> Customer {
   eve = log_in("eve")
