@@ -1,10 +1,11 @@
 // The routes gather their offers from the store in two ways: a preview takes every live release,
 // and a download only those that an index finds. This checks both against the spec's plain rule.
 import server/attachments
+import ./preview { SplitSet }
 import ./publishing
 import ./ranking { Offer }
 import ./release { Manifest, Release }
-import ./samples { manifest_of, plain_choice, SmallModel, SmallRelease }
+import ./samples { manifest_of, plain_choice, plain_splits, SmallModel, SmallRelease }
 
 fn release_of(take manifest: Manifest) -> Release {
   files = Map.of(manifest.packages, package => (Text(package.name), attachments.fake_file("abc")))
@@ -31,6 +32,31 @@ fn checked_choices(state: State, live: [Offer]) -> Map<(Text, Text, Text), Text?
   choices
 }
 
+// Expects the downloads to show the splits that follow from `live` and no other, and returns them.
+fn checked_splits(state: State, live: [Offer]) -> Set<SplitSet> {
+  var splits = Set<SplitSet>()
+  for (name, model) in state.models.all().to_list() {
+    for system in model.systems {
+      packages = downloads_for(state, name, system).packages
+      for offer in live {
+        shown = packages.first_where(package => package.package == offer.name)?.outranked_on else []
+        expect shown == plain_splits(live, system, model.devices, offer)
+        for device in shown {
+          splits.add(SplitSet {
+            model: name,
+            system,
+            device,
+            release: offer.release,
+            package: offer.name,
+          })
+        }
+      }
+    }
+  }
+
+  splits
+}
+
 test "each publication changes the downloads just as its preview said" (
   models: List<SmallModel>,
   uploads: List<SmallRelease>,
@@ -44,7 +70,9 @@ test "each publication changes the downloads just as its preview said" (
     var release = release_of(manifest_of(offers, []))
     state.releases.put(id, release)
     var expected = checked_choices(state, live)
-    for change in publishing.assess(state, id, release).effects.changes {
+    standing = checked_splits(state, live)
+    effects = publishing.assess(state, id, release).effects
+    for change in effects.changes {
       place = (change.model, change.system, change.device)
       expect expected.get(place) == some(change.from?.package)
         and change.from?.package != change.to.package
@@ -55,5 +83,8 @@ test "each publication changes the downloads just as its preview said" (
     state.releases.put(id, release)
     live.extend(offers)
     expect checked_choices(state, live) == expected
+
+    added = checked_splits(state, live).difference(standing)
+    expect Set.of(effects.split_sets) == added and effects.split_sets.size == added.size
   }
 }

@@ -88,6 +88,20 @@ pub fn plain_choice(offers: [Offer], system: Str, wanted: Device) -> Text? {
   offers[(try scores.min()).2].name
 }
 
+// The devices on which `member` is split off from its set, the slow way. It tells offers apart by
+// their names.
+pub fn plain_splits(offers: [Offer], system: Str, devices: [Device], member: Offer) -> List<Text> {
+  set = offers.filter(other => other.release == member.release).map(other => other.name)
+  is_downloaded =
+    devices.any(part => plain_choice(offers, system, part) is some(chosen) and set.has(chosen))
+  if set.size == 1 or not is_downloaded { return [] }
+
+  devices
+    .filter(part => part.identifiers.any(identifier => member.claims.has(identifier)))
+    .filter(part => plain_choice(offers, system, part) is some(chosen) and not set.has(chosen))
+    .map(part => Text(part.name))
+}
+
 pub fn manifest_of(upload: [Offer], take intended_models: List<Name>) -> Manifest {
   Manifest {
     systems: upload[0].systems.map(system => Name(system)),
