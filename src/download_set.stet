@@ -62,32 +62,79 @@ fn chosen_releases(offers: [Offer], choices: [Match?]) -> Set<Text> {
 // which gets a package from outside the set. The laptop then runs a pairing that nobody matched.
 pub data Split { offer: Size, device: Size }
 
-// The positions of each release's offers.
-pub type Members = Map<Text, List<Size>>
-
-pub fn members_by_release(offers: [Offer]) -> Members {
-  var members = Members()
-  for at, offer in offers { members.get_or_insert(offer.release, []).push(at) }
-  members
-}
-
-// `choices` has one for each device.
-pub fn splits(
+// `offer` is in a matched set that is downloaded, and claims one of the device's identifiers, but
+// the device gets a package from another release.
+pub spec fn is_split(
   offers: [Offer],
-  members: Members,
   devices: [Device],
   choices: [Match?],
-) -> List<Split> {
+  offer: Int,
+  device: Int,
+) -> Bool {
+  is_in_set(offers, offer)
+    and is_chosen(offers, choices, offers[offer].release)
+    and 0 <= device < devices.size
+    and (any identifier in devices[device].identifiers { offers[offer].claims.has(identifier) })
+    and device < choices.size
+    and choices[device] is some(chosen)
+    and chosen.offer < offers.size
+    and offers[chosen.offer].release != offers[offer].release
+}
+
+spec fn is_in_set(offers: [Offer], offer: Int) -> Bool {
+  0 <= offer < offers.size
+    and any at, partner in offers { at != offer and partner.release == offers[offer].release }
+}
+
+// Finds the splits among a list of offers, on any number of models.
+pub type SplitFinder {
+  pub readonly offers: [Offer],
+  members: Map<Text, List<Size>>,  // the positions of each release's offers
+}
+  claim lists_members(@offers, @members, @offers.size)
+
+// `members` has each of the first `count` offers under its release, and nothing else.
+spec fn lists_members(offers: [Offer], members: Map<Text, List<Size>>, count: Int) -> Bool {
+  (every release, listed in members {
+    every at in listed { at < offers.size and offers[at].release == release }
+  })
+    and every at, offer in offers {
+      if at < count {
+        members.get(offer.release) is some(listed) and listed.has(at)
+      }
+    }
+}
+
+pub fn SplitFinder.new(offers: [Offer]) -> SplitFinder {
+  claim identical(result.offers, offers)
+
+  var members = Map<Text, List<Size>>()
+  for at, offer in offers {
+    invariant lists_members(offers, members, at)
+
+    members.get_or_insert(offer.release, []).push(at)
+  }
+
+  SplitFinder { offers, members }
+}
+
+pub fn SplitFinder.splits(self, devices: [Device], choices: [Match?]) -> List<Split> {
+  require choices.size == devices.size
+  claim every split: Split {
+    result.has(split) == is_split(@offers, devices, choices, split.offer, split.device)
+  }
+
   in_use = Set.of(choices.filter_map(choice => choice?.offer))
   var found = List<Split>()
-  for release in chosen_releases(offers, choices) {
-    for offer in members.get(release) else panic("a chosen offer has a release") {
+  for release in chosen_releases(@offers, choices) {
+    members = @members.get(release) else panic("a chosen offer has a release")
+    for offer in members {
       if in_use.has(offer) { continue }
       for device, choice in choices {
         if choice is some(chosen)
-            and offers[chosen.offer].release != release
+            and @offers[chosen.offer].release != release
             and devices[device].identifiers.any(
-              identifier => offers[offer].claims.has(identifier)
+              identifier => @offers[offer].claims.has(identifier)
             ) {
           found.push(Split { offer, device })
         }

@@ -13,7 +13,7 @@ fn sound_set() -> List<Offer> {
 fn downloads(offers: [Offer]) -> (Text, List<Text>) {
   devices = [device("audio", "snd&x snd"), device("speaker", "amp&x amp"), device("fan", "fan")]
   set = build(Ranking(offers, "os-11"), devices)
-  found = splits(offers, members_by_release(offers), devices, set.choices)
+  found = SplitFinder(offers).splits(devices, set.choices)
   (
     set.offers.map(at => offers[at].name).join(" "),
     found.map(split => "{offers[split.offer].name} on {devices[split.device].name}"),

@@ -3,7 +3,7 @@ import error
 import json { Json }
 import server/http { Anyone, Request }
 import server/verbs { Verbs }
-import ./download_set
+import ./download_set { SplitFinder }
 import ./names { Name }
 import ./package_files { FileInfo }
 import ./preview { Choice }
@@ -39,8 +39,7 @@ fn downloads_for(state: State, name: Str, system: Str) -> Downloads {
 
   offers = state.live_offers_for(model)
   set = download_set.build(Ranking(offers, system), model.devices)
-  splits =
-    download_set.splits(offers, download_set.members_by_release(offers), model.devices, set.choices)
+  splits = SplitFinder(offers).splits(model.devices, set.choices)
 
   var devices = List<DeviceReply>()
   for at, device in model.devices {

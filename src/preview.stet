@@ -1,6 +1,6 @@
 // Puts names to what an upload would change, and picks out what an engineer should worry about.
 import json { Json }
-import ./download_set
+import ./download_set { SplitFinder }
 import ./hardware { Device, Fleet }
 import ./names { Identifier }
 import ./ranking { Match, Offer, Ranking }
@@ -70,7 +70,7 @@ pub fn describe(takeover: Takeover, trial: Trial, fleet: Fleet, intended: Set<Te
 // The splits that the upload would cause, in its own set or in a live one. They depend only on a
 // model's choices, so only a model with a takeover can get one.
 fn new_splits(trial: Trial, fleet: Fleet, found: [Takeover]) -> List<SplitSet> {
-  members = download_set.members_by_release(trial.offers)
+  finder = SplitFinder(trial.offers)
   var splits = List<SplitSet>()
   for system in trial.systems() {
     (before, after) = (Ranking(trial.live(), system), Ranking(trial.offers, system))
@@ -80,9 +80,8 @@ fn new_splits(trial: Trial, fleet: Fleet, found: [Takeover]) -> List<SplitSet> {
       none
     })) {
       devices = fleet.models[model].devices
-      known =
-        Set.of(download_set.splits(trial.offers, members, devices, before.choose_each(devices)))
-      for split in download_set.splits(trial.offers, members, devices, after.choose_each(devices)) {
+      known = Set.of(finder.splits(devices, before.choose_each(devices)))
+      for split in finder.splits(devices, after.choose_each(devices)) {
         if known.has(split) { continue }
         offer = trial.offers[split.offer]
         splits.push(SplitSet {
