@@ -19,8 +19,14 @@
 4. What goes live is what an engineer previewed. Nobody can swap its claims or files afterward.
 5. Following a suggestion never takes over a model that the upload wasn't meant for.
 6. A vendor can't see or change another vendor's draft, or change what any laptop downloads.
+7. No upload adds a split unless its preview listed that split and an engineer accepted it.
+8. The downloads show every split that stands, and no other.
 
 ## Other rules
+- On a model and system, a matched set is *split* wherever the set is downloaded, one of its members
+  claims one of a device's identifiers, and that device gets a package from another release. Each
+  such member and device is one split, whatever the model's other devices get. A release of one
+  package is no matched set, and is never split.
 - Identifiers are opaque, and are compared whole, ignoring case. There are no wildcards. System
   versions are labels, so `os-11` says nothing about `os-11.1`.
 - A version has up to four numbers, so 1.2 equals 1.2.0.0, and 1.10 is newer than 1.9.
@@ -30,7 +36,8 @@
 - An approval goes stale when the draft or its effects change. It also does if any model or live
   release changes while the publish request is running, and can then be sent again.
 - Only publishing is previewed. Withdrawing a release or registering a model takes effect at once,
-  so a new model gets whatever live packages match it.
+  so a new model gets whatever live packages match it. Either can split a set without anyone
+  accepting that, and the downloads then show it.
 - A withdrawn release's files stop being public. If it's published again, it's last in a tie.
 - A suggestion keeps the harmless claims, and replaces the others by the most general harmless
   identifiers of the intended devices. It drops systems only if that gives up less. It isn't sure to

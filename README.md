@@ -73,13 +73,15 @@ on their own releases, and an engineer on all of them.
 A preview has:
 - `changes`: each model, system and device whose package would change, `from` what and `to` what.
 - `unintended_models`, and `unchanged_intended_models`, which also shows up a misspelled name.
-- `split_sets`: where a matched set would be downloaded while one member's device gets a package
-  from outside it. NOTES.md explains why.
+- `split_sets`: the splits that it would add, in its own set or a live one. A split is a member of a
+  downloaded set, and a device that it claims but that gets a package from another release.
 - `suggestion`: a narrower `manifest`, and the intended changes that it `gives_up`. It's null if
   every change is intended.
 - `draft`, and a `fingerprint` of it and its effects.
 
 Publishing gets 409 with `missing_file`, `stale_preview`, `unintended_changes` or `split_sets`.
+
+In the downloads, each package's `outranked_on` lists the devices on which it is split from its set.
 
 ## What's proved, and what's tested
 **Proved,** for any list of packages and models:
@@ -87,9 +89,11 @@ Publishing gets 409 with `missing_file`, `stale_preview`, `unintended_changes` o
   It gets nothing only if nothing matches.
 - A download set has the chosen packages and the rest of their matched sets, and nothing else.
 - The search behind the preview finds every device whose package would change, and no other.
+- The search for splits finds every split that a model's choices make, and no other.
 
-Loading those lists from the store, and turning the answers into JSON, are only tested. That
-includes comparing them with a slow, plain version on generated catalogs.
+Loading those lists from the store, picking out the splits that an upload adds, listing each just
+once, and turning the answers into JSON are only tested. That includes comparing them with a slow,
+plain version on generated catalogs.
 
 It's also proved that the lookups of a draft give it only to its vendor or an engineer, and that the
 check before publishing passes just when the files are there, the preview is current, its
@@ -100,7 +104,7 @@ show, and what goes into the fingerprint are only tested.
 would take over an unintended model. Each write is checked against the rules in src/state.stet, such
 as that only an engineer publishes and that a live release can't be edited.
 
-**Only tested:** how much a suggestion keeps, finding split sets, reading versions and identifiers,
+**Only tested:** how much a suggestion keeps, reading versions and identifiers,
 simultaneous requests, and recovery from crashes and disk faults. test/large_fleet.py previews
 250,000 changes on the built server, which takes about a second. With every name and identifier at
 its longest (slow/largest.sh), that takes 12 seconds, and the server needs 6 GB.

@@ -34,7 +34,21 @@ test "a set that loses one member's device stays whole, and is reported as split
     == ("codec amp panel loud", ["amp on speaker"])
 }
 
-test "a member that loses to its own set, or is in use elsewhere, isn't split" {
+test "each member is split once on a device that it loses, whatever else it wins" {
+  wide = offer("wide", 2, "snd amp&x amp", release: "sound")
+  expect downloads(sound_set() + [wide, offer("loud", 3, "amp&x")]).1
+    == ["amp on speaker", "wide on speaker"]
+}
+
+test "two sets can split each other" {
+  rivals = [
+    offer("loud", 1, "amp&x snd", release: "rival"),
+    offer("mixer", 1, "", release: "rival"),
+  ]
+  expect downloads(sound_set() + rivals).1 == ["amp on speaker", "loud on audio"]
+}
+
+test "a package that loses to its own set, or has no set, isn't split" {
   expect downloads(sound_set() + [offer("loud", 1, "amp&x", release: "sound")]).1.is_empty()
   expect downloads([offer("both", 1, "snd amp"), offer("loud", 1, "amp&x")]).1.is_empty()
 }
