@@ -1,15 +1,7 @@
 # Notes
 
 ## Open questions about the spec
-- **What if another package outranks one member of a matched set?** Dropping the set would let a
-  more general package beat a more specific one, which the spec says never happens. So the set is
-  still downloaded whole if any member is chosen, and the outranked member's device keeps its
-  better match. That is reported as a *split set*, and an engineer has to accept it to publish. If
-  such a pairing must never ship, the specificity rule needs an exception.
-- **What does "newer" mean between vendors?** Here it is the higher version number, whoever
-  uploaded it and whenever.
-- **Who says what was intended?** The vendor names the intended models in the upload. A change on
-  any other model is unintended, even on a device that had no driver.
+None.
 
 ## Rules that must always hold
 1. A device never gets a more general package when a more specific one is live, however new the
@@ -27,6 +19,11 @@
   claims one of a device's identifiers, and that device gets a package from another release. Each
   such member and device is one split, whatever the model's other devices get. A release of one
   package is no matched set, and is never split.
+- An outranked set is still downloaded whole if any member is chosen, and the device keeps its
+  better match.
+- Newer means the higher version, across vendors too, whenever it was uploaded.
+- The vendor names the intended models in the upload. A change on any other model is unintended,
+  even on a device that had no driver.
 - Identifiers are opaque, and are compared whole, ignoring case. There are no wildcards. System
   versions are labels, so `os-11` says nothing about `os-11.1`.
 - A version has up to four numbers, so 1.2 equals 1.2.0.0, and 1.10 is newer than 1.9.
