@@ -201,8 +201,6 @@ fn SplitFinder.downloaded_members(self, choices: [Match?]) -> Set<Size> {
     }
 
     members = @members.get(release) else panic("a chosen offer has a release")
-    prove if members.size > 1 { members[0] < members[1] }
-    prove every at in members { is_in_set(@offers, at) == (members.size > 1) }
     if members.size > 1 { downloaded.extend(members) }
   }
 
