@@ -106,5 +106,6 @@ as that only an engineer publishes and that a live release can't be edited.
 
 **Only tested:** how much a suggestion keeps, reading versions and identifiers,
 simultaneous requests, and recovery from crashes and disk faults. test/large_fleet.py previews
-250,000 changes on the built server, which takes about a second. With every name and identifier at
-its longest (slow/largest.sh), that takes 12 seconds, and the server needs 6 GB.
+250,000 changes and nearly as many splits on the built server, which takes a second or two. With
+every name and identifier at its longest (slow/largest.sh), a preview takes up to 15 seconds, and
+the server needs 6 GB.

@@ -164,6 +164,10 @@ pub fn SplitFinder.splits(self, devices: [Device], choices: [Match?]) -> List<Sp
     }
 
     chosen = choice else continue
+    winner = @offers[chosen.offer].release
+
+    // With no other set to outrank, skip looking up the identifiers.
+    if downloaded.all(offer => @offers[offer].release == winner) { continue }
     claiming = @claiming(devices[device], downloaded)
     for offer in claiming {
       invariant every split: Split {
@@ -172,9 +176,7 @@ pub fn SplitFinder.splits(self, devices: [Device], choices: [Match?]) -> List<Sp
             and is_split(@offers, devices, choices, split.offer, split.device))
       }
 
-      if @offers[offer].release != @offers[chosen.offer].release {
-        found.push(Split { offer, device })
-      }
+      if @offers[offer].release != winner { found.push(Split { offer, device }) }
     }
   }
 

@@ -73,6 +73,10 @@ def draft_set(version, intended):
         packages.append(
             {"name": name(f"p{member}"), "version": str(version), "claims": list(map(identifier, claims))}
         )
+    return draft(packages, intended)
+
+
+def draft(packages, intended):
     manifest = {"systems": systems, "intended_models": intended, "packages": packages}
     path = "/releases/" + call("POST", "/releases", manifest)["id"]
     for package in packages:
@@ -80,9 +84,9 @@ def draft_set(version, intended):
     return path
 
 
-def publish(path):
+def publish(path, **accepted):
     preview = call("GET", f"{path}/preview")
-    call("POST", f"{path}/publish", {"fingerprint": preview["fingerprint"]})
+    call("POST", f"{path}/publish", {"fingerprint": preview["fingerprint"]} | accepted)
     return preview
 
 
@@ -136,8 +140,16 @@ try:
     assert downloads("m0") == downloads("m1")
 
     # The largest publication: one that is meant for every model.
-    everywhere = draft_set(1001, [name(f"m{model}") for model in range(MODELS)])
+    every_model = [name(f"m{model}") for model in range(MODELS)]
+    everywhere = draft_set(1001, every_model)
     assert len(publish(everywhere)["changes"]) == MODELS * DEVICES * SYSTEMS
+
+    # A rival splits that set on every device but the first, which p0 keeps.
+    claims = [identifier(f"DEV_{device}") for device in range(1, DEVICES)]
+    rival = draft([{"name": name("rival"), "version": "1002", "claims": claims}], every_model)
+    splits = publish(rival, accept_split_sets=True)["split_sets"]
+    assert len(splits) == MODELS * (DEVICES - 1) * SYSTEMS
+    assert downloads("m0")[0]["outranked_on"] == [name(f"d{n}") for n in range(8, DEVICES, 8)]
 
     server.terminate()
     assert server.wait(60) == 0
