@@ -410,10 +410,12 @@ test "a suggestion can be sent back as it is, and then spares the other model" w
   })
 }
 
-// Registers an aero whose two audio devices share an identifier, and returns an engineer.
+// An aero whose two audio devices share an identifier.
+const docked = `{"systems":["os-11"],"devices":[{"name":"gpu","identifiers":["GPU&AERO","GPU"]},{"name":"hdmi","identifiers":["SND&HDMI","SND"]},{"name":"dock","identifiers":["SND&DOCK","SND"]}]}`
+
+// Registers that aero, and returns an engineer.
 fn open_docked_shop() -> TestClient {
   eve = log_in("eve")
-  docked = `{"systems":["os-11"],"devices":[{"name":"gpu","identifiers":["GPU&AERO","GPU"]},{"name":"hdmi","identifiers":["SND&HDMI","SND"]},{"name":"dock","identifiers":["SND&DOCK","SND"]}]}`
   expect eve.put("/models/aero", docked).status() == 201
   eve
 }
@@ -473,6 +475,33 @@ test "a new set is split by a live package though the member wins another device
     expect changed == ["gpu", "dock"]
     expect previewed_splits(eve, set) == snd_split(set, "hdmi")
     expect is_refused(publish(eve, set), "split_sets")
+  })
+}
+
+test "an approval goes stale when its splits change, though its changes don't" with scenarios {
+  dp = `{"name":"dp","identifiers":["SND&DP","SND"]}`
+  (rewired, split_count) = each(
+    (docked.replace("]}]}", "]},{dp}]}"), 2),
+    (docked.replace(`{"name":"hdmi","identifiers":["SND&HDMI","SND"]}`, dp), 1),
+  )
+
+  with_server(() => {
+    eve = open_docked_shop()
+    other = draft(eve, "aero", [package("other", "5", "SND&HDMI SND&DP")])
+    expect publish(eve, other).status() == 200
+
+    set = draft(eve, "aero", gfx_and_snd())
+    seen = eve.get("{set}/preview")
+    body = approval(eve, set, ["accept_split_sets"])
+    expect eve.put("/models/aero", rewired).status() == 200
+
+    now = eve.get("{set}/preview")
+    expect now.json_at("changes") == seen.json_at("changes")
+    expect now.int_at("split_sets.size") == split_count
+    expect now.text_at("split_sets.{split_count - 1}.device") == "dp"
+    expect is_refused(eve.post("{set}/publish", body), "stale_preview")
+    expect served("aero") == "other"
+    expect publish(eve, set, ["accept_split_sets"]).status() == 200
   })
 }
 
