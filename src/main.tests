@@ -579,7 +579,11 @@ fn set_up_customer(name: Str) -> Customer {
   expect add_member(eve, name, :vendor).post("/password", passwords.finish()).status() == 200
   (vendor, spare) = (log_in(name), log_in(name))
   set = [package("{name}-amp", "1", "AMP"), package("{name}-panel", "1", "")]
-  expect vendor.put(draft(vendor, "aero", set), manifest("aero", set)).status() == 200
+  _ = draft(vendor, "aero", set)
+
+  // This one has no files, so it stays a draft when the test has the staff publish what they can.
+  unfinished = "/releases/{vendor.post("/releases", manifest("aero", set)).text_at("id")}"
+  expect vendor.put(unfinished, manifest("aero", set[..1])).status() == 200
   Customer {
     people: [vendor],
     staff: [eve],
@@ -638,12 +642,15 @@ test "no other vendor or guest can tell that Ann has a draft" with scenarios {
   set_time_limit(5m)
   two_worlds.run(with_server, worlds => {
     (ann, bo) = (set_up_customer("ann").people[0], set_up_customer("bo").people[0])
-    _ = worlds.secretly(
+    secret = worlds.secretly(
       owner: ann,
       outsiders: [bo, anonymous()],
-      () => ann.post("/releases", manifest("aero", [package("secret", "9", "AMP&AERO")])),
+      () => ann.get(draft(ann, "aero", [package("secret", "9", "AMP&AERO")])),
     )
 
     expect bo.delete("/models/aero").status() == 403
+    withdraw = "/releases/{secret.text_at("id")}/withdraw"
+    expect bo.post(withdraw, "").status() == 403
+    expect anonymous().post(withdraw, "").status() == 401
   })
 }
