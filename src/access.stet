@@ -18,7 +18,18 @@ pub table Role | rank: Int {
 pub type Vendor = verbs.HasRole<Text, 1>
 pub type Engineer = http.Staff<Text>
 
-pub fn is_engineer(rank: Int) -> Bool { rank >= Role.engineer.rank }
+pub fn is_engineer(rank: Int) -> Bool {
+  // The rules and the routes both call this, so only this claim would notice a mistake in it.
+  claim result == (rank >= 2)
+
+  rank >= Role.engineer.rank
+}
+
+// A route's first parameter has already turned others away, but the proofs of `State.rules` only
+// know what a change tests for itself.
+pub fn check_role(tx: Tx, least: Role) {
+  if tx.role < least.rank { fail error.forbidden() }
+}
 
 // Who is asking. The fields are private, so that handlers can't test them.
 pub check Viewer { id: Text, rank: Int }
@@ -32,6 +43,8 @@ pub fn writer_for(tx: Tx) -> Viewer { Viewer { id: tx.user_id, rank: tx.role } }
 
 // A vendor works on their own releases, and an engineer on all of them.
 pub fn Viewer.manages(self, release: Release) -> Bool {
+  claim result == (@rank >= 2 or (@rank == 1 and release.vendor_id == @id))
+
   is_engineer(@rank) or (@rank >= Role.vendor.rank and release.vendor_id == @id)
 }
 

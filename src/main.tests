@@ -137,6 +137,23 @@ test "a draft is for its vendor and the engineers" with scenarios {
   })
 }
 
+test "a vendor who is demoted while they upload gets a draft or a refusal" with scenarios {
+  with_server(() => {
+    eve = log_in("eve")
+    ann = add_member(eve, "ann", :vendor)
+    statuses = simulate(only: [], () => tasks.map_index(2, i => {
+      if i == 0 {
+        set_role(eve, "ann", :pending).status()
+      } else {
+        ann.post("/releases", manifest("aero", [package("codec", "1", "SND")])).status()
+      }
+    }))
+
+    drafts = eve.get("/releases").int_at("items.size")
+    expect (statuses, drafts) == ([204, 201], 1) or (statuses, drafts) == ([204, 403], 0)
+  })
+}
+
 test "a manifest that is ambiguous or incomplete is refused" with scenarios {
   with_server(() => {
     eve = log_in("eve")

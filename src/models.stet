@@ -34,7 +34,8 @@ fn list(_: Vendor, request: Request, wanted: paging.Wanted) -> paging.Page<Model
 fn show(_: Vendor, model: Name) -> Model { error.found(database.state().models.get(model)) }
 
 fn register(caller: Engineer, request: Request, model: Name, hardware: Model) -> Response {
-  database.write(request, caller, (state, _) => {
+  database.write(request, caller, (state, tx) => {
+    access.check_role(tx, :engineer)
     status: u16 = if state.models.has(model) { 200 } else { 201 }
     state.put_model(model, hardware)
     http.json_of(status, hardware)
@@ -42,7 +43,8 @@ fn register(caller: Engineer, request: Request, model: Name, hardware: Model) ->
 }
 
 fn remove(caller: Engineer, request: Request, model: Name) -> Response {
-  database.write(request, caller, (state, _) => {
+  database.write(request, caller, (state, tx) => {
+    access.check_role(tx, :engineer)
     if not state.models.has(model) { fail error.not_found() }
     state.remove_model(model)
     http.empty(204)

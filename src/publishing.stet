@@ -100,6 +100,7 @@ fn review_of(state: State, id: Str) -> Review? {
 fn publish(caller: Engineer, request: Request, id: Str, approval: Approval) -> Response {
   review = database.read(request, state => review_of(state, id))
   database.write(request, caller, (state, tx) => {
+    access.check_role(tx, :engineer)
     var draft = access.draft(state, access.writer_for(tx), id)
     check_approval(approval, review, draft, state.revision)
     draft.live_since = state.next_revision()
@@ -145,6 +146,7 @@ fn check_approval(approval: Approval, review: Review?, draft: Release, revision:
 // The release becomes a draft again, and its devices go back to their next best packages.
 fn withdraw(caller: Engineer, request: Request, id: Str) -> Response {
   database.write(request, caller, (state, tx) => {
+    access.check_role(tx, :engineer)
     var release = access.release(state, access.writer_for(tx), id)
     if not release.is_live() { fail error.conflict("It isn't live.", code: "not_live") }
     tx.allow_when_full()

@@ -78,8 +78,9 @@ fn show(vendor: Vendor, request: Request, id: Str) -> ReleaseReply {
 
 fn create(vendor: Vendor, request: Request, manifest: Manifest) -> Response {
   database.write(request, vendor.caller, (state, tx) => {
+    access.check_role(tx, :vendor)
     member = tx.members.get(tx.user_id) else panic("a signed-in caller is a member")
-    release = Release { vendor_id: member.id, vendor_name: member.name, manifest }
+    release = Release { vendor_id: tx.user_id, vendor_name: member.name, manifest }
     id = tx.new_id()
     state.releases.insert(id, release)
     Created(reply(id, release)).respond()

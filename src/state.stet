@@ -93,17 +93,20 @@ pub State is saved_state.Stored {
   keeps_files = true
 
   // This runs after every change, whichever route made it. If a rule is broken, nothing is saved.
+  // All but the two quotas are also proved for every route.
   fn rules(before: State, after: State, edit tx: Tx) {
     // A new table won't compile until it's listed here.
     State { models, releases, choice_count, revision } = after
     by_engineer = access.is_engineer(tx.role)
 
     same_models = models.all_changes(before.models, (_, _, _) => false)
-    tx.guard_rule("only an engineer changes a model", by_engineer or same_models)
+    kept_models = tx.keeps_rule("only an engineer changes a model", by_engineer or same_models)
+    proved require kept_models
 
     counted = models.total_change(before.models, model => model.choice_count())
       == i128(choice_count) - i128(before.choice_count)
-    tx.guard_rule("the count of choices adds up", counted)
+    kept_counted = tx.keeps_rule("the count of choices adds up", counted)
+    proved require kept_counted
 
     // These keep the largest preview small enough to send whole.
     tx.guard_rule(
@@ -118,15 +121,18 @@ pub State is saved_state.Stored {
         and (now.map(release => writer.manages(release)) else true)
     })
 
-    tx.guard_rule("a vendor changes only their own releases", only_managed)
+    kept_only_managed = tx.keeps_rule("a vendor changes only their own releases", only_managed)
+    proved require kept_only_managed
 
     same_live =
       releases.all_changes(before.releases, (_, was, now) => was?.live_since == now?.live_since)
-    tx.guard_rule("only an engineer publishes or withdraws", by_engineer or same_live)
-    tx.guard_rule(
+    kept_live = tx.keeps_rule("only an engineer publishes or withdraws", by_engineer or same_live)
+    proved require kept_live
+    kept_revision = tx.keeps_rule(
       "a change to what is served has a new revision",
       revision > before.revision or (same_models and same_live),
     )
+    proved require kept_revision
 
     only_status = releases.all_changes(before.releases, (_, was, now) => match (was, now) {
       (some(earlier), some(later)) => not (earlier.is_live() or later.is_live())
@@ -135,14 +141,16 @@ pub State is saved_state.Stored {
       (none, none) => true
     })
 
-    tx.guard_rule("only a draft is added, edited or removed", only_status)
+    kept_only_status = tx.keeps_rule("only a draft is added, edited or removed", only_status)
+    proved require kept_only_status
 
     complete = releases.all_new_values(
       before.releases,
       release => release.is_live() and not release.has_all_files(),
       lacks_file => not lacks_file,
     )
-    tx.guard_rule("a live release has all of its files", complete)
+    kept_complete = tx.keeps_rule("a live release has all of its files", complete)
+    proved require kept_complete
 
     within_quota = releases.all_new_values(
       before.releases,
