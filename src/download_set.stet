@@ -154,6 +154,8 @@ pub fn SplitFinder.splits(self, devices: [Device], choices: [Match?]) -> List<Sp
     result.has(split) == is_split(@offers, devices, choices, split.offer, split.device)
   }
 
+  claim result.all_distinct(split => split)
+
   downloaded = @downloaded_members(choices)
   var found = List<Split>()
   for device, choice in choices {
@@ -162,6 +164,8 @@ pub fn SplitFinder.splits(self, devices: [Device], choices: [Match?]) -> List<Sp
         == (split.device < device
           and is_split(@offers, devices, choices, split.offer, split.device))
     }
+
+    invariant found.all_distinct(split => split)
 
     chosen = choice else continue
     winner = @offers[chosen.offer].release
@@ -175,6 +179,8 @@ pub fn SplitFinder.splits(self, devices: [Device], choices: [Match?]) -> List<Sp
           == ((split.device < device or (split.device == device and not _rest.has(split.offer)))
             and is_split(@offers, devices, choices, split.offer, split.device))
       }
+
+      invariant found.all_distinct(split => split)
 
       if @offers[offer].release != winner { found.push(Split { offer, device }) }
     }

@@ -24,6 +24,8 @@ pub fn Trial.systems(self) -> List<Text> {
     every system in @offers[at].systems { result.has(system) }
   }
 
+  claim result.all_distinct(system => system)
+
   var systems = List<Text>()
   for at in @live_count..@offers.size {
     for system in @offers[at].systems { systems.push_unique(system) }
@@ -83,14 +85,22 @@ spec fn misses_none(
   }
 }
 
+// No device is listed twice for one system.
+spec fn lists_each_once(takeovers: [Takeover]) -> Bool {
+  takeovers.all_distinct(takeover => (takeover.system, takeover.model, takeover.device))
+}
+
 pub fn find(trial: Trial, models: [Model]) -> List<Takeover> {
   claim every takeover in result { is_real(takeover, trial, models) }
   claim every system: Text { misses_none(result, trial, system, models, models.size) }
+  claim lists_each_once(result)
 
   var found = List<Takeover>()
   systems = trial.systems()
   for at, system in systems {
     invariant every done in systems[..at] { misses_none(found, trial, done, models, models.size) }
+    invariant lists_each_once(found)
+    invariant every takeover in found { systems[..at].has(takeover.system) }
 
     found.append(find_on(system, trial, models))
   }
@@ -101,12 +111,20 @@ pub fn find(trial: Trial, models: [Model]) -> List<Takeover> {
 fn find_on(system: Str, trial: Trial, models: [Model]) -> List<Takeover> {
   claim every takeover in result { is_real(takeover, trial, models) }
   claim misses_none(result, trial, system, models, models.size)
+  claim lists_each_once(result) and every takeover in result { takeover.system == system }
 
   (before, after) = (Ranking(trial.live(), system), Ranking(trial.offers, system))
   var found = List<Takeover>()
   for at, model in models {
+    invariant lists_each_once(found) and every done in found { done.model < at }
+
     if not model.runs(system) { continue }
     for position, device in model.devices {
+      invariant lists_each_once(found)
+      invariant every done in found {
+        done.model < at or (done.model == at and done.device < position)
+      }
+
       invariant misses_none(found, trial, system, models, at)
       invariant every done in 0..position {
         is_listed(found, system, at, done)
