@@ -29,4 +29,8 @@ pub Identifier is FromText {
   }
 }
 
-pub fn are_distinct<T: Key + Copy>(items: [T]) -> Bool { Set.of(items).size == items.size }
+pub fn are_distinct<T: Key + Copy>(items: [T]) -> Bool {
+  claim result == items.all_distinct(item => item)
+
+  Set.of(items).size == items.size
+}

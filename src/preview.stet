@@ -10,7 +10,17 @@ import ./versions { Version }
 // A device's package, and the identifier that it matched.
 pub data Choice is Json { release: Text, package: Text, version: Version, matched: Identifier }
 
+pub spec fn Choice.names(self, offers: [Offer], device: Device, chosen: Match) -> Bool {
+  offers.get(chosen.offer) is some(offer)
+    and @release == offer.release
+    and @package == offer.name
+    and @version == offer.version
+    and device.identifiers.get(chosen.rank) == some(@matched)
+}
+
 pub fn Choice.new(offers: [Offer], device: Device, chosen: Match) -> Choice {
+  claim result.names(offers, device, chosen)
+
   offer = offers[chosen.offer]
   Choice {
     release: offer.release,
@@ -31,6 +41,20 @@ pub data Change {
 
 pub Change is Json { writes_null = true }
 
+spec fn Change.names(self, takeover: Takeover, trial: Trial, fleet: Fleet) -> Bool {
+  fleet.names.get(takeover.model) == some(@model)
+    and @system == takeover.system
+    and fleet.models.get(takeover.model) is some(model)
+    and model.devices.get(takeover.device) is some(device)
+    and @device == device.name
+    and @to.names(trial.offers, device, takeover.to)
+    and match (@from, takeover.from) {
+      (some(choice), some(chosen)) => choice.names(trial.offers, device, chosen)
+      (none, none) => true
+      else => false
+    }
+}
+
 // `package` would be downloaded with its matched set, but `device` would get another in its place.
 pub data SplitSet is Json { model: Text, system: Text, device: Text, release: Text, package: Text }
 
@@ -41,20 +65,103 @@ pub data Preview is Json {
   changes: List<Change>,
 }
 
-// `found` is the takeovers of `trial`.
+// There is one change for each takeover, and no other.
+pub spec fn lists_changes(
+  changes: [Change],
+  trial: Trial,
+  fleet: Fleet,
+  found: [Takeover],
+) -> Bool {
+  changes.all_distinct(change => (change.model, change.system, change.device))
+    and (every takeover in found {
+      any change in changes { change.names(takeover, trial, fleet) }
+    })
+    and every change in changes {
+      any takeover in found { change.names(takeover, trial, fleet) }
+    }
+}
+
+// Its warnings about models, and each change's `intended`, follow from its changes.
+pub spec fn Preview.flags_models(self, intended: Set<Text>) -> Bool {
+  (every change in @changes { change.intended == intended.has(change.model) })
+    and every model: Text {
+      is_changed = any change in @changes { change.model == model }
+      @unintended_models.has(model) == (is_changed and not intended.has(model))
+        and @unchanged_intended_models.has(model) == (intended.has(model) and not is_changed)
+    }
+}
+
 pub fn build(trial: Trial, fleet: Fleet, intended: Set<Text>, found: [Takeover]) -> Preview {
+  proved require takeovers.are_exact(found, trial, fleet.models)
+  proved require fleet.names.all_distinct(name => name)
+  claim lists_changes(result.changes, trial, fleet, found)
+  claim result.flags_models(intended)
+
   changed = Set.of(found.map(takeover => fleet.names[takeover.model]))
+  changes = describe_all(found, trial, fleet, intended)
+  prove every change in changes { changed.has(change.model) }
+  prove every model in changed {
+    any change in changes { change.model == model }
+  }
+
+  prove every model: Text {
+    changed.has(model) == any change in changes { change.model == model }
+  }
+
   Preview {
-    unintended_models: changed.difference(intended).keys(),
-    unchanged_intended_models: intended.difference(changed).keys(),
+    unintended_models: names_outside(changed, intended),
+    unchanged_intended_models: names_outside(intended, changed),
     split_sets: new_splits(trial, fleet, found),
-    changes: found
-      .sorted_by(takeover => takeover.model)
-      .map(takeover => describe(takeover, trial, fleet, intended)),
+    changes,
+  }
+}
+
+fn names_outside(names: Set<Text>, others: Set<Text>) -> List<Text> {
+  claim every name: Text {
+    result.has(name) == (names.has(name) and not others.has(name))
+  }
+
+  names.difference(others).keys()
+}
+
+fn describe_all(
+  found: [Takeover],
+  trial: Trial,
+  fleet: Fleet,
+  intended: Set<Text>,
+) -> List<Change> {
+  proved require takeovers.lists_each_once(found) and fleet.names.all_distinct(name => name)
+  claim lists_changes(result, trial, fleet, found)
+  claim every change in result { change.intended == intended.has(change.model) }
+
+  by_model = found.sorted_by(takeover => takeover.model)
+  prove takeovers.lists_each_once(by_model)
+  changes = by_model.map(takeover => describe(takeover, trial, fleet, intended))
+  prove every at, change in changes { change.names(by_model[at], trial, fleet) }
+  changes
+}
+
+proof fn names_are_unique(
+  a: Change,
+  b: Change,
+  x: Takeover,
+  y: Takeover,
+  trial: Trial,
+  fleet: Fleet,
+) {
+  about a.names(x, trial, fleet), b.names(y, trial, fleet)
+  claim if fleet.names.all_distinct(name => name)
+      and a.names(x, trial, fleet)
+      and b.names(y, trial, fleet)
+      and a.model == b.model
+      and a.device == b.device {
+    x.model == y.model and x.device == y.device
   }
 }
 
 pub fn describe(takeover: Takeover, trial: Trial, fleet: Fleet, intended: Set<Text>) -> Change {
+  claim result.names(takeover, trial, fleet) and result.intended == intended.has(result.model)
+
   model = fleet.names[takeover.model]
   device = fleet.models[takeover.model].devices[takeover.device]
   Change {

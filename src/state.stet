@@ -55,8 +55,24 @@ pub fn State.remove_model(edit self, name: Str) {
   _ = @next_revision()
 }
 
+// `fleet` has each stored model once, under its name, and no other.
+pub spec fn State.has_fleet(self, fleet: Fleet) -> Bool {
+  fleet.names.all_distinct(name => name)
+    and (every at, name in fleet.names { identical(@models.row(name), some(fleet.models[at])) })
+    and every name: Text { @models.row(name) is none or fleet.names.has(name) }
+}
+
 pub fn State.fleet(self) -> Fleet {
-  Fleet { names: @models.all().keys(), models: @models.all().values() }
+  claim @has_fleet(result)
+
+  (names, models) = (@models.all().keys(), @models.all().values())
+  spec rows = @models.entries()
+  prove names.size == rows.size and models.size == rows.size
+  prove every at, row in rows { names[at] == row.0 and identical(models[at], row.1) }
+  prove names.all_distinct(name => name)
+  prove every at, name in names { identical(@models.row(name), some(models[at])) }
+  prove every name: Text { @models.row(name) is none or names.has(name) }
+  Fleet { names, models }
 }
 
 // In the order that they went live.

@@ -40,7 +40,7 @@ pub data Takeover { system: Text, model: Size, device: Size, from: Match?, to: M
 pub fn Takeover.place(self) -> (Text, Int, Int) { (@system, @model, @device) }
 
 // The device exists, `from` and `to` are its choices before and after, and they differ.
-spec fn is_real(takeover: Takeover, trial: Trial, models: [Model]) -> Bool {
+pub spec fn is_real(takeover: Takeover, trial: Trial, models: [Model]) -> Bool {
   Takeover { system, model, device, from, to } = takeover
   model < models.size
     and device < models[model].devices.size
@@ -86,14 +86,19 @@ spec fn misses_none(
 }
 
 // No device is listed twice for one system.
-spec fn lists_each_once(takeovers: [Takeover]) -> Bool {
+pub spec fn lists_each_once(takeovers: [Takeover]) -> Bool {
   takeovers.all_distinct(takeover => (takeover.system, takeover.model, takeover.device))
 }
 
+// It has every device whose package would change, once for each system, and no other.
+pub spec fn are_exact(takeovers: [Takeover], trial: Trial, models: [Model]) -> Bool {
+  (every takeover in takeovers { is_real(takeover, trial, models) })
+    and (every system: Text { misses_none(takeovers, trial, system, models, models.size) })
+    and lists_each_once(takeovers)
+}
+
 pub fn find(trial: Trial, models: [Model]) -> List<Takeover> {
-  claim every takeover in result { is_real(takeover, trial, models) }
-  claim every system: Text { misses_none(result, trial, system, models, models.size) }
-  claim lists_each_once(result)
+  claim are_exact(result, trial, models)
 
   var found = List<Takeover>()
   systems = trial.systems()
