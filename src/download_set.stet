@@ -40,7 +40,7 @@ pub fn build(ranking: Ranking, devices: [Device]) -> DownloadSet {
   DownloadSet { choices, offers: served }
 }
 
-spec fn is_chosen(offers: [Offer], choices: [Match?], release: Str) -> Bool {
+pub spec fn is_chosen(offers: [Offer], choices: [Match?], release: Str) -> Bool {
   any choice in choices {
     choice is some(chosen)
       and chosen.offer < offers.size
@@ -82,7 +82,7 @@ pub spec fn is_split(
     and offers[chosen.offer].release != offers[offer].release
 }
 
-spec fn is_in_set(offers: [Offer], offer: Int) -> Bool {
+pub spec fn is_in_set(offers: [Offer], offer: Int) -> Bool {
   0 <= offer < offers.size
     and any at, partner in offers { at != offer and partner.release == offers[offer].release }
 }

@@ -1,7 +1,7 @@
 // The routes gather their offers from the store in two ways: a preview takes every live release,
 // and a download only those that an index finds. This checks both against the spec's plain rule.
 import server/attachments
-import ./preview { SplitSet }
+import ./added_splits { SplitSet }
 import ./publishing
 import ./ranking { Offer }
 import ./release { Manifest, Release }

@@ -1,9 +1,9 @@
 // Puts names to what an upload would change, and picks out what an engineer should worry about.
 import json { Json }
-import ./download_set { SplitFinder }
+import ./added_splits { SplitSet }
 import ./hardware { Device, Fleet }
 import ./names { Identifier }
-import ./ranking { Match, Offer, Ranking }
+import ./ranking { Match, Offer }
 import ./takeovers { Takeover, Trial }
 import ./versions { Version }
 
@@ -55,9 +55,6 @@ spec fn Change.names(self, takeover: Takeover, trial: Trial, fleet: Fleet) -> Bo
     }
 }
 
-// `package` would be downloaded with its matched set, but `device` would get another in its place.
-pub data SplitSet is Json { model: Text, system: Text, device: Text, release: Text, package: Text }
-
 pub data Preview is Json {
   unintended_models: List<Text>,
   unchanged_intended_models: List<Text>,
@@ -96,6 +93,7 @@ pub fn build(trial: Trial, fleet: Fleet, intended: Set<Text>, found: [Takeover])
   proved require fleet.names.all_distinct(name => name)
   claim lists_changes(result.changes, trial, fleet, found)
   claim result.flags_models(intended)
+  claim if trial.is_of_draft() { added_splits.are_exact(result.split_sets, trial, fleet) }
 
   changed = Set.of(found.map(takeover => fleet.names[takeover.model]))
   changes = describe_all(found, trial, fleet, intended)
@@ -111,7 +109,7 @@ pub fn build(trial: Trial, fleet: Fleet, intended: Set<Text>, found: [Takeover])
   Preview {
     unintended_models: names_outside(changed, intended),
     unchanged_intended_models: names_outside(intended, changed),
-    split_sets: new_splits(trial, fleet, found),
+    split_sets: added_splits.find(trial, fleet, found),
     changes,
   }
 }
@@ -172,35 +170,4 @@ pub fn describe(takeover: Takeover, trial: Trial, fleet: Fleet, intended: Set<Te
     from: takeover.from.map(from => Choice(trial.offers, device, from)),
     to: Choice(trial.offers, device, takeover.to),
   }
-}
-
-// The splits that the upload would cause, in its own set or in a live one. They depend only on a
-// model's choices, so only a model with a takeover can get one.
-fn new_splits(trial: Trial, fleet: Fleet, found: [Takeover]) -> List<SplitSet> {
-  finder = SplitFinder(trial.offers)
-  var splits = List<SplitSet>()
-  for system in trial.systems() {
-    (before, after) = (Ranking(trial.live(), system), Ranking(trial.offers, system))
-    for model in Set.of(found.filter_map(takeover => if takeover.system == system {
-      takeover.model
-    } else {
-      none
-    })) {
-      devices = fleet.models[model].devices
-      known = Set.of(finder.splits(devices, before.choose_each(devices)))
-      for split in finder.splits(devices, after.choose_each(devices)) {
-        if known.has(split) { continue }
-        offer = trial.offers[split.offer]
-        splits.push(SplitSet {
-          model: fleet.names[model],
-          system,
-          device: devices[split.device].name,
-          release: offer.release,
-          package: offer.name,
-        })
-      }
-    }
-  }
-
-  splits
 }

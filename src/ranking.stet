@@ -45,6 +45,26 @@ pub spec fn is_best(
   }
 }
 
+// There is one choice for each device, and it is the best.
+pub spec fn are_best(offers: [Offer], system: Str, devices: [Device], choices: [Match?]) -> Bool {
+  choices.size == devices.size
+    and every at, device in devices { is_best(offers, system, device.identifiers, choices[at]) }
+}
+
+// The rule leaves nothing open.
+pub proof fn best_is_unique(
+  offers: [Offer],
+  system: Str,
+  identifiers: [Identifier],
+  one: Match?,
+  other: Match?,
+) {
+  claim if is_best(offers, system, identifiers, one)
+      and is_best(offers, system, identifiers, other) {
+    one == other
+  }
+}
+
 spec fn is_preferred(offers: [Offer], one: Int, other: Int) -> Bool {
   0 <= one < offers.size
     and 0 <= other < offers.size
@@ -129,5 +149,7 @@ pub fn Ranking.choose(self, identifiers: [Identifier]) -> Match? {
 }
 
 pub fn Ranking.choose_each(self, devices: [Device]) -> List<Match?> {
+  claim are_best(@offers, @system, devices, result)
+
   devices.map(device => @choose(device.identifiers))
 }

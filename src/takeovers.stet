@@ -18,6 +18,15 @@ pub fn Trial.new(take live: List<Offer>, upload: [Offer]) -> Trial {
 pub fn Trial.live(self) -> [Offer] { @offers[..@live_count] }
 pub fn Trial.upload(self) -> [Offer] { @offers[@live_count..] }
 
+// No part of the upload is in a release that is already live.
+pub spec fn Trial.is_of_draft(self) -> Bool {
+  every live in 0..@live_count {
+    every uploaded in @live_count..@offers.size {
+      @offers[live].release != @offers[uploaded].release
+    }
+  }
+}
+
 // The system versions that the upload supports.
 pub fn Trial.systems(self) -> List<Text> {
   claim every at in @live_count..@offers.size {
@@ -50,14 +59,10 @@ pub spec fn is_real(takeover: Takeover, trial: Trial, models: [Model]) -> Bool {
     and from?.offer != to.offer
 }
 
-spec fn keeps_package(trial: Trial, system: Str, identifiers: [Identifier]) -> Bool {
-  every before: Match? {
-    every after: Match? {
-      if is_best(trial.live(), system, identifiers, before)
-          and is_best(trial.offers, system, identifiers, after) {
-        before?.offer == after?.offer
-      }
-    }
+pub spec fn keeps_package(trial: Trial, system: Str, identifiers: [Identifier]) -> Bool {
+  every choice: Match? {
+    is_best(trial.live(), system, identifiers, choice)
+      == is_best(trial.offers, system, identifiers, choice)
   }
 }
 
@@ -137,7 +142,10 @@ fn find_on(system: Str, trial: Trial, models: [Model]) -> List<Takeover> {
       }
 
       from = before.choose(device.identifiers)
-      if after.choose(device.identifiers) is some(to) and from?.offer != to.offer {
+      chosen = after.choose(device.identifiers)
+      prove if chosen is none or from?.offer == chosen?.offer { from == chosen }
+      prove if from == chosen { keeps_package(trial, system, device.identifiers) }
+      if chosen is some(to) and from?.offer != to.offer {
         found.push(Takeover { system, model: at, device: position, from, to })
       }
     }
