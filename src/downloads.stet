@@ -37,7 +37,7 @@ fn downloads_for(state: State, name: Str, system: Str) -> Downloads {
   model = error.found(state.models.get(name))
   if not model.runs(system) { fail error.not_found() }
 
-  offers = state.live_offers_for(model)
+  offers = state.live_offers_for(model.identifiers())
   set = download_set.build(Ranking(offers, system), model.devices)
   splits = SplitFinder(offers).splits(model.devices, set.choices)
 

@@ -23,6 +23,14 @@ pub fn Model.runs(self, system: Str) -> Bool {
   @systems.any(listed => listed == system)
 }
 
+pub fn Model.identifiers(self) -> Set<Identifier> {
+  claim every device in @devices {
+    every identifier in device.identifiers { result.has(identifier) }
+  }
+
+  Set.of(@devices.flat_map(device => device.identifiers))
+}
+
 // How many choices there are to make for this model, each of which a preview may have to list.
 pub fn Model.choice_count(self) -> Int { @systems.size * @devices.size }
 

@@ -7,10 +7,11 @@ import sha256
 import server/http { Request, Response }
 import server/verbs { Verbs }
 import ./access { Engineer, Vendor }
+import ./added_splits
 import ./hardware { Fleet }
 import ./narrowing { Suggestion }
 import ./preview { Preview }
-import ./release { Release }
+import ./release { Manifest, Release }
 import ./releases { ReleaseReply }
 import ./state { database, State }
 import ./takeovers { Takeover, Trial }
@@ -53,7 +54,21 @@ fn show_preview(vendor: Vendor, request: Request, id: Str) -> Response {
 
 pub data Assessment { trial: Trial, fleet: Fleet, found: List<Takeover>, effects: Preview }
 
+// It is worked out from all the live packages and all the models, and its effects are exact.
+spec fn Assessment.is_of(self, state: State, id: Str, manifest: Manifest) -> Bool {
+  state.has_live_offers(@trial.live())
+    and manifest.has_offers(id, @trial.upload(), _ => true)
+    and state.has_fleet(@fleet)
+    and takeovers.are_exact(@found, @trial, @fleet.models)
+    and preview.lists_changes(@effects.changes, @trial, @fleet, @found)
+    and @effects.flags_models(manifest.intended())
+    and added_splits.are_exact(@effects.split_sets, @trial, @fleet)
+}
+
 pub fn assess(state: State, id: Str, draft: Release) -> Assessment {
+  proved require not state.is_live(id)
+  claim result.is_of(state, id, draft.manifest)
+
   (trial, fleet) = (Trial(state.live_offers(), draft.manifest.offers(id)), state.fleet())
   found = takeovers.find(trial, fleet.models)
   effects = preview.build(trial, fleet, draft.manifest.intended(), found)

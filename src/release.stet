@@ -29,10 +29,41 @@ pub fn Manifest.package(self, name: Str) -> read Package? {
   @packages.first_where(package => package.name == name)
 }
 
-pub fn Manifest.intended(self) -> Set<Text> { Set.of(@intended_models.map(name => Text(name))) }
+pub fn Manifest.intended(self) -> Set<Text> {
+  claim every model: Text {
+    result.has(model) == any name in @intended_models { name == model }
+  }
+
+  Set.of(@intended_models.map(name => Text(name)))
+}
+
+// The offer says what the package at this position does, less the claims that don't matter.
+pub spec fn Manifest.makes(self, offer: Offer, at: Int, matters: fn(Identifier) -> Bool) -> Bool {
+  @packages.get(at) is some(package)
+    and offer.name == package.name
+    and offer.version == package.version
+    and (every system: Text {
+      offer.systems.has(system) == any listed in @systems { listed == system }
+    })
+    and every identifier: Identifier {
+      offer.claims.has(identifier) == (package.claims.has(identifier) and matters(identifier))
+    }
+}
+
+pub spec fn Manifest.has_offers(
+  self,
+  release_id: Str,
+  offers: [Offer],
+  matters: fn(Identifier) -> Bool,
+) -> Bool {
+  offers.size == @packages.size
+    and every at, offer in offers { offer.release == release_id and @makes(offer, at, matters) }
+}
 
 // One offer for each package, in the same order.
 pub fn Manifest.offers(self, release_id: Str) -> List<Offer> {
+  claim @has_offers(release_id, result, _ => true)
+
   @offers_claiming(release_id, _ => true)
 }
 
@@ -42,6 +73,8 @@ pub fn Manifest.offers_claiming(
   release_id: Str,
   matters: fn(Identifier) -> Bool,
 ) -> List<Offer> {
+  claim @has_offers(release_id, result, matters)
+
   @packages.map(package => Offer {
     release: release_id,
     name: package.name,

@@ -1,25 +1,68 @@
 // The stored data, and the rules that it follows.
+part catalog
+
 import server/saved_state { Tx }
 import server/store
 import ./access
 import ./hardware { Fleet, Model }
+import ./names { Identifier }
 import ./ranking { Offer }
-import ./release { Release }
+import ./release { Package, Release }
 
 pub data ReleaseIndexes {
   vendor: store.Index<Text>,
-  live_since: store.Index<Int>,
+  status: store.Index<Text>,  // A proof knows which rows have a key, but not what `all_by` walks.
+  live_since: store.Index<Int>,  // This keeps two releases from sharing a turn.
   live_claim: store.Index<Text>,
 }
 
 pub ReleaseIndexes is store.Indexes<Text, Release> {
   fn add_keys(edit self, _id: Text, release: Release) {
+    claim every key: Text {
+      @vendor.has(key) == (old @vendor.has(key) or key == release.vendor_id)
+    }
+
+    claim @status.has("live") == (old @status.has("live") or release.is_live())
+    claim every key: Text {
+      @live_claim.has(key)
+        == (old @live_claim.has(key)
+          or (release.is_live() and spells_claim(release.manifest.packages, key)))
+    }
+
     @vendor.add(release.vendor_id)
     if release.live_since is some(turn) {
+      @status.add("live")
       @live_since.add_unique(turn)
-      for package in release.manifest.packages {
-        for identifier in package.claims { @live_claim.add(identifier.spelling) }
+      add_claims(edit @live_claim, release.manifest.packages)
+    }
+  }
+}
+
+spec fn spells_claim(packages: [Package], key: Text) -> Bool {
+  any package in packages {
+    any identifier in package.claims { identifier.spelling == key }
+  }
+}
+
+fn add_claims(edit index: store.Index<Text>, packages: [Package]) {
+  claim every key: Text {
+    index.has(key) == (old index.has(key) or spells_claim(packages, key))
+  }
+
+  for at, package in packages {
+    invariant every key: Text {
+      index.has(key) == (old index.has(key) or spells_claim(packages[..at], key))
+    }
+
+    for position, identifier in package.claims {
+      invariant every key: Text {
+        index.has(key)
+          == (old index.has(key)
+            or spells_claim(packages[..at], key)
+            or any done in package.claims[..position] { done.spelling == key })
       }
+
+      index.add(identifier.spelling)
     }
   }
 }
@@ -53,55 +96,6 @@ pub fn State.remove_model(edit self, name: Str) {
   if @models.get(name) is some(model) { @choice_count -= model.choice_count() }
   @models.remove(name)
   _ = @next_revision()
-}
-
-// `fleet` has each stored model once, under its name, and no other.
-pub spec fn State.has_fleet(self, fleet: Fleet) -> Bool {
-  fleet.names.all_distinct(name => name)
-    and (every at, name in fleet.names { identical(@models.row(name), some(fleet.models[at])) })
-    and every name: Text { @models.row(name) is none or fleet.names.has(name) }
-}
-
-pub fn State.fleet(self) -> Fleet {
-  claim @has_fleet(result)
-
-  (names, models) = (@models.all().keys(), @models.all().values())
-  spec rows = @models.entries()
-  prove names.size == rows.size and models.size == rows.size
-  prove every at, row in rows { names[at] == row.0 and identical(models[at], row.1) }
-  prove names.all_distinct(name => name)
-  prove every at, name in names { identical(@models.row(name), some(models[at])) }
-  prove every name: Text { @models.row(name) is none or names.has(name) }
-  Fleet { names, models }
-}
-
-// In the order that they went live.
-pub fn State.live_offers(self) -> List<Offer> {
-  var offers = List<Offer>()
-  for row in @releases.all_by(it => it.live_since) {
-    offers.append(row.value().manifest.offers(row.key()))
-  }
-
-  offers
-}
-
-// The same, but only the releases and the claims that match this model's devices.
-pub fn State.live_offers_for(self, model: Model) -> List<Offer> {
-  wanted = Set.of(model.devices.flat_map(device => device.identifiers))
-  var ids = Set<Text>()
-  for identifier in wanted {
-    ids.extend(@releases.all_with_key(it => it.live_claim, identifier.spelling).keys())
-  }
-
-  var found = ids.map(
-    id => @releases.read(id, release => {
-      turn = release.live_since else panic("only a live release's claims are indexed")
-      (turn, release.manifest.offers_claiming(id, identifier => wanted.has(identifier)))
-    }) else panic("an indexed release exists")
-  )
-
-  found.sort_by(((turn, _)) => turn)
-  found.flat_map(((_, offers)) => offers)
 }
 
 pub State is saved_state.Stored {

@@ -1,0 +1,167 @@
+// Loads the models and the live packages, as the lists that the decisions take.
+part of state
+
+// `fleet` has each stored model once, under its name, and no other.
+pub spec fn State.has_fleet(self, fleet: Fleet) -> Bool {
+  fleet.names.all_distinct(name => name)
+    and (every at, name in fleet.names { identical(@models.row(name), some(fleet.models[at])) })
+    and every name: Text { @models.row(name) is none or fleet.names.has(name) }
+}
+
+pub fn State.fleet(self) -> Fleet {
+  claim @has_fleet(result)
+
+  (names, models) = (@models.all().keys(), @models.all().values())
+  spec rows = @models.entries()
+  prove names.size == rows.size and models.size == rows.size
+  prove every at, row in rows { names[at] == row.0 and identical(models[at], row.1) }
+  prove names.all_distinct(name => name)
+  prove every at, name in names { identical(@models.row(name), some(models[at])) }
+  prove every name: Text { @models.row(name) is none or names.has(name) }
+  Fleet { names, models }
+}
+
+// The offer is made by the package at this position in a live release.
+pub spec fn State.makes(self, offer: Offer, at: Int, matters: fn(Identifier) -> Bool) -> Bool {
+  @releases.row(offer.release) is some(release)
+    and release.is_live()
+    and release.manifest.makes(offer, at, matters)
+}
+
+// Where an offer comes in the order of going live: its release's turn, and then its place in that.
+pub spec fn State.turn_of(self, id: Text) -> Int { @releases.row(id)?.live_since else 0 }
+
+pub spec fn State.place_of(self, offer: Offer) -> Int {
+  release = @releases.row(offer.release) else return -1
+  release.manifest.packages.find_where(package => package.name == offer.name) else -1
+}
+
+// Each offer is of a live package, and comes once, in the order of going live.
+pub spec fn State.are_live(self, offers: [Offer], matters: fn(Identifier) -> Bool) -> Bool {
+  (every offer in offers { @makes(offer, @place_of(offer), matters) })
+    and every later in 0..offers.size {
+      every earlier in 0..later { @goes_before(offers[earlier], offers[later]) }
+    }
+}
+
+pub spec fn State.goes_before(self, one: Offer, other: Offer) -> Bool {
+  if one.release == other.release {
+    @place_of(one) < @place_of(other)
+  } else {
+    @turn_of(one.release) <= @turn_of(other.release)
+  }
+}
+
+// Every package of this release has an offer.
+pub spec fn State.is_offered(self, offers: [Offer], id: Text) -> Bool {
+  @releases.row(id) is some(release) and every at in 0..release.manifest.packages.size {
+    any offer in offers { offer.release == id and @place_of(offer) == at }
+  }
+}
+
+pub spec fn State.is_live(self, id: Text) -> Bool { @releases.row(id)?.live_since is not none }
+
+// The offers are those of all the live packages.
+pub spec fn State.has_live_offers(self, offers: [Offer]) -> Bool {
+  @are_live(offers, _ => true) and every id: Text {
+    if @is_live(id) { @is_offered(offers, id) }
+  }
+}
+
+pub fn State.live_offers(self) -> List<Offer> {
+  claim @has_live_offers(result)
+
+  @offers_of(@releases.all_with_key(it => it.status, "live").keys(), _ => true)
+}
+
+pub spec fn State.claims(self, id: Text, identifier: Identifier) -> Bool {
+  @releases.row(id) is some(release)
+    and any package in release.manifest.packages { package.claims.has(identifier) }
+}
+
+// The same, but only the releases and the claims that match one of these identifiers.
+pub spec fn State.has_live_offers_for(self, offers: [Offer], wanted: Set<Identifier>) -> Bool {
+  @are_live(offers, identifier => wanted.has(identifier))
+    and (every offer in offers { @is_offered(offers, offer.release) })
+    and every id: Text {
+      every identifier in wanted {
+        if @is_live(id) and @claims(id, identifier) { @is_offered(offers, id) }
+      }
+    }
+}
+
+pub fn State.live_offers_for(self, wanted: Set<Identifier>) -> List<Offer> {
+  claim @has_live_offers_for(result, wanted)
+
+  @offers_of(@live_claimants(wanted).keys(), identifier => wanted.has(identifier))
+}
+
+fn State.live_claimants(self, wanted: Set<Identifier>) -> Set<Text> {
+  claim every id in result { @is_live(id) }
+  claim every id: Text {
+    every identifier in wanted {
+      if @is_live(id) and @claims(id, identifier) { result.has(id) }
+    }
+  }
+
+  var ids = Set<Text>()
+  for identifier in wanted {
+    invariant every id in ids { @is_live(id) }
+    invariant every id: Text {
+      every done in wanted {
+        if not _rest.has(done) and @is_live(id) and @claims(id, done) { ids.has(id) }
+      }
+    }
+
+    ids.extend(@releases.all_with_key(it => it.live_claim, identifier.spelling).keys())
+  }
+
+  ids
+}
+
+fn State.offers_of(self, ids: [Text], matters: fn(Identifier) -> Bool) -> List<Offer> {
+  proved require ids.all_distinct(id => id) and every id in ids { @is_live(id) }
+  claim @are_live(result, matters)
+  claim every id in ids { @is_offered(result, id) }
+  claim every offer in result { ids.has(offer.release) }
+
+  var offers = List<Offer>()
+  ordered = @in_turn(ids)
+  for at, id in ordered {
+    invariant @are_live(offers, matters)
+    invariant every done in ordered[..at] { @is_offered(offers, done) }
+    invariant every offer in offers { ordered[..at].has(offer.release) }
+
+    offers.append(@offers_in(id, matters))
+  }
+
+  offers
+}
+
+fn State.offers_in(self, id: Text, matters: fn(Identifier) -> Bool) -> List<Offer> {
+  proved require @is_live(id)
+  claim @are_live(result, matters) and @is_offered(result, id)
+  claim every offer in result { offer.release == id }
+
+  offers = @releases.read(id, release => release.manifest.offers_claiming(id, matters))
+    else panic("an indexed release exists")
+  prove every at, offer in offers { @place_of(offer) == at }
+  offers
+}
+
+fn State.in_turn(self, ids: [Text]) -> List<Text> {
+  claim is_permutation(result, ids)
+  claim every later in 0..result.size {
+    every earlier in 0..later { @turn_of(result[earlier]) <= @turn_of(result[later]) }
+  }
+
+  turns = ids.map(id => (id, @turn(id)))
+  turns.sorted_by(((_, turn)) => turn).map(((id, _)) => copy id)
+}
+
+fn State.turn(self, id: Text) -> Int {
+  claim result == @turn_of(id)
+
+  (@releases.read(id, release => release.live_since) else none)
+    else panic("an indexed release is live")
+}
