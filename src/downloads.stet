@@ -1,13 +1,17 @@
 // The public route that tells a laptop what to download.
+part download_rules, proofs/downloads
+
 import error
 import json { Json }
 import server/http { Anyone, Request }
 import server/verbs { Verbs }
-import ./download_set { SplitFinder }
-import ./names { Name }
+import ./download_set { DownloadSet, is_chosen, is_in_set, is_split, Split, SplitFinder }
+import ./hardware { Device }
+import ./names { Identifier, Name }
 import ./package_files { FileInfo }
 import ./preview { Choice }
-import ./ranking { Ranking }
+import ./ranking { is_best, Match, Offer, Ranking }
+import ./release { Manifest, Package, Release }
 import ./state { database, State }
 import ./versions { Version }
 
@@ -34,39 +38,90 @@ fn show(_: Anyone, request: Request, model: Name, system: Name) -> Downloads {
 }
 
 fn downloads_for(state: State, name: Str, system: Str) -> Downloads {
+  claim succeeds == (state.models.row(name) is some(model) and model.runs(system))
+  claim if succeeds and state.models.row(name) is some(model) {
+    has_best_choices(result.devices, state, system, model.devices)
+  }
+
+  claim if succeeds { result.has_whole_sets(state) }
+  claim if succeeds and state.models.row(name) is some(model) {
+    result.shows_splits(state, model.devices)
+  }
+
   model = error.found(state.models.get(name))
   if not model.runs(system) { fail error.not_found() }
 
-  offers = state.live_offers_for(model.identifiers())
+  wanted = model.identifiers()
+  offers = state.live_offers_for(wanted)
   set = download_set.build(Ranking(offers, system), model.devices)
   splits = SplitFinder(offers).splits(model.devices, set.choices)
+  downloads = Downloads {
+    devices: describe_devices(offers, model.devices, set.choices),
+    packages: set.offers.map(
+      at => describe_package(state, offers[at], outranked_on(at, splits, model.devices))
+    ),
+  }
 
-  var devices = List<DeviceReply>()
-  for at, device in model.devices {
-    devices.push(DeviceReply {
+  proof choices_are_best(downloads, state, offers, wanted, system, model.devices, set)
+  proof sets_are_whole(downloads, state, offers, wanted, model.devices, set)
+  proof splits_are_shown(downloads, state, offers, wanted, model.devices, set)
+  downloads
+}
+
+spec fn names_choice(choice: Choice?, offers: [Offer], device: Device, chosen: Match?) -> Bool {
+  match (choice, chosen) {
+    (some(named), some(found)) => named.names(offers, device, found)
+    (none, none) => true
+    else => false
+  }
+}
+
+fn describe_devices(offers: [Offer], devices: [Device], choices: [Match?]) -> List<DeviceReply> {
+  claim result.size == devices.size
+  claim every at, device in devices {
+    result[at].name == device.name
+      and at < choices.size
+      and names_choice(result[at].choice, offers, device, choices[at])
+  }
+
+  var replies = List<DeviceReply>()
+  for at, device in devices {
+    replies.push(DeviceReply {
       name: device.name,
-      choice: set.choices[at].map(chosen => Choice(offers, device, chosen)),
+      choice: choices[at].map(chosen => Choice(offers, device, chosen)),
     })
   }
 
-  packages = set.offers.map(at => {
-    offer = offers[at]
-    file = state.releases.read(
-      offer.release,
-      release => release.files.get(offer.name)
-        .map(found => FileInfo(offer.release, offer.name, found)),
-    )
-    PackageReply {
-      release: offer.release,
-      package: offer.name,
-      version: offer.version,
-      file: (file else panic("an offer comes from a release"))
-        else panic("a live release has all of its files"),
-      outranked_on: splits
-        .filter(split => split.offer == at)
-        .map(split => Text(model.devices[split.device].name)),
-    }
-  })
+  replies
+}
 
-  Downloads { devices, packages }
+fn outranked_on(offer: Size, splits: [Split], devices: [Device]) -> List<Text> {
+  claim every name: Text {
+    result.has(name) == any device in 0..devices.size {
+      devices[device].name == name and splits.has(Split { offer, device })
+    }
+  }
+
+  splits.filter(split => split.offer == offer).map(split => Text(devices[split.device].name))
+}
+
+fn describe_package(state: State, offer: Offer, take outranked_on: List<Text>) -> PackageReply {
+  claim result.release == offer.release
+    and result.package == offer.name
+    and result.version == offer.version
+  claim result.outranked_on == outranked_on
+
+  file = state.releases.read(
+    offer.release,
+    release => release.files.get(offer.name)
+      .map(found => FileInfo(offer.release, offer.name, found)),
+  )
+  PackageReply {
+    release: offer.release,
+    package: offer.name,
+    version: offer.version,
+    file: (file else panic("an offer comes from a release"))
+      else panic("a live release has all of its files"),
+    outranked_on,
+  }
 }

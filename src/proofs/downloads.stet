@@ -1,0 +1,218 @@
+// Carries what is proved of a list of offers over to the stored releases that it was loaded from.
+part of downloads
+
+spec fn is_stored(state: State, offer: Offer, wanted: Set<Identifier>) -> Bool {
+  live_package(state, offer.release, offer.name) is some(package)
+    and package.version == offer.version
+    and every identifier in wanted {
+      offer.claims.has(identifier) == package.claims.has(identifier)
+    }
+}
+
+proof fn offer_is_stored(state: State, offer: Offer, wanted: Set<Identifier>) {
+  require state.makes(offer, state.place_of(offer), identifier => wanted.has(identifier))
+  claim is_stored(state, offer, wanted)
+}
+
+proof fn set_is_stored(state: State, offers: [Offer], wanted: Set<Identifier>, at: Int) {
+  require state.has_live_offers_for(offers, wanted), 0 <= at < offers.size
+  claim is_in_set(offers, at)
+    == (state.releases.row(offers[at].release) is some(release)
+      and release.manifest.packages.size > 1)
+}
+
+proof fn best_offer_is_best_stored(
+  state: State,
+  offers: [Offer],
+  wanted: Set<Identifier>,
+  system: Str,
+  device: Device,
+  best: Match?,
+  choice: Choice?,
+) {
+  require state.has_live_offers_for(offers, wanted)
+  require every identifier in device.identifiers { wanted.has(identifier) }
+  require is_best(offers, system, device.identifiers, best),
+    names_choice(choice, offers, device, best)
+  claim is_best_stored(state, system, device, choice)
+
+  prove every id: Text {
+    if state.releases.row(id) is some(release) and release.is_live() {
+      beats_release(state, system, device, choice, id, release.manifest)
+    }
+  } by {
+    if state.releases.row(id) is some(release) and release.is_live() {
+      prove every at in 0..release.manifest.packages.size {
+        every rank, identifier in device.identifiers {
+          if fits(release.manifest, release.manifest.packages[at], system, identifier) {
+            choice is some(chosen)
+              and beats(state, chosen, device, id, release.manifest.packages[at], rank)
+          }
+        }
+      } by {
+        rival_is_beaten(state, offers, wanted, system, device, best, choice, id, release, at, rank)
+      }
+    }
+  }
+}
+
+proof fn rival_is_beaten(
+  state: State,
+  offers: [Offer],
+  wanted: Set<Identifier>,
+  system: Str,
+  device: Device,
+  best: Match?,
+  choice: Choice?,
+  id: Text,
+  release: Release,
+  at: Int,
+  rank: Int,
+) {
+  require state.has_live_offers_for(offers, wanted)
+  require every identifier in device.identifiers { wanted.has(identifier) }
+  require is_best(offers, system, device.identifiers, best),
+    names_choice(choice, offers, device, best)
+  require identical(state.releases.row(id), some(release)), release.is_live()
+  require 0 <= at < release.manifest.packages.size, 0 <= rank < device.identifiers.size
+  require fits(release.manifest, release.manifest.packages[at], system, device.identifiers[rank])
+  claim choice is some(chosen)
+    and beats(state, chosen, device, id, release.manifest.packages[at], rank)
+
+  prove state.claims(id, device.identifiers[rank])
+  prove state.is_offered(offers, id)
+
+  if offers.find_where(offer => offer.release == id and state.place_of(offer) == at)
+      is some(rival) {
+    prove ranking.fits(offers[rival], system, device.identifiers[rank])
+    prove offers[rival].version == release.manifest.packages[at].version
+    if best is some(winner) {
+      prove if winner.offer < rival { state.goes_before(offers[winner.offer], offers[rival]) }
+    }
+  }
+}
+
+// The reply puts names to this download set, and to its splits.
+spec fn Downloads.names(self, offers: [Offer], devices: [Device], set: DownloadSet) -> Bool {
+  @devices.size == devices.size
+    and set.choices.size == devices.size
+    and (every at, device in devices {
+      @devices[at].name == device.name
+        and names_choice(@devices[at].choice, offers, device, set.choices[at])
+    })
+    and @packages.size == set.offers.size
+    and every at, offer in set.offers { @packages[at].names(offers, offer) }
+}
+
+spec fn PackageReply.names(self, offers: [Offer], at: Int) -> Bool {
+  offers.get(at) is some(offer)
+    and @release == offer.release
+    and @package == offer.name
+    and @version == offer.version
+}
+
+proof fn choices_are_best(
+  downloads: Downloads,
+  state: State,
+  offers: [Offer],
+  wanted: Set<Identifier>,
+  system: Str,
+  devices: [Device],
+  set: DownloadSet,
+) {
+  require state.has_live_offers_for(offers, wanted), downloads.names(offers, devices, set)
+  require every device in devices {
+    every identifier in device.identifiers { wanted.has(identifier) }
+  }
+
+  require ranking.are_best(offers, system, devices, set.choices)
+  claim has_best_choices(downloads.devices, state, system, devices)
+
+  prove every at, device in devices {
+    is_best_stored(state, system, device, downloads.devices[at].choice)
+  } by {
+    best_offer_is_best_stored(
+      state,
+      offers,
+      wanted,
+      system,
+      device,
+      set.choices[at],
+      downloads.devices[at].choice,
+    )
+  }
+}
+
+proof fn sets_are_whole(
+  downloads: Downloads,
+  state: State,
+  offers: [Offer],
+  wanted: Set<Identifier>,
+  devices: [Device],
+  set: DownloadSet,
+) {
+  require state.has_live_offers_for(offers, wanted), downloads.names(offers, devices, set)
+  require every at, offer in offers {
+    set.offers.has(at) == is_chosen(offers, set.choices, offer.release)
+  }
+
+  claim downloads.has_whole_sets(state)
+
+  prove every offer in offers { is_stored(state, offer, wanted) } by {
+    offer_is_stored(state, offer, wanted)
+  }
+
+  prove every release: Text {
+    is_chosen(offers, set.choices, release)
+      == any device in downloads.devices { device.choice?.release == release }
+  }
+
+  prove every listed in downloads.packages { is_chosen(offers, set.choices, listed.release) }
+  prove every offer in offers {
+    if is_chosen(offers, set.choices, offer.release) {
+      any listed in downloads.packages {
+        listed.release == offer.release and listed.package == offer.name
+      }
+    }
+  }
+
+  prove every device in downloads.devices {
+    if device.choice is some(chosen) { state.is_offered(offers, chosen.release) }
+  }
+}
+
+proof fn splits_are_shown(
+  downloads: Downloads,
+  state: State,
+  offers: [Offer],
+  wanted: Set<Identifier>,
+  devices: [Device],
+  set: DownloadSet,
+) {
+  require state.has_live_offers_for(offers, wanted), downloads.names(offers, devices, set)
+  require every device in devices {
+    every identifier in device.identifiers { wanted.has(identifier) }
+  }
+
+  require every offer in set.offers { is_chosen(offers, set.choices, offers[offer].release) }
+  require every at, offer in set.offers {
+    every name: Text {
+      downloads.packages[at].outranked_on.has(name) == any device in 0..devices.size {
+        devices[device].name == name and is_split(offers, devices, set.choices, offer, device)
+      }
+    }
+  }
+
+  claim downloads.shows_splits(state, devices)
+
+  prove every at in 0..downloads.packages.size {
+    downloads.shows_splits_of(downloads.packages[at], state, devices)
+  } by {
+    offer_is_stored(state, offers[set.offers[at]], wanted)
+    set_is_stored(state, offers, wanted, set.offers[at])
+    prove every device in 0..devices.size {
+      is_split(offers, devices, set.choices, set.offers[at], device)
+        == downloads.is_outranked(downloads.packages[at], state, devices, device)
+    }
+  }
+}
