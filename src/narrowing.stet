@@ -1,10 +1,10 @@
 // Suggests narrower claims for a draft that would take over models it isn't meant for. The search
 // only proposes. Each proposal is previewed in full before it is returned.
 import json { Json }
-import ./hardware { Fleet }
+import ./hardware { Device, Fleet }
 import ./names { Identifier, Name }
 import ./preview { Change }
-import ./ranking { Offer, Ranking }
+import ./ranking { is_best, Match, Offer, Ranking }
 import ./release { Manifest, max_claims, Package }
 import ./takeovers { Takeover, Trial }
 import ./versions { Version }
@@ -12,6 +12,94 @@ import ./versions { Version }
 // `manifest` can replace the draft's as it is. `gives_up` has the intended changes that it would
 // no longer make, as when two models' devices have the same identifiers.
 pub data Suggestion is Json { manifest: Manifest, gives_up: List<Change> }
+
+// A package that claims this identifier at this version wouldn't win the device by it. The device
+// doesn't have it, or has a more specific match, or an equal one that is at least as new.
+spec fn cannot_win(
+  live: [Offer],
+  system: Str,
+  device: Device,
+  identifier: Identifier,
+  version: Version,
+) -> Bool {
+  every rank, own in device.identifiers {
+    if own == identifier {
+      any held: Match {
+        is_best(live, system, device.identifiers, held)
+          and (held.rank < rank or (held.rank == rank and version <= live[held.offer].version))
+      }
+    }
+  }
+}
+
+// None of the manifest's claims would win a device of a model that isn't intended.
+pub spec fn spares_unintended(
+  manifest: Manifest,
+  live: [Offer],
+  fleet: Fleet,
+  intended: Set<Text>,
+) -> Bool {
+  every package in manifest.packages {
+    every identifier in package.claims {
+      is_harmless(identifier, package.version, manifest.systems, live, fleet, intended)
+    }
+  }
+}
+
+spec fn is_harmless(
+  identifier: Identifier,
+  version: Version,
+  systems: [Name],
+  live: [Offer],
+  fleet: Fleet,
+  intended: Set<Text>,
+) -> Bool {
+  every system in systems {
+    every at, model in fleet.models {
+      every device in model.devices {
+        if model.runs(system) and not intended.has(fleet.names[at]) {
+          cannot_win(live, system, device, identifier, version)
+        }
+      }
+    }
+  }
+}
+
+// The harm: the preview of such a manifest has a change on a model that isn't intended.
+pub proof fn following_takes_no_other_model(
+  id: Str,
+  manifest: Manifest,
+  followed: Trial,
+  fleet: Fleet,
+  intended: Set<Text>,
+  takeover: Takeover,
+) {
+  require spares_unintended(manifest, followed.live(), fleet, intended)
+  require manifest.has_offers(id, followed.upload(), _ => true)
+  require takeovers.is_real(takeover, followed, fleet.models)
+  claim intended.has(fleet.names[takeover.model])
+
+  device = fleet.models[takeover.model].devices[takeover.device]
+  prove takeover.to.offer >= followed.live_count
+  at = takeover.to.offer - followed.live_count
+  prove identical(followed.upload()[at], followed.offers[takeover.to.offer])
+  prove manifest.packages[at].claims.has(device.identifiers[takeover.to.rank])
+  prove is_harmless(
+    device.identifiers[takeover.to.rank],
+    manifest.packages[at].version,
+    manifest.systems,
+    followed.live(),
+    fleet,
+    intended,
+  )
+  prove not cannot_win(
+    followed.live(),
+    takeover.system,
+    device,
+    device.identifiers[takeover.to.rank],
+    manifest.packages[at].version,
+  )
+}
 
 // `found` is the takeovers of `trial`, which is of `manifest`. Returns none if all are intended.
 pub fn suggest(
@@ -21,6 +109,13 @@ pub fn suggest(
   fleet: Fleet,
   found: [Takeover],
 ) -> Suggestion? {
+  claim (result is none)
+    == every takeover in found { manifest.intended().has(fleet.names[takeover.model]) }
+  claim if result is some(suggestion) {
+    suggestion.manifest.intended_models == manifest.intended_models
+      and spares_unintended(suggestion.manifest, trial.live(), fleet, manifest.intended())
+  }
+
   intended = manifest.intended()
   wanted = found.filter(takeover => intended.has(fleet.names[takeover.model]))
   unwanted = found.filter(takeover => not intended.has(fleet.names[takeover.model]))
@@ -28,7 +123,13 @@ pub fn suggest(
 
   var best: (Manifest, List<Takeover>)? = none
   for systems in system_choices(manifest, wanted, unwanted) {
+    invariant if best is some((kept, _)) {
+      kept.intended_models == manifest.intended_models
+        and spares_unintended(kept, trial.live(), fleet, intended)
+    }
+
     proposal = narrowed(Manifest { ..manifest, systems }, trial, fleet, wanted)
+    prove spares_unintended(proposal, trial.live(), fleet, intended)
     lost = check_proposal(Trial(trial.live(), proposal.offers(id)), fleet, intended, wanted)
     if best is some((_, fewest)) and fewest.size <= lost.size { continue }
     best = (proposal, lost)
@@ -78,12 +179,25 @@ fn check_proposal(
 // Keeps each harmless claim. A wanted device that is left without one gets the most general of its
 // harmless identifiers that is at least as specific as the one it matched, so it is still won.
 fn narrowed(manifest: Manifest, trial: Trial, fleet: Fleet, wanted: [Takeover]) -> Manifest {
+  claim result.intended_models == manifest.intended_models
+  claim every intended: Set<Text> {
+    if are_intended(wanted, fleet, intended) {
+      spares_unintended(result, trial.live(), fleet, intended)
+    }
+  }
+
   hazards = hazards_of(manifest, trial.live(), fleet, wanted)
   var packages = List<Package>()
   for at, package in manifest.packages {
+    invariant every done in packages {
+      every identifier in done.claims { hazards.allow(identifier, done.version) }
+    }
+
     var claims =
       Set.of(package.claims.filter(identifier => hazards.allow(identifier, package.version)))
     for takeover in wanted {
+      invariant every identifier in claims { hazards.allow(identifier, package.version) }
+
       if takeover.to.offer != trial.live_count + at
           or not manifest.systems.any(system => system == takeover.system) {
         continue
@@ -104,6 +218,12 @@ fn narrowed(manifest: Manifest, trial: Trial, fleet: Fleet, wanted: [Takeover]) 
   Manifest { ..manifest, packages }
 }
 
+spec fn are_intended(wanted: [Takeover], fleet: Fleet, intended: Set<Text>) -> Bool {
+  every takeover in wanted {
+    takeover.model < fleet.names.size and intended.has(fleet.names[takeover.model])
+  }
+}
+
 // The identifiers by which a package would win a device that has to be left alone. They are
 // borrowed from the fleet, which may have millions.
 type Hazards { at_any_version: Set<Str> = Set(), above_version: Map<Str, Version> = Map() }
@@ -113,30 +233,100 @@ fn Hazards.allow(self, identifier: Identifier, version: Version) -> Bool {
     and not (@above_version.get(identifier.spelling) is some(held) and version > held)
 }
 
+// No claim that is allowed would win the device.
+spec fn Hazards.protect(self, live: [Offer], system: Str, device: Device) -> Bool {
+  every identifier: Identifier {
+    every version: Version {
+      if @allow(identifier, version) { cannot_win(live, system, device, identifier, version) }
+    }
+  }
+}
+
+// On this system, each device of the first `count` models is protected or else wanted.
+spec fn Hazards.cover(
+  self,
+  live: [Offer],
+  system: Str,
+  fleet: Fleet,
+  wanted: [Takeover],
+  count: Int,
+) -> Bool {
+  every at, model in fleet.models {
+    every position, device in model.devices {
+      if at < count and model.runs(system) {
+        takeovers.is_listed(wanted, system, at, position) or @protect(live, system, device)
+      }
+    }
+  }
+}
+
 // Every device but the wanted ones has to be left alone, even on an intended model.
 fn hazards_of(manifest: Manifest, live: [Offer], fleet: Fleet, wanted: [Takeover]) -> Hazards {
+  claim every system in manifest.systems {
+    result.cover(live, system, fleet, wanted, fleet.models.size)
+  }
+
   exempt = Set.of(wanted.map(takeover => takeover.place()))
   var hazards = Hazards {}
-  for system in manifest.systems {
+  for turn, system in manifest.systems {
+    invariant every done in manifest.systems[..turn] {
+      hazards.cover(live, done, fleet, wanted, fleet.models.size)
+    }
+
     ranking = Ranking(live, system)
     for at, model in fleet.models {
+      invariant every done in manifest.systems[..turn] {
+        hazards.cover(live, done, fleet, wanted, fleet.models.size)
+      }
+
+      invariant hazards.cover(live, system, fleet, wanted, at)
+
       if not model.runs(system) { continue }
       for position, device in model.devices {
-        if exempt.has((system, at, position)) { continue }
-        current = ranking.choose(device.identifiers)
-        for rank, identifier in device.identifiers {
-          if current is some(held) and held.rank == rank {
-            version = live[held.offer].version
-            edit lowest = hazards.above_version.get_or_insert(identifier.spelling, version)
-            if version < lowest { lowest = version }
-            break
-          }
-
-          hazards.at_any_version.add(identifier.spelling)
+        invariant every done in manifest.systems[..turn] {
+          hazards.cover(live, done, fleet, wanted, fleet.models.size)
         }
+
+        invariant hazards.cover(live, system, fleet, wanted, at)
+        invariant every done in 0..position {
+          takeovers.is_listed(wanted, system, at, done)
+            or hazards.protect(live, system, model.devices[done])
+        }
+
+        if not exempt.has((system, at, position)) { hazards.add(device, ranking) }
       }
     }
   }
 
   hazards
+}
+
+spec fn Hazards.include(self, earlier: Hazards) -> Bool {
+  every identifier: Identifier {
+    every version: Version {
+      if @allow(identifier, version) { earlier.allow(identifier, version) }
+    }
+  }
+}
+
+fn Hazards.add(edit self, device: Device, ranking: Ranking) {
+  from device
+
+  claim @include(old self) and @protect(ranking.offers, ranking.system, device)
+
+  current = ranking.choose(device.identifiers)
+  for rank, identifier in device.identifiers {
+    invariant @include(old self)
+    invariant every done in device.identifiers[..rank] { @at_any_version.has(done.spelling) }
+    invariant if current is some(held) { rank <= held.rank }
+
+    if current is some(held) and held.rank == rank {
+      version = ranking.offers[held.offer].version
+      edit lowest = @above_version.get_or_insert(identifier.spelling, version)
+      if version < lowest { lowest = version }
+      break
+    }
+
+    @at_any_version.add(identifier.spelling)
+  }
 }

@@ -66,7 +66,7 @@ pub spec fn keeps_package(trial: Trial, system: Str, identifiers: [Identifier]) 
   }
 }
 
-spec fn is_listed(takeovers: [Takeover], system: Str, model: Int, device: Int) -> Bool {
+pub spec fn is_listed(takeovers: [Takeover], system: Str, model: Int, device: Int) -> Bool {
   any takeover in takeovers {
     takeover.system == system and takeover.model == model and takeover.device == device
   }
