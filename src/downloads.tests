@@ -67,8 +67,8 @@ test "each publication changes the downloads just as its preview said" (
   for at, upload in uploads.filter(small => not small.packages.is_empty()).first_items(6) {
     id = "r{9 - at}"  // The order of ids mustn't be what breaks a tie.
     offers = upload.offers(id).first_items(8)
-    var release = release_of(manifest_of(offers, []))
-    state.releases.put(id, release)
+    release = release_of(manifest_of(offers, []))
+    state.put_draft(id, release)
     var expected = checked_choices(state, live)
     standing = checked_splits(state, live)
     effects = publishing.assess(state, id, release).effects
@@ -79,8 +79,7 @@ test "each publication changes the downloads just as its preview said" (
       expected[place] = change.to.package
     }
 
-    release.live_since = state.next_revision()
-    state.releases.put(id, release)
+    _ = state.publish(id, release)
     live.extend(offers)
     expect checked_choices(state, live) == expected
 

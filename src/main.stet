@@ -19,6 +19,10 @@ import ./publishing
 import ./releases
 import ./state { database }
 
+// No route puts a release live without checking an engineer's approval of its preview.
+claim never uses state.State.publish except [publishing.publish_approved]
+claim never uses publishing.publish_approved except [publishing.publish]
+
 fn add_routes(edit router: http.Router<Text>) {
   accounts.add_routes(edit router)
   models.add_routes(edit router)

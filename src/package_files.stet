@@ -46,7 +46,7 @@ fn upload(vendor: Vendor, edit out: http.Stream, request: Request, id: Str, pack
 
       var release = release_with(package, state, access.writer_for(tx), id)
       release.files[package] = file
-      state.releases.put(id, release)
+      state.put_draft(id, release)
       http.empty(204)
     },
   )

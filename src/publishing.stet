@@ -6,7 +6,7 @@ import json { Json }
 import sha256
 import server/http { Request, Response }
 import server/verbs { Verbs }
-import ./access { Engineer, Vendor }
+import ./access { Engineer, Vendor, Viewer }
 import ./added_splits
 import ./hardware { Fleet }
 import ./narrowing { Suggestion }
@@ -113,26 +113,58 @@ fn review_of(state: State, id: Str) -> Review? {
 // The preview may take seconds, so it is worked out before the change, which would hold up other
 // writers. The change then checks that nothing it was worked out from has moved.
 fn publish(caller: Engineer, request: Request, id: Str, approval: Approval) -> Response {
+  claim before publish_approved(_, _, published, sent, review) {
+    published == id
+      and sent == approval
+      and any review_of(_, reviewed) returned found { reviewed == id and identical(found, review) }
+  }
+
   review = database.read(request, state => review_of(state, id))
   database.write(request, caller, (state, tx) => {
     access.check_role(tx, :engineer)
-    var draft = access.draft(state, access.writer_for(tx), id)
-    check_approval(approval, review, draft, state.revision)
-    draft.live_since = state.next_revision()
-    state.releases.put(id, draft)
-    http.json_of(200, releases.reply(id, draft))
+    live = publish_approved(edit state, access.writer_for(tx), id, approval, review)
+    http.json_of(200, releases.reply(id, live))
   })
 }
 
-fn check_approval(approval: Approval, review: Review?, draft: Release, revision: Int) {
+fn publish_approved(
+  edit state: State,
+  viewer: Viewer,
+  id: Str,
+  approval: Approval,
+  review: Review?,
+) -> Release {
+  // It publishes the stored draft just when the approval is good for that, at this revision.
   claim succeeds
-    == (draft.has_all_files()
-      and review is some(seen)
-      and seen.revision == revision
-      and seen.draft == draft
-      and seen.fingerprint == approval.fingerprint
-      and (approval.accept_unintended or not seen.has_unintended)
-      and (approval.accept_split_sets or not seen.has_split_sets))
+    == (old state.releases.row(id) is some(draft)
+      and viewer.manages(draft)
+      and not draft.is_live()
+      and is_good(approval, review, draft, old state.revision))
+  claim before State.publish(now, published, draft) {
+    published == id
+      and identical(now.releases.row(id), some(draft))
+      and is_good(approval, review, draft, now.revision)
+  }
+
+  claim if succeeds { state.is_live(id) }
+
+  draft = access.draft(state, viewer, id)
+  check_approval(approval, review, draft, state.revision)
+  state.publish(id, draft)
+}
+
+spec fn is_good(approval: Approval, review: Review?, draft: Release, revision: Int) -> Bool {
+  draft.has_all_files()
+    and review is some(seen)
+    and seen.revision == revision
+    and seen.draft == draft
+    and seen.fingerprint == approval.fingerprint
+    and (approval.accept_unintended or not seen.has_unintended)
+    and (approval.accept_split_sets or not seen.has_split_sets)
+}
+
+fn check_approval(approval: Approval, review: Review?, draft: Release, revision: Int) {
+  claim succeeds == is_good(approval, review, draft, revision)
 
   if not draft.has_all_files() {
     fail error.conflict("A package has no file yet.", code: "missing_file")
@@ -167,7 +199,7 @@ fn withdraw(caller: Engineer, request: Request, id: Str) -> Response {
     tx.allow_when_full()
     release.live_since = none
     _ = state.next_revision()
-    state.releases.put(id, release)
+    state.put_draft(id, release)
     http.json_of(200, releases.reply(id, release))
   })
 }

@@ -82,7 +82,7 @@ fn create(vendor: Vendor, request: Request, manifest: Manifest) -> Response {
     member = tx.members.get(tx.user_id) else panic("a signed-in caller is a member")
     release = Release { vendor_id: tx.user_id, vendor_name: member.name, manifest }
     id = tx.new_id()
-    state.releases.insert(id, release)
+    state.add_draft(id, release)
     Created(reply(id, release)).respond()
   })
 }
@@ -91,7 +91,7 @@ fn revise(vendor: Vendor, request: Request, id: Str, manifest: Manifest) -> Resp
   database.write(request, vendor.caller, (state, tx) => {
     var release = access.draft(state, access.writer_for(tx), id)
     release.revise(manifest)
-    state.releases.put(id, release)
+    state.put_draft(id, release)
     http.json_of(200, reply(id, release))
   })
 }
@@ -99,7 +99,7 @@ fn revise(vendor: Vendor, request: Request, id: Str, manifest: Manifest) -> Resp
 fn remove(vendor: Vendor, request: Request, id: Str) -> Response {
   database.write(request, vendor.caller, (state, tx) => {
     _ = access.draft(state, access.writer_for(tx), id)
-    state.releases.remove(id)
+    state.remove_draft(id)
     http.empty(204)
   })
 }

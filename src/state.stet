@@ -72,7 +72,7 @@ pub type State {
   // by id
   choice_count: Int = 0,  // of all the models
   pub readonly revision: Int = 0,  // It rises whenever the models or the live releases change.
-  pub releases: store.Table<Text, Release, store.InMemory, ReleaseIndexes> = store.Table(),
+  pub readonly releases: store.Table<Text, Release, store.InMemory, ReleaseIndexes> = store.Table(),
 }
 
 pub State is store.Tables
@@ -84,6 +84,32 @@ pub fn State.new() -> State { State {} }
 pub fn State.next_revision(edit self) -> Int {
   @revision += 1
   @revision
+}
+
+pub fn State.add_draft(edit self, id: Str, take draft: Release) {
+  proved require not draft.is_live()
+
+  @releases.insert(id, draft)
+}
+
+pub fn State.put_draft(edit self, id: Str, take draft: Release) {
+  proved require not draft.is_live()
+
+  @releases.put(id, draft)
+}
+
+pub fn State.remove_draft(edit self, id: Str) { @releases.remove(id) }
+
+// This is the only way that a release goes live, and main.stet says who may call it.
+pub fn State.publish(edit self, id: Str, take draft: Release) -> Release {
+  // It is stored as it was given, and takes the newest turn.
+  claim @revision == old @revision + 1
+  claim identical(result, Release { ..old draft, live_since: @revision })
+  claim identical(@releases.row(id), some(result)) and @releases.differs_only_at(old @releases, id)
+
+  live = Release { ..draft, live_since: @next_revision() }
+  @releases.put(id, live)
+  live
 }
 
 pub fn State.put_model(edit self, name: Str, take model: Model) {
@@ -140,7 +166,7 @@ pub State is saved_state.Stored {
     proved require kept_live
     kept_revision = tx.keeps_rule(
       "a change to what is served has a new revision",
-      revision > before.revision or (same_models and same_live),
+      revision > before.revision or (revision == before.revision and same_models and same_live),
     )
     proved require kept_revision
 

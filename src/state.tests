@@ -96,6 +96,10 @@ test "a change to what is served has a new revision" {
   expect not is_allowed(before, "eve", :engineer, state => state.releases.put("r", live_release()))
 }
 
+test "a revision never comes round again" {
+  expect not is_allowed(State { revision: 2 }, "eve", :engineer, state => state.revision = 1)
+}
+
 // A model with 250 devices on this many systems.
 fn large_model(system_count: Int) -> Model {
   Model {
