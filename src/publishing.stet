@@ -40,16 +40,34 @@ PreviewReply is Json { writes_null = true }
 fn show_preview(vendor: Vendor, request: Request, id: Str) -> Response {
   database.read(request, state => {
     draft = access.draft(state, access.viewer_for(vendor.caller), id)
-    Assessment { trial, fleet, found, effects } = assess(state, id, draft)
-    reply = PreviewReply {
-      fingerprint: fingerprint(id, draft, effects),
-      draft: releases.reply(id, draft),
-      suggestion: narrowing.suggest(id, draft.manifest, trial, fleet, found),
-      effects: Flat(effects),
-    }
-
-    http.json_of(200, reply)
+    http.json_of(200, preview_of(state, id, draft))
   })
+}
+
+fn preview_of(state: State, id: Str, draft: Release) -> PreviewReply {
+  proved require not state.is_live(id)
+
+  // It shows this draft and its exact effects, and the fingerprint is of just what it shows.
+  claim identical(result.draft, releases.reply(id, draft))
+  claim identical(result.effects.value, assess(state, id, draft).effects)
+  claim result.fingerprint == fingerprint(result.draft, result.effects.value)
+  claim if result.suggestion is some(suggestion) {
+    narrowing.spares_unintended(
+      suggestion.manifest,
+      state.live_offers(),
+      state.fleet(),
+      draft.manifest.intended(),
+    )
+  }
+
+  Assessment { trial, fleet, found, effects } = assess(state, id, draft)
+  shown = releases.reply(id, draft)
+  PreviewReply {
+    fingerprint: fingerprint(shown, effects),
+    draft: shown,
+    suggestion: narrowing.suggest(id, draft.manifest, trial, fleet, found),
+    effects: Flat(effects),
+  }
 }
 
 pub data Assessment { trial: Trial, fleet: Fleet, found: List<Takeover>, effects: Preview }
@@ -75,9 +93,12 @@ pub fn assess(state: State, id: Str, draft: Release) -> Assessment {
   Assessment { trial, fleet, found, effects }
 }
 
-fn fingerprint(id: Str, draft: Release, effects: Preview) -> Text {
+fn fingerprint(draft: ReleaseReply, effects: Preview) -> Text {
+  // It covers the whole of both, since an engineer would accept unseen whatever it left out.
+  claim result == codec.hex(sha256.sha256_of(json.encode(draft).bytes + json.encode(effects).bytes))
+
   var hash = sha256.Sha256()
-  hash.add(json.encode(releases.reply(id, draft)))
+  hash.add(json.encode(draft))
   hash.add(json.encode(effects))
   codec.hex(hash.digest())
 }
@@ -98,13 +119,23 @@ data Review {
 }
 
 fn review_of(state: State, id: Str) -> Review? {
+  claim (result is none) == (state.releases.row(id) is none or state.is_live(id))
+  claim if result is some(review) {
+    effects = assess(state, id, review.draft).effects
+    review.revision == state.revision
+      and identical(state.releases.row(id), some(review.draft))
+      and review.fingerprint == fingerprint(releases.reply(id, review.draft), effects)
+      and review.has_unintended == (effects.unintended_models.size > 0)
+      and review.has_split_sets == (effects.split_sets.size > 0)
+  }
+
   draft = try state.releases.get(id)
   if draft.is_live() { return none }
   effects = assess(state, id, draft).effects
   Review {
     revision: state.revision,
     draft,
-    fingerprint: fingerprint(id, draft, effects),
+    fingerprint: fingerprint(releases.reply(id, draft), effects),
     has_unintended: not effects.unintended_models.is_empty(),
     has_split_sets: not effects.split_sets.is_empty(),
   }

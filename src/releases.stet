@@ -36,6 +36,10 @@ pub data ReleaseReply is Json {
 }
 
 pub fn reply(id: Str, release: Release) -> ReleaseReply {
+  // A preview's fingerprint is of this, so it has to have the claims and each file's hash.
+  claim result.id == id and identical(result.manifest, release.manifest)
+  claim every name, file in release.files { result.files.get(name)?.sha256 == file.sha256 }
+
   ReleaseReply {
     id,
     vendor: release.vendor_name,
