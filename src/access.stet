@@ -95,6 +95,14 @@ pub fn releases_page<T: Owned>(
   wanted: paging.Wanted,
   show: fn(Text, Release) -> T?,
 ) -> store.Page<T> {
+  claim every item in result.items {
+    any id: Text {
+      state.releases.row(id) is some(row)
+        and (viewer.rank >= 2 or row.vendor_id == viewer.id)
+        and identical(show(id, row), some(item))
+    }
+  }
+
   if is_engineer(viewer.rank) {
     return state.releases.all().page(wanted.from, wanted.limit, show)
   }

@@ -15,6 +15,7 @@ import ./accounts
 import ./downloads
 import ./models
 import ./package_files
+import ./privacy
 import ./publishing
 import ./releases
 import ./state { database }
