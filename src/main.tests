@@ -398,6 +398,22 @@ test "a tie stays with the release that went live first, not the one uploaded fi
   })
 }
 
+test "a release that is published again is last in a tie" with scenarios {
+  with_server(() => {
+    (eve, ann) = open_shop()
+    paths = ["early", "late"].map(name => draft(ann, "aero", [package(name, "1", "AMP")]))
+    for path in paths { expect publish(eve, path).status() == 200 }
+    expect served("aero") == "early"
+
+    expect eve.post("{paths[0]}/withdraw", "").status() == 200 and served("aero") == "late"
+    expect eve.get("{paths[0]}/preview").int_at("changes.size") == 0
+    expect publish(eve, paths[0]).status() == 200 and served("aero") == "late"
+
+    newer = draft(ann, "aero", [package("newer", "1.0.0.1", "AMP")])
+    expect eve.get("{newer}/preview").text_at("changes.0.from.package") == "late"
+  })
+}
+
 test "whatever fails, a set goes live whole or not at all, and an acknowledged one stays"
     with scenarios {
   with_server(() => {

@@ -103,6 +103,15 @@ pub fn Release.has_all_files(self) -> Bool {
 // A package keeps its file if its name and version stay the same, so narrowing the claims takes no
 // new upload, and a new version can't go out with the old one's file.
 pub fn Release.revise(edit self, take manifest: Manifest) {
+  claim identical(@manifest, old manifest)
+  claim every package in (old @manifest).packages {
+    if @manifest.package(package.name)?.version == package.version {
+      identical(@files.get(package.name), (old @files).get(package.name))
+    } else {
+      not @files.has(package.name)
+    }
+  }
+
   was = replace(edit @manifest, manifest)
   for package in was.packages {
     if @manifest.package(package.name)?.version != package.version {

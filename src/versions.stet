@@ -3,6 +3,11 @@
 pub data Version { major: u32, minor: u32 = 0, patch: u32 = 0, build: u32 = 0 }
 pub Version is Ordered
 
+// The ranking and its claims both use `>`, so only this would notice the fields being reordered.
+pub proof fn higher_is_newer(a: Version, b: Version) {
+  claim (a > b) == ((a.major, a.minor, a.patch, a.build) > (b.major, b.minor, b.patch, b.build))
+}
+
 pub Version is Shown {
   fn text(self) -> Text { "{@major}.{@minor}.{@patch}.{@build}" }
 }
