@@ -1,4 +1,6 @@
 // Picks out the splits that an upload would add, in its own set or in a live one.
+part proofs/added_splits
+
 import json { Json }
 import ./download_set { is_chosen, is_in_set, is_split, Split, SplitFinder }
 import ./hardware { Device, Fleet, Model }
@@ -94,18 +96,16 @@ pub spec fn are_exact(listed: [SplitSet], trial: Trial, fleet: Fleet) -> Bool {
 
 // Splits depend only on a model's choices, so only a model with a takeover can get one.
 pub fn find(trial: Trial, fleet: Fleet, found: [Takeover]) -> List<SplitSet> {
-  proved require takeovers.are_exact(found, trial, fleet.models)
-  claim if trial.is_of_draft() { are_exact(result, trial, fleet) }
+  proved require takeovers.are_exact(found, trial, fleet.models) and trial.is_of_draft()
+  claim are_exact(result, trial, fleet)
 
   finder = SplitFinder(trial.offers)
   var splits = List<SplitSet>()
   systems = trial.systems()
   for at, system in systems {
-    invariant if trial.is_of_draft() { are_all_added(splits, trial, fleet) }
-    invariant if trial.is_of_draft() {
-      every done in systems[..at] {
-        every model in 0..fleet.models.size { misses_none(splits, trial, fleet, done, model) }
-      }
+    invariant are_all_added(splits, trial, fleet)
+    invariant every done in systems[..at] {
+      every model in 0..fleet.models.size { misses_none(splits, trial, fleet, done, model) }
     }
 
     splits.append(find_on(system, finder, trial, fleet, found))
@@ -114,9 +114,7 @@ pub fn find(trial: Trial, fleet: Fleet, found: [Takeover]) -> List<SplitSet> {
   prove every takeover in found { systems.has(takeover.system) }
   prove every system: Text {
     every model in 0..fleet.models.size {
-      if trial.is_of_draft() and not systems.has(system) {
-        misses_none(splits, trial, fleet, system, model)
-      }
+      if not systems.has(system) { misses_none(splits, trial, fleet, system, model) }
     }
   }
 
@@ -130,22 +128,18 @@ fn find_on(
   fleet: Fleet,
   found: [Takeover],
 ) -> List<SplitSet> {
-  proved require takeovers.are_exact(found, trial, fleet.models)
+  proved require takeovers.are_exact(found, trial, fleet.models) and trial.is_of_draft()
   proved require identical(finder.offers, trial.offers)
-  claim if trial.is_of_draft() { are_all_added(result, trial, fleet) }
-  claim if trial.is_of_draft() {
-    every model in 0..fleet.models.size { misses_none(result, trial, fleet, system, model) }
-  }
+  claim are_all_added(result, trial, fleet)
+  claim every model in 0..fleet.models.size { misses_none(result, trial, fleet, system, model) }
 
   (before, after) = (Ranking(trial.live(), system), Ranking(trial.offers, system))
   changed = changed_models(found, system)
   var splits = List<SplitSet>()
   for model in changed {
-    invariant if trial.is_of_draft() { are_all_added(splits, trial, fleet) }
-    invariant if trial.is_of_draft() {
-      every done in changed {
-        _rest.has(done) or misses_none(splits, trial, fleet, system, done)
-      }
+    invariant are_all_added(splits, trial, fleet)
+    invariant every done in changed {
+      _rest.has(done) or misses_none(splits, trial, fleet, system, done)
     }
 
     devices = fleet.models[model].devices
@@ -157,9 +151,7 @@ fn find_on(
 
   prove every at, model in fleet.models {
     every split: Split {
-      if trial.is_of_draft() and model.runs(system) and not changed.has(at) {
-        not is_added(trial, system, model, split)
-      }
+      if model.runs(system) and not changed.has(at) { not is_added(trial, system, model, split) }
     }
   }
 
@@ -205,69 +197,5 @@ fn describe(split: Split, trial: Trial, fleet: Fleet, system: Str, model: Size) 
     device: fleet.models[model].devices[split.device].name,
     release: offer.release,
     package: offer.name,
-  }
-}
-
-proof fn choices_give_splits(
-  offers: [Offer],
-  system: Str,
-  devices: [Device],
-  choices: [Match?],
-  split: Split,
-) {
-  require are_best(offers, system, devices, choices)
-  claim is_split(offers, devices, choices, split.offer, split.device)
-    == stands(offers, system, devices, split)
-
-  prove every at, device in devices {
-    every best: Match {
-      if is_best(offers, system, device.identifiers, best) { choices[at] == best }
-    }
-  }
-
-  prove every at, device in devices {
-    every release: Text {
-      gets_from(offers, system, device, release)
-          == (choices[at] is some(best) and offers[best.offer].release == release)
-        and gets_from_another(offers, system, device, release)
-          == (choices[at] is some(other) and offers[other.offer].release != release)
-    }
-  }
-}
-
-// The finder has the upload's offers too, but with only live ones chosen, they split nothing.
-proof fn upload_is_ignored(trial: Trial, devices: [Device], choices: [Match?], split: Split) {
-  require trial.is_of_draft()
-  require every choice in choices {
-    if choice is some(chosen) { chosen.offer < trial.live_count }
-  }
-
-  claim is_split(trial.offers, devices, choices, split.offer, split.device)
-    == is_split(trial.live(), devices, choices, split.offer, split.device)
-}
-
-proof fn choices_give_added(trial: Trial, system: Str, model: Model, was: [Match?], now: [Match?]) {
-  require are_best(trial.live(), system, model.devices, was),
-    are_best(trial.offers, system, model.devices, now)
-  claim every split: Split {
-    if trial.is_of_draft() and model.runs(system) {
-      is_added(trial, system, model, split)
-        == (is_split(trial.offers, model.devices, now, split.offer, split.device)
-          and not is_split(trial.offers, model.devices, was, split.offer, split.device))
-    }
-  } by {
-    choices_give_splits(trial.offers, system, model.devices, now, split)
-    choices_give_splits(trial.live(), system, model.devices, was, split)
-    upload_is_ignored(trial, model.devices, was, split)
-  }
-}
-
-// A model whose devices all keep their packages gets no new split.
-proof fn same_packages_same_splits(trial: Trial, system: Str, model: Model, split: Split) {
-  about is_added(trial, system, model, split)
-  claim if trial.is_of_draft() and every device in model.devices {
-    takeovers.keeps_package(trial, system, device.identifiers)
-  } {
-    not is_added(trial, system, model, split)
   }
 }

@@ -89,11 +89,11 @@ pub spec fn Preview.flags_models(self, intended: Set<Text>) -> Bool {
 }
 
 pub fn build(trial: Trial, fleet: Fleet, intended: Set<Text>, found: [Takeover]) -> Preview {
-  proved require takeovers.are_exact(found, trial, fleet.models)
+  proved require takeovers.are_exact(found, trial, fleet.models) and trial.is_of_draft()
   proved require fleet.names.all_distinct(name => name)
   claim lists_changes(result.changes, trial, fleet, found)
   claim result.flags_models(intended)
-  claim if trial.is_of_draft() { added_splits.are_exact(result.split_sets, trial, fleet) }
+  claim added_splits.are_exact(result.split_sets, trial, fleet)
 
   changed = Set.of(found.map(takeover => fleet.names[takeover.model]))
   changes = describe_all(found, trial, fleet, intended)

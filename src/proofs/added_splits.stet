@@ -1,0 +1,66 @@
+// Ties the splits that the finder reports for some choices to those that the rule says stand.
+part of added_splits
+
+proof fn choices_give_splits(
+  offers: [Offer],
+  system: Str,
+  devices: [Device],
+  choices: [Match?],
+  split: Split,
+) {
+  require are_best(offers, system, devices, choices)
+  claim is_split(offers, devices, choices, split.offer, split.device)
+    == stands(offers, system, devices, split)
+
+  prove every at, device in devices {
+    every best: Match {
+      if is_best(offers, system, device.identifiers, best) { choices[at] == best }
+    }
+  }
+
+  prove every at, device in devices {
+    every release: Text {
+      gets_from(offers, system, device, release)
+          == (choices[at] is some(best) and offers[best.offer].release == release)
+        and gets_from_another(offers, system, device, release)
+          == (choices[at] is some(other) and offers[other.offer].release != release)
+    }
+  }
+}
+
+// The finder has the upload's offers too, but with only live ones chosen, they split nothing.
+proof fn upload_is_ignored(trial: Trial, devices: [Device], choices: [Match?], split: Split) {
+  require trial.is_of_draft()
+  require every choice in choices {
+    if choice is some(chosen) { chosen.offer < trial.live_count }
+  }
+
+  claim is_split(trial.offers, devices, choices, split.offer, split.device)
+    == is_split(trial.live(), devices, choices, split.offer, split.device)
+}
+
+proof fn choices_give_added(trial: Trial, system: Str, model: Model, was: [Match?], now: [Match?]) {
+  require are_best(trial.live(), system, model.devices, was),
+    are_best(trial.offers, system, model.devices, now)
+  claim every split: Split {
+    if trial.is_of_draft() and model.runs(system) {
+      is_added(trial, system, model, split)
+        == (is_split(trial.offers, model.devices, now, split.offer, split.device)
+          and not is_split(trial.offers, model.devices, was, split.offer, split.device))
+    }
+  } by {
+    choices_give_splits(trial.offers, system, model.devices, now, split)
+    choices_give_splits(trial.live(), system, model.devices, was, split)
+    upload_is_ignored(trial, model.devices, was, split)
+  }
+}
+
+// A model whose devices all keep their packages gets no new split.
+proof fn same_packages_same_splits(trial: Trial, system: Str, model: Model, split: Split) {
+  about is_added(trial, system, model, split)
+  claim if trial.is_of_draft() and every device in model.devices {
+    takeovers.keeps_package(trial, system, device.identifiers)
+  } {
+    not is_added(trial, system, model, split)
+  }
+}
