@@ -14,10 +14,6 @@ pub fn State.fleet(self) -> Fleet {
   (names, models) = (@models.all().keys(), @models.all().values())
   spec rows = @models.entries()
   prove names.size == rows.size and models.size == rows.size
-  prove every at, row in rows { names[at] == row.0 and identical(models[at], row.1) }
-  prove names.all_distinct(name => name)
-  prove every at, name in names { identical(@models.row(name), some(models[at])) }
-  prove every name: Text { @models.row(name) is none or names.has(name) }
   Fleet { names, models }
 }
 
@@ -106,7 +102,6 @@ fn State.live_claimants(self, wanted: Set<Identifier>) -> Set<Text> {
 
   var ids = Set<Text>()
   for identifier in wanted {
-    invariant every id in ids { @is_live(id) }
     invariant every id: Text {
       every done in wanted {
         if not _rest.has(done) and @is_live(id) and @claims(id, done) { ids.has(id) }

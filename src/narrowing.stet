@@ -80,18 +80,7 @@ pub proof fn following_takes_no_other_model(
   claim intended.has(fleet.names[takeover.model])
 
   device = fleet.models[takeover.model].devices[takeover.device]
-  prove takeover.to.offer >= followed.live_count
   at = takeover.to.offer - followed.live_count
-  prove identical(followed.upload()[at], followed.offers[takeover.to.offer])
-  prove manifest.packages[at].claims.has(device.identifiers[takeover.to.rank])
-  prove is_harmless(
-    device.identifiers[takeover.to.rank],
-    manifest.packages[at].version,
-    manifest.systems,
-    followed.live(),
-    fleet,
-    intended,
-  )
   prove not cannot_win(
     followed.live(),
     takeover.system,
@@ -269,10 +258,6 @@ fn hazards_of(manifest: Manifest, live: [Offer], fleet: Fleet, wanted: [Takeover
   exempt = Set.of(wanted.map(takeover => takeover.place()))
   var hazards = Hazards {}
   for turn, system in manifest.systems {
-    invariant every done in manifest.systems[..turn] {
-      hazards.cover(live, done, fleet, wanted, fleet.models.size)
-    }
-
     ranking = Ranking(live, system)
     for at, model in fleet.models {
       invariant every done in manifest.systems[..turn] {
@@ -318,7 +303,6 @@ fn Hazards.add(edit self, device: Device, ranking: Ranking) {
   for rank, identifier in device.identifiers {
     invariant @include(old self)
     invariant every done in device.identifiers[..rank] { @at_any_version.has(done.spelling) }
-    invariant if current is some(held) { rank <= held.rank }
 
     if current is some(held) and held.rank == rank {
       version = ranking.offers[held.offer].version

@@ -96,21 +96,11 @@ pub fn build(trial: Trial, fleet: Fleet, intended: Set<Text>, found: [Takeover])
   claim added_splits.are_exact(result.split_sets, trial, fleet)
 
   changed = Set.of(found.map(takeover => fleet.names[takeover.model]))
-  changes = describe_all(found, trial, fleet, intended)
-  prove every change in changes { changed.has(change.model) }
-  prove every model in changed {
-    any change in changes { change.model == model }
-  }
-
-  prove every model: Text {
-    changed.has(model) == any change in changes { change.model == model }
-  }
-
   Preview {
     unintended_models: names_outside(changed, intended),
     unchanged_intended_models: names_outside(intended, changed),
     split_sets: added_splits.find(trial, fleet, found),
-    changes,
+    changes: describe_all(found, trial, fleet, intended),
   }
 }
 
@@ -132,13 +122,12 @@ fn describe_all(
   claim lists_changes(result, trial, fleet, found)
   claim every change in result { change.intended == intended.has(change.model) }
 
-  by_model = found.sorted_by(takeover => takeover.model)
-  prove takeovers.lists_each_once(by_model)
-  changes = by_model.map(takeover => describe(takeover, trial, fleet, intended))
-  prove every at, change in changes { change.names(by_model[at], trial, fleet) }
-  changes
+  found
+    .sorted_by(takeover => takeover.model)
+    .map(takeover => describe(takeover, trial, fleet, intended))
 }
 
+// Two changes with the same names are of the same device.
 proof fn names_are_unique(
   a: Change,
   b: Change,

@@ -50,10 +50,6 @@ fn add_claims(edit index: store.Index<Text>, packages: [Package]) {
   }
 
   for at, package in packages {
-    invariant every key: Text {
-      index.has(key) == (old index.has(key) or spells_claim(packages[..at], key))
-    }
-
     for position, identifier in package.claims {
       invariant every key: Text {
         index.has(key)

@@ -126,11 +126,8 @@ fn find_on(system: Str, trial: Trial, models: [Model]) -> List<Takeover> {
   (before, after) = (Ranking(trial.live(), system), Ranking(trial.offers, system))
   var found = List<Takeover>()
   for at, model in models {
-    invariant lists_each_once(found) and every done in found { done.model < at }
-
     if not model.runs(system) { continue }
     for position, device in model.devices {
-      invariant lists_each_once(found)
       invariant every done in found {
         done.model < at or (done.model == at and done.device < position)
       }
@@ -142,10 +139,7 @@ fn find_on(system: Str, trial: Trial, models: [Model]) -> List<Takeover> {
       }
 
       from = before.choose(device.identifiers)
-      chosen = after.choose(device.identifiers)
-      prove if chosen is none or from?.offer == chosen?.offer { from == chosen }
-      prove if from == chosen { keeps_package(trial, system, device.identifiers) }
-      if chosen is some(to) and from?.offer != to.offer {
+      if after.choose(device.identifiers) is some(to) and from?.offer != to.offer {
         found.push(Takeover { system, model: at, device: position, from, to })
       }
     }

@@ -11,21 +11,6 @@ proof fn choices_give_splits(
   require are_best(offers, system, devices, choices)
   claim is_split(offers, devices, choices, split.offer, split.device)
     == stands(offers, system, devices, split)
-
-  prove every at, device in devices {
-    every best: Match {
-      if is_best(offers, system, device.identifiers, best) { choices[at] == best }
-    }
-  }
-
-  prove every at, device in devices {
-    every release: Text {
-      gets_from(offers, system, device, release)
-          == (choices[at] is some(best) and offers[best.offer].release == release)
-        and gets_from_another(offers, system, device, release)
-          == (choices[at] is some(other) and offers[other.offer].release != release)
-    }
-  }
 }
 
 // The finder has the upload's offers too, but with only live ones chosen, they split nothing.
@@ -49,7 +34,11 @@ proof fn choices_give_added(trial: Trial, system: Str, model: Model, was: [Match
           and not is_split(trial.offers, model.devices, was, split.offer, split.device))
     }
   } by {
+    // The choices afterward give the splits that would stand.
     choices_give_splits(trial.offers, system, model.devices, now, split)
+
+    // The choices before give those that stand now, though the finder has more offers than are
+    // live.
     choices_give_splits(trial.live(), system, model.devices, was, split)
     upload_is_ignored(trial, model.devices, was, split)
   }

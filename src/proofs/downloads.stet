@@ -158,16 +158,11 @@ proof fn sets_are_whole(
 
   claim downloads.has_whole_sets(state)
 
-  prove every offer in offers { is_stored(state, offer, wanted) } by {
-    offer_is_stored(state, offer, wanted)
-  }
-
   prove every release: Text {
     is_chosen(offers, set.choices, release)
       == any device in downloads.devices { device.choice?.release == release }
   }
 
-  prove every listed in downloads.packages { is_chosen(offers, set.choices, listed.release) }
   prove every offer in offers {
     if is_chosen(offers, set.choices, offer.release) {
       any listed in downloads.packages {
@@ -210,9 +205,5 @@ proof fn splits_are_shown(
   } by {
     offer_is_stored(state, offers[set.offers[at]], wanted)
     set_is_stored(state, offers, wanted, set.offers[at])
-    prove every device in 0..devices.size {
-      is_split(offers, devices, set.choices, set.offers[at], device)
-        == downloads.is_outranked(downloads.packages[at], state, devices, device)
-    }
   }
 }
