@@ -84,28 +84,52 @@ Publishing gets 409 with `missing_file`, `stale_preview`, `unintended_changes` o
 In the downloads, each package's `outranked_on` lists the devices on which it is split from its set.
 
 ## What's proved, and what's tested
-**Proved,** for any list of packages and models:
-- A device gets the most specific match for its system, then the newest, then the first to go live.
-  It gets nothing only if nothing matches.
-- A download set has the chosen packages and the rest of their matched sets, and nothing else.
-- The search behind the preview finds every device whose package would change, and no other.
-- The search for splits finds every split that a model's choices make, and no other.
+The numbers are those of the rules in NOTES.md. The proofs take the server library's word for its
+store, its JSON and who is signed in, and say nothing of a request that panics or runs out of time.
 
-Loading those lists from the store, picking out the splits that an upload adds, listing each just
-once, and turning the answers into JSON are only tested. That includes comparing them with a slow,
-plain version on generated catalogs.
+**Proved of the downloads,** from any stored models and releases:
+- A device gets the most specific live match for its system, then the newest, then the first to go
+  live. It gets nothing only if nothing matches (1).
+- They have the chosen packages and the rest of their matched sets, and nothing else (2).
+- `outranked_on` shows every split that stands, and no other (8).
+- Each registered model gets a reply for each of its systems.
 
-It's also proved that the lookups of a draft give it only to its vendor or an engineer, and that the
-check before publishing passes just when the files are there, the preview is current, its
-fingerprint is quoted and its warnings are accepted. That each route uses these, what the lists
-show, and what goes into the fingerprint are only tested.
+**Proved of a preview,** likewise:
+- It is worked out from every model, every live package and no draft but its own.
+- It lists every device whose package would change, once for each system, and no other (3). Its
+  unintended and unchanged models are just those that follow from that list.
+- It lists every split that the upload would add, and no other (7).
+- It has a suggestion just when a change is unintended. With the store as it then is, following that
+  takes over no model that the upload wasn't meant for (5).
+- Its fingerprint is the SHA-256 of the draft, with its files' hashes, and of all those effects (4).
 
-**Checked at run time.** Each suggestion is previewed before it's sent, and the request fails if it
-would take over an unintended model. Each write is checked against the rules in src/state.stet, such
-as that only an engineer publishes and that a live release can't be edited.
+These stop at the values that a handler sends. That it passes on the path's names and sends the
+value as JSON is only tested. So are the order of the lists, that a split or a downloaded package
+isn't listed twice, and the file that a download points to.
 
-**Only tested:** how much a suggestion keeps, reading versions and identifiers,
-simultaneous requests, and recovery from crashes and disk faults. test/large_fleet.py previews
-250,000 changes and nearly as many splits on the built server, which takes a second or two. With
-every name and identifier at its longest (slow/largest.sh), a preview takes up to 15 seconds, and
-the server needs 6 GB.
+**Proved of every route,** including any that is added later:
+- A release goes live only through the check in publishing. That passes just when the files are
+  there, the draft and the store's revision are still those of a fresh preview, that preview's
+  fingerprint is quoted, and its unintended models and its splits are accepted (4, 7). The revision
+  rises whenever a model or a live release changes.
+- A live release has all of its files, and can't be edited or removed (4).
+- A vendor changes only their own drafts. Only an engineer changes a model, publishes or withdraws
+  (6). That only an engineer gives out roles is only tested.
+
+The first of those trusts src/state.stet, the one module that can write the table of releases.
+
+**Proved of privacy (6).** Adding, editing or removing a draft makes no difference to what another
+vendor or a guest gets by looking up a release or its files, refusals included. A vendor's list has
+only their own releases. That each route uses those lookups with its real caller is only tested, as
+is that no other reply, cursor or order of a list depends on a draft. Timing isn't checked.
+
+**Checked at run time.** The quotas on models, choices and a vendor's releases are checked on each
+write, and so is that no two live releases share a place in the order of going live. The proved
+rules about writes are checked then too, and each suggestion is previewed before it's sent.
+
+**Only tested:** how much a suggestion keeps and what it says it `gives_up`, reading versions and
+identifiers, simultaneous requests, and recovery from crashes and disk faults. Previews and
+downloads are also compared with a slow, plain version on generated catalogs.
+test/large_fleet.py previews 250,000 changes and nearly as many splits on the built server, which
+takes a second or two. With every name and identifier at its longest (slow/largest.sh), a preview
+takes up to 15 seconds, and the server needs 6 GB.
