@@ -88,6 +88,20 @@ pub spec fn Preview.flags_models(self, intended: Set<Text>) -> Bool {
     }
 }
 
+pub proof fn warns_of_unintended(
+  effects: Preview,
+  trial: Trial,
+  fleet: Fleet,
+  found: [Takeover],
+  intended: Set<Text>,
+) {
+  require lists_changes(effects.changes, trial, fleet, found), effects.flags_models(intended)
+  claim effects.unintended_models.is_empty()
+    == every takeover in found { intended.has(fleet.names[takeover.model]) }
+
+  if effects.unintended_models.first() is some(model) { prove effects.unintended_models.has(model) }
+}
+
 pub fn build(trial: Trial, fleet: Fleet, intended: Set<Text>, found: [Takeover]) -> Preview {
   proved require takeovers.are_exact(found, trial, fleet.models) and trial.is_of_draft()
   proved require fleet.names.all_distinct(name => name)

@@ -51,6 +51,7 @@ fn preview_of(state: State, id: Str, draft: Release) -> PreviewReply {
   claim identical(result.draft, releases.reply(id, draft))
   claim identical(result.effects.value, assess(state, id, draft).effects)
   claim result.fingerprint == fingerprint(result.draft, result.effects.value)
+  claim (result.suggestion is none) == result.effects.value.unintended_models.is_empty()
   claim if result.suggestion is some(suggestion) {
     narrowing.spares_unintended(
       suggestion.manifest,
@@ -61,6 +62,9 @@ fn preview_of(state: State, id: Str, draft: Release) -> PreviewReply {
   }
 
   Assessment { trial, fleet, found, effects } = assess(state, id, draft)
+
+  // The preview and the suggestion each work out for themselves whether every change is intended.
+  proof preview.warns_of_unintended(effects, trial, fleet, found, draft.manifest.intended())
   shown = releases.reply(id, draft)
   PreviewReply {
     fingerprint: fingerprint(shown, effects),
