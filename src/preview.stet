@@ -98,8 +98,6 @@ pub proof fn warns_of_unintended(
   require lists_changes(effects.changes, trial, fleet, found), effects.flags_models(intended)
   claim effects.unintended_models.is_empty()
     == every takeover in found { intended.has(fleet.names[takeover.model]) }
-
-  if effects.unintended_models.first() is some(model) { prove effects.unintended_models.has(model) }
 }
 
 pub fn build(trial: Trial, fleet: Fleet, intended: Set<Text>, found: [Takeover]) -> Preview {

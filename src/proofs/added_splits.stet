@@ -37,9 +37,10 @@ proof fn choices_give_added(trial: Trial, system: Str, model: Model, was: [Match
     // The choices afterward give the splits that would stand.
     choices_give_splits(trial.offers, system, model.devices, now, split)
 
-    // The choices before give those that stand now, though the finder has more offers than are
-    // live.
+    // The choices before give those that stand now.
     choices_give_splits(trial.live(), system, model.devices, was, split)
+
+    // That holds though the finder has more offers than are live.
     upload_is_ignored(trial, model.devices, was, split)
   }
 }
