@@ -3,7 +3,7 @@ import json
 import tasks
 import server/access_test { Customer }
 import server/request_search
-import server/scenarios { Reply, TestClient, anonymous, as_user, kill, start }
+import server/scenarios { Reply, TestClient, anonymous, as_user, kill, start, wait }
 import server/two_worlds
 
 fn with_server(scene: fn()) {
@@ -190,6 +190,34 @@ test "a file stays with its package until the version changes" with scenarios {
     expect ann.put(path, manifest("aero", [package("codec", "2", "SND&AERO")])).json_at("files")
       == "\{}"
     expect ann.get(file).status() == 404
+  })
+}
+
+// Uploads a file over ten seconds, does something else halfway through, and returns the reply.
+fn upload_slowly(vendor: TestClient, file: Str, body: Str, meanwhile: fn()) -> Reply {
+  (reply, _) = tasks.all(
+    () => vendor.with_slow_body(10s).put(file, body, :text),
+    () => {
+      wait(5s)
+      meanwhile()
+    },
+  )
+
+  reply
+}
+
+test "a slow upload for one version doesn't replace the next version's file" with scenarios {
+  with_server(() => {
+    (_, ann) = open_shop()
+    path = draft(ann, "aero", [package("codec", "1", "SND")])
+    file = "{path}/files/codec"
+    late = upload_slowly(ann, file, "version 1", () => {
+      expect ann.put(path, manifest("aero", [package("codec", "2", "SND")])).status() == 200
+      expect ann.put(file, "version 2", :text).status() == 204
+    })
+
+    expect ann.get(file).body == "version 2"
+    expect is_refused(late, "stale_upload")
   })
 }
 
