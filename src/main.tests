@@ -221,6 +221,42 @@ test "a slow upload for one version doesn't replace the next version's file" wit
   })
 }
 
+type Major = Int where 1 <= it <= 2
+type Edit = declare(Major) | drop_package | upload | go_live | withdraw
+type Edits = List<Edit> where it.size <= 6
+
+// Each file says what it was sent for, so one that lands anywhere else shows.
+test "whatever happens during an upload, a package only has a file sent for its version" (
+  edits: Edits,
+) with scenarios {
+  with_server(() => {
+    (eve, ann) = open_shop()
+    path = draft(ann, "aero", [package("codec", "1", "SND&AERO")])
+    file = "{path}/files/codec"
+    expect ann.put(file, "1.0.0.0 first", :text).status() == 204
+    late = upload_slowly(ann, file, "1.0.0.0 late", () => {
+      for change in edits {
+        version = ann.get(path).text_at("manifest.packages.0.version")
+        _ = match change {
+          :declare(major) => ann.put(path, manifest("aero", [package("codec", "{major}", "AMP")]))
+          :drop_package => ann.put(path, manifest("aero", [package("panel", "9", "")]))
+          :upload => ann.put(file, "{version} quick", :text)
+          :go_live => publish(eve, path)
+          :withdraw => eve.post("{path}/withdraw", "")
+        }
+      }
+    })
+
+    (now, stored) = (ann.get(path), ann.get(file))
+    version = now.text_at("manifest.packages.0.version")
+    expect stored.status() == 404 or stored.body.starts_with(version)
+
+    // It is kept just when it is acknowledged, and refused only if it has no place.
+    expect (late.status() == 204) == (stored.body == "1.0.0.0 late")
+    expect (late.status() == 204) == (version == "1.0.0.0" and now.text_at("status") == "draft")
+  })
+}
+
 // Registers aero and bolt, and returns an engineer and a vendor.
 fn open_shop() -> (TestClient, TestClient) {
   eve = log_in("eve")
