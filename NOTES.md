@@ -30,6 +30,8 @@ None.
 - A matched set comes from one vendor, and its packages share one list of systems. A package in it
   may claim nothing, and is then served only along with the others.
 - A draft keeps a package's file while its name and version stay the same. A file can't be empty.
+- A file is for the version that its package had when the upload began. If the package has another
+  by the time the file has arrived, the upload gets 409 `stale_upload`.
 - An approval goes stale when the draft or its effects change. It also does if any model or live
   release changes while the publish request is running, and can then be sent again.
 - Only publishing is previewed. Withdrawing a release or registering a model takes effect at once,

@@ -221,6 +221,17 @@ test "a slow upload for one version doesn't replace the next version's file" wit
   })
 }
 
+test "a repeated upload gets its first answer, even once the release is live" with scenarios {
+  with_server(() => {
+    (eve, ann) = open_shop()
+    path = draft(ann, "aero", [package("amp", "1", "AMP")])
+    retrying = ann.with_header("idempotency-key", "k")
+    expect retrying.put("{path}/files/amp", "abc", :text).status() == 204
+    expect publish(eve, path).status() == 200
+    expect retrying.put("{path}/files/amp", "abc", :text).status() == 204
+  })
+}
+
 type Major = Int where 1 <= it <= 2
 type Edit = declare(Major) | drop_package | upload | go_live | withdraw
 type Edits = List<Edit> where it.size <= 6

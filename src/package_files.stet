@@ -31,6 +31,12 @@ pub fn describe(id: Str, release: Release) -> Map<Text, FileInfo> {
 }
 
 fn upload(vendor: Vendor, edit out: http.Stream, request: Request, id: Str, package: Name) {
+  // The draft may be edited while the file is on its way. This refuses nothing itself, since
+  // `receive` first has to answer a request that repeats an idempotency key.
+  sent_for = database.read(request, state => {
+    state.releases.read(id, release => release.manifest.package(package)?.version) else none
+  })
+
   attachments.receive(
     request,
     rules.caller(vendor.caller),
@@ -45,6 +51,10 @@ fn upload(vendor: Vendor, edit out: http.Stream, request: Request, id: Str, pack
       }
 
       var release = release_with(package, state, access.writer_for(tx), id)
+      if release.manifest.package(package)?.version != sent_for {
+        fail error.conflict("The version changed during the upload.", code: "stale_upload")
+      }
+
       release.files[package] = file
       state.put_draft(id, release)
       http.empty(204)
