@@ -50,6 +50,30 @@ test "it says what is given up when nothing tells the models apart" {
     and suggestion.gives_up.map(change => change.model) == ["m0"]
 }
 
+// A laptop with one card for Wi-Fi and Bluetooth, whose two devices share an identifier.
+fn laptop_with_card(name: Str) -> Model {
+  model("os-11", [
+    device("wifi", "card&{name}&wifi card&{name} wifi"),
+    device("bt", "card&{name}&bt card&{name} bt"),
+  ])
+}
+
+fn card_set(wifi_claims: Str, bt_claims: Str) -> Manifest {
+  manifest_of([offer("wifi", 1, wifi_claims), offer("bt", 1, bt_claims)], ["m0"])
+}
+
+test "it doesn't give the Wi-Fi driver to the Bluetooth device" {
+  expect suggestion_for(card_set("wifi", "bt"), [], [laptop_with_card("a"), laptop_with_card("b")])
+    == Suggestion { manifest: card_set("card&a&wifi", "card&a&bt"), gives_up: [] }
+}
+
+test "it doesn't claim a device that the draft didn't, even one that has something better" {
+  draft = manifest_of([offer("wifi", 1, "wifi")], ["m0"])
+  live = [offer("bt", 1, "card&a&bt")]
+  expect suggestion_for(draft, live, [laptop_with_card("a"), laptop_with_card("b")])?.manifest
+    == manifest_of([offer("wifi", 1, "card&a&wifi")], ["m0"])
+}
+
 test "it stays within a package's limit on claims, and reports the rest as given up" {
   models = List.filled_by(max_claims + 2, at => laptop("snd&{at} snd"))
   manifest = Manifest {
