@@ -90,6 +90,32 @@ pub proof fn following_takes_no_other_model(
   )
 }
 
+spec fn matches(package: Package, device: Device) -> Bool {
+  any identifier in device.identifiers { package.claims.has(identifier) }
+}
+
+// It is the same package, and on these systems it matches no device that it didn't in the draft.
+spec fn stays_within(package: Package, drafted: Package, systems: [Name], fleet: Fleet) -> Bool {
+  package.name == drafted.name
+    and package.version == drafted.version
+    and every model in fleet.models {
+      every device in model.devices {
+        if matches(package, device) and any system in systems { model.runs(system) } {
+          matches(drafted, device)
+        }
+      }
+    }
+}
+
+// The other harm: a package is offered to a device or a system that its vendor never claimed.
+pub spec fn is_narrower(manifest: Manifest, draft: Manifest, fleet: Fleet) -> Bool {
+  (every system in manifest.systems { draft.systems.has(system) })
+    and manifest.packages.size == draft.packages.size
+    and every at, package in manifest.packages {
+      stays_within(package, draft.packages[at], manifest.systems, fleet)
+    }
+}
+
 // `found` is the takeovers of `trial`, which is of `manifest`. Returns none if all are intended.
 pub fn suggest(
   id: Str,
@@ -104,6 +130,8 @@ pub fn suggest(
     suggestion.manifest.intended_models == manifest.intended_models
       and spares_unintended(suggestion.manifest, trial.live(), fleet, manifest.intended())
   }
+
+  claim if result is some(suggestion) { is_narrower(suggestion.manifest, manifest, fleet) }
 
   intended = manifest.intended()
   wanted = found.filter(takeover => intended.has(fleet.names[takeover.model]))

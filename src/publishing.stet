@@ -61,6 +61,10 @@ fn preview_of(state: State, id: Str, draft: Release) -> PreviewReply {
     )
   }
 
+  claim if result.suggestion is some(suggestion) {
+    narrowing.is_narrower(suggestion.manifest, draft.manifest, state.fleet())
+  }
+
   Assessment { trial, fleet, found, effects } = assess(state, id, draft)
 
   // The preview and the suggestion each work out for themselves whether every change is intended.
