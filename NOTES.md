@@ -9,7 +9,8 @@ None.
 2. A laptop downloads all of a matched set, or none of it.
 3. The preview lists every device whose package would change, and no other.
 4. What goes live is what an engineer previewed. Nobody can swap its claims or files afterward.
-5. Following a suggestion never takes over a model that the upload wasn't meant for.
+5. Following a suggestion never takes over a model that the upload wasn't meant for, and never has a
+   package match a registered device that it didn't match in the draft.
 6. A vendor can't see or change another vendor's draft, or change what any laptop downloads.
 7. No upload adds a split unless its preview listed that split and an engineer accepted it.
 8. The downloads show every split that stands, and no other.
@@ -39,8 +40,9 @@ None.
   accepting that, and the downloads then show it.
 - A withdrawn release's files stop being public. If it's published again, it's last in a tie.
 - A suggestion keeps the harmless claims, and replaces the others by the most general harmless
-  identifiers of the intended devices. It drops systems only if that gives up less. It isn't sure to
-  be the best possible, and it may leave a package with no claims, so read `gives_up`.
+  identifiers of the intended devices that rule 5 allows. It drops systems only if that gives up
+  less. It isn't sure to be the best possible, and it may leave a package with no claims, so read
+  `gives_up`. A device listed there keeps its package, or gets another member that also claimed it.
 - An engineer can't change their own role. A demoted vendor's live releases stay live.
 - A name has 1 to 64 of `a-z 0-9 . _ -`, and an identifier 1 to 200 printable ASCII characters with
   no spaces. A model has up to 16 systems and 256 devices, each with up to 32 identifiers. A release

@@ -100,7 +100,8 @@ store, its JSON and who is signed in, and say nothing of a request that panics o
   unintended and unchanged models are just those that follow from that list.
 - It lists every split that the upload would add, and no other (7).
 - It has a suggestion just when a change is unintended. With the store as it then is, following that
-  takes over no model that the upload wasn't meant for (5).
+  takes over no model that the upload wasn't meant for, and no package matches a device or a system
+  that it didn't match in the draft (5).
 - Its fingerprint is the SHA-256 of the draft, with its files' hashes, and of all those effects (4).
 
 These stop at the values that a handler sends. That it passes on the path's names and sends the

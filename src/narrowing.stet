@@ -143,6 +143,7 @@ pub fn suggest(
     invariant if best is some((kept, _)) {
       kept.intended_models == manifest.intended_models
         and spares_unintended(kept, trial.live(), fleet, intended)
+        and is_narrower(kept, manifest, fleet)
     }
 
     proposal = narrowed(Manifest { ..manifest, systems }, trial, fleet, wanted)
@@ -166,6 +167,10 @@ fn system_choices(
   wanted: [Takeover],
   unwanted: [Takeover],
 ) -> List<List<Name>> {
+  claim every systems in result {
+    every system in systems { manifest.systems.has(system) }
+  }
+
   var choices: List<List<Name>> = [manifest.systems]
   for systems in [
     manifest.systems.filter(system => wanted.any(takeover => takeover.system == system)),
@@ -193,10 +198,9 @@ fn check_proposal(
   wanted.filter(takeover => not kept.has((takeover.place(), takeover.to.offer)))
 }
 
-// Keeps each harmless claim. A wanted device that is left without one gets the most general of its
-// harmless identifiers that is at least as specific as the one it matched, so it is still won.
 fn narrowed(manifest: Manifest, trial: Trial, fleet: Fleet, wanted: [Takeover]) -> Manifest {
   claim result.intended_models == manifest.intended_models
+  claim identical(result.systems, manifest.systems) and is_narrower(result, manifest, fleet)
   claim every intended: Set<Text> {
     if are_intended(wanted, fleet, intended) {
       spares_unintended(result, trial.live(), fleet, intended)
@@ -210,29 +214,88 @@ fn narrowed(manifest: Manifest, trial: Trial, fleet: Fleet, wanted: [Takeover]) 
       every identifier in done.claims { hazards.allow(identifier, done.version) }
     }
 
-    var claims =
-      Set.of(package.claims.filter(identifier => hazards.allow(identifier, package.version)))
-    for takeover in wanted {
-      invariant every identifier in claims { hazards.allow(identifier, package.version) }
-
-      if takeover.to.offer != trial.live_count + at
-          or not manifest.systems.any(system => system == takeover.system) {
-        continue
-      }
-
-      options =
-        fleet.models[takeover.model].devices[takeover.device].identifiers[..takeover.to.rank + 1]
-      if claims.size == max_claims or options.any(identifier => claims.has(identifier)) { continue }
-      if options.last_where(identifier => hazards.allow(identifier, package.version))
-          is some(identifier) {
-        claims.add(identifier)
-      }
+    invariant every position, done in packages {
+      stays_within(done, manifest.packages[position], manifest.systems, fleet)
     }
 
-    packages.push(Package { ..package, claims: claims.keys() })
+    won = wanted.filter(
+      takeover => takeover.to.offer == trial.live_count + at
+        and manifest.systems.any(system => system == takeover.system)
+    )
+    packages.push(narrowed_package(package, manifest.systems, fleet, won, hazards))
   }
 
   Manifest { ..manifest, packages }
+}
+
+// Keeps each harmless claim. A device in `won` that is left without one gets the most general of
+// its options that is harmless, and that reaches no device which the package didn't match.
+fn narrowed_package(
+  package: Package,
+  systems: [Name],
+  fleet: Fleet,
+  won: [Takeover],
+  hazards: Hazards,
+) -> Package {
+  claim every identifier in result.claims { hazards.allow(identifier, result.version) }
+  claim stays_within(result, package, systems, fleet)
+
+  var narrower = Set<Str>()
+  for takeover in won {
+    for identifier in options(takeover, fleet) { narrower.add(identifier.spelling) }
+  }
+
+  remove_wider(edit narrower, package, systems, fleet)
+
+  var claims =
+    Set.of(package.claims.filter(identifier => hazards.allow(identifier, package.version)))
+  for takeover in won {
+    invariant every identifier in claims {
+      hazards.allow(identifier, package.version)
+        and (package.claims.has(identifier) or narrower.has(identifier.spelling))
+    }
+
+    identifiers = options(takeover, fleet)
+    if claims.size == max_claims or identifiers.any(identifier => claims.has(identifier)) {
+      continue
+    }
+
+    replacement = identifiers.last_where(
+      identifier => narrower.has(identifier.spelling) and hazards.allow(identifier, package.version)
+    )
+    if replacement is some(identifier) { claims.add(identifier) }
+  }
+
+  Package { ..package, claims: claims.keys() }
+}
+
+// The device's identifiers that are at least as specific as the one it matched, so still win it.
+fn options(takeover: Takeover, fleet: Fleet) -> [Identifier] {
+  from fleet
+
+  fleet.models[takeover.model].devices[takeover.device].identifiers[..takeover.to.rank + 1]
+}
+
+// Removes the identifiers of each device that the package doesn't match.
+fn remove_wider(edit spellings: Set<Str>, package: Package, systems: [Name], fleet: Fleet) {
+  claim every spelling in spellings { (old spellings).has(spelling) }
+  claim every model in fleet.models {
+    every device in model.devices {
+      if not matches(package, device) and any system in systems { model.runs(system) } {
+        every identifier in device.identifiers { not spellings.has(identifier.spelling) }
+      }
+    }
+  }
+
+  claims = Set.of(package.claims)
+  for model in fleet.models {
+    if spellings.is_empty() { return }
+    if not systems.any(system => model.runs(system)) { continue }
+    for device in model.devices {
+      if device.identifiers.any(identifier => claims.has(identifier)) { continue }
+      for identifier in device.identifiers { _ = spellings.swap_remove(identifier.spelling) }
+    }
+  }
 }
 
 spec fn are_intended(wanted: [Takeover], fleet: Fleet, intended: Set<Text>) -> Bool {
