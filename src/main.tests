@@ -84,6 +84,16 @@ test "a member sees the models only while they are a vendor" with scenarios {
   })
 }
 
+test "a member who is named by an email address can be given a role, and lose it" with scenarios {
+  with_server(() => {
+    (eve, ann) = (log_in("eve"), sign_up("ann@vendor.example"))
+    expect set_role(eve, "ann@vendor.example", :vendor).status() == 204
+    expect ann.get("/models").status() == 200
+    expect set_role(eve, "ann@vendor.example", :pending).status() == 204
+    expect ann.get("/models").status() == 403
+  })
+}
+
 test "an engineer remains when two demote each other at once" with scenarios {
   with_server(() => {
     eve = log_in("eve")
