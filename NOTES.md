@@ -43,6 +43,8 @@ None.
   identifiers of the intended devices that rule 5 allows. It drops systems only if that gives up
   less. It isn't sure to be the best possible, and it may leave a package with no claims, so read
   `gives_up`. A device listed there keeps its package, or gets another member that also claimed it.
+- A member's name may be an email address, but nobody checks that it's theirs. So before giving a
+  role, an engineer has to ask the person which name they joined by.
 - An engineer can't change their own role. A demoted vendor's live releases stay live.
 - A name has 1 to 64 of `a-z 0-9 . _ -`, and an identifier 1 to 200 printable ASCII characters with
   no spaces. A model has up to 16 systems and 256 devices, each with up to 32 identifiers. A release

@@ -52,7 +52,8 @@ data NewRole is Json { role: Role }
 // remains.
 fn set_role(caller: Engineer, request: Request, name: Str, sent: NewRole) -> Response {
   database.write(request, caller, (_, tx) => {
-    member = error.found(tx.members.by_name(name))
+    // `by_name` skips unconfirmed email addresses, and this server confirms none.
+    member = error.found(tx.members.any_by_name(name))
     if member.id == tx.user_id {
       fail error.conflict("You can't change your own role.", code: "own_role")
     }
