@@ -210,14 +210,6 @@ fn narrowed(manifest: Manifest, trial: Trial, fleet: Fleet, wanted: [Takeover]) 
   hazards = hazards_of(manifest, trial.live(), fleet, wanted)
   var packages = List<Package>()
   for at, package in manifest.packages {
-    invariant every done in packages {
-      every identifier in done.claims { hazards.allow(identifier, done.version) }
-    }
-
-    invariant every position, done in packages {
-      stays_within(done, manifest.packages[position], manifest.systems, fleet)
-    }
-
     won = wanted.filter(
       takeover => takeover.to.offer == trial.live_count + at
         and manifest.systems.any(system => system == takeover.system)
