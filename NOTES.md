@@ -1,7 +1,19 @@
 # Notes
 
 ## Open questions about the spec
-None.
+- **May a suggestion give up just one member of a matched set?** It may today. If two models have
+  the same amplifier, the suggestion for a set of codec and amp leaves amp with no claims. The
+  laptop downloads both, but runs the new codec with its old amplifier driver. Only `gives_up` shows
+  that. Once the vendor follows it, the engineer sees no split, since amp no longer claims the
+  device. The alternative is to give up the whole set on that model.
+- **Should withdrawing a release or registering a model be previewed?** Today each takes effect at
+  once, and can split a set without anyone accepting that. The alternative is a preview and an
+  approval for each, which would slow down pulling a bad driver.
+- **How much memory may one vendor use?** Releases are limited by count, and 5,000 of the largest
+  take about 10 GB. Replies that are kept for a day under idempotency keys, 100,000 of up to 1 MiB,
+  come on top. On a server with 1 GB, one vendor's 390 drafts got another's new draft refused with
+  507, while downloads, publishing and demoting still worked. The alternative is a quota on each
+  vendor's claims and keys, which needs the size of the largest real vendor.
 
 ## Rules that must always hold
 1. A device never gets a more general package when a more specific one is live, however new the
@@ -22,7 +34,8 @@ None.
   package is no matched set, and is never split.
 - An outranked set is still downloaded whole if any member is chosen, and the device keeps its
   better match.
-- Newer means the higher version, across vendors too, whenever it was uploaded.
+- Newer means the higher version, across vendors too, whenever it was uploaded. If two members of
+  one set tie, the one that its manifest lists first wins.
 - The vendor names the intended models in the upload. A change on any other model is unintended,
   even on a device that had no driver.
 - Identifiers are opaque, and are compared whole, ignoring case. There are no wildcards. System

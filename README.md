@@ -128,9 +128,10 @@ is that no other reply, cursor or order of a list depends on a draft. Timing isn
 write, and so is that no two live releases share a place in the order of going live. The proved
 rules about writes are checked then too, and each suggestion is previewed before it's sent.
 
-**Only tested:** how much a suggestion keeps and what it says it `gives_up`, reading versions and
-identifiers, simultaneous requests, and recovery from crashes and disk faults. Previews and
-downloads are also compared with a slow, plain version on generated catalogs.
+**Only tested:** how much a suggestion keeps and what it says it `gives_up`, that an upload is stored
+under the version that it was sent for, which of a set's tied members a download chooses, reading
+versions and identifiers, simultaneous requests, and recovery from crashes and disk faults. Previews
+and downloads are also compared with a slow, plain version on generated catalogs.
 test/large_fleet.py previews 250,000 changes and nearly as many splits on the built server, which
 takes a second or two. With every name and identifier at its longest (slow/largest.sh), a preview
-takes up to 15 seconds, and the server needs 6 GB.
+takes up to about half a minute, and the server needs 6 GB.
