@@ -257,11 +257,15 @@ test "whatever happens during an upload, a package only has a file sent for its 
     expect ann.put(file, "1.0.0.0 first", :text).status() == 204
     late = upload_slowly(ann, file, "1.0.0.0 late", () => {
       for change in edits {
-        version = ann.get(path).text_at("manifest.packages.0.version")
+        shown = ann.get(path)
+        version = shown.text_at("manifest.packages.0.version")
         _ = match change {
           :declare(major) => ann.put(path, manifest("aero", [package("codec", "{major}", "AMP")]))
           :drop_package => ann.put(path, manifest("aero", [package("panel", "9", "")]))
           :upload => ann.put(file, "{version} quick", :text)
+          // A live release has no preview to quote.
+          :go_live if shown.text_at("status") == "live" =>
+            eve.post("{path}/publish", `{"fingerprint":""}`)
           :go_live => publish(eve, path)
           :withdraw => eve.post("{path}/withdraw", "")
         }
