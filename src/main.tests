@@ -5,6 +5,7 @@ import server/access_test { Customer }
 import server/request_search
 import server/scenarios { Reply, TestClient, anonymous, as_user, kill, start, wait }
 import server/two_worlds
+import ./samples
 
 fn with_server(scene: fn()) {
   scenarios.run(main, settings: ["ENGINEER_NAME=eve", "ENGINEER_PASSWORD=eve password"], scene)
@@ -689,6 +690,119 @@ test "a set that is replaced on every device isn't split" with scenarios {
     expect previewed_splits(eve, all) == "[]"
     expect publish(eve, all).status() == 200
     expect outranked() == "all[]"
+  })
+}
+
+// A model with graphics and HDMI audio. Each list is words, separated by spaces.
+fn hdmi_laptop(gpu: Str, hdmi: Str, systems: Str = "os-11") -> Text {
+  json.encode(samples.model(systems, [samples.device("gpu", gpu), samples.device("hdmi", hdmi)]))
+}
+
+// Registers an aero and a bolt with different graphics, and returns an engineer.
+fn open_hdmi_shop(aero_hdmi: Str = "SND") -> TestClient {
+  eve = log_in("eve")
+  expect eve.put("/models/aero", hdmi_laptop("GPU&AERO GPU", aero_hdmi)).status() == 201
+  expect eve.put("/models/bolt", hdmi_laptop("GPU&BOLT GPU", "SND")).status() == 201
+  eve
+}
+
+fn publish_inbox(eve: TestClient) {
+  expect publish(eve, draft(eve, "aero bolt", [package("inbox", "1", "SND")])).status() == 200
+}
+
+fn hdmi_set(gfx_claims: Str = "GPU", snd_claims: Str = "SND") -> List<Text> {
+  [package("gfx", "2.0.0.0", gfx_claims), package("snd", "2.0.0.0", snd_claims)]
+}
+
+// The suggestion's manifest, and each change that it gives up, as model/system/device.
+fn suggested(eve: TestClient, path: Str) -> (Text, Text) {
+  preview = eve.get("{path}/preview")
+  given_up = List.filled_by(preview.int_at("suggestion.gives_up.size"), at => {
+    ["model", "system", "device"]
+      .map(field => preview.text_at("suggestion.gives_up.{at}.{field}"))
+      .join("/")
+  })
+
+  (preview.json_at("suggestion.manifest"), given_up.join(" "))
+}
+
+fn follow_suggestion(eve: TestClient, path: Str) {
+  expect eve.put(path, suggested(eve, path).0).status() == 200
+}
+
+test "a suggestion gives up a model that could only get half of a set" with scenarios {
+  gfx_claims = each("GPU", "GPU&AERO")
+  with_server(() => {
+    eve = open_hdmi_shop()
+    publish_inbox(eve)
+    expect suggested(eve, draft(eve, "aero", hdmi_set(gfx_claims)))
+      == (manifest("aero", hdmi_set("", "")), "aero/os-11/gpu aero/os-11/hdmi")
+  })
+}
+
+test "giving up one model forces giving up its lookalike, but no other" with scenarios {
+  with_server(() => {
+    eve = open_hdmi_shop()
+    expect eve.put("/models/cove", hdmi_laptop("GPU&COVE GPU", "SND&COVE SND")).status() == 201
+    expect eve.put("/models/dune", hdmi_laptop("GPU&AERO GPU", "SND&DUNE SND")).status() == 201
+    expect publish(eve, draft(eve, "aero bolt cove dune", [package("inbox", "1", "SND")])).status()
+      == 200
+
+    set = draft(eve, "aero cove dune", hdmi_set())
+    expect suggested(eve, set)
+      == (
+        manifest("aero cove dune", hdmi_set("GPU&COVE", "SND&COVE")),
+        "aero/os-11/gpu aero/os-11/hdmi dune/os-11/gpu dune/os-11/hdmi",
+      )
+
+    follow_suggestion(eve, set)
+    expect publish(eve, set).status() == 200
+    expect ["aero", "bolt", "cove", "dune"].map(model => served(model))
+      == ["inbox", "inbox", "gfx snd", "inbox"]
+  })
+}
+
+test "a suggestion drops a system to keep a set whole on another" with scenarios {
+  with_server(() => {
+    eve = log_in("eve")
+    expect eve.put("/models/aero", hdmi_laptop("GPU&AERO GPU", "SND", "os-10 os-11")).status()
+      == 201
+    expect eve.put("/models/bolt", hdmi_laptop("GPU&BOLT GPU", "SND", "os-10")).status() == 201
+    for_both = manifest("aero", hdmi_set()).replace(`"os-11"`, `"os-10","os-11"`)
+    expect suggested(eve, "/releases/{eve.post("/releases", for_both).text_at("id")}")
+      == (manifest("aero", hdmi_set()), "aero/os-10/gpu aero/os-10/hdmi")
+  })
+}
+
+test "a suggestion keeps the split that the draft's preview listed" with scenarios {
+  with_server(() => {
+    eve = open_hdmi_shop("SND&AERO&R1 SND&AERO SND")
+    expect publish(eve, draft(eve, "aero", [package("other", "5", "SND&AERO&R1")])).status() == 200
+    set = draft(eve, "aero", hdmi_set())
+    expect previewed_splits(eve, set) == snd_split(set, "hdmi")
+    expect suggested(eve, set) == (manifest("aero", hdmi_set("GPU&AERO", "SND&AERO")), "")
+
+    follow_suggestion(eve, set)
+    expect previewed_splits(eve, set) == snd_split(set, "hdmi")
+    expect is_refused(publish(eve, set), "split_sets")
+  })
+}
+
+test "a suggestion gives up a model whose split it can't keep" with scenarios {
+  with_server(() => {
+    eve = open_hdmi_shop("SND&AERO SND")
+    expect publish(eve, draft(eve, "aero", [package("other", "1", "SND&AERO")])).status() == 200
+    expect suggested(eve, draft(eve, "aero", hdmi_set()))
+      == (manifest("aero", hdmi_set("", "")), "aero/os-11/gpu")
+  })
+}
+
+test "a suggestion for one package gives up only the device that it has to" with scenarios {
+  with_server(() => {
+    eve = open_hdmi_shop()
+    publish_inbox(eve)
+    expect suggested(eve, draft(eve, "aero", [package("all", "2", "GPU SND")]))
+      == (manifest("aero", [package("all", "2.0.0.0", "GPU&AERO")]), "aero/os-11/hdmi")
   })
 }
 
