@@ -25,7 +25,7 @@ spec fn gets_from_another(offers: [Offer], system: Str, device: Device, release:
 
 // With these offers live, the member's set is downloaded, and a device that the member claims gets
 // a package from another release.
-spec fn stands(offers: [Offer], system: Str, devices: [Device], split: Split) -> Bool {
+pub spec fn stands(offers: [Offer], system: Str, devices: [Device], split: Split) -> Bool {
   is_in_set(offers, split.offer)
     and split.device < devices.size
     and (any device in devices {

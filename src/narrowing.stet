@@ -8,6 +8,7 @@ import ./ranking { is_best, Match, Offer, Ranking }
 import ./release { Manifest, max_claims, Package }
 import ./takeovers { Takeover, Trial }
 import ./versions { Version }
+import ./whole_sets
 
 // `manifest` can replace the draft's as it is. `gives_up` has the intended changes that it would
 // no longer make, as when two models' devices have the same identifiers.
@@ -132,6 +133,10 @@ pub fn suggest(
   }
 
   claim if result is some(suggestion) { is_narrower(suggestion.manifest, manifest, fleet) }
+  claim if result is some(suggestion) and manifest.packages.size > 1 {
+    followed = Trial(trial.live(), suggestion.manifest.offers(id))
+    whole_sets.is_all_or_nothing(followed, trial, fleet.models)
+  }
 
   intended = manifest.intended()
   wanted = found.filter(takeover => intended.has(fleet.names[takeover.model]))

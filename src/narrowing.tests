@@ -1,7 +1,8 @@
+import random
 import ./hardware { Model }
 import ./samples {
-  device, identifiers, live_offers, manifest_of, model, offer, plain_choice, SmallModel,
-  SmallRelease,
+  device, identifiers, live_offers, manifest_of, model, offer, plain_choice, plain_splits,
+  SmallModel, SmallRelease,
 }
 
 fn fleet_of(models: [Model]) -> Fleet {
@@ -114,6 +115,81 @@ test "following a suggestion changes only what was intended, less what it gives 
         )
         expect is_given_up == (after != planned)
         if planned == before { expect after == before }
+      }
+    }
+  }
+}
+
+// A draft of a matched set, with the live offers and the models that it would meet.
+data World { manifest: Manifest, live: List<Offer>, models: List<Model> }
+
+fn some_systems(edit rng: random.Rng) -> Text { ["os-11", "os-10", "os-10 os-11"][rng.below(3)] }
+
+// The identifiers of a device on one of the chips, from those that few devices have to the chip's.
+fn some_identifiers(edit rng: random.Rng, chip: Int) -> Text {
+  all = ["c{chip}&r{rng.below(6)}", "board{rng.below(6)}", "c{chip}&b{rng.below(3)}"]
+  (all.filter(_ => rng.below(3) > 0) + ["c{chip}"]).join(" ")
+}
+
+// Each of three packages is mostly for a chip of its own.
+fn some_release(edit rng: random.Rng, id: Str, size: Int, is_general: Bool) -> List<Offer> {
+  (systems, first_chip) = (some_systems(edit rng), rng.below(3))
+  List.filled_by(size, at => {
+    chip = (first_chip + at) % 3
+    others = some_identifiers(edit rng, rng.below(3)).words().filter(_ => rng.below(3) == 0)
+    claims = Set.of(others.map(word => copy word) + if is_general { ["c{chip}"] } else { [] })
+    offer("{id}-{at}", u32(rng.below(3)), claims.keys().join(" "), systems, id)
+  })
+}
+
+// Few of the worlds that Stet would generate have a set that can be kept on only some laptops.
+fn some_world(edit rng: random.Rng) -> World {
+  models = List.filled_by(2 + rng.below(4), _ => {
+    devices = List.filled_by(
+      2 + rng.below(2),
+      at => device(Name("d{at}"), some_identifiers(edit rng, rng.below(3))),
+    )
+    model(some_systems(edit rng), devices)
+  })
+
+  var live = List<Offer>()
+  for at in 0..rng.below(4) {
+    live.append(some_release(edit rng, "live{at}", 1 + rng.below(2), rng.below(3) == 0))
+  }
+
+  upload = some_release(edit rng, "new", 2 + rng.below(2), true)
+  intended = List.filled_by(models.size - 1, at => Name("m{at}"))
+  World { manifest: manifest_of(upload, intended), live, models }
+}
+
+// Each device's package, and the devices on which each offer is split from its set.
+fn outcome(offers: [Offer], system: Str, devices: [Device]) -> (List<Text?>, Set<(Text, Text)>) {
+  splits = offers.flat_map(
+    member => plain_splits(offers, system, devices, member).map(name => (member.name, name))
+  )
+  (devices.map(part => plain_choice(offers, system, part)), Set.of(splits))
+}
+
+test "a laptop gets all that the draft of a set would do, or all of that is given up" (seed: u64) {
+  var rng = random.new(seed)
+  for _ in 0..20 {
+    World { manifest, live, models } = some_world(edit rng)
+    suggestion = suggestion_for(manifest, live, models) else continue
+    (drafted, followed) = (live + manifest.offers("new"), live + suggestion.manifest.offers("new"))
+    for at, each_model in models {
+      for system in each_model.systems {
+        devices = each_model.devices
+        (before, after) = (outcome(live, system, devices), outcome(followed, system, devices))
+        is_intended = manifest.intended().has("m{at}")
+        planned = if is_intended { outcome(drafted, system, devices) } else { before }
+        expect after == planned or after == before
+
+        given_up =
+          suggestion.gives_up.filter(change => change.model == "m{at}" and change.system == system)
+        for position, part in devices {
+          expect given_up.count(change => change.device == part.name)
+            == if after.0[position] == planned.0[position] { 0 } else { 1 }
+        }
       }
     }
   }
