@@ -1,14 +1,9 @@
 # Notes
 
 ## Open questions about the spec
-- **May a suggestion give up just one member of a matched set?** It may today. If two models have
-  the same amplifier, the suggestion for a set of codec and amp leaves amp with no claims. The
-  laptop downloads both, but runs the new codec with its old amplifier driver. Only `gives_up` shows
-  that. Once the vendor follows it, the engineer sees no split, since amp no longer claims the
-  device. The alternative is to give up the whole set on that model.
-- **Should withdrawing a release or registering a model be previewed?** Today each takes effect at
-  once, and can split a set without anyone accepting that. The alternative is a preview and an
-  approval for each, which would slow down pulling a bad driver.
+- **Is a member "outranked" where it only loses a device to another member of its set?** Today it
+  isn't, since that is no split, so a suggestion may drop its claim on that device. The alternative
+  is to keep the claim, and give up the laptop where no identifier allows that.
 - **How much memory may one vendor use?** Releases are limited by count, and 5,000 of the largest
   take about 10 GB. Replies that are kept for a day under idempotency keys, 100,000 of up to 1 MiB,
   come on top. On a server with 1 GB, one vendor's 390 drafts got another's new draft refused with
@@ -26,6 +21,9 @@
 6. A vendor can't see or change another vendor's draft, or change what any laptop downloads.
 7. No upload adds a split unless its preview listed that split and an engineer accepted it.
 8. The downloads show every split that stands, and no other.
+9. Following a suggestion never leaves a laptop with less of a matched set than the draft would have
+   given it, unless it leaves that laptop as it was.
+10. Following a suggestion never hides a split on a laptop that still gets the set.
 
 ## Other rules
 - On a model and system, a matched set is *split* wherever the set is downloaded, one of its members
@@ -49,13 +47,20 @@
 - An approval goes stale when the draft or its effects change. It also does if any model or live
   release changes while the publish request is running, and can then be sent again.
 - Only publishing is previewed. Withdrawing a release or registering a model takes effect at once,
-  so a new model gets whatever live packages match it. Either can split a set without anyone
-  accepting that, and the downloads then show it.
+  since a bad driver has to be pulled without delay. A new model gets whatever live packages match
+  it. Either can split a set without anyone accepting that, and the downloads then show it.
 - A withdrawn release's files stop being public. If it's published again, it's last in a tie.
 - A suggestion keeps the harmless claims, and replaces the others by the most general harmless
   identifiers of the intended devices that rule 5 allows. It drops systems only if that gives up
   less. It isn't sure to be the best possible, and it may leave a package with no claims, so read
-  `gives_up`. A device listed there keeps its package, or gets another member that also claimed it.
+  `gives_up`. A device listed there keeps its package.
+- For one package, a suggestion gives up single devices. For a matched set, it either makes the
+  draft's changes and splits on a model and system, or changes nothing there and lists all of the
+  intended changes in `gives_up`. A claim that would win a device there is then no longer harmless,
+  so giving up one model may force giving up another.
+- Where a set is kept, a member that is split from it goes on claiming that device. If its claim has
+  to go, it takes the most general harmless identifier that doesn't win the device. If there is
+  none, or a member would need over 1,000 claims, that model and system is given up.
 - A member's name may be an email address, but nobody checks that it's theirs. So before giving a
   role, an engineer has to ask the person which name they joined by.
 - An engineer can't change their own role. A demoted vendor's live releases stay live.

@@ -6,6 +6,7 @@ import ./names { Identifier, Name }
 import ./preview { Change }
 import ./ranking { is_best, Match, Offer, Ranking }
 import ./release { Manifest, max_claims, Package }
+import ./set_claims
 import ./takeovers { Takeover, Trial }
 import ./versions { Version }
 import ./whole_sets
@@ -213,16 +214,44 @@ fn narrowed(manifest: Manifest, trial: Trial, fleet: Fleet, wanted: [Takeover]) 
   }
 
   hazards = hazards_of(manifest, trial.live(), fleet, wanted)
-  var packages = List<Package>()
-  for at, package in manifest.packages {
-    won = wanted.filter(
-      takeover => takeover.to.offer == trial.live_count + at
-        and manifest.systems.any(system => system == takeover.system)
-    )
-    packages.push(narrowed_package(package, manifest.systems, fleet, won, hazards))
+  [package] = manifest.packages else return Manifest {
+    ..manifest,
+    packages: narrowed_set(manifest, trial, fleet, wanted, hazards),
   }
 
-  Manifest { ..manifest, packages }
+  won = wanted.filter(takeover => manifest.systems.any(system => system == takeover.system))
+  Manifest {
+    ..manifest,
+    packages: [narrowed_package(package, manifest.systems, fleet, won, hazards)],
+  }
+}
+
+// Each member claims only what is harmless, and reaches no device that it didn't match.
+fn narrowed_set(
+  manifest: Manifest,
+  trial: Trial,
+  fleet: Fleet,
+  wanted: [Takeover],
+  hazards: Hazards,
+) -> List<Package> {
+  laptops = set_claims.laptops(manifest.systems, trial, fleet, wanted)
+  var usable = List<Set<Str>>()
+  for at, package in manifest.packages {
+    var spellings =
+      set_claims.options(laptops, at, identifier => hazards.allow(identifier, package.version))
+    remove_wider(edit spellings, package, manifest.systems, fleet)
+    for identifier in package.claims {
+      if hazards.allow(identifier, package.version) { spellings.add(identifier.spelling) }
+    }
+
+    usable.push(spellings)
+  }
+
+  members = set_claims.choose(trial, laptops, usable)
+  List.filled_by(manifest.packages.size, at => Package {
+    ..manifest.packages[at],
+    claims: members[at].claims.keys(),
+  })
 }
 
 // Keeps each harmless claim. A device in `won` that is left without one gets the most general of

@@ -120,6 +120,77 @@ test "following a suggestion changes only what was intended, less what it gives 
   }
 }
 
+fn pair(gpu: Str, hdmi: Str) -> Model { model("os-11", [device("gpu", gpu), device("hdmi", hdmi)]) }
+
+// A set that is meant for the first `count` models.
+fn gfx_and_snd(gfx_claims: Str, snd_claims: Str, count: Int = 1) -> Manifest {
+  manifest_of(
+    [offer("gfx", 2, gfx_claims), offer("snd", 2, snd_claims)],
+    List.filled_by(count, at => Name("m{at}")),
+  )
+}
+
+test "a member goes more specific where another's new claim would beat it" {
+  models = [pair("gpu&a&r1 board gpu&a gpu snd", "board snd"), pair("gpu", "snd")]
+  suggestion = try suggestion_for(gfx_and_snd("gpu", "snd"), [], models)
+  expect suggestion.gives_up.is_empty()
+  expect suggestion.manifest == gfx_and_snd("gpu&a gpu&a&r1", "board")
+}
+
+test "a member passes over an identifier that would take another's device for good" {
+  models = [pair("board gpu&a gpu snd", "snd&a board snd"), pair("gpu", "snd")]
+  expect suggestion_for(gfx_and_snd("gpu", "snd"), [], models)
+    == Suggestion { manifest: gfx_and_snd("gpu&a", "snd&a"), gives_up: [] }
+}
+
+test "an outranked member takes no identifier of a device that it didn't match" {
+  models = [pair("gpu&a gpu board", "snd&a&r1 snd&a board snd"), pair("gpu", "snd")]
+  live = [offer("other", 5, "snd&a&r1")]
+  expect suggestion_for(gfx_and_snd("gpu", "snd"), live, models)
+    == Suggestion { manifest: gfx_and_snd("gpu&a", "snd&a"), gives_up: [] }
+}
+
+test "a member that only another member beats on a device needn't go on claiming it" {
+  models = [pair("gpu&a gpu snd", "snd&a snd"), pair("gpu", "snd")]
+  live = [offer("inbox", 1, "snd")]
+  expect suggestion_for(gfx_and_snd("gpu snd", "snd"), live, models)
+    == Suggestion { manifest: gfx_and_snd("gpu&a snd&a", ""), gives_up: [] }
+}
+
+test "a set stays within the limit on claims by giving up whole models" {
+  // Each model takes one of gfx's claims and two of snd's.
+  models = List.filled_by(502, at => model("os-11", [
+    device("gpu", "gpu&{at} gpu"),
+    device("hdmi", "hdmi&{at} snd"),
+    device("dock", "rival dock&{at} snd"),
+  ]))
+
+  suggestion =
+    try suggestion_for(gfx_and_snd("gpu", "snd", 501), [offer("other", 1, "rival")], models)
+  expect suggestion.manifest.packages.map(package => package.claims.size) == [500, max_claims]
+  expect suggestion.gives_up.map(change => "{change.model} {change.device}")
+    == ["m500 gpu", "m500 hdmi"]
+}
+
+test "a model that there's no room for isn't left with a claim that it shares" {
+  models = List.filled_by(
+    max_claims + 2,
+    at => pair("gpu&{at} gpu", if at <= max_claims { "snd&{at} snd&ours snd" } else { "snd" }),
+  )
+
+  suggestion = try suggestion_for(gfx_and_snd("gpu", "snd", max_claims + 1), [], models)
+  expect suggestion.gives_up.map(change => change.model) == ["m1000", "m1000"]
+  expect suggestion.manifest.packages[1].claims
+    == List.filled_by(max_claims, at => identifiers("snd&{at}")[0])
+}
+
+test "giving up the end of a long chain of lookalikes gives up all of it" {
+  // Each has the graphics of one neighbor and the audio of the other. The last isn't intended.
+  models = List.filled_by(2_000, at => pair("gpu&{at / 2} gpu", "snd&{(at + 1) / 2} snd"))
+  suggestion = try suggestion_for(gfx_and_snd("gpu", "snd", 1_999), [], models)
+  expect suggestion.manifest == gfx_and_snd("", "", 1_999) and suggestion.gives_up.size == 3_998
+}
+
 // A draft of a matched set, with the live offers and the models that it would meet.
 data World { manifest: Manifest, live: List<Offer>, models: List<Model> }
 
@@ -192,5 +263,31 @@ test "a laptop gets all that the draft of a set would do, or all of that is give
         }
       }
     }
+  }
+}
+
+test "a set is kept on a model that has identifiers of its own and no split" (seed: u64) {
+  var rng = random.new(seed)
+  for _ in 0..20 {
+    var world = some_world(edit rng)
+    world.models[0] = Model {
+      ..world.models[0],
+      devices: world.models[0].devices.map(part => Device {
+        ..part,
+        identifiers: identifiers("own&{part.name}") + part.identifiers,
+      }),
+    }
+
+    World { manifest, live, models } = world
+    drafted = live + manifest.offers("new")
+    if models[0].systems.any(system => outcome(drafted, system, models[0].devices).1.size > 0) {
+      continue
+    }
+
+    suggestion = suggestion_for(manifest, live, models) else continue
+    expect not suggestion.gives_up.any(
+      change => change.model == "m0"
+        and suggestion.manifest.systems.any(kept => kept == change.system)
+    )
   }
 }

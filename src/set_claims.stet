@@ -1,0 +1,206 @@
+// Chooses the claims that a suggestion gives a matched set. A laptop is a model on one system, and
+// is kept or given up as a whole. This first strikes out the identifiers that the members can't
+// use, which decides what is kept, and then picks the most general of the rest.
+import ./download_set { SplitFinder }
+import ./hardware { Fleet }
+import ./names { Identifier, Name }
+import ./ranking { Match, Offer, Ranking }
+import ./release { max_claims }
+import ./takeovers { Takeover, Trial }
+
+// What the draft has a member do on one device. `member` is a position in the upload.
+pub type Need { member: Size, identifiers: [Identifier], role: Role }
+
+// It wins the device by its identifier at `rank`, or claims it and is split from its set there.
+type Role = wins(rank: Size, from: Match?) | outranked
+
+// The identifiers that could meet the need, from the most specific to the most general.
+fn Need.options(self) -> [Identifier] {
+  match @role {
+    :wins(rank, _) => @identifiers[..rank + 1]
+    :outranked => @identifiers
+  }
+}
+
+pub type Laptop { model: Size, needs: List<Need> }
+
+// The laptops that have a wanted takeover. A model's systems come together, since they mostly need
+// the same claims.
+pub fn laptops(systems: [Name], trial: Trial, fleet: Fleet, wanted: [Takeover]) -> List<Laptop> {
+  from fleet
+
+  finder = SplitFinder(trial.offers)
+  var found = List<Laptop>()
+  for system in systems {
+    ranking = Ranking(trial.offers, system)
+    on_system = wanted.filter(takeover => takeover.system == system)
+    for model, won in on_system.group_by(takeover => takeover.model) {
+      devices = fleet.models[model].devices
+      var needs = won.map(takeover => Need {
+        member: takeover.to.offer - trial.live_count,
+        identifiers: devices[takeover.device].identifiers,
+        role: :wins(takeover.to.rank, takeover.from),
+      })
+
+      for split in finder.splits(devices, ranking.choose_each(devices)) {
+        member = Size.of(split.offer - trial.live_count) else continue  // a live set's split
+        needs.push(Need {
+          member,
+          identifiers: devices[split.device].identifiers,
+          role: :outranked,
+        })
+      }
+
+      found.push(Laptop { model, needs })
+    }
+  }
+
+  found.sort_by_int(laptop => laptop.model)
+  found
+}
+
+// The identifiers that could meet one of the member's needs, of those that are allowed.
+pub fn options(laptops: [Laptop], member: Size, is_allowed: fn(Identifier) -> Bool) -> Set<Str> {
+  claim every identifier: Identifier {
+    if result.has(identifier.spelling) { is_allowed(identifier) }
+  }
+
+  var spellings = Set<Str>()
+  for laptop in laptops {
+    for need in laptop.needs {
+      if need.member != member { continue }
+      for identifier in need.options() {
+        if is_allowed(identifier) { spellings.add(identifier.spelling) }
+      }
+    }
+  }
+
+  spellings
+}
+
+// Returns the upload with its new claims. `usable` has the identifiers that each member may claim,
+// none of which may win a device that the laptops don't need it to.
+pub fn choose(trial: Trial, laptops: [Laptop], take usable: List<Set<Str>>) -> List<Offer> {
+  var search = Search { trial, laptops, usable }
+  for at, laptop in laptops {
+    for position in 0..laptop.needs.size { search.unsure.push((at, position)) }
+  }
+
+  loop {
+    search.settle()
+    (members, left_out) = search.pick()
+    if left_out.is_empty() { return members }
+    for at in left_out { search.give_up(at) }
+  }
+}
+
+// A position in the list of laptops, and one in that laptop's needs.
+type NeedAt = (Size, Size)
+
+// Each need of a kept laptop is in `unsure`, or else relies on one usable identifier. So a long
+// chain of models that are given up takes one look at each, and not a pass over the fleet.
+type Search {
+  trial: read Trial,
+  laptops: [Laptop],
+  usable: List<Set<Str>>,
+  given_up: Set<Size> = Set(),
+  unsure: List<NeedAt> = [],
+  relying: Map<(Size, Text), List<NeedAt>> = Map(),  // by member and identifier
+}
+
+// Gives up laptops until each need of the rest has a usable identifier. A member that has to win a
+// device is then sure to by its most specific one, whatever the other members claim.
+fn Search.settle(edit self) {
+  while @unsure.pop() is some((at, position)) {
+    if @given_up.has(at) { continue }
+    need = @laptops[at].needs[position]
+    rank = need.options().find_where(option => @usable[need.member].has(option.spelling)) else {
+      @give_up(at)
+      continue
+    }
+
+    @relying.get_or_insert((need.member, need.identifiers[rank].spelling), []).push((at, position))
+    if need.role is :wins(_, _) {
+      @protect(need.identifiers, Match { offer: @trial.live_count + need.member, rank })
+    }
+  }
+}
+
+fn Search.give_up(edit self, at: Size) {
+  @given_up.add(at)
+  for need in @laptops[at].needs {
+    if need.role is :wins(_, from) { @protect(need.identifiers, from) }
+  }
+}
+
+// Strikes out each identifier by which a member would take the device from its holder.
+fn Search.protect(edit self, identifiers: [Identifier], holder: Match?) {
+  for member in 0..@usable.size {
+    for identifier in beating(@trial.offers, @trial.live_count + member, identifiers, holder) {
+      if @usable[member].swap_remove(identifier.spelling) {
+        @unsure.append(@relying.swap_remove((member, identifier.spelling)) else [])
+      }
+    }
+  }
+}
+
+// Those of a device's identifiers by which this offer would take it from its holder.
+fn beating(
+  offers: [Offer],
+  offer: Size,
+  identifiers: [Identifier],
+  holder: Match?,
+) -> [Identifier] {
+  from identifiers
+
+  held = holder else return identifiers
+  (version, held_version) = (offers[offer].version, offers[held.offer].version)
+  wins_tie = version > held_version or (version == held_version and offer < held.offer)
+  identifiers[..held.rank + if wins_tie { 1 } else { 0 }]
+}
+
+// Keeps the draft's usable claims, and adds what the kept laptops need. Also returns the laptops
+// that there's no room for.
+fn Search.pick(self) -> (List<Offer>, List<Size>) {
+  var members = copy @trial.upload()
+  for at, edit member in members {
+    member.claims.retain(identifier => @usable[at].has(identifier.spelling))
+  }
+
+  // One member's new claim may beat another's, which the next round makes more specific.
+  loop {
+    earlier = copy members
+    ranking = Ranking(earlier, earlier[0].systems[0])
+    var left_out = List<Size>()
+    for at, laptop in @laptops {
+      if not @given_up.has(at) and not @add_claims(edit members, laptop, ranking) {
+        left_out.push(at)
+      }
+    }
+
+    if members == earlier or not left_out.is_empty() { return (members, left_out) }
+  }
+}
+
+// Gives each need that lacks one its most general usable claim. If they don't all fit, it adds none
+// and returns false. `ranking` is of the members' claims.
+fn Search.add_claims(self, edit members: List<Offer>, laptop: Laptop, ranking: Ranking) -> Bool {
+  var added = List<(Size, Identifier)>()
+  for need in laptop.needs {
+    var options = need.options()
+    if need.role is :wins(_, _) and ranking.choose(options) is some(best) {
+      if best.offer == need.member { continue }
+      options = beating(ranking.offers, need.member, options, best)
+    }
+
+    if options.any(option => members[need.member].claims.has(option)) { continue }
+    identifier = options.last_where(option => @usable[need.member].has(option.spelling))
+      else panic("each need of a kept laptop has a usable identifier")
+    members[need.member].claims.add(identifier)
+    added.push((need.member, identifier))
+  }
+
+  if members.all(member => member.claims.size <= max_claims) { return true }
+  for (member, identifier) in added { _ = members[member].claims.swap_remove(identifier) }
+  false
+}
