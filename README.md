@@ -76,7 +76,7 @@ A preview has:
 - `split_sets`: the splits that it would add, in its own set or a live one. A split is a member of a
   downloaded set, and a device that it claims but that gets a package from another release.
 - `suggestion`: a narrower `manifest`, and the intended changes that it `gives_up`. It's null if
-  every change is intended.
+  every change is intended. A matched set is kept or given up as a whole on each model and system.
 - `draft`, and a `fingerprint` of it and its effects.
 
 Publishing gets 409 with `missing_file`, `stale_preview`, `unintended_changes` or `split_sets`.
@@ -127,6 +127,11 @@ is that no other reply, cursor or order of a list depends on a draft. Timing isn
 **Checked at run time.** The quotas on models, choices and a vendor's releases are checked on each
 write, and so is that no two live releases share a place in the order of going live. The proved
 rules about writes are checked then too, and each suggestion is previewed before it's sent.
+
+A suggestion for a matched set is checked on every call (9, 10). On each model and system it has to
+change nothing, or else give every device the draft's package and leave just the draft's splits.
+It's proved that the check lets nothing else through, and that no suggestion skips it. That the
+search always passes it is only tested, and a preview would get 500 if it didn't.
 
 **Only tested:** how much a suggestion keeps and what it says it `gives_up`, that an upload is stored
 under the version that it was sent for, which of a set's tied members a download chooses, reading

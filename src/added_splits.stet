@@ -158,7 +158,7 @@ fn find_on(
   splits
 }
 
-fn changed_models(found: [Takeover], system: Str) -> Set<Size> {
+pub fn changed_models(found: [Takeover], system: Str) -> Set<Size> {
   claim every model: Size {
     result.has(model)
       == any takeover in found { takeover.system == system and takeover.model == model }

@@ -6,7 +6,7 @@ import ./names { Identifier, Name }
 import ./preview { Change }
 import ./ranking { is_best, Match, Offer, Ranking }
 import ./release { Manifest, max_claims, Package }
-import ./set_claims
+import ./set_claims { Laptop }
 import ./takeovers { Takeover, Trial }
 import ./versions { Version }
 import ./whole_sets
@@ -118,6 +118,16 @@ pub spec fn is_narrower(manifest: Manifest, draft: Manifest, fleet: Fleet) -> Bo
     }
 }
 
+// The third harm: a laptop gets part of a matched set, or gets it with a split hidden.
+pub spec fn keeps_set_whole(id: Str, manifest: Manifest, drafted: Trial, fleet: Fleet) -> Bool {
+  manifest.packages.size == 1
+    or whole_sets.is_all_or_nothing(
+      Trial(drafted.live(), manifest.offers(id)),
+      drafted,
+      fleet.models,
+    )
+}
+
 // `found` is the takeovers of `trial`, which is of `manifest`. Returns none if all are intended.
 pub fn suggest(
   id: Str,
@@ -134,10 +144,7 @@ pub fn suggest(
   }
 
   claim if result is some(suggestion) { is_narrower(suggestion.manifest, manifest, fleet) }
-  claim if result is some(suggestion) and manifest.packages.size > 1 {
-    followed = Trial(trial.live(), suggestion.manifest.offers(id))
-    whole_sets.is_all_or_nothing(followed, trial, fleet.models)
-  }
+  claim if result is some(suggestion) { keeps_set_whole(id, suggestion.manifest, trial, fleet) }
 
   intended = manifest.intended()
   wanted = found.filter(takeover => intended.has(fleet.names[takeover.model]))
@@ -150,11 +157,12 @@ pub fn suggest(
       kept.intended_models == manifest.intended_models
         and spares_unintended(kept, trial.live(), fleet, intended)
         and is_narrower(kept, manifest, fleet)
+        and keeps_set_whole(id, kept, trial, fleet)
     }
 
     proposal = narrowed(Manifest { ..manifest, systems }, trial, fleet, wanted)
     prove spares_unintended(proposal, trial.live(), fleet, intended)
-    lost = check_proposal(Trial(trial.live(), proposal.offers(id)), fleet, intended, wanted)
+    lost = check_proposal(Trial(trial.live(), proposal.offers(id)), trial, fleet, intended, wanted)
     if best is some((_, fewest)) and fewest.size <= lost.size { continue }
     best = (proposal, lost)
     if lost.is_empty() { break }
@@ -191,13 +199,23 @@ fn system_choices(
 // Returns the wanted takeovers that the proposal doesn't make with the same package.
 fn check_proposal(
   proposal: Trial,
+  drafted: Trial,
   fleet: Fleet,
   intended: Set<Text>,
   wanted: [Takeover],
 ) -> List<Takeover> {
+  claim if proposal.upload().size > 1 {
+    whole_sets.is_all_or_nothing(proposal, drafted, fleet.models)
+  }
+
   made = takeovers.find(proposal, fleet.models)
   if not made.all(takeover => intended.has(fleet.names[takeover.model])) {
     panic("a suggestion takes over a model that isn't intended")
+  }
+
+  if proposal.upload().size > 1
+      and not whole_sets.follows_draft(proposal, drafted, fleet.models, made) {
+    panic("a suggestion breaks up a matched set")
   }
 
   kept = Set.of(made.map(takeover => (takeover.place(), takeover.to.offer)))
@@ -234,24 +252,46 @@ fn narrowed_set(
   wanted: [Takeover],
   hazards: Hazards,
 ) -> List<Package> {
-  laptops = set_claims.laptops(manifest.systems, trial, fleet, wanted)
-  var usable = List<Set<Str>>()
-  for at, package in manifest.packages {
-    var spellings =
-      set_claims.options(laptops, at, identifier => hazards.allow(identifier, package.version))
-    remove_wider(edit spellings, package, manifest.systems, fleet)
-    for identifier in package.claims {
-      if hazards.allow(identifier, package.version) { spellings.add(identifier.spelling) }
-    }
-
-    usable.push(spellings)
+  claim result.size == manifest.packages.size
+  claim every at, package in result {
+    stays_within(package, manifest.packages[at], manifest.systems, fleet)
+      and every identifier in package.claims { hazards.allow(identifier, package.version) }
   }
 
+  laptops = set_claims.laptops(manifest.systems, trial, fleet, wanted)
+  usable = List.filled_by(
+    manifest.packages.size,
+    at => usable_by(manifest.packages[at], at, laptops, manifest.systems, fleet, hazards),
+  )
   members = set_claims.choose(trial, laptops, usable)
   List.filled_by(manifest.packages.size, at => Package {
     ..manifest.packages[at],
     claims: members[at].claims.keys(),
   })
+}
+
+// The draft's claims and the identifiers that could replace them, less the harmful and the wider.
+fn usable_by(
+  package: Package,
+  member: Size,
+  laptops: [Laptop],
+  systems: [Name],
+  fleet: Fleet,
+  hazards: Hazards,
+) -> Set<Str> {
+  claim every identifier: Identifier {
+    if result.has(identifier.spelling) { hazards.allow(identifier, package.version) }
+  }
+
+  claim reach_no_further(result, package, systems, fleet)
+
+  var usable = set_claims.options(laptops, member, option => hazards.allow(option, package.version))
+  for identifier in package.claims {
+    if hazards.allow(identifier, package.version) { usable.add(identifier.spelling) }
+  }
+
+  remove_wider(edit usable, package, systems, fleet)
+  usable
 }
 
 // Keeps each harmless claim. A device in `won` that is left without one gets the most general of
@@ -302,16 +342,26 @@ fn options(takeover: Takeover, fleet: Fleet) -> [Identifier] {
   fleet.models[takeover.model].devices[takeover.device].identifiers[..takeover.to.rank + 1]
 }
 
-// Removes the identifiers of each device that the package doesn't match.
-fn remove_wider(edit spellings: Set<Str>, package: Package, systems: [Name], fleet: Fleet) {
-  claim every spelling in spellings { (old spellings).has(spelling) }
-  claim every model in fleet.models {
+// No device that the package doesn't match has one of these identifiers.
+spec fn reach_no_further(
+  spellings: Set<Str>,
+  package: Package,
+  systems: [Name],
+  fleet: Fleet,
+) -> Bool {
+  every model in fleet.models {
     every device in model.devices {
       if not matches(package, device) and any system in systems { model.runs(system) } {
         every identifier in device.identifiers { not spellings.has(identifier.spelling) }
       }
     }
   }
+}
+
+// Removes the identifiers of each device that the package doesn't match.
+fn remove_wider(edit spellings: Set<Str>, package: Package, systems: [Name], fleet: Fleet) {
+  claim every spelling in spellings { (old spellings).has(spelling) }
+  claim reach_no_further(spellings, package, systems, fleet)
 
   claims = Set.of(package.claims)
   for model in fleet.models {

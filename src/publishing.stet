@@ -65,6 +65,15 @@ fn preview_of(state: State, id: Str, draft: Release) -> PreviewReply {
     narrowing.is_narrower(suggestion.manifest, draft.manifest, state.fleet())
   }
 
+  claim if result.suggestion is some(suggestion) {
+    narrowing.keeps_set_whole(
+      id,
+      suggestion.manifest,
+      assess(state, id, draft).trial,
+      state.fleet(),
+    )
+  }
+
   Assessment { trial, fleet, found, effects } = assess(state, id, draft)
 
   // The preview and the suggestion each work out for themselves whether every change is intended.

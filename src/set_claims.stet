@@ -81,16 +81,33 @@ pub fn options(laptops: [Laptop], member: Size, is_allowed: fn(Identifier) -> Bo
 // Returns the upload with its new claims. `usable` has the identifiers that each member may claim,
 // none of which may win a device that the laptops don't need it to.
 pub fn choose(trial: Trial, laptops: [Laptop], take usable: List<Set<Str>>) -> List<Offer> {
+  claim claim_only(result, old usable)
+
   var search = Search { trial, laptops, usable }
   for at, laptop in laptops {
     for position in 0..laptop.needs.size { search.unsure.push((at, position)) }
   }
 
   loop {
+    invariant is_within(search.usable, old usable)
+
     search.settle()
     (members, left_out) = search.pick()
     if left_out.is_empty() { return members }
     for at in left_out { search.give_up(at) }
+  }
+}
+
+// Each member claims only identifiers that it may use.
+pub spec fn claim_only(members: [Offer], usable: [Set<Str>]) -> Bool {
+  every at, member in members {
+    every identifier in member.claims { at < usable.size and usable[at].has(identifier.spelling) }
+  }
+}
+
+spec fn is_within(usable: [Set<Str>], earlier: [Set<Str>]) -> Bool {
+  usable.size == earlier.size and every at, spellings in usable {
+    every spelling in spellings { earlier[at].has(spelling) }
   }
 }
 
@@ -111,6 +128,8 @@ type Search {
 // Gives up laptops until each need of the rest has a usable identifier. A member that has to win a
 // device is then sure to by its most specific one, whatever the other members claim.
 fn Search.settle(edit self) {
+  claim is_within(@usable, old @usable)
+
   while @unsure.pop() is some((at, position)) {
     if @given_up.has(at) { continue }
     need = @laptops[at].needs[position]
@@ -127,6 +146,8 @@ fn Search.settle(edit self) {
 }
 
 fn Search.give_up(edit self, at: Size) {
+  claim is_within(@usable, old @usable)
+
   @given_up.add(at)
   for need in @laptops[at].needs {
     if need.role is :wins(_, from) { @protect(need.identifiers, from) }
@@ -135,6 +156,8 @@ fn Search.give_up(edit self, at: Size) {
 
 // Strikes out each identifier by which a member would take the device from its holder.
 fn Search.protect(edit self, identifiers: [Identifier], holder: Match?) {
+  claim is_within(@usable, old @usable)
+
   for member in 0..@usable.size {
     for identifier in beating(@trial.offers, @trial.live_count + member, identifiers, holder) {
       if @usable[member].swap_remove(identifier.spelling) {
@@ -162,6 +185,8 @@ fn beating(
 // Keeps the draft's usable claims, and adds what the kept laptops need. Also returns the laptops
 // that there's no room for.
 fn Search.pick(self) -> (List<Offer>, List<Size>) {
+  claim claim_only(result.0, @usable)
+
   var members = copy @trial.upload()
   for at, edit member in members {
     member.claims.retain(identifier => @usable[at].has(identifier.spelling))
@@ -185,6 +210,8 @@ fn Search.pick(self) -> (List<Offer>, List<Size>) {
 // Gives each need that lacks one its most general usable claim. If they don't all fit, it adds none
 // and returns false. `ranking` is of the members' claims.
 fn Search.add_claims(self, edit members: List<Offer>, laptop: Laptop, ranking: Ranking) -> Bool {
+  claim if claim_only(old members, @usable) { claim_only(members, @usable) }
+
   var added = List<(Size, Identifier)>()
   for need in laptop.needs {
     var options = need.options()

@@ -1,7 +1,7 @@
 // Ties the splits that the finder reports for some choices to those that the rule says stand.
 part of added_splits
 
-proof fn choices_give_splits(
+pub proof fn choices_give_splits(
   offers: [Offer],
   system: Str,
   devices: [Device],
