@@ -806,6 +806,56 @@ test "a suggestion for one package gives up only the device that it has to" with
   })
 }
 
+// A manifest with this many thousand claims, each beginning with `word`, and then `more` packages.
+fn thousands(count: Int, intended: Str = "", word: Str = "A", more: [Text] = []) -> Text {
+  claims = List.filled_by(1_000, at => "{word}{at}").join(" ")
+  manifest(intended, List.filled_by(count, at => package("p{at}", "1", claims)) + more)
+}
+
+fn is_over_limit(reply: Reply) -> Bool {
+  is_refused(reply, "conflict") and reply.contains("500,000")
+}
+
+test "a vendor's releases hold at most 500,000 entries" with scenarios {
+  set_time_limit(2m)
+  with_server(() => {
+    eve = log_in("eve")
+    (ann, bob) = (add_member(eve, "ann", :vendor), add_member(eve, "bob", :vendor))
+    body = thousands(8)
+    large = List.filled_by(62, _ => "/releases/{ann.post("/releases", body).text_at("id")}")
+    for at in 0..8 {
+      expect ann.put("{large[0]}/files/p{at}", "abc", :text).status() == 204
+    }
+
+    expect publish(eve, large[0]).status() == 200
+
+    expect is_over_limit(ann.post("/releases", thousands(4, "aero")))
+    last = ann.post("/releases", thousands(4))
+    expect last.status() == 201
+
+    (path, one_more) =
+      ("/releases/{last.text_at("id")}", thousands(4, more: [package("x", "1", "X")]))
+    expect is_over_limit(ann.put(path, one_more)) and is_over_limit(eve.put(path, one_more))
+    expect ann.put(path, thousands(4, word: "B")).status() == 200
+    expect bob.post("/releases", body).status() == 201
+
+    kill()
+    start([])
+    expect is_over_limit(ann.put(path, one_more))
+    expect ann.delete(large[1]).status() == 204
+    expect ann.put(path, one_more).status() == 200
+
+    // There is room for only one of these.
+    raced = tasks.map_index(2, i => if i == 0 {
+      ann.post("/releases", thousands(5)).status()
+    } else {
+      eve.put(path, body).status()
+    })
+
+    expect raced == [201, 409] or raced == [409, 200]
+  })
+}
+
 // A vendor with a draft, and a second session of theirs that logs out.
 fn set_up_customer(name: Str) -> Customer {
   eve = log_in("eve")
