@@ -62,10 +62,12 @@ fn live_release() -> Release { Release { ..complete_draft(), live_since: 0 } }
 
 // Whether Ann, in this role, may turn one release into another. None stands for no row.
 fn may_replace(role: Role, was: Release?, now: Release?) -> Bool {
-  is_allowed(was.map(release => holding(release)) else State {}, "ann", role, state => {
-    _ = state.next_revision()
-    if now is some(release) { state.releases.put("r", release) } else { state.releases.remove("r") }
-  })
+  is_allowed(
+    was.map(release => holding(release)) else State {},
+    "ann",
+    role,
+    state => replace_release(edit state, "r", now),
+  )
 }
 
 test "only an engineer publishes or withdraws" {
@@ -128,4 +130,69 @@ test "the count of choices adds up" {
     state.models.put("aero", large_model(1))
     _ = state.next_revision()
   })
+}
+
+// A draft with this many claims in each of its two packages, and this many intended models.
+fn draft_with(vendor: Str, claim_count: Int, model_count: Int) -> Release {
+  claims = samples.identifiers(List.filled_by(claim_count, at => "x{at}").join(" "))
+  packages =
+    ["one", "two"].map(name => Package { name: Name(name), version: Version { major: 1 }, claims })
+  intended_models = List.filled_by(model_count, at => Name("m{at}"))
+  Release {
+    ..draft_of(vendor),
+    manifest: Manifest { systems: ["os-11"], intended_models, packages },
+  }
+}
+
+type Few = Int where 0 <= it <= 3
+type Step = save(claims: Few, models: Few) | remove | upload | publish | withdraw
+
+// Ann's total starts just under the limit, at it, or over it, as in a store from before the limit.
+test "a change is refused just when it raises its vendor's total above 500,000 entries" (
+  start: (Few, Few),
+  steps: List<(Bool, Few, Step)>,
+) {
+  var state = State {}
+  filler = draft_with("ann", 1_000, 2_000)
+  for at in 0..124 { state.releases.put("filler{at}", filler) }
+  state.releases.put("rest", draft_with("ann", 1_000, 1_994))
+  state.releases.put("ann0", draft_with("ann", start.0, start.1))
+
+  var entries: Map<Text, Int> = Map.of_pairs([("ann0", 2 * start.0 + start.1)])
+  var totals = Map.of_pairs([("ann", 499_994 + 2 * start.0 + start.1), ("bo", 0)])
+  for (is_ann, slot, step) in steps {
+    vendor = if is_ann { "ann" } else { "bo" }
+    id = "{vendor}{slot}"
+    (stored, size_before) = (state.releases.get(id), entries.get(id) else 0)
+    (next, size): (Release?, Int) = match (step, stored) {
+      (:withdraw, some(release)) => (Release { ..release, live_since: none }, size_before)
+      (_, some(release)) if release.is_live() => continue
+      (:save(claims, models), _) => (draft_with(vendor, claims, models), 2 * claims + models)
+      (:remove, _) => (none, 0)
+      (:upload, some(release)) => (with_files(release), size_before)
+      (:publish, some(release)) if release.has_all_files() =>
+        (Release { ..release, live_since: state.revision }, size_before)
+      else => continue
+    }
+
+    total = (try totals.get(vendor)) - size_before + size
+    allowed = is_allowed(state, "eve", :engineer, after => replace_release(edit after, id, next))
+    expect allowed == (total <= 500_000 or size <= size_before)
+    if allowed {
+      replace_release(edit state, id, next)
+      entries[id] = size
+      totals[vendor] = total
+    }
+  }
+}
+
+fn with_files(release: Release) -> Release {
+  files =
+    Map.of(release.manifest.packages, package => (Text(package.name), attachments.fake_file("abc")))
+  Release { ..release, files }
+}
+
+fn replace_release(edit state: State, id: Str, next: Release?) {
+  _ = state.next_revision()
+  if next is some(release) { state.releases.put(id, release) } else { state.releases.remove(id) }
 }
