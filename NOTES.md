@@ -24,6 +24,8 @@
 9. Following a suggestion never leaves a laptop with less of a matched set than the draft would have
    given it, unless it leaves that laptop as it was.
 10. Following a suggestion never hides a split on a laptop that still gets the set.
+11. No request raises a vendor's total of entries above 500,000, and one vendor's total never gets
+    another's draft refused under that limit.
 
 ## Other rules
 - On a model and system, a matched set is *split* wherever the set is downloaded, one of its members
@@ -69,3 +71,5 @@
   has up to 8 packages, each with up to 1,000 claims and a file of up to 2 GiB.
 - The store takes 2,000 models, and 250,000 choices (each model's devices times its systems). A
   vendor may have 5,000 releases and 200 GiB of files.
+- A vendor who is already over the limit on entries can do whatever doesn't raise their total. A
+  suggestion takes no account of the limit, so following one may be refused.

@@ -83,6 +83,13 @@ Publishing gets 409 with `missing_file`, `stale_preview`, `unintended_changes` o
 
 In the downloads, each package's `outranked_on` lists the devices on which it is split from its set.
 
+## Limits
+- A vendor's releases, draft and live, hold at most 500,000 **entries** in all. Each claim of each
+  package is one, and so is each intended model. Making or editing a draft gets 409 `conflict` if it
+  raises the total above that. An engineer's edit counts against the draft's vendor.
+
+NOTES.md has the other limits.
+
 ## What's proved, and what's tested
 The numbers are those of the rules in NOTES.md. The proofs take the server library's word for its
 store, its JSON and who is signed in, and say nothing of a request that panics or runs out of time.
@@ -124,9 +131,10 @@ vendor or a guest gets by looking up a release or its files, refusals included. 
 only their own releases. That each route uses those lookups with its real caller is only tested, as
 is that no other reply, cursor or order of a list depends on a draft. Timing isn't checked.
 
-**Checked at run time.** The quotas on models, choices and a vendor's releases are checked on each
-write, and so is that no two live releases share a place in the order of going live. The proved
-rules about writes are checked then too, and each suggestion is previewed before it's sent.
+**Checked at run time.** The quotas on models, choices, and a vendor's releases and entries (11) are
+checked on each write, and so is that no two live releases share a place in the order of going live.
+The proved rules about writes are checked then too, and each suggestion is previewed before it's
+sent.
 
 A suggestion for a matched set is checked on every call (9, 10). On each model and system it has to
 change nothing, or else give every device the draft's package and leave just the draft's splits.

@@ -29,6 +29,11 @@ pub fn Manifest.package(self, name: Str) -> read Package? {
   @packages.first_where(package => package.name == name)
 }
 
+// What it counts for in its vendor's quota.
+pub fn Manifest.entry_count(self) -> Size {
+  @packages.sum(package => package.claims.size) + @intended_models.size
+}
+
 pub fn Manifest.intended(self) -> Set<Text> {
   claim every model: Text {
     result.has(model) == any name in @intended_models { name == model }

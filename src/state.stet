@@ -10,7 +10,7 @@ import ./ranking { Offer }
 import ./release { Package, Release }
 
 pub data ReleaseIndexes {
-  vendor: store.Index<Text>,
+  vendor: store.Index<Text>,  // This also adds up each vendor's entries.
   status: store.Index<Text>,  // A proof knows which rows have a key, but not what `all_by` walks.
   live_since: store.Index<Int>,  // This keeps two releases from sharing a turn.
   live_claim: store.Index<Text>,
@@ -29,7 +29,7 @@ pub ReleaseIndexes is store.Indexes<Text, Release> {
           or (release.is_live() and spells_claim(release.manifest.packages, key)))
     }
 
-    @vendor.add(release.vendor_id)
+    @vendor.add_amount(release.vendor_id, release.manifest.entry_count())
     if release.live_since is some(turn) {
       @status.add("live")
       @live_since.add_unique(turn)
@@ -120,12 +120,14 @@ pub fn State.remove_model(edit self, name: Str) {
   _ = @next_revision()
 }
 
+fn State.entry_total(self, vendor_id: Text) -> Size { @releases.sum_by(it => it.vendor, vendor_id) }
+
 pub State is saved_state.Stored {
   keeps_members = true
   keeps_files = true
 
   // This runs after every change, whichever route made it. If a rule is broken, nothing is saved.
-  // All but the two quotas are also proved for every route.
+  // All but the quotas are also proved for every route.
   fn rules(before: State, after: State, edit tx: Tx) {
     // A new table won't compile until it's listed here.
     State { models, releases, choice_count, revision } = after
@@ -193,6 +195,18 @@ pub State is saved_state.Stored {
       "a vendor has at most 5,000 releases",
       within_quota,
       message: "You have too many releases. Delete some drafts.",
+    )
+
+    // A store may have been over this before there was a limit, so it only stops a total rising.
+    within_entries = releases.all_changes(before.releases, (_, _, now) => {
+      vendor = now?.vendor_id else return true
+      after.entry_total(vendor) <= max(before.entry_total(vendor), 500_000)
+    })
+
+    tx.guard_rule(
+      "no change raises a vendor's total above 500,000 entries",
+      within_entries,
+      message: "A vendor's releases may hold at most 500,000 claims and intended models in all.",
     )
   }
 }
