@@ -856,6 +856,36 @@ test "a vendor's releases hold at most 500,000 entries" with scenarios {
   })
 }
 
+test "a member may use 500 idempotency keys in a day" with scenarios {
+  with_server(() => {
+    eve = log_in("eve")
+    (ann, bob) = (add_member(eve, "ann", :vendor), add_member(eve, "bob", :vendor))
+    body = manifest("aero", [package("codec", "1", "SND")])
+    replies = List.filled_by(500, at => keyed(ann, at).post("/releases", body))
+    expect replies.all(reply => reply.status() == 201)
+
+    kill()
+    start([])
+    expect keyed(ann, 500).post("/releases", body).status() == 429
+    file = "/releases/{replies[0].text_at("id")}/files/codec"
+    expect keyed(ann, 500).put(file, "abc", :text).status() == 429
+
+    repeat = keyed(ann, 0).post("/releases", body)
+    expect repeat.status() == 201 and repeat.body == replies[0].body
+    expect ann.post("/releases", body).status() == 201
+    expect keyed(bob, 500).post("/releases", body).status() == 201
+
+    wait(23h)
+    expect keyed(ann, 500).post("/releases", body).status() == 429
+    wait(1h + 1m)
+    expect keyed(ann, 500).post("/releases", body).status() == 201
+  })
+}
+
+fn keyed(member: TestClient, key: Int) -> TestClient {
+  member.with_header("idempotency-key", "key-{key}")
+}
+
 // A vendor with a draft, and a second session of theirs that logs out.
 fn set_up_customer(name: Str) -> Customer {
   eve = log_in("eve")
