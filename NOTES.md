@@ -4,11 +4,6 @@
 - **Is a member "outranked" where it only loses a device to another member of its set?** Today it
   isn't, since that is no split, so a suggestion may drop its claim on that device. The alternative
   is to keep the claim, and give up the laptop where no identifier allows that.
-- **How much memory may one vendor use?** Releases are limited by count, and 5,000 of the largest
-  take about 10 GB. Replies that are kept for a day under idempotency keys, 100,000 of up to 1 MiB,
-  come on top. On a server with 1 GB, one vendor's 390 drafts got another's new draft refused with
-  507, while downloads, publishing and demoting still worked. The alternative is a quota on each
-  vendor's claims and keys, which needs the size of the largest real vendor.
 
 ## Rules that must always hold
 1. A device never gets a more general package when a more specific one is live, however new the
@@ -73,3 +68,5 @@
   vendor may have 5,000 releases and 200 GiB of files.
 - A vendor who is already over the limit on entries can do whatever doesn't raise their total. A
   suggestion takes no account of the limit, so following one may be refused.
+- An engineer has the same limit on idempotency keys as a vendor. A reply of over 1 MiB isn't kept,
+  so its repeat gets 409 `already_done`.

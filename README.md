@@ -87,8 +87,20 @@ In the downloads, each package's `outranked_on` lists the devices on which it is
 - A vendor's releases, draft and live, hold at most 500,000 **entries** in all. Each claim of each
   package is one, and so is each intended model. Making or editing a draft gets 409 `conflict` if it
   raises the total above that. An engineer's edit counts against the draft's vendor.
+- A member may use 500 **idempotency keys** in a day, and a further new one gets 429. Repeats, and
+  requests without an `idempotency-key` header, are unaffected.
 
-NOTES.md has the other limits.
+One vendor's stored data then takes at most about **870 MB** of memory. As slow/full_vendor.py
+measures it, with every identifier at its longest:
+
+| Stored | Memory |
+|-|-|
+| 5,000 releases with 500,000 claims, as drafts | 160 MB |
+| 500 kept replies of 1 MiB each | 560 MB |
+| All those claims live | 150 MB more |
+
+That is of a server that has just started. One that had also previewed and published all of it held
+1.5 GB. NOTES.md has the other limits.
 
 ## What's proved, and what's tested
 The numbers are those of the rules in NOTES.md. The proofs take the server library's word for its
@@ -143,7 +155,7 @@ search always passes it is only tested, and a preview would get 500 if it didn't
 
 **Only tested:** how much a suggestion keeps and what it says it `gives_up`, that an upload is stored
 under the version that it was sent for, which of a set's tied members a download chooses, reading
-versions and identifiers, simultaneous requests, and recovery from crashes and disk faults. Previews
+versions and identifiers, the limit on idempotency keys, simultaneous requests, and recovery from crashes and disk faults. Previews
 and downloads are also compared with a slow, plain version on generated catalogs.
 test/large_fleet.py previews 250,000 changes and nearly as many splits on the built server, which
 takes a second or two. With every name and identifier at its longest (slow/largest.sh), a preview

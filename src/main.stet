@@ -54,7 +54,10 @@ fn main() {
   // Check the settings first, since opening the data may upgrade it, and that can't be undone.
   http_config.validate(host)
   files = attachments.Options { max_bytes_per_owner: 200 << 30 }
-  with saved_state.Store = database.open(saved_state.Options { files }) {
+
+  // Each key keeps its reply in memory for a day, and a reply may have a whole manifest.
+  options = saved_state.Options { files, max_idempotency_keys_per_caller: 500 }
+  with saved_state.Store = database.open(options) {
     members.add_admin_from_env("ENGINEER_NAME", "ENGINEER_PASSWORD", database, Role.engineer.rank)
     cores.each(config.core_count(port), _ => {
       http.serve(
