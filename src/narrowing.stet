@@ -285,7 +285,8 @@ fn usable_by(
 
   claim reach_no_further(result, package, systems, fleet)
 
-  var usable = set_claims.options(laptops, member, option => hazards.allow(option, package.version))
+  var usable =
+    set_claims.replacements(laptops, member, option => hazards.allow(option, package.version))
   for identifier in package.claims {
     if hazards.allow(identifier, package.version) { usable.add(identifier.spelling) }
   }

@@ -143,6 +143,12 @@ test "a member passes over an identifier that would take another's device for go
     == Suggestion { manifest: gfx_and_snd("gpu&a", "snd&a"), gives_up: [] }
 }
 
+test "a set is kept where a more general claim of the draft's still wins" {
+  models = [pair("gpu&a gpu", "snd&a snd"), pair("gpu&a", "other")]
+  expect suggestion_for(gfx_and_snd("gpu&a gpu", "snd"), [], models)
+    == Suggestion { manifest: gfx_and_snd("gpu", "snd"), gives_up: [] }
+}
+
 test "an outranked member takes no identifier of a device that it didn't match" {
   models = [pair("gpu&a gpu board", "snd&a&r1 snd&a board snd"), pair("gpu", "snd")]
   live = [offer("other", 5, "snd&a&r1")]

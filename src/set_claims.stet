@@ -8,14 +8,15 @@ import ./ranking { Match, Offer, Ranking }
 import ./release { max_claims }
 import ./takeovers { Takeover, Trial }
 
-// What the draft has a member do on one device. `member` is a position in the upload.
-pub type Need { member: Size, identifiers: [Identifier], role: Role }
+// What the draft has a member do on one device. `member` is a position in the upload. `options` is
+// those of the device's `identifiers` that could meet the need.
+pub type Need { member: Size, identifiers: [Identifier], options: [Identifier], role: Role }
 
 // It wins the device by its identifier at `rank`, or claims it and is split from its set there.
 type Role = wins(rank: Size, from: Match?) | outranked
 
-// The identifiers that could meet the need, from the most specific to the most general.
-fn Need.options(self) -> [Identifier] {
+// The options to look among for a new claim. A winning claim is only made more specific.
+fn Need.replacements(self) -> [Identifier] {
   match @role {
     :wins(rank, _) => @identifiers[..rank + 1]
     :outranked => @identifiers
@@ -36,19 +37,21 @@ pub fn laptops(systems: [Name], trial: Trial, fleet: Fleet, wanted: [Takeover]) 
     on_system = wanted.filter(takeover => takeover.system == system)
     for model, won in on_system.group_by(takeover => takeover.model) {
       devices = fleet.models[model].devices
-      var needs = won.map(takeover => Need {
-        member: takeover.to.offer - trial.live_count,
-        identifiers: devices[takeover.device].identifiers,
-        role: :wins(takeover.to.rank, takeover.from),
-      })
+      var needs = List<Need>()
+      for Takeover { device, from, to, .. } in won {
+        identifiers = devices[device].identifiers
+        needs.push(Need {
+          member: to.offer - trial.live_count,
+          identifiers,
+          options: beating(trial.offers, to.offer, identifiers, from),
+          role: :wins(to.rank, from),
+        })
+      }
 
       for split in finder.splits(devices, ranking.choose_each(devices)) {
         member = Size.of(split.offer - trial.live_count) else continue  // a live set's split
-        needs.push(Need {
-          member,
-          identifiers: devices[split.device].identifiers,
-          role: :outranked,
-        })
+        identifiers = devices[split.device].identifiers
+        needs.push(Need { member, identifiers, options: identifiers, role: :outranked })
       }
 
       found.push(Laptop { model, needs })
@@ -59,8 +62,12 @@ pub fn laptops(systems: [Name], trial: Trial, fleet: Fleet, wanted: [Takeover]) 
   found
 }
 
-// The identifiers that could meet one of the member's needs, of those that are allowed.
-pub fn options(laptops: [Laptop], member: Size, is_allowed: fn(Identifier) -> Bool) -> Set<Str> {
+// The replacements for all of the member's needs, of those that are allowed.
+pub fn replacements(
+  laptops: [Laptop],
+  member: Size,
+  is_allowed: fn(Identifier) -> Bool,
+) -> Set<Str> {
   claim every identifier: Identifier {
     if result.has(identifier.spelling) { is_allowed(identifier) }
   }
@@ -69,7 +76,7 @@ pub fn options(laptops: [Laptop], member: Size, is_allowed: fn(Identifier) -> Bo
   for laptop in laptops {
     for need in laptop.needs {
       if need.member != member { continue }
-      for identifier in need.options() {
+      for identifier in need.replacements() {
         if is_allowed(identifier) { spellings.add(identifier.spelling) }
       }
     }
@@ -133,7 +140,7 @@ fn Search.settle(edit self) {
   while @unsure.pop() is some((at, position)) {
     if @given_up.has(at) { continue }
     need = @laptops[at].needs[position]
-    rank = need.options().find_where(option => @usable[need.member].has(option.spelling)) else {
+    rank = need.options.find_where(option => @usable[need.member].has(option.spelling)) else {
       @give_up(at)
       continue
     }
@@ -214,12 +221,16 @@ fn Search.add_claims(self, edit members: List<Offer>, laptop: Laptop, ranking: R
 
   var added = List<(Size, Identifier)>()
   for need in laptop.needs {
-    var options = need.options()
-    if need.role is :wins(_, _) and ranking.choose(options) is some(best) {
-      if best.offer == need.member { continue }
+    var options = need.options
+    if need.role is :wins(_, _)
+        and ranking.choose(options) is some(best)
+        and best.offer != need.member {
       options = beating(ranking.offers, need.member, options, best)
     }
 
+    // With no replacement, it relies on a more general identifier, such as another of its claims.
+    preferred = options.first_items(need.replacements().size)
+    if preferred.any(option => @usable[need.member].has(option.spelling)) { options = preferred }
     if options.any(option => members[need.member].claims.has(option)) { continue }
     identifier = options.last_where(option => @usable[need.member].has(option.spelling))
       else panic("each need of a kept laptop has a usable identifier")
