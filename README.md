@@ -90,7 +90,7 @@ In the downloads, each package's `outranked_on` lists the devices on which it is
 - A member may use 500 **idempotency keys** in a day, and a further new one gets 429. Repeats, and
   requests without an `idempotency-key` header, are unaffected.
 
-One vendor's stored data then takes at most about **870 MB** of memory. As slow/full_vendor.py
+One vendor's stored data then takes at most about **900 MB** of memory. As slow/full_vendor.py
 measures it, with every identifier at its longest:
 
 | Stored | Memory |
@@ -99,8 +99,8 @@ measures it, with every identifier at its longest:
 | 500 kept replies of 1 MiB each | 560 MB |
 | All those claims live | 150 MB more |
 
-That is of a server that has just started. One that had also previewed and published all of it held
-1.5 GB. NOTES.md has the other limits.
+With all of that, the server took 885 MB after a restart. Previews need more while they run, and it
+held 1.5 GB just after publishing it all. NOTES.md has the other limits.
 
 ## What's proved, and what's tested
 The numbers are those of the rules in NOTES.md. The proofs take the server library's word for its
@@ -158,5 +158,5 @@ under the version that it was sent for, which of a set's tied members a download
 versions and identifiers, the limit on idempotency keys, simultaneous requests, and recovery from crashes and disk faults. Previews
 and downloads are also compared with a slow, plain version on generated catalogs.
 test/large_fleet.py previews 250,000 changes and nearly as many splits on the built server, which
-takes a second or two. With every name and identifier at its longest (slow/largest.sh), a preview
-takes up to about half a minute, and the server needs 6 GB.
+takes up to three seconds. With every name and identifier at its longest (slow/largest.sh), a preview
+takes up to about a minute, and the server needs 6 GB.

@@ -151,6 +151,13 @@ try:
     assert len(splits) == MODELS * (DEVICES - 1) * SYSTEMS
     assert downloads("m0")[0]["outranked_on"] == [name(f"d{n}") for n in range(8, DEVICES, 8)]
 
+    # The largest searches for a set: one that is split nearly everywhere, and one that wins it all.
+    # Each member has room for just one model's claims.
+    for version, won in (1002, 1), (1003, DEVICES):
+        preview = call("GET", f"{draft_set(version, every_model[:-1])}/preview")
+        assert len(preview["split_sets"]) == MODELS * (DEVICES - won) * SYSTEMS
+        assert len(preview["suggestion"]["gives_up"]) == (MODELS - 2) * won * SYSTEMS
+
     server.terminate()
     assert server.wait(60) == 0
 except BaseException:
