@@ -86,11 +86,6 @@ fn follows_on(
 
   rankings = (Ranking(followed.offers, system), Ranking(drafted.offers, system))
   for model in changed {
-    invariant every done in changed {
-      _rest.has(done)
-        or (done < models.size and does_the_same(followed, drafted, system, models[done].devices))
-    }
-
     devices = models[model].devices
     actual = outcome(rankings.0, finders.0, devices)
     planned = outcome(rankings.1, finders.1, devices)
@@ -144,11 +139,4 @@ proof fn same_outcome(
   claim does_the_same(followed, drafted, system, devices)
 
   prove every split: Split { one.splits.has(split) == other.splits.has(split) }
-  prove every split: Split {
-    stands(followed.offers, system, devices, split) == one.splits.has(split)
-  }
-
-  prove every split: Split {
-    stands(drafted.offers, system, devices, split) == other.splits.has(split)
-  }
 }
