@@ -156,6 +156,21 @@ test "an outranked member takes no identifier of a device that it didn't match" 
     == Suggestion { manifest: gfx_and_snd("gpu&a", "snd&a"), gives_up: [] }
 }
 
+test "a set isn't kept on one system by a claim that would win on another, where it lost" {
+  both: List<Name> = ["os-10", "os-11"]
+  models = [
+    Model { ..pair("gpu&a gpu", "snd&a snd"), systems: both },
+    pair("old_gpu", "old_snd"),  // This is a reason to keep os-11.
+    Model { ..pair("gpu", "snd"), systems: both },
+  ]
+
+  draft = Manifest { ..gfx_and_snd("gpu old_gpu", "snd", 2), systems: both }
+  suggestion = try suggestion_for(draft, [offer("newer", 3, "gpu snd")], models)
+  expect suggestion.manifest == Manifest { ..gfx_and_snd("old_gpu", "", 2), systems: both }
+  expect suggestion.gives_up.map(change => "{change.model} {change.system}")
+    == ["m0 os-10", "m0 os-10"]
+}
+
 test "a member that only another member beats on a device needn't go on claiming it" {
   models = [pair("gpu&a gpu snd", "snd&a snd"), pair("gpu", "snd")]
   live = [offer("inbox", 1, "snd")]
@@ -272,7 +287,9 @@ test "a laptop gets all that the draft of a set would do, or all of that is give
   }
 }
 
-test "a set is kept on a model that has identifiers of its own and no split" (seed: u64) {
+test "a set is kept on a model that has identifiers of its own, if no member is outranked" (
+  seed: u64,
+) {
   var rng = random.new(seed)
   for _ in 0..20 {
     var world = some_world(edit rng)
@@ -285,10 +302,13 @@ test "a set is kept on a model that has identifiers of its own and no split" (se
     }
 
     World { manifest, live, models } = world
-    drafted = live + manifest.offers("new")
-    if models[0].systems.any(system => outcome(drafted, system, models[0].devices).1.size > 0) {
-      continue
-    }
+    upload = manifest.offers("new")
+    is_outranked = models[0].systems.any(system => models[0].devices.any(part => {
+      plain_choice(upload, system, part) is some(member)
+        and plain_choice(live + upload, system, part) != some(member)
+    }))
+
+    if is_outranked { continue }
 
     suggestion = suggestion_for(manifest, live, models) else continue
     expect not suggestion.gives_up.any(
