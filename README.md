@@ -155,8 +155,9 @@ search always passes it is only tested, and a preview would get 500 if it didn't
 
 **Only tested:** how much a suggestion keeps and what it says it `gives_up`, that an upload is stored
 under the version that it was sent for, which of a set's tied members a download chooses, reading
-versions and identifiers, the limit on idempotency keys, simultaneous requests, and recovery from crashes and disk faults. Previews
-and downloads are also compared with a slow, plain version on generated catalogs.
+versions and identifiers, the limit on idempotency keys, simultaneous requests, and recovery from
+crashes and disk faults. Previews and downloads are also compared with a slow, plain version on
+generated catalogs.
 test/large_fleet.py previews 250,000 changes and nearly as many splits on the built server, which
 takes up to three seconds. With every name and identifier at its longest (slow/largest.sh), a preview
 takes up to about a minute, and the server needs 6 GB.

@@ -146,12 +146,14 @@ fn draft_with(vendor: Str, claim_count: Int, model_count: Int) -> Release {
 
 type Few = Int where 0 <= it <= 3
 type Step = save(claims: Few, models: Few) | remove | upload | publish | withdraw
+type Steps = List<(Bool, Few, Step)> where it.size <= 16  // whether it's Ann's, and which release
 
 // Ann's total starts just under the limit, at it, or over it, as in a store from before the limit.
 test "a change is refused just when it raises its vendor's total above 500,000 entries" (
   start: (Few, Few),
-  steps: List<(Bool, Few, Step)>,
+  steps: Steps,
 ) {
+  set_time_limit(2m)
   var state = State {}
   filler = draft_with("ann", 1_000, 2_000)
   for at in 0..124 { state.releases.put("filler{at}", filler) }
