@@ -1,9 +1,7 @@
 # Notes
 
 ## Open questions about the spec
-- **Is a member "outranked" where it only loses a device to another member of its set?** Today it
-  isn't, since that is no split, so a suggestion may drop its claim on that device. The alternative
-  is to keep the claim, and give up the laptop where no identifier allows that.
+None.
 
 ## Rules that must always hold
 1. A device never gets a more general package when a more specific one is live, however new the
@@ -21,18 +19,25 @@
 10. Following a suggestion never hides a split on a laptop that still gets the set.
 11. No request raises a vendor's total of entries above 500,000, and one vendor's total never gets
     another's draft refused under that limit.
+12. Publishing changes just the devices that its preview listed, and leaves none without a driver
+    unless an engineer accepted that.
+13. No download ever sees a replacement or its withdrawal half done, even after a crash.
+14. Publishing a release and then withdrawing it, with nothing changed between, gives every laptop
+    exactly the downloads that it had before.
 
 ## Other rules
 - On a model and system, a matched set is *split* wherever the set is downloaded, one of its members
   claims one of a device's identifiers, and that device gets a package from another release. Each
   such member and device is one split, whatever the model's other devices get. A release of one
   package is no matched set, and is never split.
+- A member that loses a device only to another member of its set isn't outranked, so a suggestion
+  may drop its claim on that device.
 - An outranked set is still downloaded whole if any member is chosen, and the device keeps its
   better match.
 - Newer means the higher version, across vendors too, whenever it was uploaded. If two members of
   one set tie, the one that its manifest lists first wins.
 - The vendor names the intended models in the upload. A change on any other model is unintended,
-  even on a device that had no driver.
+  even on a device that had no driver, or one that only loses a replaced release.
 - Identifiers are opaque, and are compared whole, ignoring case. There are no wildcards. System
   versions are labels, so `os-11` says nothing about `os-11.1`.
 - A version has up to four numbers, so 1.2 equals 1.2.0.0, and 1.10 is newer than 1.9.
@@ -47,6 +52,11 @@
   since a bad driver has to be pulled without delay. A new model gets whatever live packages match
   it. Either can split a set without anyone accepting that, and the downloads then show it.
 - A withdrawn release's files stop being public. If it's published again, it's last in a tie.
+- A release replaces others whatever their versions, and on all of their systems, even those that it
+  doesn't support. The ids in `replaces` aren't entries.
+- A draft keeps its `replaces` when one of them stops being live. It can still be read, uploaded to
+  and deleted, and an edit is judged by its new manifest.
+- The reply `cannot_replace` is the same for an unknown id, a draft and another vendor's release.
 - A suggestion keeps the harmless claims, and replaces the others by the most general harmless
   identifiers of the intended devices that rule 5 allows. It drops systems only if that gives up
   less. It isn't sure to be the best possible, and it may leave a package with no claims, so read
@@ -58,6 +68,9 @@
 - Where a set is kept, a member that is split from it goes on claiming that device. If its claim has
   to go, it takes the most general harmless identifier that doesn't win the device. If there is
   none, or a member would need over 1,000 claims, that model and system is given up.
+- A suggestion keeps `replaces`, and is sought as if those releases were gone. It's null if the one
+  found would change a model that isn't intended, or a device that it gives up. For a matched set,
+  that is any device of a model and system that it gives up. No second best is offered.
 - A member's name may be an email address, but nobody checks that it's theirs. So before giving a
   role, an engineer has to ask the person which name they joined by.
 - An engineer can't change their own role. A demoted vendor's live releases stay live.
