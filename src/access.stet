@@ -68,7 +68,7 @@ pub fn draft(state: State, viewer: Viewer, id: Str) -> Release {
   claim if succeeds { result.live_since is none }
 
   found = release(state, viewer, id)
-  if found.is_live() {
+  if found.is_published() {
     fail error.conflict("It is live. An engineer can withdraw it.", code: "live")
   }
 
@@ -77,13 +77,13 @@ pub fn draft(state: State, viewer: Viewer, id: Str) -> Release {
 
 // Anyone may download a live release's files.
 pub fn downloadable(state: State, visitor: http.IfSignedIn<Text>, id: Str) -> Release {
-  claim if succeeds and not result.is_live() {
+  claim if succeeds and not result.is_published() {
     visitor.caller is some(caller)
       and (caller.role >= 2 or (caller.role == 1 and result.vendor_id == caller.id))
   }
 
   found = error.found(state.releases.get(id))
-  if found.is_live() { return found }
+  if found.is_published() { return found }
   caller = error.found(visitor.caller)
   release(state, Viewer { id: caller.id, rank: caller.role }, id)
 }

@@ -20,7 +20,7 @@ pub fn State.fleet(self) -> Fleet {
 // The offer is made by the package at this position in a live release.
 pub spec fn State.makes(self, offer: Offer, at: Int, matters: fn(Identifier) -> Bool) -> Bool {
   @releases.row(offer.release) is some(release)
-    and release.is_live()
+    and release.is_published()
     and release.manifest.makes(offer, at, matters)
 }
 
@@ -67,7 +67,7 @@ pub spec fn State.has_live_offers(self, offers: [Offer]) -> Bool {
 pub fn State.live_offers(self) -> List<Offer> {
   claim @has_live_offers(result)
 
-  @offers_of(@releases.all_with_key(it => it.status, "live").keys(), _ => true)
+  @offers_of(@releases.all_with_key(it => it.status, "published").keys(), _ => true)
 }
 
 pub spec fn State.claims(self, id: Text, identifier: Identifier) -> Bool {
@@ -108,7 +108,7 @@ fn State.live_claimants(self, wanted: Set<Identifier>) -> Set<Text> {
       }
     }
 
-    ids.extend(@releases.all_with_key(it => it.live_claim, identifier.spelling).keys())
+    ids.extend(@releases.all_with_key(it => it.published_claim, identifier.spelling).keys())
   }
 
   ids

@@ -147,7 +147,7 @@ fn review_of(state: State, id: Str) -> Review? {
   }
 
   draft = try state.releases.get(id)
-  if draft.is_live() { return none }
+  if draft.is_published() { return none }
   effects = assess(state, id, draft).effects
   Review {
     revision: state.revision,
@@ -186,7 +186,7 @@ fn publish_approved(
   claim succeeds
     == (old state.releases.row(id) is some(draft)
       and viewer.manages(draft)
-      and not draft.is_live()
+      and not draft.is_published()
       and is_good(approval, review, draft, old state.revision))
   claim before State.publish(now, published, draft) {
     published == id
@@ -243,7 +243,7 @@ fn withdraw(caller: Engineer, request: Request, id: Str) -> Response {
   database.write(request, caller, (state, tx) => {
     access.check_role(tx, :engineer)
     var release = access.release(state, access.writer_for(tx), id)
-    if not release.is_live() { fail error.conflict("It isn't live.", code: "not_live") }
+    if not release.is_published() { fail error.conflict("It isn't live.", code: "not_live") }
     tx.allow_when_full()
     release.live_since = none
     _ = state.next_revision()

@@ -97,7 +97,8 @@ pub data Release {
   live_since: Int? = none,  // Its turn in the order of going live, or none for a draft.
 }
 
-pub fn Release.is_live(self) -> Bool { @live_since is not none }
+// It has gone live, and hasn't been withdrawn since.
+pub fn Release.is_published(self) -> Bool { @live_since is not none }
 
 pub fn Release.has_all_files(self) -> Bool {
   claim result == every package in @manifest.packages { @files.get(package.name) is not none }

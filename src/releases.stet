@@ -24,7 +24,7 @@ pub fn add_routes(edit router: http.Router<Text>) {
 pub type Status = draft | live
 
 fn status_of(release: Release) -> Status {
-  if release.is_live() { :live } else { :draft }
+  if release.is_published() { :live } else { :draft }
 }
 
 pub data ReleaseReply is Json {

@@ -13,7 +13,7 @@ pub data ReleaseIndexes {
   vendor: store.Index<Text>,  // This also adds up each vendor's entries.
   status: store.Index<Text>,  // A proof knows which rows have a key, but not what `all_by` walks.
   live_since: store.Index<Int>,  // This keeps two releases from sharing a turn.
-  live_claim: store.Index<Text>,
+  published_claim: store.Index<Text>,
 }
 
 pub ReleaseIndexes is store.Indexes<Text, Release> {
@@ -22,18 +22,18 @@ pub ReleaseIndexes is store.Indexes<Text, Release> {
       @vendor.has(key) == (old @vendor.has(key) or key == release.vendor_id)
     }
 
-    claim @status.has("live") == (old @status.has("live") or release.is_live())
+    claim @status.has("published") == (old @status.has("published") or release.is_published())
     claim every key: Text {
-      @live_claim.has(key)
-        == (old @live_claim.has(key)
-          or (release.is_live() and spells_claim(release.manifest.packages, key)))
+      @published_claim.has(key)
+        == (old @published_claim.has(key)
+          or (release.is_published() and spells_claim(release.manifest.packages, key)))
     }
 
     @vendor.add_amount(release.vendor_id, release.manifest.entry_count())
     if release.live_since is some(turn) {
-      @status.add("live")
+      @status.add("published")
       @live_since.add_unique(turn)
-      add_claims(edit @live_claim, release.manifest.packages)
+      add_claims(edit @published_claim, release.manifest.packages)
     }
   }
 }
@@ -65,9 +65,9 @@ fn add_claims(edit index: store.Index<Text>, packages: [Package]) {
 
 pub type State {
   pub models: store.Table<Text, Model> = store.Table(),  // by name
-  // by id
   choice_count: Int = 0,  // of all the models
   pub readonly revision: Int = 0,  // It rises whenever the models or the live releases change.
+  // by id
   pub readonly releases: store.Table<Text, Release, store.InMemory, ReleaseIndexes> = store.Table(),
 }
 
@@ -83,13 +83,13 @@ pub fn State.next_revision(edit self) -> Int {
 }
 
 pub fn State.add_draft(edit self, id: Str, take draft: Release) {
-  proved require not draft.is_live()
+  proved require not draft.is_published()
 
   @releases.insert(id, draft)
 }
 
 pub fn State.put_draft(edit self, id: Str, take draft: Release) {
-  proved require not draft.is_live()
+  proved require not draft.is_published()
 
   @releases.put(id, draft)
 }
@@ -169,9 +169,9 @@ pub State is saved_state.Stored {
     proved require kept_revision
 
     only_status = releases.all_changes(before.releases, (_, was, now) => match (was, now) {
-      (some(earlier), some(later)) => not (earlier.is_live() or later.is_live())
+      (some(earlier), some(later)) => not (earlier.is_published() or later.is_published())
         or later == Release { ..earlier, live_since: later.live_since }
-      (some(only), none) | (none, some(only)) => not only.is_live()
+      (some(only), none) | (none, some(only)) => not only.is_published()
       (none, none) => true
     })
 
@@ -180,7 +180,7 @@ pub State is saved_state.Stored {
 
     complete = releases.all_new_values(
       before.releases,
-      release => release.is_live() and not release.has_all_files(),
+      release => release.is_published() and not release.has_all_files(),
       lacks_file => not lacks_file,
     )
     kept_complete = tx.keeps_rule("a live release has all of its files", complete)

@@ -168,7 +168,7 @@ test "a change is refused just when it raises its vendor's total above 500,000 e
     (stored, size_before) = (state.releases.get(id), entries.get(id) else 0)
     (next, size): (Release?, Int) = match (step, stored) {
       (:withdraw, some(release)) => (Release { ..release, live_since: none }, size_before)
-      (_, some(release)) if release.is_live() => continue
+      (_, some(release)) if release.is_published() => continue
       (:save(claims, models), _) => (draft_with(vendor, claims, models), 2 * claims + models)
       (:remove, _) => (none, 0)
       (:upload, some(release)) => (with_files(release), size_before)
