@@ -9,7 +9,7 @@ import ./download_set { DownloadSet, is_chosen, is_in_set, is_split, Split, Spli
 import ./hardware { Device }
 import ./names { Identifier, Name }
 import ./package_files { FileInfo }
-import ./preview { Choice }
+import ./preview { Choice, names_choice }
 import ./ranking { is_best, Match, Offer, Ranking }
 import ./release { Manifest, Package, Release }
 import ./state { database, State }
@@ -66,14 +66,6 @@ fn downloads_for(state: State, name: Str, system: Str) -> Downloads {
   proof sets_are_whole(downloads, state, offers, wanted, model.devices, set)
   proof splits_are_shown(downloads, state, offers, wanted, model.devices, set)
   downloads
-}
-
-spec fn names_choice(choice: Choice?, offers: [Offer], device: Device, chosen: Match?) -> Bool {
-  match (choice, chosen) {
-    (some(named), some(found)) => named.names(offers, device, found)
-    (none, none) => true
-    else => false
-  }
 }
 
 fn describe_devices(offers: [Offer], devices: [Device], choices: [Match?]) -> List<DeviceReply> {

@@ -75,8 +75,8 @@ test "each publication changes the downloads just as its preview said" (
     for change in effects.changes {
       place = (change.model, change.system, change.device)
       expect expected.get(place) == some(change.from?.package)
-        and change.from?.package != change.to.package
-      expected[place] = change.to.package
+        and change.from?.package != change.to?.package
+      expected[place] = change.to?.package
     }
 
     _ = state.publish(id, release)

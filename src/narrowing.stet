@@ -78,16 +78,16 @@ pub proof fn following_takes_no_other_model(
 ) {
   require spares_unintended(manifest, followed.live(), fleet, intended)
   require manifest.has_offers(id, followed.upload(), _ => true)
-  require takeovers.is_real(takeover, followed, fleet.models)
+  require takeovers.is_real(takeover, followed, fleet.models), not followed.replaces_any()
   claim intended.has(fleet.names[takeover.model])
 
   device = fleet.models[takeover.model].devices[takeover.device]
-  at = takeover.to.offer - followed.live_count
+  at = takeover.winner().offer - followed.live_count
   prove not cannot_win(
     followed.live(),
     takeover.system,
     device,
-    device.identifiers[takeover.to.rank],
+    device.identifiers[takeover.winner().rank],
     manifest.packages[at].version,
   )
 }
@@ -218,8 +218,8 @@ fn check_proposal(
     panic("a suggestion breaks up a matched set")
   }
 
-  kept = Set.of(made.map(takeover => (takeover.place(), takeover.to.offer)))
-  wanted.filter(takeover => not kept.has((takeover.place(), takeover.to.offer)))
+  kept = Set.of(made.map(takeover => (takeover.place(), takeover.to?.offer)))
+  wanted.filter(takeover => not kept.has((takeover.place(), takeover.to?.offer)))
 }
 
 fn narrowed(manifest: Manifest, trial: Trial, fleet: Fleet, wanted: [Takeover]) -> Manifest {
@@ -340,7 +340,7 @@ fn narrowed_package(
 fn options(takeover: Takeover, fleet: Fleet) -> [Identifier] {
   from fleet
 
-  fleet.models[takeover.model].devices[takeover.device].identifiers[..takeover.to.rank + 1]
+  fleet.models[takeover.model].devices[takeover.device].identifiers[..takeover.winner().rank + 1]
 }
 
 // No device that the package doesn't match has one of these identifiers.

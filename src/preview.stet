@@ -18,6 +18,14 @@ pub spec fn Choice.names(self, offers: [Offer], device: Device, chosen: Match) -
     and device.identifiers.get(chosen.rank) == some(@matched)
 }
 
+pub spec fn names_choice(choice: Choice?, offers: [Offer], device: Device, chosen: Match?) -> Bool {
+  match (choice, chosen) {
+    (some(named), some(found)) => named.names(offers, device, found)
+    (none, none) => true
+    else => false
+  }
+}
+
 pub fn Choice.new(offers: [Offer], device: Device, chosen: Match) -> Choice {
   claim result.names(offers, device, chosen)
 
@@ -36,7 +44,7 @@ pub data Change {
   device: Text,
   intended: Bool,
   from: Choice?,
-  to: Choice,
+  to: Choice?,
 }
 
 pub Change is Json { writes_null = true }
@@ -47,12 +55,8 @@ spec fn Change.names(self, takeover: Takeover, trial: Trial, fleet: Fleet) -> Bo
     and fleet.models.get(takeover.model) is some(model)
     and model.devices.get(takeover.device) is some(device)
     and @device == device.name
-    and @to.names(trial.offers, device, takeover.to)
-    and match (@from, takeover.from) {
-      (some(choice), some(chosen)) => choice.names(trial.offers, device, chosen)
-      (none, none) => true
-      else => false
-    }
+    and names_choice(@from, trial.offers, device, takeover.from)
+    and names_choice(@to, trial.offers, device, takeover.to)
 }
 
 pub data Preview is Json {
@@ -169,6 +173,6 @@ pub fn describe(takeover: Takeover, trial: Trial, fleet: Fleet, intended: Set<Te
     device: device.name,
     intended: intended.has(model),
     from: takeover.from.map(from => Choice(trial.offers, device, from)),
-    to: Choice(trial.offers, device, takeover.to),
+    to: takeover.to.map(to => Choice(trial.offers, device, to)),
   }
 }

@@ -11,8 +11,8 @@ fn fleet() -> Fleet {
   }
 }
 
-fn preview_of(take live: List<Offer>, upload: [Offer]) -> Preview {
-  trial = Trial(live, upload)
+fn preview_of(take live: List<Offer>, upload: [Offer], replaces: [Text] = []) -> Preview {
+  trial = Trial(live, upload, replaces)
   build(
     trial,
     fleet(),
@@ -42,4 +42,17 @@ test "it reports the splits that the upload causes, and not those that were ther
   expect split_packages(preview_of([loud], set)) == ["amp on aero speaker"]
   expect split_packages(preview_of(set + [loud], [offer("louder", 2, "amp&aero")])).is_empty()
   expect split_packages(preview_of(set, [offer("both", 2, "snd amp")])).is_empty()
+}
+
+test "it reports a split in a set that a laptop falls back on, and a model that only loses" {
+  live = [
+    offer("codec", 1, "snd", release: "set"),
+    offer("amp", 1, "amp", release: "set"),
+    offer("old", 2, "snd amp"),
+  ]
+
+  preview = preview_of(live, [offer("loud", 1, "amp&aero")], ["old"])
+  expect preview.changes.map(change => change.to?.package else "") == ["codec", "loud", "codec"]
+  expect split_packages(preview) == ["amp on aero speaker"]
+  expect preview.unintended_models == ["bolt"]
 }

@@ -64,6 +64,23 @@ pub fn live_offers(releases: [SmallRelease]) -> List<Offer> {
   offers
 }
 
+// Live releases, each with whether an upload replaces it.
+pub type SmallCatalog = List<(SmallRelease, Bool)>
+
+// Returns the live offers, and the ids of the releases that are replaced.
+pub fn offers_and_replaced(catalog: SmallCatalog) -> (List<Offer>, List<Text>) {
+  var replaced = List<Text>()
+  for at, (_, is_replaced) in catalog {
+    if is_replaced { replaced.push("live{at}") }
+  }
+
+  (live_offers(catalog.map(((release, _)) => release)), replaced)
+}
+
+pub fn without(offers: [Offer], releases: [Text]) -> List<Offer> {
+  offers.filter(each_offer => not releases.has(each_offer.release))
+}
+
 pub fn SmallModel.model(self) -> Model {
   var devices = List<Device>()
   for at, (first, rest) in @devices.first_items(256) {

@@ -38,8 +38,9 @@ pub fn laptops(systems: [Name], trial: Trial, fleet: Fleet, wanted: [Takeover]) 
     for model, won in on_system.group_by(takeover => takeover.model) {
       devices = fleet.models[model].devices
       var needs = List<Need>()
-      for Takeover { device, from, to, .. } in won {
-        identifiers = devices[device].identifiers
+      for takeover in won {
+        (from, to) = (takeover.from, takeover.winner())
+        identifiers = devices[takeover.device].identifiers
         needs.push(Need {
           member: to.offer - trial.live_count,
           identifiers,

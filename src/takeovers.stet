@@ -3,20 +3,56 @@ import ./hardware { Model }
 import ./names { Identifier }
 import ./ranking { is_best, Match, Offer, Ranking }
 
-// The live offers, followed by those of one upload.
-pub data Trial { offers: List<Offer>, live_count: Size } where live_count <= offers.size
+// The offers as they are today, and as they would be with one upload live. An offer has the same
+// position in both, so one that the upload replaces stays in `offers`, but is for no system there.
+pub type Trial {
+  pub readonly offers: List<Offer>,  // the live offers, followed by the upload's
+  pub readonly live_count: Size,
+  today: List<Offer>?,  // This is a large copy, so it's none if the upload replaces nothing.
+}
+  claim @live_count <= @offers.size
+  claim if @today is some(live) {
+    live.size == @live_count and every at, offer in live {
+      identical(@offers[at], offer) or identical(@offers[at], Offer { ..offer, systems: [] })
+    }
+  }
 
-pub fn Trial.new(take live: List<Offer>, upload: [Offer]) -> Trial {
-  claim result.live_count == live.size and identical(result.offers, live + upload)
+// `replaces` is the ids of releases.
+pub fn Trial.new(take live: List<Offer>, upload: [Offer], replaces: [Text] = []) -> Trial {
+  claim identical(result.live(), old live) and identical(result.upload(), upload)
+  claim result.replaces(replaces) and result.replaces_any() == (replaces.size > 0)
 
   live_count = live.size
+  today: List<Offer>? = if replaces.is_empty() { none } else { copy live }
   var offers = live
+  for edit offer in offers {
+    if replaces.has(offer.release) { offer.systems = [] }
+  }
+
   offers.extend(upload)
-  Trial { offers, live_count }
+  Trial { offers, live_count, today }
 }
 
-pub fn Trial.live(self) -> [Offer] { @offers[..@live_count] }
+pub fn Trial.replaces_any(self) -> Bool { @today is not none }
 pub fn Trial.upload(self) -> [Offer] { @offers[@live_count..] }
+
+pub fn Trial.live(self) -> [Offer] {
+  if @today is some(live) { live } else { @staying() }
+}
+
+// The live offers, with the replaced ones out of the running.
+pub fn Trial.staying(self) -> [Offer] { @offers[..@live_count] }
+
+// It takes just these releases out of the running.
+pub spec fn Trial.replaces(self, ids: [Text]) -> Bool {
+  every at, offer in @live() {
+    if ids.has(offer.release) {
+      identical(@offers[at], Offer { ..offer, systems: [] })
+    } else {
+      identical(@offers[at], offer)
+    }
+  }
+}
 
 // No part of the upload is in a release that is already live.
 pub spec fn Trial.is_of_draft(self) -> Bool {
@@ -27,10 +63,14 @@ pub spec fn Trial.is_of_draft(self) -> Bool {
   }
 }
 
-// The system versions that the upload supports.
+// The system versions on which something may change: the upload's, and those of what it replaces.
 pub fn Trial.systems(self) -> List<Text> {
   claim every at in @live_count..@offers.size {
     every system in @offers[at].systems { result.has(system) }
+  }
+
+  claim every at, offer in @live() {
+    every system in offer.systems { @offers[at].systems.has(system) or result.has(system) }
   }
 
   claim result.all_distinct(system => system)
@@ -40,11 +80,20 @@ pub fn Trial.systems(self) -> List<Text> {
     for system in @offers[at].systems { systems.push_unique(system) }
   }
 
+  for at, offer in @live() {
+    if not @offers[at].systems.is_empty() { continue }
+    for system in offer.systems { systems.push_unique(system) }
+  }
+
   systems
 }
 
-// `model` is a position in the list of models, and `device` is one in that model's devices.
-pub data Takeover { system: Text, model: Size, device: Size, from: Match?, to: Match }
+// `model` is a position in the list of models, and `device` is one in that model's devices. Where a
+// replaced release had the device, `to` may be a live offer, or none.
+pub data Takeover { system: Text, model: Size, device: Size, from: Match?, to: Match? }
+
+// For a trial that replaces nothing.
+pub fn Takeover.winner(self) -> Match { @to else panic("only a replacement leaves no driver") }
 
 pub fn Takeover.place(self) -> (Text, Int, Int) { (@system, @model, @device) }
 
@@ -56,7 +105,7 @@ pub spec fn is_real(takeover: Takeover, trial: Trial, models: [Model]) -> Bool {
     and models[model].runs(system)
     and is_best(trial.live(), system, models[model].devices[device].identifiers, from)
     and is_best(trial.offers, system, models[model].devices[device].identifiers, to)
-    and from?.offer != to.offer
+    and from?.offer != to?.offer
 }
 
 pub spec fn keeps_package(trial: Trial, system: Str, identifiers: [Identifier]) -> Bool {
@@ -138,8 +187,8 @@ fn find_on(system: Str, trial: Trial, models: [Model]) -> List<Takeover> {
           or keeps_package(trial, system, model.devices[done].identifiers)
       }
 
-      from = before.choose(device.identifiers)
-      if after.choose(device.identifiers) is some(to) and from?.offer != to.offer {
+      (from, to) = (before.choose(device.identifiers), after.choose(device.identifiers))
+      if from?.offer != to?.offer {
         found.push(Takeover { system, model: at, device: position, from, to })
       }
     }

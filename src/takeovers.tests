@@ -1,9 +1,13 @@
-import ./samples { device, live_offers, model, offer, plain_choice, SmallModel, SmallRelease }
+import ./samples {
+  device, model, offer, offers_and_replaced, plain_choice, SmallCatalog, SmallModel, SmallRelease,
+  without,
+}
 
 fn listed(trial: Trial, models: [Model]) -> List<Text> {
   find(trial, models).map(takeover => {
     from = takeover.from.map(from => trial.offers[from.offer].name) else "nothing"
-    "{takeover.system} {takeover.model}/{takeover.device}: {from} to {trial.offers[takeover.to.offer].name}"
+    to = takeover.to.map(to => trial.offers[to.offer].name) else "nothing"
+    "{takeover.system} {takeover.model}/{takeover.device}: {from} to {to}"
   })
 }
 
@@ -20,19 +24,32 @@ test "a general upload takes every device that has nothing better" {
   expect listed(Trial(live, [offer("tied", 1, "snd")]), models).is_empty()
 }
 
+test "a replaced release loses its devices, even on a system that the upload lacks" {
+  live = [offer("old", 3, "snd&0 amp", "os-10 os-11"), offer("inbox", 1, "amp", "os-10")]
+  models = [model("os-10 os-11", [device("audio", "snd&0 snd"), device("speaker", "amp")])]
+  expect listed(Trial(live, [offer("new", 2, "snd")], ["old"]), models) == [
+    "os-11 0/0: old to new",
+    "os-11 0/1: old to nothing",
+    "os-10 0/0: old to nothing",
+    "os-10 0/1: old to inbox",
+  ]
+}
+
 test "the list is exactly the choices that differ, each once" (
-  live: List<SmallRelease>,
+  catalog: SmallCatalog,
   upload: SmallRelease,
   small: List<SmallModel>,
 ) {
-  trial = Trial(live_offers(live), upload.offers("new"))
+  (live, replaced) = offers_and_replaced(catalog)
+  trial = Trial(live, upload.offers("new"), replaced)
+  after = without(live, replaced) + upload.offers("new")
   models = small.map(each_model => each_model.model())
   var expected = List<Text>()
   for at, laptop in models {
     for system in laptop.systems {
       for position, part in laptop.devices {
-        from = plain_choice(live_offers(live), system, part) else "nothing"
-        to = plain_choice(live_offers(live) + upload.offers("new"), system, part) else "nothing"
+        from = plain_choice(live, system, part) else "nothing"
+        to = plain_choice(after, system, part) else "nothing"
         if from != to { expected.push("{system} {at}/{position}: {from} to {to}") }
       }
     }
