@@ -121,14 +121,27 @@ pub spec fn is_narrower(manifest: Manifest, draft: Manifest, fleet: Fleet) -> Bo
 // The third harm: a laptop gets part of a matched set, or gets it with a split hidden.
 pub spec fn keeps_set_whole(id: Str, manifest: Manifest, drafted: Trial, fleet: Fleet) -> Bool {
   manifest.packages.size == 1
-    or whole_sets.is_all_or_nothing(
-      Trial(drafted.live(), manifest.offers(id)),
-      drafted,
-      fleet.models,
-    )
+    or whole_sets.is_all_or_nothing(drafted.with_upload(manifest.offers(id)), drafted, fleet.models)
 }
 
-// `found` is the takeovers of `trial`, which is of `manifest`. Returns none if all are intended.
+// The harm of replacing: a device that the suggestion leaves out loses the driver that it has
+// today. So each change has to be an intended one of the draft's, which are in `found`.
+pub spec fn changes_only_as_intended(
+  followed: Trial,
+  fleet: Fleet,
+  intended: Set<Text>,
+  found: [Takeover],
+) -> Bool {
+  every takeover: Takeover {
+    if takeovers.is_real(takeover, followed, fleet.models) {
+      intended.has(fleet.names[takeover.model])
+        and any planned in found { planned.outcome() == takeover.outcome() }
+    }
+  }
+}
+
+// `found` is the takeovers of `trial`, which is of `manifest`. Returns none if all are intended, or
+// if what it finds would take a replaced release from a device that has to stay as it is.
 pub fn suggest(
   id: Str,
   manifest: Manifest,
@@ -136,6 +149,65 @@ pub fn suggest(
   fleet: Fleet,
   found: [Takeover],
 ) -> Suggestion? {
+  spec all_intended = are_intended(found, fleet, manifest.intended())
+  claim if all_intended { result is none } else { result is not none or trial.replaces_any() }
+  claim if result is some(suggestion) {
+    suggestion.manifest.intended_models == manifest.intended_models
+      and spares_unintended(suggestion.manifest, trial.staying(), fleet, manifest.intended())
+  }
+
+  claim if result is some(suggestion) { is_narrower(suggestion.manifest, manifest, fleet) }
+  claim if result is some(suggestion) { keeps_set_whole(id, suggestion.manifest, trial, fleet) }
+  claim if result is some(suggestion) and trial.replaces_any() {
+    changes_only_as_intended(
+      trial.with_upload(suggestion.manifest.offers(id)),
+      fleet,
+      manifest.intended(),
+      found,
+    )
+  }
+
+  if not trial.replaces_any() { return search(id, manifest, trial, fleet, found) }
+  intended = manifest.intended()
+  if found.all(takeover => intended.has(fleet.names[takeover.model])) { return none }
+
+  as_if_gone = Trial(trial.staying(), trial.upload())
+  suggestion = try search(id, manifest, as_if_gone, fleet, takeovers.find(as_if_gone, fleet.models))
+  followed = trial.with_upload(suggestion.manifest.offers(id))
+  if keeps_promises(followed, trial, fleet, intended, found) { suggestion } else { none }
+}
+
+// Measures a suggestion against today's downloads.
+fn keeps_promises(
+  followed: Trial,
+  drafted: Trial,
+  fleet: Fleet,
+  intended: Set<Text>,
+  found: [Takeover],
+) -> Bool {
+  claim if result { changes_only_as_intended(followed, fleet, intended, found) }
+  claim if result and followed.upload().size > 1 {
+    whole_sets.is_all_or_nothing(followed, drafted, fleet.models)
+  }
+
+  planned = Set.of(found.map(takeover => takeover.outcome()))
+  made = takeovers.find(followed, fleet.models)
+  made.all(
+    takeover => intended.has(fleet.names[takeover.model]) and planned.has(takeover.outcome())
+  )
+    and (followed.upload().size == 1
+      or whole_sets.follows_draft(followed, drafted, fleet.models, made))
+}
+
+// The same as `suggest`, where nothing is replaced.
+fn search(
+  id: Str,
+  manifest: Manifest,
+  trial: Trial,
+  fleet: Fleet,
+  found: [Takeover],
+) -> Suggestion? {
+  proved require not trial.replaces_any()
   claim (result is none)
     == every takeover in found { manifest.intended().has(fleet.names[takeover.model]) }
   claim if result is some(suggestion) {
@@ -162,7 +234,7 @@ pub fn suggest(
 
     proposal = narrowed(Manifest { ..manifest, systems }, trial, fleet, wanted)
     prove spares_unintended(proposal, trial.live(), fleet, intended)
-    lost = check_proposal(Trial(trial.live(), proposal.offers(id)), trial, fleet, intended, wanted)
+    lost = check_proposal(trial.with_upload(proposal.offers(id)), trial, fleet, intended, wanted)
     if best is some((_, fewest)) and fewest.size <= lost.size { continue }
     best = (proposal, lost)
     if lost.is_empty() { break }
@@ -218,8 +290,8 @@ fn check_proposal(
     panic("a suggestion breaks up a matched set")
   }
 
-  kept = Set.of(made.map(takeover => (takeover.place(), takeover.to?.offer)))
-  wanted.filter(takeover => not kept.has((takeover.place(), takeover.to?.offer)))
+  kept = Set.of(made.map(takeover => takeover.outcome()))
+  wanted.filter(takeover => not kept.has(takeover.outcome()))
 }
 
 fn narrowed(manifest: Manifest, trial: Trial, fleet: Fleet, wanted: [Takeover]) -> Manifest {

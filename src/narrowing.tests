@@ -2,7 +2,7 @@ import random
 import ./hardware { Model }
 import ./samples {
   device, identifiers, live_offers, manifest_of, model, offer, plain_choice, plain_splits,
-  SmallModel, SmallRelease,
+  SmallModel, SmallRelease, without,
 }
 
 fn fleet_of(models: [Model]) -> Fleet {
@@ -15,8 +15,13 @@ fn codec(claims: Str) -> Manifest {
   Manifest { systems: ["os-10", "os-11"], intended_models: ["m0"], packages: [package] }
 }
 
-fn suggestion_for(manifest: Manifest, live: [Offer], models: [Model]) -> Suggestion? {
-  trial = Trial(live, manifest.offers("new"))
+fn suggestion_for(
+  manifest: Manifest,
+  live: [Offer],
+  models: [Model],
+  replaces: [Text] = [],
+) -> Suggestion? {
+  trial = Trial(live, manifest.offers("new"), replaces)
   suggest("new", manifest, trial, fleet_of(models), takeovers.find(trial, models))
 }
 
@@ -212,6 +217,28 @@ test "giving up the end of a long chain of lookalikes gives up all of it" {
   expect suggestion.manifest == gfx_and_snd("", "", 1_999) and suggestion.gives_up.size == 3_998
 }
 
+test "a suggestion counts on the replaced release being gone" {
+  // While `old` is live, the draft wins nothing on the first model.
+  models = [pair("gpu&a gpu", "snd&a snd"), pair("gpu&b gpu", "snd&b")]
+  live = [offer("old", 1, "gpu&a snd&a")]
+  expect suggestion_for(gfx_and_snd("gpu", "snd"), live, models, ["old"])
+    == Suggestion { manifest: gfx_and_snd("gpu&a", "snd"), gives_up: [] }
+}
+
+test "there is no suggestion if another model would lose the replaced release" {
+  models = [laptop("a snd"), laptop("b snd"), laptop("c snd")]
+  live = [offer("old", 1, each("b", "b c")), offer("inbox", 1, "b")]
+  expect suggestion_for(codec("snd"), live, models, ["old"]) is none
+}
+
+test "there is no suggestion if a laptop that a set gives up would lose any driver" {
+  // The draft claims no fan, so the fan would lose its driver whether or not the laptop is kept.
+  with_fan = model("os-11", pair("gpu&a gpu", "snd").devices + [device("fan", "fan")])
+  (models, draft) = ([with_fan, pair("gpu", "snd")], gfx_and_snd("gpu", "snd"))
+  expect suggestion_for(draft, [offer("old", 1, "fan")], models, ["old"]) is none
+  expect suggestion_for(draft, [offer("old", 1, "other")], models, ["old"])?.gives_up.size == 2
+}
+
 // A draft of a matched set, with the live offers and the models that it would meet.
 data World { manifest: Manifest, live: List<Offer>, models: List<Model> }
 
@@ -316,4 +343,40 @@ test "a set is kept on a model that has identifiers of its own, if no member is 
         and suggestion.manifest.systems.any(kept => kept == change.system)
     )
   }
+}
+
+test "a replacement gets the suggestion it would with those releases gone, unless that does harm" (
+  seed: u64,
+) {
+  var rng = random.new(seed)
+  for _ in 0..20 {
+    World { manifest: set, live, models } = some_world(edit rng)
+    manifest = Manifest { ..set, packages: set.packages.first_items(1 + rng.below(3)) }
+    replaced = Set.of(live.map(item => item.release)).keys().filter(_ => rng.below(2) == 0)
+    staying = without(live, replaced)
+    expected = suggestion_for(manifest, staying, models)
+    is_harmful = expected is some(found) and harms(found, live, staying, models)
+    expect suggestion_for(manifest, live, models, replaced)
+      == if is_harmful { none } else { expected }
+  }
+}
+
+// Whether following it changes a model that isn't intended, or something that it gives up.
+fn harms(suggestion: Suggestion, live: [Offer], staying: [Offer], models: [Model]) -> Bool {
+  Suggestion { manifest, gives_up } = suggestion
+  followed = staying + manifest.offers("new")
+  for at, each_model in models {
+    for system in each_model.systems {
+      given_up = gives_up.filter(change => change.model == "m{at}" and change.system == system)
+      for part in each_model.devices {
+        must_stay = not manifest.intended().has("m{at}")
+          or given_up.any(change => manifest.packages.size > 1 or change.device == part.name)
+        if must_stay and plain_choice(followed, system, part) != plain_choice(live, system, part) {
+          return true
+        }
+      }
+    }
+  }
+
+  false
 }

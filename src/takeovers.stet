@@ -33,6 +33,16 @@ pub fn Trial.new(take live: List<Offer>, upload: [Offer], replaces: [Text] = [])
   Trial { offers, live_count, today }
 }
 
+// A trial of other packages, which replace the same releases.
+pub fn Trial.with_upload(self, upload: [Offer]) -> Trial {
+  claim identical(result.live(), @live()) and identical(result.staying(), @staying())
+  claim identical(result.upload(), upload) and result.replaces_any() == @replaces_any()
+
+  var offers = copy @staying()
+  offers.extend(upload)
+  Trial { offers, live_count: @live_count, today: @today }
+}
+
 pub fn Trial.replaces_any(self) -> Bool { @today is not none }
 pub fn Trial.upload(self) -> [Offer] { @offers[@live_count..] }
 
@@ -96,6 +106,9 @@ pub data Takeover { system: Text, model: Size, device: Size, from: Match?, to: M
 pub fn Takeover.winner(self) -> Match { @to else panic("only a replacement leaves no driver") }
 
 pub fn Takeover.place(self) -> (Text, Int, Int) { (@system, @model, @device) }
+
+// Which package it gives to which device, by whatever identifier.
+pub fn Takeover.outcome(self) -> ((Text, Int, Int), Size?) { (@place(), @to?.offer) }
 
 // The device exists, `from` and `to` are its choices before and after, and they differ.
 pub spec fn is_real(takeover: Takeover, trial: Trial, models: [Model]) -> Bool {
