@@ -75,6 +75,18 @@ pub fn draft(state: State, viewer: Viewer, id: Str) -> Release {
   found
 }
 
+// There is one refusal for every reason, so that it tells nothing of another vendor's drafts.
+pub fn check_replaces(state: State, draft: Release) {
+  claim succeeds == state.can_replace(draft)
+
+  if not state.can_replace(draft) {
+    fail error.conflict(
+      "A draft can only replace live releases of its own vendor.",
+      code: "cannot_replace",
+    )
+  }
+}
+
 // Anyone may download a live release's files.
 pub fn downloadable(state: State, visitor: http.IfSignedIn<Text>, id: Str) -> Release {
   claim if succeeds and not result.is_published() {

@@ -5,6 +5,7 @@ import server/access_test { Customer }
 import server/request_search
 import server/scenarios { Reply, TestClient, anonymous, as_user, kill, start, wait }
 import server/two_worlds
+import ./names { Name }
 import ./samples
 
 fn with_server(scene: fn()) {
@@ -123,9 +124,13 @@ fn package(name: Str, version: Str, claims: Str) -> Text {
 }
 
 // The manifest of a release for os-11. `intended` is names, separated by spaces.
-fn manifest(intended: Str, packages: [Text]) -> Text {
-  "\{\"systems\":[\"os-11\"],\"intended_models\":{json.encode(intended.words().list())},\"packages\":[{packages.join(",")}]}"
+// `replaces` is the paths of releases.
+fn manifest(intended: Str, packages: [Text], replaces: [Text] = []) -> Text {
+  "\{\"systems\":[\"os-11\"],\"intended_models\":{json.encode(intended.words().list())},\"packages\":[{packages.join(",")}],\"replaces\":{ids_of(replaces)}}"
 }
+
+fn id_of(path: Str) -> Text { path.trim_prefix("/releases/") }
+fn ids_of(paths: [Text]) -> Text { json.encode(paths.map(path => id_of(path))) }
 
 test "a draft is for its vendor and the engineers" with scenarios {
   with_server(() => {
@@ -292,8 +297,8 @@ fn open_shop() -> (TestClient, TestClient) {
 }
 
 // Uploads a release and its files, and returns its path.
-fn draft(vendor: TestClient, intended: Str, packages: [Text]) -> Text {
-  created = vendor.post("/releases", manifest(intended, packages))
+fn draft(vendor: TestClient, intended: Str, packages: [Text], replaces: [Text] = []) -> Text {
+  created = vendor.post("/releases", manifest(intended, packages, replaces))
   path = "/releases/{created.text_at("id")}"
   for at in 0..packages.size {
     name = created.text_at("manifest.packages.{at}.name")
@@ -803,6 +808,85 @@ test "a suggestion for one package gives up only the device that it has to" with
     publish_inbox(eve)
     expect suggested(eve, draft(eve, "aero", [package("all", "2", "GPU SND")]))
       == (manifest("aero", [package("all", "2.0.0.0", "GPU&AERO")]), "aero/os-11/hdmi")
+  })
+}
+
+// Ann's set v1 is live, and her set v2 is a draft that replaces it. Those two are paths.
+data Update { eve: TestClient, ann: TestClient, v1: Text, v2: Text }
+
+fn general_set(version: Str) -> List<Text> {
+  [package("gfx", version, "G"), package("snd", version, "H")]
+}
+
+// A model for os-11. Each device is its name and then its identifiers, separated by spaces.
+fn laptop(devices: [Str]) -> Text {
+  json.encode(samples.model("os-11", devices.map(words => {
+    (name, identifiers) = words.cut(' ')
+    samples.device(Name(name), identifiers else "")
+  })))
+}
+
+fn prepare_update() -> Update {
+  eve = log_in("eve")
+  expect eve.put("/models/aero", laptop(["gpu G&A G", "hdmi H&A H"])).status() == 201
+  expect eve.put("/models/bolt", laptop(["gpu G&B G"])).status() == 201
+  ann = add_member(eve, "ann", :vendor)
+  v1 = draft(ann, "aero", [package("gfx", "1", "G&A"), package("snd", "1", "H")])
+  expect publish(eve, v1).status() == 200
+  Update { eve, ann, v1, v2: draft(ann, "aero bolt", general_set("2"), [v1]) }
+}
+
+fn replacing(paths: [Text]) -> Text { manifest("aero bolt", general_set("2"), paths) }
+
+test "`replaces` is empty if it's left out, and has at most 100 different ids" with scenarios {
+  with_server(() => {
+    Update { ann, v1, v2, .. } = prepare_update()
+    expect ann.get(v2).json_at("manifest.replaces") == ids_of([v1])
+    expect ann.put(v2, replacing([]).replace(`,"replaces":[]`, "")).json_at("manifest.replaces")
+      == "[]"
+
+    expect ann.put(v2, replacing([v1, v1])).status() == 400
+    expect ann.put(v2, replacing(List.filled_by(101, at => "{at}"))).status() == 400
+    expect is_refused(ann.put(v2, replacing(List.filled_by(100, at => "{at}"))), "cannot_replace")
+  })
+}
+
+test "a draft can only replace a live release of its own vendor" with scenarios {
+  with_server(() => {
+    Update { eve, ann, v1, v2 } = prepare_update()
+    bob = add_member(eve, "bob", :vendor)
+    his = draft(bob, "aero", general_set("2"))
+    refusal = bob.post("/releases", replacing(["unknown"]))
+    expect is_refused(refusal, "cannot_replace")
+    for reply in [
+      bob.post("/releases", replacing([v1])),
+      bob.post("/releases", replacing([v2])),
+      bob.post("/releases", replacing([""])),
+      bob.post("/releases", replacing(["x".repeat(100_000)])),
+      bob.put(his, replacing([v1])),
+      eve.put(his, replacing([v1])),
+      ann.post("/releases", replacing([v1, v2])),
+      ann.put(v2, replacing([v2])),
+    ] {
+      expect reply.status() == 409 and reply.body == refusal.body
+    }
+
+    expect eve.put(v2, replacing([v1])).status() == 200
+  })
+}
+
+test "a draft whose release was withdrawn can't be previewed or published until it's edited"
+    with scenarios {
+  with_server(() => {
+    Update { eve, ann, v1, v2 } = prepare_update()
+    expect ann.put(v2, manifest("aero bolt", general_set("3"), [v1])).json_at("files") == "\{}"
+    body = approval(eve, v2)
+    expect eve.post("{v1}/withdraw", "").status() == 200
+
+    expect is_refused(ann.get("{v2}/preview"), "cannot_replace")
+    expect is_refused(eve.post("{v2}/publish", body), "cannot_replace")
+    expect ann.put("{v2}/files/gfx", "abc", :text).status() == 204
+    expect ann.put(v2, replacing([])).status() == 200 and ann.get("{v2}/preview").status() == 200
   })
 }
 

@@ -6,8 +6,13 @@ import ./access
 import ./release { Release }
 import ./state { State }
 
-// The lookups that the routes under /releases/:id begin with, each with who is asking.
-pub type Lookup = release(SignedIn<Text>) | draft(SignedIn<Text>) | downloadable(IfSignedIn<Text>)
+// The lookups that the routes under /releases/:id begin with, each with who is asking, and that of
+// the ids in a draft's `replaces`.
+pub type Lookup =
+  | release(SignedIn<Text>)
+  | draft(SignedIn<Text>)
+  | downloadable(IfSignedIn<Text>)
+  | replaces(Release)
 
 type Outcome = found(Release) | refused(error.Error)
 
@@ -16,6 +21,10 @@ fn look_up(state: State, lookup: Lookup, id: Str) -> Release {
     :release(caller) => access.release(state, access.viewer_for(caller), id)
     :draft(caller) => access.draft(state, access.viewer_for(caller), id)
     :downloadable(visitor) => access.downloadable(state, visitor, id)
+    :replaces(draft) => {
+      access.check_replaces(state, draft)
+      draft
+    }
   }
 }
 
@@ -31,6 +40,7 @@ fn is_hidden(row: Release?, lookup: Lookup) -> Bool {
     :release(caller) | :draft(caller) => is_outsider(caller.id, caller.role, release)
     :downloadable(visitor) =>
       visitor.caller.map(caller => is_outsider(caller.id, caller.role, release)) else true
+    :replaces(_) => true
   }
 }
 

@@ -40,6 +40,7 @@ PreviewReply is Json { writes_null = true }
 fn show_preview(vendor: Vendor, request: Request, id: Str) -> Response {
   database.read(request, state => {
     draft = access.draft(state, access.viewer_for(vendor.caller), id)
+    access.check_replaces(state, draft)
     http.json_of(200, preview_of(state, id, draft))
   })
 }
@@ -187,16 +188,19 @@ fn publish_approved(
     == (old state.releases.row(id) is some(draft)
       and viewer.manages(draft)
       and not draft.is_published()
+      and (old state).can_replace(draft)
       and is_good(approval, review, draft, old state.revision))
   claim before State.publish(now, published, draft) {
     published == id
       and identical(now.releases.row(id), some(draft))
+      and now.can_replace(draft)
       and is_good(approval, review, draft, now.revision)
   }
 
   claim if succeeds { state.is_live(id) }
 
   draft = access.draft(state, viewer, id)
+  access.check_replaces(state, draft)
   check_approval(approval, review, draft, state.revision)
   state.publish(id, draft)
 }

@@ -22,8 +22,16 @@ pub type Packages = List<Package>
 pub type ModelNames = List<Name>
   where it.size <= 2_000 and are_distinct(it), "must be at most 2,000 different names"
 
+pub type ReleaseIds = List<Text>
+  where it.size <= 100 and are_distinct(it), "must be at most 100 different release ids"
+
 // All that a vendor declares about a release.
-pub data Manifest is Json { systems: Systems, intended_models: ModelNames, packages: Packages }
+pub data Manifest is Json {
+  systems: Systems,
+  intended_models: ModelNames,
+  packages: Packages,
+  replaces: ReleaseIds = [],
+}
 
 pub fn Manifest.package(self, name: Str) -> read Package? {
   @packages.first_where(package => package.name == name)

@@ -85,6 +85,7 @@ fn create(vendor: Vendor, request: Request, manifest: Manifest) -> Response {
     access.check_role(tx, :vendor)
     member = tx.members.get(tx.user_id) else panic("a signed-in caller is a member")
     release = Release { vendor_id: tx.user_id, vendor_name: member.name, manifest }
+    access.check_replaces(state, release)
     id = tx.new_id()
     state.add_draft(id, release)
     Created(reply(id, release)).respond()
@@ -95,6 +96,7 @@ fn revise(vendor: Vendor, request: Request, id: Str, manifest: Manifest) -> Resp
   database.write(request, vendor.caller, (state, tx) => {
     var release = access.draft(state, access.writer_for(tx), id)
     release.revise(manifest)
+    access.check_replaces(state, release)
     state.put_draft(id, release)
     http.json_of(200, reply(id, release))
   })

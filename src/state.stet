@@ -82,6 +82,18 @@ pub fn State.next_revision(edit self) -> Int {
   @revision
 }
 
+// Whether each release that the draft would replace is live, and is its vendor's.
+pub fn State.can_replace(self, draft: Release) -> Bool {
+  claim result == every id in draft.manifest.replaces {
+    @is_live(id) and @releases.row(id)?.vendor_id == draft.vendor_id
+  }
+
+  draft.manifest.replaces.all(id => {
+    @releases.read(id, named => named.is_published() and named.vendor_id == draft.vendor_id)
+      else false
+  })
+}
+
 pub fn State.add_draft(edit self, id: Str, take draft: Release) {
   proved require not draft.is_published()
 
