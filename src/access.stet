@@ -59,7 +59,7 @@ pub fn release(state: State, viewer: Viewer, id: Str) -> Release {
   found
 }
 
-// The same, for what can't be done to a live release.
+// The same, for what can't be done to a live or a replaced release.
 pub fn draft(state: State, viewer: Viewer, id: Str) -> Release {
   claim if succeeds {
     viewer.rank >= 2 or (viewer.rank == 1 and result.vendor_id == viewer.id)
@@ -68,11 +68,12 @@ pub fn draft(state: State, viewer: Viewer, id: Str) -> Release {
   claim if succeeds { result.live_since is none }
 
   found = release(state, viewer, id)
-  if found.is_published() {
-    fail error.conflict("It is live. An engineer can withdraw it.", code: "live")
+  match state.status(id, found) {
+    :draft => found
+    :live => fail error.conflict("It is live. An engineer can withdraw it.", code: "live")
+    :replaced =>
+      fail error.conflict("It is replaced. An engineer can withdraw it.", code: "replaced")
   }
-
-  found
 }
 
 // There is one refusal for every reason, so that it tells nothing of another vendor's drafts.
@@ -87,7 +88,7 @@ pub fn check_replaces(state: State, draft: Release) {
   }
 }
 
-// Anyone may download a live release's files.
+// Anyone may download a live release's files, and a replaced one's, so that a laptop can finish.
 pub fn downloadable(state: State, visitor: http.IfSignedIn<Text>, id: Str) -> Release {
   claim if succeeds and not result.is_published() {
     visitor.caller is some(caller)

@@ -20,7 +20,7 @@ pub fn State.fleet(self) -> Fleet {
 // The offer is made by the package at this position in a live release.
 pub spec fn State.makes(self, offer: Offer, at: Int, matters: fn(Identifier) -> Bool) -> Bool {
   @releases.row(offer.release) is some(release)
-    and release.is_published()
+    and @is_live(offer.release)
     and release.manifest.makes(offer, at, matters)
 }
 
@@ -55,7 +55,11 @@ pub spec fn State.is_offered(self, offers: [Offer], id: Text) -> Bool {
   }
 }
 
-pub spec fn State.is_live(self, id: Text) -> Bool { @releases.row(id)?.live_since is not none }
+pub spec fn State.is_published(self, id: Text) -> Bool { @releases.row(id)?.live_since is not none }
+
+pub spec fn State.is_live(self, id: Text) -> Bool {
+  @is_published(id) and @replaced_by.row(id) is none
+}
 
 // The offers are those of all the live packages.
 pub spec fn State.has_live_offers(self, offers: [Offer]) -> Bool {
@@ -67,7 +71,19 @@ pub spec fn State.has_live_offers(self, offers: [Offer]) -> Bool {
 pub fn State.live_offers(self) -> List<Offer> {
   claim @has_live_offers(result)
 
-  @offers_of(@releases.all_with_key(it => it.status, "published").keys(), _ => true)
+  published = @releases.all_with_key(it => it.status, "published").keys()
+  @offers_of(@unreplaced(published), _ => true)
+}
+
+// The indexes have the replaced releases too.
+fn State.unreplaced(self, ids: [Text]) -> List<Text> {
+  claim every id: Text {
+    result.has(id) == (ids.has(id) and @replaced_by.row(id) is none)
+  }
+
+  claim if ids.all_distinct(id => id) { result.all_distinct(id => id) }
+
+  ids.filter(id => not @replaced_by.has(id))
 }
 
 pub spec fn State.claims(self, id: Text, identifier: Identifier) -> Bool {
@@ -89,14 +105,14 @@ pub spec fn State.has_live_offers_for(self, offers: [Offer], wanted: Set<Identif
 pub fn State.live_offers_for(self, wanted: Set<Identifier>) -> List<Offer> {
   claim @has_live_offers_for(result, wanted)
 
-  @offers_of(@live_claimants(wanted).keys(), identifier => wanted.has(identifier))
+  @offers_of(@unreplaced(@claimants(wanted).keys()), identifier => wanted.has(identifier))
 }
 
-fn State.live_claimants(self, wanted: Set<Identifier>) -> Set<Text> {
-  claim every id in result { @is_live(id) }
+fn State.claimants(self, wanted: Set<Identifier>) -> Set<Text> {
+  claim every id in result { @is_published(id) }
   claim every id: Text {
     every identifier in wanted {
-      if @is_live(id) and @claims(id, identifier) { result.has(id) }
+      if @is_published(id) and @claims(id, identifier) { result.has(id) }
     }
   }
 
@@ -104,7 +120,7 @@ fn State.live_claimants(self, wanted: Set<Identifier>) -> Set<Text> {
   for identifier in wanted {
     invariant every id: Text {
       every done in wanted {
-        if not _rest.has(done) and @is_live(id) and @claims(id, done) { ids.has(id) }
+        if not _rest.has(done) and @is_published(id) and @claims(id, done) { ids.has(id) }
       }
     }
 

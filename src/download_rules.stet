@@ -8,7 +8,7 @@ spec fn fits(manifest: Manifest, package: Package, system: Str, identifier: Iden
 // The live release's package of this name.
 spec fn live_package(state: State, id: Text, name: Text) -> Package? {
   release = try state.releases.row(id)
-  if not release.is_published() { return none }
+  if not state.is_live(id) { return none }
   release.manifest.packages[
     try release.manifest.packages.find_where(package => package.name == name)
   ]
@@ -25,7 +25,7 @@ spec fn is_best_stored(state: State, system: Str, device: Device, choice: Choice
       and device.identifiers.has(chosen.matched)
   })
     and every id: Text {
-      if state.releases.row(id) is some(release) and release.is_published() {
+      if state.releases.row(id) is some(release) and state.is_live(id) {
         beats_release(state, system, device, choice, id, release.manifest)
       }
     }

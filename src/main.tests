@@ -890,6 +890,146 @@ test "a draft whose release was withdrawn can't be previewed or published until 
   })
 }
 
+// A device's package and its major version, as in "gfx1", or "-" for none.
+fn chosen(reply: Reply, at: Str) -> Text {
+  if reply.json_at(at) == "null" { return "-" }
+  reply.text_at("{at}.package") + reply.text_at("{at}.version").cut('.').0
+}
+
+// Each change in a preview, as in "aero/gpu gfx1 gfx2".
+fn changes(preview: Reply) -> List<Text> {
+  List.filled_by(preview.int_at("changes.size"), at => {
+    place = ["model", "device"].map(field => preview.text_at("changes.{at}.{field}")).join("/")
+    "{place} {chosen(preview, "changes.{at}.from")} {chosen(preview, "changes.{at}.to")}"
+  })
+}
+
+// What each of the model's devices gets.
+fn choices(model: Str) -> Text {
+  reply = anonymous().get("/models/{model}/downloads/os-11")
+  List.filled_by(reply.int_at("devices.size"), at => chosen(reply, "devices.{at}.choice")).join(" ")
+}
+
+fn has_status(reply: Reply, status: Str, replaced_by: Text? = none) -> Bool {
+  reply.text_at("status") == status
+    and reply.json_at("replaced_by") == json.encode(replaced_by.map(path => id_of(path)))
+}
+
+test "an update takes every device from the release that it replaces" with scenarios {
+  with_server(() => {
+    Update { eve, ann, v1, v2 } = prepare_update()
+    alongside = ann.get("{draft(ann, "aero bolt", general_set("2"))}/preview")
+    expect changes(alongside) == ["aero/hdmi snd1 snd2", "bolt/gpu - gfx2"]
+    expect alongside.int_at("split_sets.size") == 2
+
+    preview = ann.get("{v2}/preview")
+    expect changes(preview) == ["aero/gpu gfx1 gfx2", "aero/hdmi snd1 snd2", "bolt/gpu - gfx2"]
+    expect preview.json_at("split_sets") == "[]"
+    expect has_status(publish(eve, v2), "live")
+
+    for _ in 0..2 {
+      expect choices("aero") == "gfx2 snd2" and choices("bolt") == "gfx2"
+      expect served("aero") == "gfx snd" and served("bolt") == "gfx snd"
+      expect has_status(ann.get(v1), "replaced", v2)
+      expect ann.get("/releases").text_at("items.0.status") == "replaced"
+      expect anonymous().get("{v1}/files/gfx").body == "gfx for aero"
+      for reply in [
+        ann.put(v1, replacing([])),
+        ann.put("{v1}/files/gfx", "swapped", :text),
+        ann.get("{v1}/preview"),
+        eve.post("{v1}/publish", `{"fingerprint":""}`),
+        ann.delete(v1),
+      ] {
+        expect is_refused(reply, "replaced")
+      }
+
+      kill()
+      start([])
+    }
+  })
+}
+
+test "an engineer has to accept leaving a device with no driver, last of all" with scenarios {
+  with_server(() => {
+    Update { eve, ann, v1, v2 } = prepare_update()
+    expect ann.put(v2, manifest("aero", general_set("2")[..1], [v1])).status() == 200
+    expect is_refused(publish(eve, v2), "unintended_changes")
+
+    expect ann.put(v2, manifest("aero bolt", general_set("2")[..1], [v1])).status() == 200
+    expect changes(ann.get("{v2}/preview")).has("aero/hdmi snd1 -")
+    expect is_refused(publish(eve, v2), "no_driver") and has_status(ann.get(v1), "live")
+    expect publish(eve, v2, ["accept_no_driver"]).status() == 200
+    expect choices("aero") == "gfx2 -"
+  })
+}
+
+// Publishes Bob's set, which is older and more general than v1, and returns its path.
+fn publish_base(eve: TestClient) -> Text {
+  bob = add_member(eve, "bob", :vendor)
+  base = draft(bob, "aero bolt", [package("bgfx", "0.5", "G"), package("bsnd", "0.5", "H")])
+  expect publish(eve, base).status() == 200
+  base
+}
+
+test "a replacement may split the set that a laptop falls back on" with scenarios {
+  with_server(() => {
+    Update { eve, ann, v1, .. } = prepare_update()
+    base = publish_base(eve)
+    path = draft(ann, "aero", [package("gfx", "2", "G&A")], [v1])
+    preview = ann.get("{path}/preview")
+    expect changes(preview) == ["aero/gpu gfx1 gfx2", "aero/hdmi snd1 bsnd0"]
+    expect preview.json_at("split_sets") == snd_split(base, "gpu").replace("snd", "bgfx")
+    expect is_refused(publish(eve, path), "split_sets")
+  })
+}
+
+test "a suggestion keeps `replaces`, unless another model would lose its driver" with scenarios {
+  with_server(() => {
+    Update { eve, ann, v1, v2 } = prepare_update()
+    expect ann.put(v2, manifest("aero", general_set("2"), [v1])).status() == 200
+    expect ann.get("{v2}/preview").json_at("unintended_models") == `["bolt"]`
+    expect suggested(ann, v2) == (manifest("aero", hdmi_set("G&A", "H"), [v1]), "")
+
+    expect eve.put("/models/cove", laptop(["hdmi H"])).status() == 201 and choices("cove") == "snd1"
+    preview = ann.get("{v2}/preview")
+    expect preview.json_at("unintended_models") == `["bolt","cove"]`
+    expect preview.json_at("suggestion") == "null"
+  })
+}
+
+test "a suggestion only gives up what would stay as it is today" with scenarios {
+  with_server(() => {
+    Update { eve, ann, v1, .. } = prepare_update()
+    expect eve.put("/models/aero", laptop(["gpu G&A G", "hdmi H&A H", "cam C"])).status() == 200
+    expect eve.put("/models/bolt", laptop(["gpu G&B G", "cam C"])).status() == 200
+    set = draft(ann, "aero", general_set("2") + [package("cam", "2", "C")], [v1])
+    expect ann.get("{set}/preview").json_at("suggestion") == "null"
+
+    single = draft(ann, "aero", [package("all", "2", "G H C")], [v1])
+    expect suggested(ann, single)
+      == (manifest("aero", [package("all", "2.0.0.0", "H G&A")], [v1]), "aero/os-11/cam")
+  })
+}
+
+test "of two drafts that replace one release, only one goes live" with scenarios {
+  at_once = each(false, true)
+  with_server(() => {
+    Update { eve, ann, v1, v2 } = prepare_update()
+    paths = [v2, draft(ann, "aero bolt", general_set("3"), [v1])]
+    bodies = paths.map(path => approval(eve, path))
+    replies = if at_once {
+      simulate(only: [], () => tasks.map_index(2, i => eve.post("{paths[i]}/publish", bodies[i])))
+    } else {
+      List.filled_by(2, i => eve.post("{paths[i]}/publish", bodies[i]))
+    }
+
+    won = replies.find_where(reply => reply.status() == 200) else panic("neither went live")
+    expect is_refused(replies[1 - won], "cannot_replace")
+    expect is_refused(ann.get("{paths[1 - won]}/preview"), "cannot_replace")
+    expect has_status(ann.get(v1), "replaced", paths[won])
+  })
+}
+
 // A manifest with this many thousand claims, each beginning with `word`, and then `more` packages.
 fn thousands(count: Int, intended: Str = "", word: Str = "A", more: [Text] = []) -> Text {
   claims = List.filled_by(1_000, at => "{word}{at}").join(" ")

@@ -153,6 +153,7 @@ pub fn suggest(
   claim if all_intended { result is none } else { result is not none or trial.replaces_any() }
   claim if result is some(suggestion) {
     suggestion.manifest.intended_models == manifest.intended_models
+      and suggestion.manifest.replaces == manifest.replaces
       and spares_unintended(suggestion.manifest, trial.staying(), fleet, manifest.intended())
   }
 
@@ -212,6 +213,7 @@ fn search(
     == every takeover in found { manifest.intended().has(fleet.names[takeover.model]) }
   claim if result is some(suggestion) {
     suggestion.manifest.intended_models == manifest.intended_models
+      and suggestion.manifest.replaces == manifest.replaces
       and spares_unintended(suggestion.manifest, trial.live(), fleet, manifest.intended())
   }
 
@@ -227,6 +229,7 @@ fn search(
   for systems in system_choices(manifest, wanted, unwanted) {
     invariant if best is some((kept, _)) {
       kept.intended_models == manifest.intended_models
+        and kept.replaces == manifest.replaces
         and spares_unintended(kept, trial.live(), fleet, intended)
         and is_narrower(kept, manifest, fleet)
         and keeps_set_whole(id, kept, trial, fleet)
@@ -295,7 +298,7 @@ fn check_proposal(
 }
 
 fn narrowed(manifest: Manifest, trial: Trial, fleet: Fleet, wanted: [Takeover]) -> Manifest {
-  claim result.intended_models == manifest.intended_models
+  claim result.intended_models == manifest.intended_models and result.replaces == manifest.replaces
   claim identical(result.systems, manifest.systems) and is_narrower(result, manifest, fleet)
   claim every intended: Set<Text> {
     if are_intended(wanted, fleet, intended) {

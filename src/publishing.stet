@@ -46,19 +46,34 @@ fn show_preview(vendor: Vendor, request: Request, id: Str) -> Response {
 }
 
 fn preview_of(state: State, id: Str, draft: Release) -> PreviewReply {
-  proved require not state.is_live(id)
+  proved require not state.is_published(id)
 
   // It shows this draft and its exact effects, and the fingerprint is of just what it shows.
-  claim identical(result.draft, releases.reply(id, draft))
+  claim identical(result.draft, releases.reply(state, id, draft))
   claim identical(result.effects.value, assess(state, id, draft).effects)
   claim result.fingerprint == fingerprint(result.draft, result.effects.value)
-  claim (result.suggestion is none) == result.effects.value.unintended_models.is_empty()
+  claim if result.effects.value.unintended_models.is_empty() {
+    result.suggestion is none
+  } else {
+    result.suggestion is not none or draft.manifest.replaces.size > 0
+  }
+
   claim if result.suggestion is some(suggestion) {
-    narrowing.spares_unintended(
-      suggestion.manifest,
-      state.live_offers(),
+    suggestion.manifest.replaces == draft.manifest.replaces
+      and narrowing.spares_unintended(
+        suggestion.manifest,
+        assess(state, id, draft).trial.staying(),
+        state.fleet(),
+        draft.manifest.intended(),
+      )
+  }
+
+  claim if result.suggestion is some(suggestion) and draft.manifest.replaces.size > 0 {
+    narrowing.changes_only_as_intended(
+      assess(state, id, draft).trial.with_upload(suggestion.manifest.offers(id)),
       state.fleet(),
       draft.manifest.intended(),
+      assess(state, id, draft).found,
     )
   }
 
@@ -79,7 +94,7 @@ fn preview_of(state: State, id: Str, draft: Release) -> PreviewReply {
 
   // The preview and the suggestion each work out for themselves whether every change is intended.
   proof preview.warns_of_unintended(effects, trial, fleet, found, draft.manifest.intended())
-  shown = releases.reply(id, draft)
+  shown = releases.reply(state, id, draft)
   PreviewReply {
     fingerprint: fingerprint(shown, effects),
     draft: shown,
@@ -94,6 +109,8 @@ pub data Assessment { trial: Trial, fleet: Fleet, found: List<Takeover>, effects
 spec fn Assessment.is_of(self, state: State, id: Str, manifest: Manifest) -> Bool {
   state.has_live_offers(@trial.live())
     and manifest.has_offers(id, @trial.upload(), _ => true)
+    and @trial.replaces(manifest.replaces)
+    and @trial.replaces_any() == (manifest.replaces.size > 0)
     and state.has_fleet(@fleet)
     and takeovers.are_exact(@found, @trial, @fleet.models)
     and preview.lists_changes(@effects.changes, @trial, @fleet, @found)
@@ -102,10 +119,11 @@ spec fn Assessment.is_of(self, state: State, id: Str, manifest: Manifest) -> Boo
 }
 
 pub fn assess(state: State, id: Str, draft: Release) -> Assessment {
-  proved require not state.is_live(id)
+  proved require not state.is_published(id)
   claim result.is_of(state, id, draft.manifest)
 
-  (trial, fleet) = (Trial(state.live_offers(), draft.manifest.offers(id)), state.fleet())
+  trial = Trial(state.live_offers(), draft.manifest.offers(id), draft.manifest.replaces)
+  fleet = state.fleet()
   found = takeovers.find(trial, fleet.models)
   effects = preview.build(trial, fleet, draft.manifest.intended(), found)
   Assessment { trial, fleet, found, effects }
@@ -125,6 +143,7 @@ data Approval is Json {
   fingerprint: Text,
   accept_unintended: Bool = false,
   accept_split_sets: Bool = false,
+  accept_no_driver: Bool = false,
 }
 
 // What publishing needs of a preview, and the revision and the draft that it was worked out from.
@@ -134,17 +153,19 @@ data Review {
   fingerprint: Text,
   has_unintended: Bool,
   has_split_sets: Bool,
+  leaves_no_driver: Bool,
 }
 
 fn review_of(state: State, id: Str) -> Review? {
-  claim (result is none) == (state.releases.row(id) is none or state.is_live(id))
+  claim (result is none) == (state.releases.row(id) is none or state.is_published(id))
   claim if result is some(review) {
     effects = assess(state, id, review.draft).effects
     review.revision == state.revision
       and identical(state.releases.row(id), some(review.draft))
-      and review.fingerprint == fingerprint(releases.reply(id, review.draft), effects)
+      and review.fingerprint == fingerprint(releases.reply(state, id, review.draft), effects)
       and review.has_unintended == (effects.unintended_models.size > 0)
       and review.has_split_sets == (effects.split_sets.size > 0)
+      and review.leaves_no_driver == any change in effects.changes { change.to is none }
   }
 
   draft = try state.releases.get(id)
@@ -153,9 +174,10 @@ fn review_of(state: State, id: Str) -> Review? {
   Review {
     revision: state.revision,
     draft,
-    fingerprint: fingerprint(releases.reply(id, draft), effects),
+    fingerprint: fingerprint(releases.reply(state, id, draft), effects),
     has_unintended: not effects.unintended_models.is_empty(),
     has_split_sets: not effects.split_sets.is_empty(),
+    leaves_no_driver: effects.changes.any(change => change.to is none),
   }
 }
 
@@ -172,7 +194,7 @@ fn publish(caller: Engineer, request: Request, id: Str, approval: Approval) -> R
   database.write(request, caller, (state, tx) => {
     access.check_role(tx, :engineer)
     live = publish_approved(edit state, access.writer_for(tx), id, approval, review)
-    http.json_of(200, releases.reply(id, live))
+    http.json_of(200, releases.reply(state, id, live))
   })
 }
 
@@ -213,6 +235,7 @@ spec fn is_good(approval: Approval, review: Review?, draft: Release, revision: I
     and seen.fingerprint == approval.fingerprint
     and (approval.accept_unintended or not seen.has_unintended)
     and (approval.accept_split_sets or not seen.has_split_sets)
+    and (approval.accept_no_driver or not seen.leaves_no_driver)
 }
 
 fn check_approval(approval: Approval, review: Review?, draft: Release, revision: Int) {
@@ -240,6 +263,10 @@ fn check_approval(approval: Approval, review: Review?, draft: Release, revision:
   if reviewed.has_split_sets and not approval.accept_split_sets {
     fail error.conflict("It would split a matched set.", code: "split_sets")
   }
+
+  if reviewed.leaves_no_driver and not approval.accept_no_driver {
+    fail error.conflict("It would leave a device with no driver.", code: "no_driver")
+  }
 }
 
 // The release becomes a draft again, and its devices go back to their next best packages.
@@ -252,6 +279,6 @@ fn withdraw(caller: Engineer, request: Request, id: Str) -> Response {
     release.live_since = none
     _ = state.next_revision()
     state.put_draft(id, release)
-    http.json_of(200, releases.reply(id, release))
+    http.json_of(200, releases.reply(state, id, release))
   })
 }

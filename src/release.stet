@@ -105,7 +105,7 @@ pub data Release {
   live_since: Int? = none,  // Its turn in the order of going live, or none for a draft.
 }
 
-// It has gone live, and hasn't been withdrawn since.
+// It has gone live, and hasn't been withdrawn since. So it is either live or replaced.
 pub fn Release.is_published(self) -> Bool { @live_since is not none }
 
 pub fn Release.has_all_files(self) -> Bool {

@@ -6,7 +6,7 @@ import ./access { Vendor }
 import ./package_files { FileInfo }
 import ./paging
 import ./release { Manifest, Release }
-import ./state { database }
+import ./state { database, State, Status }
 
 pub fn add_routes(edit router: http.Router<Text>) {
   router.read("GET /releases", list)
@@ -21,21 +21,18 @@ pub fn add_routes(edit router: http.Router<Text>) {
   })
 }
 
-pub type Status = draft | live
-
-fn status_of(release: Release) -> Status {
-  if release.is_published() { :live } else { :draft }
-}
-
-pub data ReleaseReply is Json {
+pub data ReleaseReply {
   id: Text,
   vendor: Text,
   status: Status,
+  replaced_by: Text?,
   manifest: Manifest,
   files: Map<Text, FileInfo>,
 }
 
-pub fn reply(id: Str, release: Release) -> ReleaseReply {
+pub ReleaseReply is Json { writes_null = true }
+
+pub fn reply(state: State, id: Str, release: Release) -> ReleaseReply {
   // A preview's fingerprint is of this, so it has to have the claims and each file's hash.
   claim result.id == id and identical(result.manifest, release.manifest)
   claim every name, file in release.files { result.files.get(name)?.sha256 == file.sha256 }
@@ -43,7 +40,8 @@ pub fn reply(id: Str, release: Release) -> ReleaseReply {
   ReleaseReply {
     id,
     vendor: release.vendor_name,
-    status: status_of(release),
+    status: state.status(id, release),
+    replaced_by: state.replaced_by.get(id),
     manifest: release.manifest,
     files: package_files.describe(id, release),
   }
@@ -51,11 +49,11 @@ pub fn reply(id: Str, release: Release) -> ReleaseReply {
 
 data ReleaseSummary is Json { id: Text, vendor: Text, status: Status, packages: List<Text> }
 
-fn summary(id: Str, release: Release) -> ReleaseSummary {
+fn summary(state: State, id: Str, release: Release) -> ReleaseSummary {
   ReleaseSummary {
     id,
     vendor: release.vendor_name,
-    status: status_of(release),
+    status: state.status(id, release),
     packages: release.manifest.packages.map(package => "{package.name} {package.version}"),
   }
 }
@@ -67,7 +65,7 @@ fn list(vendor: Vendor, request: Request, wanted: paging.Wanted) -> paging.Page<
         state,
         access.viewer_for(vendor.caller),
         wanted,
-        (id, release) => summary(id, release),
+        (id, release) => summary(state, id, release),
       )
     )
   })
@@ -76,7 +74,7 @@ fn list(vendor: Vendor, request: Request, wanted: paging.Wanted) -> paging.Page<
 fn show(vendor: Vendor, request: Request, id: Str) -> ReleaseReply {
   database.read(
     request,
-    state => reply(id, access.release(state, access.viewer_for(vendor.caller), id)),
+    state => reply(state, id, access.release(state, access.viewer_for(vendor.caller), id)),
   )
 }
 
@@ -88,7 +86,7 @@ fn create(vendor: Vendor, request: Request, manifest: Manifest) -> Response {
     access.check_replaces(state, release)
     id = tx.new_id()
     state.add_draft(id, release)
-    Created(reply(id, release)).respond()
+    Created(reply(state, id, release)).respond()
   })
 }
 
@@ -98,7 +96,7 @@ fn revise(vendor: Vendor, request: Request, id: Str, manifest: Manifest) -> Resp
     release.revise(manifest)
     access.check_replaces(state, release)
     state.put_draft(id, release)
-    http.json_of(200, reply(id, release))
+    http.json_of(200, reply(state, id, release))
   })
 }
 

@@ -63,12 +63,23 @@ fn add_claims(edit index: store.Index<Text>, packages: [Package]) {
   }
 }
 
+pub data ReplacementIndexes { replacement: store.Index<Text> }
+
+pub ReplacementIndexes is store.Indexes<Text, Text> {
+  fn add_keys(edit self, _id: Text, replacement: Text) { @replacement.add(replacement) }
+}
+
 pub type State {
   pub models: store.Table<Text, Model> = store.Table(),  // by name
   choice_count: Int = 0,  // of all the models
   pub readonly revision: Int = 0,  // It rises whenever the models or the live releases change.
   // by id
   pub readonly releases: store.Table<Text, Release, store.InMemory, ReleaseIndexes> = store.Table(),
+
+  // The id of each replaced release's replacement. It isn't in the release's own row, since one
+  // change may write only 64 MiB, and the rows that it replaces or brings back may take more.
+  pub readonly replaced_by: store.Table<Text, Text, store.InMemory, ReplacementIndexes> =
+    store.Table(),
 }
 
 pub State is store.Tables
@@ -82,6 +93,17 @@ pub fn State.next_revision(edit self) -> Int {
   @revision
 }
 
+pub type Status = draft | live | replaced
+
+pub fn State.status(self, id: Str, release: Release) -> Status {
+  if not release.is_published() { :draft } else if @replaced_by.has(id) { :replaced } else { :live }
+}
+
+fn State.is_published_by(self, id: Text, vendor_id: Str) -> Bool {
+  @releases.read(id, release => release.is_published() and release.vendor_id == vendor_id)
+    else false
+}
+
 // Whether each release that the draft would replace is live, and is its vendor's.
 pub fn State.can_replace(self, draft: Release) -> Bool {
   claim result == every id in draft.manifest.replaces {
@@ -89,8 +111,7 @@ pub fn State.can_replace(self, draft: Release) -> Bool {
   }
 
   draft.manifest.replaces.all(id => {
-    @releases.read(id, named => named.is_published() and named.vendor_id == draft.vendor_id)
-      else false
+    @is_published_by(id, draft.vendor_id) and not @replaced_by.has(id)
   })
 }
 
@@ -115,6 +136,13 @@ pub fn State.publish(edit self, id: Str, take draft: Release) -> Release {
   claim identical(result, Release { ..old draft, live_since: @revision })
   claim identical(@releases.row(id), some(result)) and @releases.differs_only_at(old @releases, id)
 
+  // It replaces just the releases that it names.
+  claim every other: Text {
+    @replaced_by.row(other)
+      == if result.manifest.replaces.has(other) { Text(id) } else { (old @replaced_by).row(other) }
+  }
+
+  for replaced in draft.manifest.replaces { @replaced_by.put(replaced, id) }
   live = Release { ..draft, live_since: @next_revision() }
   @releases.put(id, live)
   live
@@ -142,7 +170,7 @@ pub State is saved_state.Stored {
   // All but the quotas are also proved for every route.
   fn rules(before: State, after: State, edit tx: Tx) {
     // A new table won't compile until it's listed here.
-    State { models, releases, choice_count, revision } = after
+    State { models, releases, replaced_by, choice_count, revision } = after
     by_engineer = access.is_engineer(tx.role)
 
     same_models = models.all_changes(before.models, (_, _, _) => false)
@@ -170,8 +198,10 @@ pub State is saved_state.Stored {
     kept_only_managed = tx.keeps_rule("a vendor changes only their own releases", only_managed)
     proved require kept_only_managed
 
-    same_live =
-      releases.all_changes(before.releases, (_, was, now) => was?.live_since == now?.live_since)
+    same_live = releases.all_changes(
+      before.releases,
+      (_, was, now) => was?.live_since == now?.live_since,
+    ) and replaced_by.all_changes(before.replaced_by, (_, _, _) => false)
     kept_live = tx.keeps_rule("only an engineer publishes or withdraws", by_engineer or same_live)
     proved require kept_live
     kept_revision = tx.keeps_rule(

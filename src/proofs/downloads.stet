@@ -37,11 +37,11 @@ proof fn best_offer_is_best_stored(
   claim is_best_stored(state, system, device, choice)
 
   prove every id: Text {
-    if state.releases.row(id) is some(release) and release.is_published() {
+    if state.releases.row(id) is some(release) and state.is_live(id) {
       beats_release(state, system, device, choice, id, release.manifest)
     }
   } by {
-    if state.releases.row(id) is some(release) and release.is_published() {
+    if state.releases.row(id) is some(release) and state.is_live(id) {
       prove every at in 0..release.manifest.packages.size {
         every rank, identifier in device.identifiers {
           if fits(release.manifest, release.manifest.packages[at], system, identifier) {
@@ -73,7 +73,7 @@ proof fn rival_is_beaten(
   require every identifier in device.identifiers { wanted.has(identifier) }
   require is_best(offers, system, device.identifiers, best),
     names_choice(choice, offers, device, best)
-  require identical(state.releases.row(id), some(release)), release.is_published()
+  require identical(state.releases.row(id), some(release)), state.is_live(id)
   require 0 <= at < release.manifest.packages.size, 0 <= rank < device.identifiers.size
   require fits(release.manifest, release.manifest.packages[at], system, device.identifiers[rank])
   claim choice is some(chosen)
