@@ -906,7 +906,10 @@ fn changes(preview: Reply) -> List<Text> {
 
 // What each of the model's devices gets.
 fn choices(model: Str) -> Text {
-  reply = anonymous().get("/models/{model}/downloads/os-11")
+  choices_in(anonymous().get("/models/{model}/downloads/os-11"))
+}
+
+fn choices_in(reply: Reply) -> Text {
   List.filled_by(reply.int_at("devices.size"), at => chosen(reply, "devices.{at}.choice")).join(" ")
 }
 
@@ -1027,6 +1030,100 @@ test "of two drafts that replace one release, only one goes live" with scenarios
     expect is_refused(replies[1 - won], "cannot_replace")
     expect is_refused(ann.get("{paths[1 - won]}/preview"), "cannot_replace")
     expect has_status(ann.get(v1), "replaced", paths[won])
+  })
+}
+
+fn withdraw(eve: TestClient, path: Str) -> Reply { eve.post("{path}/withdraw", "") }
+
+fn all_downloads() -> List<Text> {
+  ["aero", "bolt"].map(model => anonymous().get("/models/{model}/downloads/os-11").body)
+}
+
+test "a withdrawal brings back what was replaced, with its old place in a tie" with scenarios {
+  with_server(() => {
+    Update { eve, ann, v1, v2 } = prepare_update()
+    rival = draft(add_member(eve, "bob", :vendor), "aero", [package("rival", "1", "H")])
+    expect publish(eve, rival).status() == 200 and publish(eve, v2).status() == 200
+
+    kill()
+    start([])
+    expect withdraw(ann, v1).status() == 403 and withdraw(ann, v2).status() == 403
+    expect has_status(withdraw(eve, v2), "draft") and has_status(ann.get(v1), "live")
+    expect choices("aero") == "gfx1 snd1" and choices("bolt") == "-"
+    expect ann.get(v2).json_at("manifest.replaces") == ids_of([v1])
+    expect publish(eve, v2).status() == 200 and has_status(ann.get(v1), "replaced", v2)
+  })
+}
+
+test "a replaced release that is withdrawn never comes back" with scenarios {
+  with_server(() => {
+    Update { eve, ann, v1, v2 } = prepare_update()
+    at_start = all_downloads()
+    expect publish(eve, v2).status() == 200
+    v3 = draft(ann, "aero bolt", general_set("3"), [v2])
+    expect publish(eve, v3).status() == 200 and withdraw(eve, v3).status() == 200
+    expect has_status(ann.get(v2), "live") and has_status(ann.get(v1), "replaced", v2)
+
+    expect publish(eve, v3).status() == 200
+    with_v3 = all_downloads()
+    expect has_status(withdraw(eve, v2), "draft") and all_downloads() == with_v3
+    expect anonymous().get("{v2}/files/gfx").status() == 404
+    expect has_status(ann.get(v1), "replaced", v3)
+
+    expect withdraw(eve, v3).status() == 200
+    expect has_status(ann.get(v1), "live") and all_downloads() == at_start
+    expect is_refused(ann.get("{v3}/preview"), "cannot_replace") and ann.delete(v3).status() == 204
+  })
+}
+
+test "whatever fails, no download sees an update or its rollback half done" with scenarios {
+  rolls_back = each(false, true)
+  with_server(() => {
+    Update { eve, ann, v1, v2 } = prepare_update()
+    patch = draft(ann, "aero", [package("patch", "1", "H&A")])
+    expect publish(eve, patch, ["accept_split_sets"]).status() == 200
+    expect ann.put(v2, replacing([v1, patch])).status() == 200
+    body = approval(eve, v2)
+    if rolls_back { expect eve.post("{v2}/publish", body).status() == 200 }
+
+    (route, sent, was, wanted) = if rolls_back {
+      ("{v2}/withdraw", "", "gfx2 snd2", "gfx1 patch1")
+    } else {
+      ("{v2}/publish", body, "gfx1 patch1", "gfx2 snd2")
+    }
+
+    retrying = eve.with_header("idempotency-key", "k")
+    (reply, seen) = simulate(
+      () => tasks.all(
+        () => retrying.post(route, sent),
+        () => anonymous().get("/models/aero/downloads/os-11"),
+      )
+    )
+
+    if seen.end is :status(200) { expect choices_in(seen) == was or choices_in(seen) == wanted }
+    expect choices("aero") == wanted or (choices("aero") == was and reply.end is not :status(200))
+    expect retrying.post(route, sent).status() == 200 and choices("aero") == wanted
+  })
+}
+
+test "a release that is withdrawn during its replacement's publishing stays a draft"
+    with scenarios {
+  with_server(() => {
+    Update { eve, ann, v1, v2 } = prepare_update()
+    body = approval(eve, v2)
+    (published, withdrawn) = simulate(
+      only: [],
+      () => tasks.all(() => eve.post("{v2}/publish", body), () => withdraw(eve, v1)),
+    )
+
+    expect withdrawn.status() == 200 and has_status(ann.get(v1), "draft")
+    if published.status() == 200 {
+      expect withdraw(eve, v2).status() == 200
+    } else {
+      expect is_refused(published, "cannot_replace")
+    }
+
+    expect choices("aero") == "- -"
   })
 }
 
@@ -1168,6 +1265,8 @@ fn set_up_busy_customer(name: Str) -> Customer {
   expect publish(eve, path, ["accept_unintended"]).status() == 200
   expect eve.post("{path}/withdraw", "").status() == 200
   expect publish(eve, path, ["accept_unintended"]).status() == 200
+  update = draft(vendor, "bolt", [package("codec", "2", "SND")], [path])
+  expect publish(eve, update, ["accept_unintended"]).status() == 200
   _ = served("aero")
   customer
 }

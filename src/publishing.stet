@@ -269,16 +269,15 @@ fn check_approval(approval: Approval, review: Review?, draft: Release, revision:
   }
 }
 
-// The release becomes a draft again, and its devices go back to their next best packages.
+// The release becomes a draft again. If it was live, what it had replaced comes back, and its
+// devices go to their next best packages.
 fn withdraw(caller: Engineer, request: Request, id: Str) -> Response {
   database.write(request, caller, (state, tx) => {
     access.check_role(tx, :engineer)
-    var release = access.release(state, access.writer_for(tx), id)
+    release = access.release(state, access.writer_for(tx), id)
     if not release.is_published() { fail error.conflict("It isn't live.", code: "not_live") }
     tx.allow_when_full()
-    release.live_since = none
-    _ = state.next_revision()
-    state.put_draft(id, release)
-    http.json_of(200, releases.reply(state, id, release))
+    draft = state.withdraw(id, release)
+    http.json_of(200, releases.reply(state, id, draft))
   })
 }

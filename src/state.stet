@@ -129,7 +129,7 @@ pub fn State.put_draft(edit self, id: Str, take draft: Release) {
 
 pub fn State.remove_draft(edit self, id: Str) { @releases.remove(id) }
 
-// This is the only way that a release goes live, and main.stet says who may call it.
+// This is the only way that a draft goes live, and main.stet says who may call it.
 pub fn State.publish(edit self, id: Str, take draft: Release) -> Release {
   // It is stored as it was given, and takes the newest turn.
   claim @revision == old @revision + 1
@@ -146,6 +146,34 @@ pub fn State.publish(edit self, id: Str, take draft: Release) -> Release {
   live = Release { ..draft, live_since: @next_revision() }
   @releases.put(id, live)
   live
+}
+
+// Makes a live or a replaced release a draft. What it had replaced takes over its place, and so is
+// live again, or passes to its replacement.
+pub fn State.withdraw(edit self, id: Str, take release: Release) -> Release {
+  claim @revision == old @revision + 1
+  claim identical(result, Release { ..old release, live_since: none })
+  claim identical(@releases.row(id), some(result)) and @releases.differs_only_at(old @releases, id)
+  claim every other: Text {
+    was = (old @replaced_by).row(other)
+    @replaced_by.row(other)
+      == if other == id { none } else if was == Text(id) { (old @replaced_by).row(id) } else { was }
+  }
+
+  heir = @replaced_by.get(id)
+  for earlier in @replaced_by.all_with_key(it => it.replacement, id).keys() {
+    if heir is some(later) {
+      @replaced_by.put(earlier, later)
+    } else {
+      @replaced_by.remove(earlier)
+    }
+  }
+
+  @replaced_by.remove(id)
+  _ = @next_revision()
+  draft = Release { ..release, live_since: none }
+  @releases.put(id, draft)
+  draft
 }
 
 pub fn State.put_model(edit self, name: Str, take model: Model) {
