@@ -61,29 +61,99 @@ test "each publication changes the downloads just as its preview said" (
   models: List<SmallModel>,
   uploads: List<SmallRelease>,
 ) {
-  var state = State(), live = List<Offer>()
+  var state = State(), shelf = Shelf {}
   for at, small in models.first_items(4) { state.put_model("m{at}", small.model()) }
 
   for at, upload in uploads.filter(small => not small.packages.is_empty()).first_items(6) {
-    id = "r{9 - at}"  // The order of ids mustn't be what breaks a tie.
-    offers = upload.offers(id).first_items(8)
-    release = release_of(manifest_of(offers, []))
-    state.put_draft(id, release)
-    var expected = checked_choices(state, live)
-    standing = checked_splits(state, live)
-    effects = publishing.assess(state, id, release).effects
-    for change in effects.changes {
-      place = (change.model, change.system, change.device)
-      expect expected.get(place) == some(change.from?.package)
-        and change.from?.package != change.to?.package
-      expected[place] = change.to?.package
+    // The order of ids mustn't be what breaks a tie.
+    publish_and_check(edit state, edit shelf, upload.offers("r{9 - at}"), [])
+  }
+}
+
+// Each step names releases by their position among those that it could name.
+type Step = publish(SmallRelease, replaces: List<u8>) | withdraw(u8)
+
+// The published releases in the order of going live, each with its replacement, the slow way.
+type Shelf { releases: List<(Text, List<Offer>)> = [], replaced_by: Map<Text, Text> = Map() }
+
+fn Shelf.live(self) -> List<(Text, List<Offer>)> {
+  @releases.filter(((id, _)) => not @replaced_by.has(id))
+}
+
+fn Shelf.offers(self) -> List<Offer> { @live().flat_map(((_, offers)) => offers) }
+
+fn Shelf.withdraw(edit self, id: Text) {
+  @releases.retain(((other, _)) => other != id)
+  if @replaced_by.swap_remove(id) is some(heir) {
+    @replaced_by = Map.of_pairs(
+      @replaced_by.map((earlier, by) => (copy earlier, if by == id { copy heir } else { copy by }))
+    )
+  } else {
+    @replaced_by.retain((_, by) => by != id)
+  }
+}
+
+fn all_downloads(state: State) -> List<Downloads> {
+  state.models.all()
+    .to_list()
+    .flat_map(((name, model)) => model.systems.map(system => downloads_for(state, name, system)))
+}
+
+test "any run of replacements and withdrawals gives the downloads that it should" (
+  models: List<SmallModel>,
+  steps: List<Step>,
+) {
+  var state = State(), shelf = Shelf {}
+  for at, small in models.first_items(4) { state.put_model("m{at}", small.model()) }
+
+  for at, step in steps.first_items(12) {
+    match step {
+      :publish(upload, picks) if not upload.packages.is_empty() => {
+        live = shelf.live()
+        replaces =
+          Set.of(picks.first_items(min(live.size, 2)).map(pick => live[pick % live.size].0))
+        publish_and_check(edit state, edit shelf, upload.offers("r{99 - at}"), replaces.keys())
+      }
+      :withdraw(pick) if not shelf.releases.is_empty() => {
+        id = shelf.releases[pick % shelf.releases.size].0
+        (was_replaced, before) = (shelf.replaced_by.has(id), all_downloads(state))
+        _ = state.withdraw(id, try state.releases.get(id))
+        shelf.withdraw(id)
+        if was_replaced { expect all_downloads(state) == before }
+      }
+      else => continue
     }
 
-    _ = state.publish(id, release)
-    live.extend(offers)
-    expect checked_choices(state, live) == expected
-
-    added = checked_splits(state, live).difference(standing)
-    expect Set.of(effects.split_sets) == added and effects.split_sets.size == added.size
+    _ = checked_choices(state, shelf.offers())
+    expect state.replaced_by.all().to_map() == shelf.replaced_by
   }
+}
+
+// Expects the downloads to change as the preview says, and a withdrawal to change them back.
+fn publish_and_check(edit state: State, edit shelf: Shelf, upload: [Offer], replaces: [Text]) {
+  (id, offers) = (upload[0].release, upload.first_items(8))
+  release = release_of(Manifest { ..manifest_of(offers, []), replaces })
+  state.put_draft(id, release)
+  before = all_downloads(state)
+  var expected = checked_choices(state, shelf.offers())
+  standing = checked_splits(state, shelf.offers())
+  effects = publishing.assess(state, id, release).effects
+  for change in effects.changes {
+    place = (change.model, change.system, change.device)
+    expect expected.get(place) == some(change.from?.package)
+      and change.from?.package != change.to?.package
+    expected[place] = change.to?.package
+  }
+
+  published = state.publish(id, release)
+  shelf.releases.push((id, offers))
+  for replaced in replaces { shelf.replaced_by[replaced] = id }
+  expect checked_choices(state, shelf.offers()) == expected
+
+  added = checked_splits(state, shelf.offers()).difference(standing)
+  expect Set.of(effects.split_sets) == added and effects.split_sets.size == added.size
+
+  var rolled_back = copy state
+  _ = rolled_back.withdraw(id, published)
+  expect all_downloads(rolled_back) == before
 }

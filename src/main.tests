@@ -1221,6 +1221,14 @@ fn set_up_customer(name: Str) -> Customer {
   // This one has no files, so it stays a draft when the test has the staff publish what they can.
   unfinished = "/releases/{vendor.post("/releases", manifest("aero", set)).text_at("id")}"
   expect vendor.put(unfinished, manifest("aero", set[..1])).status() == 200
+
+  // The test needs a manifest that has two items in each of its lists.
+  earlier = ["1", "2"].map(version => draft(vendor, "aero", [package("panel", version, "")]))
+  for path in earlier { expect publish(eve, path).status() == 200 }
+  update = manifest("aero bolt", [package("amp", "1", "AMP SND"), set[1]], earlier)
+    .replace(`"os-11"`, `"os-10","os-11"`)
+  expect vendor.put("/releases/{vendor.post("/releases", update).text_at("id")}", update).status()
+    == 200
   Customer {
     people: [vendor],
     staff: [eve],

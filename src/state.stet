@@ -190,12 +190,23 @@ pub fn State.remove_model(edit self, name: Str) {
 
 fn State.entry_total(self, vendor_id: Text) -> Size { @releases.sum_by(it => it.vendor, vendor_id) }
 
+// Neither is a draft, both are one vendor's, and the replacement went live later.
+fn State.is_successor(self, replacement: Text, id: Text) -> Bool {
+  (later_vendor, later_turn) = @vendor_and_turn(replacement) else return false
+  (vendor, turn) = @vendor_and_turn(id) else return false
+  later_vendor == vendor and later_turn > turn
+}
+
+fn State.vendor_and_turn(self, id: Text) -> (Text, Int)? {
+  try @releases.read(id, release => release.live_since.map(turn => (release.vendor_id, turn)))
+}
+
 pub State is saved_state.Stored {
   keeps_members = true
   keeps_files = true
 
   // This runs after every change, whichever route made it. If a rule is broken, nothing is saved.
-  // All but the quotas are also proved for every route.
+  // Those with a `proved require` are also proved for every route.
   fn rules(before: State, after: State, edit tx: Tx) {
     // A new table won't compile until it's listed here.
     State { models, releases, replaced_by, choice_count, revision } = after
@@ -255,6 +266,21 @@ pub State is saved_state.Stored {
     )
     kept_complete = tx.keeps_rule("a live release has all of its files", complete)
     proved require kept_complete
+
+    // So a withdrawal always has a live release to start from, and brings back no draft.
+    by_successor = replaced_by.all_changes(
+      before.replaced_by,
+      (id, _, now) => now.map(replacement => after.is_successor(replacement, id)) else true,
+    )
+    tx.guard_rule("a release is replaced only by a later one of its vendor's", by_successor)
+
+    unlinked = releases.all_changes(before.releases, (id, was, now) => {
+      was?.live_since is none
+        or was?.live_since == now?.live_since
+        or (not replaced_by.has(id) and replaced_by.count_by(it => it.replacement, id) == 0)
+    })
+
+    tx.guard_rule("a withdrawn release is neither replaced nor a replacement", unlinked)
 
     within_quota = releases.all_new_values(
       before.releases,

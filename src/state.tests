@@ -98,6 +98,59 @@ test "a change to what is served has a new revision" {
   expect not is_allowed(before, "eve", :engineer, state => state.releases.put("r", live_release()))
 }
 
+// Ann's releases "a" and "b" went live in that order, and then Bo's "c". Her "d" is a draft.
+fn four_releases() -> State {
+  var state = State {}
+  for id in ["a", "b"] { _ = state.publish(id, complete_draft()) }
+  _ = state.publish("c", Release { ..complete_draft(), vendor_id: "bo" })
+  state.put_draft("d", complete_draft())
+  state
+}
+
+fn set_replacement(edit state: State, id: Str, replacement: Str) {
+  _ = state.next_revision()
+  state.replaced_by.put(id, replacement)
+}
+
+test "only an engineer replaces a release or brings it back, and with a new revision" {
+  role = each(Role.all)
+  var before = four_releases()
+  expect is_allowed(before, "ann", role, state => set_replacement(edit state, "a", "b"))
+    == (role == :engineer)
+  expect not is_allowed(before, "ann", role, state => state.replaced_by.put("a", "b"))
+
+  set_replacement(edit before, "a", "b")
+  brought_back = is_allowed(before, "ann", role, state => {
+    _ = state.next_revision()
+    state.replaced_by.remove("a")
+  })
+
+  expect brought_back == (role == :engineer)
+}
+
+test "a release is replaced only by a later one of its vendor's" {
+  (id, replacement) = (each("a", "b", "c", "d", "e"), each("a", "b", "c", "d", "e"))
+  allowed = is_allowed(
+    four_releases(),
+    "eve",
+    :engineer,
+    state => set_replacement(edit state, id, replacement),
+  )
+  expect allowed == (id == "a" and replacement == "b")
+}
+
+test "a withdrawn release is neither replaced nor a replacement" {
+  id = each("a", "b")
+  var before = four_releases()
+  set_replacement(edit before, "a", "b")
+  expect not is_allowed(
+    before,
+    "eve",
+    :engineer,
+    state => replace_release(edit state, id, complete_draft()),
+  )
+}
+
 test "a revision never comes round again" {
   expect not is_allowed(State { revision: 2 }, "eve", :engineer, state => state.revision = 1)
 }
