@@ -924,10 +924,11 @@ test "an update takes every device from the release that it replaces" with scena
     alongside = ann.get("{draft(ann, "aero bolt", general_set("2"))}/preview")
     expect changes(alongside) == ["aero/hdmi snd1 snd2", "bolt/gpu - gfx2"]
     expect alongside.int_at("split_sets.size") == 2
+    expect alongside.json_at("outranked_by") == ids_of([v1])
 
     preview = ann.get("{v2}/preview")
     expect changes(preview) == ["aero/gpu gfx1 gfx2", "aero/hdmi snd1 snd2", "bolt/gpu - gfx2"]
-    expect preview.json_at("split_sets") == "[]"
+    expect preview.json_at("split_sets") == "[]" and preview.json_at("outranked_by") == "[]"
     expect has_status(publish(eve, v2), "live")
 
     for _ in 0..2 {
@@ -983,6 +984,22 @@ test "a replacement may split the set that a laptop falls back on" with scenario
     expect changes(preview) == ["aero/gpu gfx1 gfx2", "aero/hdmi snd1 bsnd0"]
     expect preview.json_at("split_sets") == snd_split(base, "gpu").replace("snd", "bgfx")
     expect is_refused(publish(eve, path), "split_sets")
+  })
+}
+
+test "a preview names whatever outranks the draft, but not in its fingerprint" with scenarios {
+  with_server(() => {
+    Update { eve, ann, v1, .. } = prepare_update()
+    base = publish_base(eve)
+    path = draft(ann, "aero", [package("gfx", "0.1", "G")])
+    seen = ann.get("{path}/preview")
+    expect seen.json_at("outranked_by") == ids_of([v1, base])
+
+    later = draft(ann, "aero", [package("later", "0.2", "G")])
+    expect publish(eve, later).status() == 200
+    now = ann.get("{path}/preview")
+    expect now.json_at("outranked_by") == ids_of([v1, base, later])
+    expect now.text_at("fingerprint") == seen.text_at("fingerprint")
   })
 }
 

@@ -13,6 +13,7 @@ import ./narrowing { Suggestion }
 import ./preview { Preview }
 import ./release { Manifest, Release }
 import ./releases { ReleaseReply }
+import ./rivals
 import ./state { database, State }
 import ./takeovers { Takeover, Trial }
 
@@ -31,6 +32,7 @@ data PreviewReply {
   fingerprint: Text,
   draft: ReleaseReply,
   suggestion: Suggestion?,
+  outranked_by: List<Text>,
   effects: Flat<Preview>,
 }
 
@@ -99,6 +101,7 @@ fn preview_of(state: State, id: Str, draft: Release) -> PreviewReply {
     fingerprint: fingerprint(shown, effects),
     draft: shown,
     suggestion: narrowing.suggest(id, draft.manifest, trial, fleet, found),
+    outranked_by: rivals.find(trial, fleet, draft.manifest.intended()),
     effects: Flat(effects),
   }
 }
