@@ -60,6 +60,11 @@ def draft(label, claim_count):
     return path
 
 
+def publish(path):
+    fingerprint = call(eve, "GET", f"{path}/preview")["fingerprint"]
+    call(eve, "POST", f"{path}/publish", {"fingerprint": fingerprint})
+
+
 def report(stage):
     status = dict(line.split(":", 1) for line in open(f"/proc/{server.pid}/status"))
     now, peak = (int(status[field].split()[0]) * 1024 // 10**6 for field in ("VmRSS", "VmHWM"))
@@ -78,8 +83,7 @@ try:
     call(ann, "POST", "/releases", manifest("MORE", 1), 409)
     report("500,000 claims")
 
-    for _ in range(4_900):
-        draft("", 0)
+    small = [draft("", 0) for _ in range(4_900)]
     report("5,000 releases with their files")
 
     for key in range(500):
@@ -90,15 +94,27 @@ try:
 
     # A live claim is in an index too.
     for path in large:
-        fingerprint = call(eve, "GET", f"{path}/preview")["fingerprint"]
-        call(eve, "POST", f"{path}/publish", {"fingerprint": fingerprint})
+        publish(path)
     report("every claim live")
+
+    replacing = manifest("", 0) | {"replaces": [path.removeprefix("/releases/") for path in large]}
+    for path in small:
+        call(ann, "PUT", path, replacing)
+    report("100 ids to replace in each draft")
+
+    # These releases take more than one change may write.
+    publish(small[0])
+    assert call(ann, "GET", large[-1])["status"] == "replaced"
+    report("every claim replaced")
 
     server.kill()
     server.wait()
     server, connection = start()
     call(bob, "POST", "/releases", manifest("BOB", 8_000), 201)
     report("after a restart")
+
+    call(eve, "POST", f"{small[0]}/withdraw")
+    assert all(call(ann, "GET", path)["status"] == "live" for path in large)
 finally:
     server.kill()
     server.wait()

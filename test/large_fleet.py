@@ -63,7 +63,7 @@ def register_fleet():
         call("PUT", f"/models/{name(f'm{model}')}", {"systems": systems, "devices": devices})
 
 
-def draft_set(version, intended):
+def draft_set(version, intended, replaces=()):
     """Drafts eight packages of 1,000 claims each, which between them match every device."""
     packages = []
     for member in range(8):
@@ -73,11 +73,12 @@ def draft_set(version, intended):
         packages.append(
             {"name": name(f"p{member}"), "version": str(version), "claims": list(map(identifier, claims))}
         )
-    return draft(packages, intended)
+    return draft(packages, intended, replaces)
 
 
-def draft(packages, intended):
+def draft(packages, intended, replaces=()):
     manifest = {"systems": systems, "intended_models": intended, "packages": packages}
+    manifest["replaces"] = [path.removeprefix("/releases/") for path in replaces]
     path = "/releases/" + call("POST", "/releases", manifest)["id"]
     for package in packages:
         send("PUT", f"{path}/files/{package['name']}", b"driver").read()
@@ -111,8 +112,9 @@ server = start()
 try:
     token = call("POST", "/login", {"name": "eve", "password": "a long password"})["token"]
     credentials = {"authorization": f"Bearer {token}"}
-    for version in range(1, LIVE_SETS + 1):
-        publish(draft_set(version, []))
+    old_sets = [draft_set(version, []) for version in range(1, LIVE_SETS + 1)]
+    for path in old_sets:
+        publish(path)
     register_fleet()
 
     path = draft_set(1000, [name("m0")])
@@ -157,6 +159,21 @@ try:
         preview = call("GET", f"{draft_set(version, every_model[:-1])}/preview")
         assert len(preview["split_sets"]) == MODELS * (DEVICES - won) * SYSTEMS
         assert len(preview["suggestion"]["gives_up"]) == (MODELS - 2) * won * SYSTEMS
+        assert len(preview["outranked_by"]) == (version == 1002)
+
+    # The same search for a replacement, whose suggestion is also measured against today.
+    preview = call("GET", f"{draft_set(1004, every_model[:-1], old_sets)}/preview")
+    assert len(preview["suggestion"]["gives_up"]) == (MODELS - 2) * DEVICES * SYSTEMS
+
+    # The largest replacement: an older set takes every device from all that is live.
+    before = downloads("m0")
+    update = draft_set(0, every_model, old_sets + [everywhere, rival])
+    preview = publish(update)
+    assert len(preview["changes"]) == MODELS * DEVICES * SYSTEMS
+    assert preview["split_sets"] == preview["outranked_by"] == []
+    assert [package["version"] for package in downloads("m0")] == ["0.0.0.0"] * 8
+    call("POST", f"{update}/withdraw")
+    assert downloads("m0") == before
 
     server.terminate()
     assert server.wait(60) == 0
