@@ -193,6 +193,14 @@ fn keeps_promises(
 
   planned = Set.of(found.map(takeover => takeover.outcome()))
   made = takeovers.find(followed, fleet.models)
+  prove every takeover: Takeover {
+    if takeovers.is_real(takeover, followed, fleet.models) {
+      any listed in made { listed.outcome() == takeover.outcome() }
+    }
+  } by {
+    takeovers.real_is_listed(takeover, made, followed, fleet.models)
+  }
+
   made.all(
     takeover => intended.has(fleet.names[takeover.model]) and planned.has(takeover.outcome())
   )

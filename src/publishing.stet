@@ -212,7 +212,7 @@ fn publish_approved(
   claim succeeds
     == (old state.releases.row(id) is some(draft)
       and viewer.manages(draft)
-      and not draft.is_published()
+      and (old state).status(id, draft) is :draft
       and (old state).can_replace(draft)
       and is_good(approval, review, draft, old state.revision))
   claim before State.publish(now, published, draft) {

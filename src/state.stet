@@ -1,5 +1,5 @@
 // The stored data, and the rules that it follows.
-part catalog
+part catalog, proofs/rollback
 
 import server/saved_state { Tx }
 import server/store
@@ -96,7 +96,7 @@ pub fn State.next_revision(edit self) -> Int {
 pub type Status = draft | live | replaced
 
 pub fn State.status(self, id: Str, release: Release) -> Status {
-  if not release.is_published() { :draft } else if @replaced_by.has(id) { :replaced } else { :live }
+  if @replaced_by.has(id) { :replaced } else if release.is_published() { :live } else { :draft }
 }
 
 fn State.is_published_by(self, id: Text, vendor_id: Str) -> Bool {
@@ -161,7 +161,14 @@ pub fn State.withdraw(edit self, id: Str, take release: Release) -> Release {
   }
 
   heir = @replaced_by.get(id)
-  for earlier in @replaced_by.all_with_key(it => it.replacement, id).keys() {
+  replaced = @replaced_by.all_with_key(it => it.replacement, id).keys()
+  prove every other: Text { replaced.has(other) == (@replaced_by.row(other) == Text(id)) }
+  for done, earlier in replaced {
+    invariant every other: Text {
+      @replaced_by.row(other)
+        == if replaced[..done].has(other) { heir } else { (old @replaced_by).row(other) }
+    }
+
     if heir is some(later) {
       @replaced_by.put(earlier, later)
     } else {
@@ -304,5 +311,9 @@ pub State is saved_state.Stored {
       within_entries,
       message: "A vendor's releases may hold at most 500,000 claims and intended models in all.",
     )
+
+    if not tx.skips_proof {
+      proved require if before.is_valid() { after.is_valid() }
+    }
   }
 }

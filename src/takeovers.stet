@@ -164,6 +164,18 @@ pub spec fn are_exact(takeovers: [Takeover], trial: Trial, models: [Model]) -> B
     and lists_each_once(takeovers)
 }
 
+pub proof fn real_is_listed(takeover: Takeover, found: [Takeover], trial: Trial, models: [Model]) {
+  require are_exact(found, trial, models), is_real(takeover, trial, models)
+  claim any listed in found { listed.outcome() == takeover.outcome() }
+
+  prove not keeps_package(
+    trial,
+    takeover.system,
+    models[takeover.model].devices[takeover.device].identifiers,
+  )
+  prove is_listed(found, takeover.system, takeover.model, takeover.device)
+}
+
 pub fn find(trial: Trial, models: [Model]) -> List<Takeover> {
   claim are_exact(result, trial, models)
 
