@@ -168,11 +168,6 @@ pub proof fn real_is_listed(takeover: Takeover, found: [Takeover], trial: Trial,
   require are_exact(found, trial, models), is_real(takeover, trial, models)
   claim any listed in found { listed.outcome() == takeover.outcome() }
 
-  prove not keeps_package(
-    trial,
-    takeover.system,
-    models[takeover.model].devices[takeover.device].identifiers,
-  )
   prove is_listed(found, takeover.system, takeover.model, takeover.device)
 }
 
