@@ -10,6 +10,7 @@ model's download set, and shows what an upload would take over before it goes li
   highest version, and on a tie the one that went live first.
 - A draft's **preview** lists every choice that would change, and suggests narrower claims if any
   is on a model that the draft isn't meant for.
+- A release may **replace** some of its vendor's live ones, and withdrawing it brings them back.
 
 ## Run it
 
@@ -48,6 +49,29 @@ curl -s $url/models/aero/downloads/os-11    # codec
 curl -s $url/models/bolt/downloads/os-11    # no packages
 ```
 
+### An update, and its rollback
+Ann's next version is for both laptops. Alongside the first it would lose aero, since `SND_42&AERO`
+is more specific, so she has it replace the first.
+
+```sh
+manifest() { echo '{"systems":["os-11"],"intended_models":["aero","bolt"],"replaces":'"$1"',
+  "packages":[{"name":"codec","version":"2.2","claims":["SND_42"]}]}'; }
+update=$url/releases/$(manifest '[]' | curl -s $url/releases -H "$ann" --json @- | field id)
+curl -s -X PUT $update/files/codec -H "$ann" --data-binary 'the next driver'
+in_the_way=$(curl -s $update/preview -H "$ann" | field outranked_by)    # the first release's id
+manifest "$in_the_way" | curl -s -X PUT $update -H "$ann" --json @-
+
+fingerprint=$(curl -s $update/preview -H "$eve" | field fingerprint)
+curl -s $update/publish -H "$eve" --json "{\"fingerprint\":\"$fingerprint\"}"
+curl -s $url/models/aero/downloads/os-11    # codec 2.2, as on bolt
+curl -s $release -H "$ann" | field status    # replaced
+
+# It turns out to be bad, so Eve rolls it back.
+curl -s -X POST $update/withdraw -H "$eve"
+curl -s $url/models/aero/downloads/os-11    # codec 2.1 again, and bolt has no packages
+curl -s $release -H "$ann" | field status    # live
+```
+
 ## Routes
 A new member is `pending` until an engineer makes them a `vendor` or an `engineer`. A vendor works
 on their own releases, and an engineer on all of them.
@@ -60,47 +84,61 @@ on their own releases, and an engineer on all of them.
 | `PUT`, `DELETE /models/:model` | engineer | Registers, replaces or removes a model |
 | `GET /models`, `/models/:model` | vendor | Lists take `limit`, and a page's `next` as `from` |
 | `POST /releases` | vendor | Makes a draft from a manifest |
-| `GET /releases`, `/releases/:id` | vendor | Status, manifest and files |
+| `GET /releases`, `/releases/:id` | vendor | Status, `replaced_by`, manifest and files |
 | `PUT`, `DELETE /releases/:id` | vendor | Replaces a draft's manifest, or removes the draft |
 | `PUT /releases/:id/files/:package` | vendor | The body is the package's file |
 | `GET /releases/:id/preview` | vendor | See below |
-| `POST /releases/:id/publish` | engineer | `{fingerprint, accept_unintended?, accept_split_sets?}` |
-| `POST /releases/:id/withdraw` | engineer | Makes a live release a draft again |
+| `POST /releases/:id/publish` | engineer | `{fingerprint, accept_unintended?, accept_split_sets?, accept_no_driver?}` |
+| `POST /releases/:id/withdraw` | engineer | Makes a live or a replaced release a draft again |
 | `GET /models/:model/downloads/:system` | anyone | Each device's choice, and the packages to fetch |
-| `GET /releases/:id/files/:package` | anyone, once live | The file |
+| `GET /releases/:id/files/:package` | anyone, if live or replaced | The file |
 | `GET /healthz` | anyone | |
 
 A preview has:
 - `changes`: each model, system and device whose package would change, `from` what and `to` what.
+  With `replaces`, `to` may be another live package, or null for no driver.
 - `unintended_models`, and `unchanged_intended_models`, which also shows up a misspelled name.
 - `split_sets`: the splits that it would add, in its own set or a live one. A split is a member of a
   downloaded set, and a device that it claims but that gets a package from another release.
 - `suggestion`: a narrower `manifest`, and the intended changes that it `gives_up`. It's null if
-  every change is intended. A matched set is kept or given up as a whole on each model and system.
-- `draft`, and a `fingerprint` of it and its effects.
+  every change is intended, or if a model that isn't, or something given up, would lose a replaced
+  release. A matched set is kept or given up as a whole on each model and system.
+- `outranked_by`: the releases of any vendor that would stay live, and that beat the whole draft on
+  a device that it matches, on an intended model and system. They're in the order of going live.
+- `draft`, and a `fingerprint` of it and its effects, but not of `suggestion` or `outranked_by`.
 
-Publishing gets 409 with `missing_file`, `stale_preview`, `unintended_changes` or `split_sets`.
+Publishing gets 409 with the first that applies of `cannot_replace`, `missing_file`,
+`stale_preview`, `unintended_changes`, `split_sets` and `no_driver`.
+
+A manifest's `replaces` has up to 100 release ids. Saving, previewing or publishing the draft gets
+409 `cannot_replace` unless each is a live release of its vendor.
+- Publishing gives them the status `replaced`, in the same step. They're then in no downloads, but
+  their files stay public. Whatever needs a draft gets 409 `replaced`.
+- Withdrawing a live release brings back those that it replaced, each with its old place in a tie.
+- Withdrawing a replaced release changes no download, and it won't come back. What it had replaced
+  passes to its own replacement.
 
 In the downloads, each package's `outranked_on` lists the devices on which it is split from its set.
 
 ## Limits
-- A vendor's releases, draft and live, hold at most 500,000 **entries** in all. Each claim of each
-  package is one, and so is each intended model. Making or editing a draft gets 409 `conflict` if it
-  raises the total above that. An engineer's edit counts against the draft's vendor.
+- A vendor's releases, whatever their status, hold at most 500,000 **entries** in all. Each claim of
+  each package is one, and so is each intended model. Making or editing a draft gets 409 `conflict`
+  if it raises the total above that. An engineer's edit counts against the draft's vendor.
 - A member may use 500 **idempotency keys** in a day, and a further new one gets 429. Repeats, and
   requests without an `idempotency-key` header, are unaffected.
 
-One vendor's stored data then takes at most about **900 MB** of memory. As slow/full_vendor.py
+One vendor's stored data then takes at most about **930 MB** of memory. As slow/full_vendor.py
 measures it, with every identifier at its longest:
 
 | Stored | Memory |
 |-|-|
 | 5,000 releases with 500,000 claims, as drafts | 160 MB |
 | 500 kept replies of 1 MiB each | 560 MB |
-| All those claims live | 150 MB more |
+| All those claims live or replaced | 150 MB more |
+| 100 ids in every release's `replaces` | 30 MB more |
 
-With all of that, the server took 885 MB after a restart. Previews need more while they run, and it
-held 1.5 GB just after publishing it all. NOTES.md has the other limits.
+With all of that, the server took 917 MB after a restart. Previews need more while they run, and it
+held 1.5 GB just after publishing or replacing it all. NOTES.md has the other limits.
 
 ## What's proved, and what's tested
 The numbers are those of the rules in NOTES.md. The proofs take the server library's word for its
@@ -109,18 +147,21 @@ store, its JSON and who is signed in, and say nothing of a request that panics o
 **Proved of the downloads,** from any stored models and releases:
 - A device gets the most specific live match for its system, then the newest, then the first to go
   live. It gets nothing only if nothing matches (1).
-- They have the chosen packages and the rest of their matched sets, and nothing else (2).
+- They have the chosen packages and the rest of their matched sets, and nothing else (2). So they
+  have nothing of a replaced release.
 - `outranked_on` shows every split that stands, and no other (8).
 - Each registered model gets a reply for each of its systems.
 
 **Proved of a preview,** likewise:
-- It is worked out from every model, every live package and no draft but its own.
+- It is worked out from every model, every live package and no draft but its own. It compares those
+  with the draft added and just the releases in `replaces` gone.
 - It lists every device whose package would change, once for each system, and no other (3). Its
   unintended and unchanged models are just those that follow from that list.
 - It lists every split that the upload would add, and no other (7).
-- It has a suggestion just when a change is unintended. With the store as it then is, following that
-  takes over no model that the upload wasn't meant for, and no package matches a device or a system
-  that it didn't match in the draft (5).
+- It has a suggestion only when a change is unintended, and then always if it replaces nothing. With
+  the store as it then is, following that takes over no model that the upload wasn't meant for, and
+  no package matches a device or a system that it didn't match in the draft (5). It keeps
+  `replaces`.
 - Its fingerprint is the SHA-256 of the draft, with its files' hashes, and of all those effects (4).
 
 These stop at the values that a handler sends. That it passes on the path's names and sends the
@@ -128,20 +169,30 @@ value as JSON is only tested. So are the order of the lists, that a split or a d
 isn't listed twice, and the file that a download points to.
 
 **Proved of every route,** including any that is added later:
-- A release goes live only through the check in publishing. That passes just when the files are
-  there, the draft and the store's revision are still those of a fresh preview, that preview's
-  fingerprint is quoted, and its unintended models and its splits are accepted (4, 7). The revision
-  rises whenever a model or a live release changes.
-- A live release has all of its files, and can't be edited or removed (4).
-- A vendor changes only their own drafts. Only an engineer changes a model, publishes or withdraws
-  (6). That only an engineer gives out roles is only tested.
+- A draft goes live only through the check in publishing. That passes just when all that it replaces
+  is live and its vendor's, the files are there, the draft and the store's revision are still those
+  of a fresh preview, that preview's fingerprint is quoted, and its unintended models, its splits
+  and its devices with no driver are accepted (4, 7, 12). The revision rises whenever a model or a
+  live release changes.
+- A live or a replaced release has all of its files, and can't be edited or removed (4).
+- A release is replaced only by a later one of the same vendor, and neither is a draft.
+- A vendor changes only their own drafts. Only an engineer changes a model, publishes, replaces or
+  withdraws (6). That only an engineer gives out roles is only tested.
 
-The first of those trusts src/state.stet, the one module that can write the table of releases.
+The first of those trusts src/state.stet, the one module that can write the tables of releases and
+replacements.
+
+**Proved of replacing.** Publishing replaces just the releases that the draft names. Withdrawing
+brings back just those that a live release replaced, or passes a replaced one's on to its
+replacement. Publishing and then withdrawing leaves every model, release and replacement as it was
+(14). That the downloads then differ just as previewed (12), or are exactly as before (14), is only
+tested, as is that the route for withdrawing calls the proved step.
 
 **Proved of privacy (6).** Adding, editing or removing a draft makes no difference to what another
-vendor or a guest gets by looking up a release or its files, refusals included. A vendor's list has
-only their own releases. That each route uses those lookups with its real caller is only tested, as
-is that no other reply, cursor or order of a list depends on a draft. Timing isn't checked.
+vendor or a guest gets by looking up a release or its files, or by naming it in `replaces`, refusals
+included. A vendor's list has only their own releases. That each route uses those lookups with its
+real caller is only tested, as is that no other reply, cursor or order of a list depends on a draft.
+Timing isn't checked.
 
 **Checked at run time.** The quotas on models, choices, and a vendor's releases and entries (11) are
 checked on each write, and so is that no two live releases share a place in the order of going live.
@@ -153,11 +204,15 @@ change nothing, or else give every device the draft's package and leave just the
 It's proved that the check lets nothing else through, and that no suggestion skips it. That the
 search always passes it is only tested, and a preview would get 500 if it didn't.
 
-**Only tested:** how much a suggestion keeps and what it says it `gives_up`, that an upload is stored
-under the version that it was sent for, which of a set's tied members a download chooses, reading
-versions and identifiers, the limit on idempotency keys, simultaneous requests, and recovery from
-crashes and disk faults. Previews and downloads are also compared with a slow, plain version on
-generated catalogs.
+A suggestion that replaces something is also checked against today's downloads on every call, and is
+null if it fails. It's proved that one which passes makes no change but the draft's intended ones,
+and is all or nothing for a set. That no harmless one is dropped is only tested.
+
+**Only tested:** how much a suggestion keeps and what it says it `gives_up`, `outranked_by`, that an
+upload is stored under the version that it was sent for, which of a set's tied members a download
+chooses, reading versions and identifiers, the limit on idempotency keys, simultaneous requests, and
+recovery from crashes and disk faults (13). Previews and downloads are also compared with a slow,
+plain version on generated catalogs.
 test/large_fleet.py previews 250,000 changes and nearly as many splits on the built server, which
-takes up to three seconds. With every name and identifier at its longest (slow/largest.sh), a preview
-takes up to about a minute, and the server needs 6 GB.
+takes about three seconds. With every name and identifier at its longest (slow/largest.sh), a
+preview takes up to about a minute, and the server needs 6 GB.
