@@ -24,6 +24,7 @@ None.
 13. No download ever sees a replacement or its withdrawal half done, even after a crash.
 14. Publishing a release and then withdrawing it, with nothing changed between, gives every laptop
     exactly the downloads that it had before.
+15. A device gets the same choice whichever other devices are named with it.
 
 ## Other rules
 - On a model and system, a matched set is *split* wherever the set is downloaded, one of its members
@@ -34,6 +35,11 @@ None.
   may drop its claim on that device.
 - An outranked set is still downloaded whole if any member is chosen, and the device keeps its
   better match.
+- Downloads for just some `devices` have the whole of each set that a named device chose (rule 2),
+  and all of its splits, even on devices that weren't named (rule 8). A set that no named device
+  chose isn't downloaded, so neither it nor its splits are shown.
+- A bad `devices` gets 400 even if the path's model or system is no valid name. Its commas may be
+  sent as `%2C`.
 - Newer means the higher version, across vendors too, whenever it was uploaded. If two members of
   one set tie, the one that its manifest lists first wins.
 - The vendor names the intended models in the upload. A change on any other model is unintended,
