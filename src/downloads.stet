@@ -3,11 +3,11 @@ part download_rules, proofs/downloads
 
 import error
 import json { Json }
-import server/http { Anyone, Request }
+import server/http { Anyone, Request, Response }
 import server/verbs { Verbs }
 import ./download_set { DownloadSet, is_chosen, is_in_set, is_split, Split, SplitFinder }
 import ./hardware { Device }
-import ./names { Identifier, Name }
+import ./names { are_distinct, Identifier, Name }
 import ./package_files { FileInfo }
 import ./preview { Choice, names_choice }
 import ./ranking { is_best, Match, Offer, Ranking }
@@ -33,8 +33,53 @@ data PackageReply is Json {
 
 data Downloads is Json { devices: List<DeviceReply>, packages: List<PackageReply> }
 
-fn show(_: Anyone, request: Request, model: Name, system: Name) -> Downloads {
-  database.read(request, state => downloads_for(state, model, system))
+type DeviceNames { names: List<Name> }
+
+DeviceNames is Shown, FromText {
+  misfit = "must be 1 to 32 different names, with commas between them"
+
+  fn text(self) -> Text { @names.map(name => Text(name)).join(",") }
+
+  fn read(text: Str) -> DeviceNames? {
+    var names = List<Name>()
+    for word in text.split(',') { names.push(try Name.of(word)) }
+    if names.size > 32 or not are_distinct(names) { return none }
+    DeviceNames { names }
+  }
+}
+
+// An empty `devices` is refused, and isn't taken for one that was left out.
+data Wanted { devices: DeviceNames? }
+Wanted is http.Query { null_is_none = false }
+
+data UnknownDevice { name: Name }
+
+// Inputs are read in order, and a bad `devices` is refused before a bad path.
+fn show(_: Anyone, request: Request, wanted: Wanted, model: Name, system: Name) -> Response {
+  all = database.read(request, state => downloads_for(state, model, system))
+  named = wanted.devices else return http.json_of(200, all)
+  http.json_of(200, all.only_for(named.names) catch unknown { return unknown.reply() })
+}
+
+// It has the form of any other refusal, but an `error.Error`'s message can't quote the request.
+fn UnknownDevice.reply(self) -> Response {
+  body = json.object()
+    .put("error", "unknown_device")
+    .put("message", "The model has no device named {@name}.")
+  http.json(404, body.finish())
+}
+
+// This cuts down the whole model's downloads, since a set may be split on a device that isn't
+// named. It keeps packages by their release, so that a matched set stays whole.
+fn Downloads.only_for(self, names: [Name]) -> Downloads {
+  for name in names {
+    if not @devices.any(device => device.name == name) { fail UnknownDevice { name } }
+  }
+
+  devices = @devices.filter(device => names.any(name => name == device.name))
+  packages =
+    @packages.filter(listed => devices.any(device => device.choice?.release == listed.release))
+  Downloads { devices, packages }
 }
 
 fn downloads_for(state: State, name: Str, system: Str) -> Downloads {

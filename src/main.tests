@@ -1144,6 +1144,127 @@ test "a release that is withdrawn during its replacement's publishing stays a dr
   })
 }
 
+// Gives each of aero's devices a driver but cam. Returns an engineer, and the path of radio 1.
+fn open_parts_shop() -> (TestClient, Text) {
+  eve = log_in("eve")
+  hardware = laptop(["gpu G", "wifi W&A W", "bt B", "disk D", "cam C"])
+  expect eve.put("/models/aero", hardware).status() == 201
+  paths = [
+    package("gfx", "1", "G"),
+    package("radio", "1", "W&A B"),
+    package("generic", "9", "W"),
+    package("nvme", "1", "D"),
+  ].map(driver => draft(eve, "aero", [driver]))
+  for path in paths { expect publish(eve, path).status() == 200 }
+  (eve, paths[1])
+}
+
+fn ask_for(devices: Str, model: Str = "aero", system: Str = "os-11") -> Reply {
+  anonymous().get("/models/{model}/downloads/{system}?devices={devices}")
+}
+
+// Aero's named devices with their choices, and then the packages, as in "bt:radio1 cam:- | radio1".
+fn served_for(devices: Str) -> Text {
+  reply = ask_for(devices)
+  listed = List.filled_by(
+    reply.int_at("devices.size"),
+    at => "{reply.text_at("devices.{at}.name")}:{chosen(reply, "devices.{at}.choice")}",
+  )
+  packages = List.filled_by(reply.int_at("packages.size"), at => chosen(reply, "packages.{at}"))
+  (listed + ["|"] + packages).join(" ")
+}
+
+// A list of this many different names, of which aero has only the first.
+fn many_names(count: Size) -> Text {
+  "wifi,modem,fax," + List.filled_by(count - 3, at => "d{at}").join(",")
+}
+
+test "a guest downloads the drivers for just the devices that they name" with scenarios {
+  with_server(() => {
+    _ = open_parts_shop()
+    expect served_for("wifi") == "wifi:radio1 | radio1"
+    wifi = ask_for("wifi")
+    expect wifi.text_at("devices.0.choice.matched") == "W&A"
+    expect anonymous().get(wifi.text_at("packages.0.file.url")).body == "radio for aero"
+
+    expect served_for("disk,wifi") == "wifi:radio1 disk:nvme1 | radio1 nvme1"
+    for same in ["wifi,disk", "wifi%2Cdisk"] {
+      expect ask_for(same).body == ask_for("disk,wifi").body
+    }
+
+    expect served_for("bt,wifi") == "wifi:radio1 bt:radio1 | radio1"
+
+    cam = ask_for("cam")
+    expect cam.status() == 200
+    expect cam.body == `{"devices":[{"name":"cam","choice":null}],"packages":[]}`
+
+    all = anonymous().get("/models/aero/downloads/os-11").body
+    expect ask_for("cam,disk,bt,wifi,gpu").body == all
+    expect anonymous().get("/models/aero/downloads/os-11?x=%ZZ&x=2").body == all
+  })
+}
+
+test "the first device that the model doesn't have is named, once the model is found"
+    with scenarios {
+  with_server(() => {
+    _ = open_parts_shop()
+    for names in ["wifi,modem,fax", many_names(32)] {
+      reply = ask_for(names)
+      expect reply.status() == 404
+      expect reply.body
+        == `{"error":"unknown_device","message":"The model has no device named modem."}`
+    }
+
+    for (model, system) in [("aero", "os-10"), ("ghost", "os-11"), ("AERO", "os-11")] {
+      reply = ask_for("wifi,modem,fax", model, system)
+      expect reply.status() == 404 and reply.text_at("error") == "not_found"
+    }
+  })
+}
+
+test "a bad list of devices is refused before anything else" with scenarios {
+  with_server(() => {
+    _ = open_parts_shop()
+    for names in [
+      "",
+      "wifi,",
+      ",wifi",
+      "WIFI",
+      "wifi,+bt",
+      "wifi,wifi",
+      "wifi&devices=bt",
+      "wifi&devices=",
+      many_names(33),
+    ] {
+      for model in ["aero", "ghost", "AERO"] { expect ask_for(names, model).status() == 400 }
+    }
+  })
+}
+
+test "the named devices follow an update and its rollback" with scenarios {
+  with_server(() => {
+    (eve, radio) = open_parts_shop()
+    update = draft(eve, "aero", [package("radio", "2", "W&A")], [radio])
+    expect publish(eve, update, ["accept_no_driver"]).status() == 200
+    expect served_for("wifi") == "wifi:radio2 | radio2" and served_for("bt") == "bt:- |"
+
+    expect withdraw(eve, update).status() == 200
+    expect served_for("wifi") == "wifi:radio1 | radio1" and served_for("bt") == "bt:radio1 | radio1"
+  })
+}
+
+test "a named device gets the whole of its set, with the splits on other devices" with scenarios {
+  with_server(() => {
+    _ = publish_split_set(open_docked_shop())
+    expect served_for("gpu") == "gpu:gfx1 | gfx1 snd1"
+    expect ask_for("gpu").json_at("packages.1.outranked_on") == `["hdmi"]`
+    expect served_for("dock,gpu") == "gpu:gfx1 dock:snd1 | gfx1 snd1"
+
+    // The set claims hdmi too, but isn't needed for it.
+    expect served_for("hdmi") == "hdmi:other5 | other5"
+  })
+}
+
 // A manifest with this many thousand claims, each beginning with `word`, and then `more` packages.
 fn thousands(count: Int, intended: Str = "", word: Str = "A", more: [Text] = []) -> Text {
   claims = List.filled_by(1_000, at => "{word}{at}").join(" ")
