@@ -70,6 +70,36 @@ test "each publication changes the downloads just as its preview said" (
   }
 }
 
+test "named devices get their own choices, and the whole of each chosen set with all its splits" (
+  small: SmallModel,
+  uploads: List<SmallRelease>,
+  picks: List<u8>,
+) {
+  var state = State(), shelf = Shelf {}
+  model = small.model()
+  if model.devices.is_empty() { return }
+  state.put_model("m", model)
+  for at, upload in uploads.filter(release => not release.packages.is_empty()).first_items(6) {
+    publish_and_check(edit state, edit shelf, upload.offers("r{9 - at}"), [])
+  }
+
+  live = shelf.offers()
+  names = Set.of(picks.first_items(32).map(pick => model.devices[pick % model.devices.size].name))
+  named = model.devices.filter(device => names.has(device.name))
+  for system in model.systems {
+    reply = downloads_for(state, "m", system).only_for(names.keys())
+    chosen = named.map(device => plain_choice(live, system, device))
+    expect reply.devices.map(device => device.name) == named.map(device => Text(device.name))
+    expect reply.devices.map(device => device.choice?.package) == chosen
+
+    needed = shelf.releases
+      .filter(((_, set)) => set.any(member => chosen.has(member.name)))
+      .flat_map(((_, set)) => set)
+    expect reply.packages.map(package => (package.package, package.outranked_on))
+      == needed.map(offer => (offer.name, plain_splits(live, system, model.devices, offer)))
+  }
+}
+
 // Each step names releases by their position among those that it could name.
 type Step = publish(SmallRelease, replaces: List<u8>) | withdraw(u8)
 

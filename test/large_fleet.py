@@ -101,8 +101,9 @@ def upload_large_file(path):
     return digest.hexdigest()
 
 
-def downloads(model):
-    return call("GET", f"/models/{name(model)}/downloads/{systems[0]}")["packages"]
+def downloads(model, devices=()):
+    query = "?devices=" + ",".join(name(f"d{n}") for n in devices) if devices else ""
+    return call("GET", f"/models/{name(model)}/downloads/{systems[0]}{query}")["packages"]
 
 
 log = open("server.log", "w")
@@ -152,6 +153,12 @@ try:
     splits = publish(rival, accept_split_sets=True)["split_sets"]
     assert len(splits) == MODELS * (DEVICES - 1) * SYSTEMS
     assert downloads("m0")[0]["outranked_on"] == [name(f"d{n}") for n in range(8, DEVICES, 8)]
+
+    # The longest list of devices. Only the first device needs the set, which then comes whole.
+    *whole_set, rival_package = downloads("m0")
+    assert downloads("m0", range(DEVICES - 32, DEVICES)) == [rival_package]
+    assert downloads("m0", range(32)) == whole_set + [rival_package]
+    assert downloads("m0", [0]) == whole_set
 
     # The largest searches for a set: one that is split nearly everywhere, and one that wins it all.
     # Each member has room for just one model's claims.
