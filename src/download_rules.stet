@@ -78,6 +78,10 @@ spec fn has_best_choices(
   }
 }
 
+spec fn Downloads.has_device(self, name: Str) -> Bool {
+  any device in @devices { device.name == name }
+}
+
 // It has every package of each release that a device chose, and no other.
 spec fn Downloads.has_whole_sets(self, state: State) -> Bool {
   (every listed in @packages {

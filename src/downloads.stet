@@ -72,6 +72,22 @@ fn UnknownDevice.reply(self) -> Response {
 // This cuts down the whole model's downloads, since a set may be split on a device that isn't
 // named. It keeps packages by their release, so that a matched set stays whole.
 fn Downloads.only_for(self, names: [Name]) -> Downloads {
+  claim succeeds == every name in names { @has_device(name) }
+
+  // The named devices are as they are in the whole, whatever else is named.
+  claim if succeeds {
+    result.devices == @devices.filter(device => names.any(name => name == device.name))
+  }
+
+  // The harms: a package loses some of its splits, or a laptop gets only part of a matched set.
+  claim if succeeds {
+    every listed in result.packages { @packages.has(listed) }
+  }
+
+  claim every state: State {
+    if succeeds and @has_whole_sets(state) { result.has_whole_sets(state) }
+  }
+
   for name in names {
     if not @devices.any(device => device.name == name) { fail UnknownDevice { name } }
   }
