@@ -72,6 +72,18 @@ curl -s $url/models/aero/downloads/os-11    # codec 2.1 again, and bolt has no p
 curl -s $release -H "$ann" | field status    # live
 ```
 
+### Drivers for just some devices
+A technician who swaps one part names it in `devices`, and gets only what that part needs.
+
+```sh
+curl -s -X PUT $url/models/aero -H "$eve" --json '{"systems":["os-11"],"devices":[
+  {"name":"audio","identifiers":["SND_42&AERO","SND_42"]},
+  {"name":"wifi","identifiers":["NET_7"]},{"name":"disk","identifiers":["NVME"]}]}'
+curl -s "$url/models/aero/downloads/os-11?devices=disk,audio"    # audio and disk, and codec
+curl -s "$url/models/aero/downloads/os-11?devices=wifi"    # a null choice, and no packages
+curl -s "$url/models/aero/downloads/os-11?devices=wfii"    # 404 unknown_device
+```
+
 ## Routes
 A new member is `pending` until an engineer makes them a `vendor` or an `engineer`. A vendor works
 on their own releases, and an engineer on all of them.
@@ -90,7 +102,7 @@ on their own releases, and an engineer on all of them.
 | `GET /releases/:id/preview` | vendor | See below |
 | `POST /releases/:id/publish` | engineer | `{fingerprint, accept_unintended?, accept_split_sets?, accept_no_driver?}` |
 | `POST /releases/:id/withdraw` | engineer | Makes a live or a replaced release a draft again |
-| `GET /models/:model/downloads/:system` | anyone | Each device's choice, and the packages to fetch |
+| `GET /models/:model/downloads/:system` | anyone | Each device's choice, and the packages to fetch. Takes `devices` |
 | `GET /releases/:id/files/:package` | anyone, if live or replaced | The file |
 | `GET /healthz` | anyone | |
 
@@ -119,6 +131,13 @@ A manifest's `replaces` has up to 100 release ids. Saving, previewing or publish
   passes to its own replacement.
 
 In the downloads, each package's `outranked_on` lists the devices on which it is split from its set.
+
+The downloads' `devices` is 1 to 32 different names, with commas between them. The reply then has
+just those devices and the packages that they need, both in the order of the full reply.
+- A matched set still comes whole, and `outranked_on` still covers all of the model's devices.
+- Any other list, or `devices` sent twice, gets 400. Then an unknown model or system gets 404
+  `not_found`, and then a name that the model doesn't have gets 404 `unknown_device`, whose message
+  gives the first such name.
 
 ## Limits
 - A vendor's releases, whatever their status, hold at most 500,000 **entries** in all. Each claim of
@@ -151,6 +170,10 @@ store, its JSON and who is signed in, and say nothing of a request that panics o
   have nothing of a replaced release.
 - `outranked_on` shows every split that stands, and no other (8).
 - Each registered model gets a reply for each of its systems.
+- Cut down to some `devices`, they have just those, in the same order and with the same choices
+  (15). They have those devices' packages and the rest of their sets, and nothing else (2), and each
+  package keeps its `outranked_on` (8). That is refused just when the model lacks one of the names.
+  Reading the list, the order of refusals and which name a refusal gives are only tested.
 
 **Proved of a preview,** likewise:
 - It is worked out from every model, every live package and no draft but its own. It compares those
@@ -164,9 +187,9 @@ store, its JSON and who is signed in, and say nothing of a request that panics o
   `replaces`.
 - Its fingerprint is the SHA-256 of the draft, with its files' hashes, and of all those effects (4).
 
-These stop at the values that a handler sends. That it passes on the path's names and sends the
-value as JSON is only tested. So are the order of the lists, that a split or a downloaded package
-isn't listed twice, and the file that a download points to.
+These stop at the values that a handler sends. That it passes on the names in the path and the query,
+and sends the value as JSON, is only tested. So are the order of the lists, that a split or a
+downloaded package isn't listed twice, and the file that a download points to.
 
 **Proved of every route,** including any that is added later:
 - A draft goes live only through the check in publishing. That passes just when all that it replaces
