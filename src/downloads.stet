@@ -66,7 +66,7 @@ fn UnknownDevice.reply(self) -> Response {
   body = json.object()
     .put("error", "unknown_device")
     .put("message", "The model has no device named {@name}.")
-  http.json(404, body.finish())
+  http.json(404, body.finish()).header("cache-control", "no-store")
 }
 
 // This cuts down the whole model's downloads, since a set may be split on a device that isn't

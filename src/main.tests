@@ -1210,7 +1210,7 @@ test "the first device that the model doesn't have is named, once the model is f
     _ = open_parts_shop()
     for names in ["wifi,modem,fax", many_names(32)] {
       reply = ask_for(names)
-      expect reply.status() == 404
+      expect reply.status() == 404 and reply.header("cache-control") == "no-store"
       expect reply.body
         == `{"error":"unknown_device","message":"The model has no device named modem."}`
     }
