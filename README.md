@@ -161,7 +161,9 @@ held 1.5 GB just after publishing or replacing it all. NOTES.md has the other li
 
 ## What's proved, and what's tested
 The numbers are those of the rules in NOTES.md. The proofs take the server library's word for its
-store, its JSON and who is signed in, and say nothing of a request that panics or runs out of time.
+store, its JSON and who is signed in. They say nothing of a request that panics, or that runs out of
+time or memory. The downloads can run out of memory within the limits above, if about 850,000 live
+claims match one model (see REVIEWS.md).
 
 **Proved of the downloads,** from any stored models and releases:
 - A device gets the most specific live match for its system, then the newest, then the first to go
@@ -169,11 +171,11 @@ store, its JSON and who is signed in, and say nothing of a request that panics o
 - They have the chosen packages and the rest of their matched sets, and nothing else (2). So they
   have nothing of a replaced release.
 - `outranked_on` shows every split that stands, and no other (8).
-- Each registered model gets a reply for each of its systems.
-- Cut down to some `devices`, they have just those, in the same order and with the same choices
-  (15). They have those devices' packages and the rest of their sets, and nothing else (2), and each
-  package keeps its `outranked_on` (8). That is refused just when the model lacks one of the names.
-  Reading the list, the order of refusals and which name a refusal gives are only tested.
+- A well-formed request is refused just when the model isn't registered, doesn't run that system, or
+  lacks a named device. Reading `devices`, and the refusals' order and wording, are only tested.
+- With `devices`, they have just the named devices, in the same order and with the same choices as
+  the full reply (15). They have just those devices' packages and the rest of their sets (2), each
+  with the same `outranked_on` (8).
 
 **Proved of a preview,** likewise:
 - It is worked out from every model, every live package and no draft but its own. It compares those
@@ -181,22 +183,25 @@ store, its JSON and who is signed in, and say nothing of a request that panics o
 - It lists every device whose package would change, once for each system, and no other (3). Its
   unintended and unchanged models are just those that follow from that list.
 - It lists every split that the upload would add, and no other (7).
-- It has a suggestion only when a change is unintended, and then always if it replaces nothing. With
-  the store as it then is, following that takes over no model that the upload wasn't meant for, and
-  no package matches a device or a system that it didn't match in the draft (5). It keeps
-  `replaces`.
-- Its fingerprint is the SHA-256 of the draft, with its files' hashes, and of all those effects (4).
+- It has a suggestion only if a change is unintended. A draft that replaces nothing then always gets
+  one.
+- Following the suggestion takes over no model that the upload wasn't meant for. It adds no system,
+  keeps `replaces`, and has no package match a registered device that it didn't match in the draft
+  (5). This holds for the models and live releases at the time of the preview.
+- Its fingerprint is the SHA-256 of the draft, its files' hashes, and the changes, models and splits
+  that it lists (4). That leaves out the suggestion and `outranked_by`.
 
-These stop at the values that a handler sends. That it passes on the names in the path and the query,
-and sends the value as JSON, is only tested. So are the order of the lists, that a split or a
-downloaded package isn't listed twice, and the file that a download points to.
+For both downloads and previews, what's proved is the answer that is worked out. Passing on the names
+in the path and the query, and sending the answer as JSON, are only tested. So are the order of the
+lists, that a split or a downloaded package isn't listed twice, and which file a download points to.
 
 **Proved of every route,** including any that is added later:
-- A draft goes live only through the check in publishing. That passes just when all that it replaces
-  is live and its vendor's, the files are there, the draft and the store's revision are still those
-  of a fresh preview, that preview's fingerprint is quoted, and its unintended models, its splits
-  and its devices with no driver are accepted (4, 7, 12). The revision rises whenever a model or a
-  live release changes.
+- A draft goes live only by being published, which previews it afresh. It goes live just when all of
+  these hold (4, 7, 12):
+  - It has all of its files, and whatever it replaces is live and its own vendor's.
+  - The engineer quoted that preview's fingerprint, and accepted any unintended models, splits and
+    devices left with no driver.
+  - Since that preview, the draft hasn't changed, and no model or live release has been written.
 - A live or a replaced release has all of its files, and can't be edited or removed (4).
 - A release is replaced only by a later one of the same vendor, and neither is a draft.
 - A vendor changes only their own drafts. Only an engineer changes a model, publishes, replaces or
@@ -207,9 +212,10 @@ replacements.
 
 **Proved of replacing.** Publishing replaces just the releases that the draft names. Withdrawing
 brings back just those that a live release replaced, or passes a replaced one's on to its
-replacement. Publishing and then withdrawing leaves every model, release and replacement as it was
-(14). That the downloads then differ just as previewed (12), or are exactly as before (14), is only
-tested, as is that the route for withdrawing calls the proved step.
+replacement. Publishing and then withdrawing, with nothing changed between, leaves every model,
+release and replacement as it was (14). It's only tested that publishing changes the downloads just
+as previewed (12), that withdrawing puts them back exactly (14), and that the route for withdrawing
+calls the proved step.
 
 **Proved of privacy (6).** Adding, editing or removing a draft makes no difference to what another
 vendor or a guest gets by looking up a release or its files, or by naming it in `replaces`, refusals
@@ -229,13 +235,14 @@ search always passes it is only tested, and a preview would get 500 if it didn't
 
 A suggestion that replaces something is also checked against today's downloads on every call, and is
 null if it fails. It's proved that one which passes makes no change but the draft's intended ones,
-and is all or nothing for a set. That no harmless one is dropped is only tested.
+and is all or nothing for a set. That the check refuses only harmful suggestions is only tested.
 
 **Only tested:** how much a suggestion keeps and what it says it `gives_up`, `outranked_by`, that an
 upload is stored under the version that it was sent for, which of a set's tied members a download
 chooses, reading versions and identifiers, the limit on idempotency keys, simultaneous requests, and
 recovery from crashes and disk faults (13). Previews and downloads are also compared with a slow,
 plain version on generated catalogs.
+
 test/large_fleet.py previews 250,000 changes and nearly as many splits on the built server, which
 takes about three seconds. With every name and identifier at its longest (slow/largest.sh), a
 preview takes up to about a minute, and the server needs 6 GB.
