@@ -50,3 +50,85 @@ Each was seen, and none breaks a rule. The first four follow from NOTES.md.
   with the same file. Uploads and downloads that took 400 seconds.
 - A preview of the largest fleet with nearly two million splits (696 MB, in 4 s), and a download
   with 256 sets that split each other (0.7 s).
+
+## 2027-01-08, of 8e1c069
+The code is the same as above, so that bug is still open. This review looked where that one didn't,
+and found two more. Both take a very large or a full store. No wrong choice, wrong preview or lost
+data was seen.
+
+### Bug 1: nothing can be previewed or published once the store has many live claims
+**Input.** All of it is within the limits in README.md and NOTES.md, on a machine with 24 GiB.
+1. Register `aero` and `bolt` for `os`, each with one device: (`A1`, `A`) and (`B1`, `A`).
+2. As `ann`, draft one package for `os` that claims `A1` and is meant for `aero`, and upload its file.
+3. Have seven other vendors each put 62 releases live for `os`. Each has eight packages of 1,000
+   claims. The identifiers are all different and 200 characters long, and **no model has any of them**.
+4. Preview ann's draft, and then publish it.
+
+To save time in step 3, every four releases were replaced by one with no claims, and those were all
+withdrawn at the end. Otherwise each publication takes seconds.
+
+**Right answer.** 200 with one change, on `aero`, as before step 3, and then the draft goes live.
+The spec has every upload previewed, and no limit on live claims across vendors is given.
+
+**What it did.** The preview got 507 `over_memory`, "ask for less at a time". Publishing got 500
+`unsure`, "it may have been done". The draft has one claim, so ann has nothing to cut down. A restart
+didn't help. With 44-character identifiers, withdrawing the last vendor's releases did. Downloads
+went on working.
+
+It starts sooner for a draft that needs a suggestion. This is how many such vendors it took:
+
+| The draft previewed | 200 characters | 44 characters |
+|-|-|-|
+| A set of two that claims `A`, and replaces one small release | 4 | 9 |
+| The same, replacing nothing | 5 | 9 |
+| One package, claiming `A` or `A1` | 7 (3.5 million claims) | 17 (8.4 million) |
+
+This isn't the downloads' bug above, which needs the claims to match one model.
+
+### Bug 2: a large release can't be withdrawn from a small server whose memory is full
+**Input.** Start with `STET_MEMORY=512M`.
+1. Register a model, and publish a set of eight packages that it downloads. Each package has 1,000
+   claims, all but one of them 200 characters long.
+2. Have three other vendors save drafts of that size until one gets 507, which took about 175. Then
+   save drafts of 100 such claims until one gets 507 too.
+3. As an engineer, `POST /releases/:id/withdraw` for the set.
+
+**Right answer.** 200, and the laptop stops getting it. NOTES.md says that withdrawing takes effect
+at once, "since a bad driver has to be pulled without delay". It adds no data.
+
+**What it did.** 507 `memory`, also after a restart, and the laptop still got the set. Deleting five
+of the large drafts let it through in one trial, and eight weren't enough in another. A set of six
+such packages was refused too, while smaller ones could be withdrawn. It happened in all three trials
+with 512M, which is less than README.md says one vendor may use, and in none with 1G or 2G.
+
+### For the owner to decide
+Each was seen, and none breaks a rule.
+- **A laptop can lose a companion package without the preview saying so.** A live set has `gfx` 1 and
+  a `panel` that claims nothing. Publishing `gfx` 2 alone takes `panel` out of the downloads, and the
+  preview never mentions it.
+- **A laptop can get two versions of one package, with no warning.** Two sets, each with `gfx` and a
+  `panel` that claims nothing, win one device each. It gets `panel` 1 and `panel` 2, and no split.
+- **An approval outlives a rollback.** After a withdrawal, sending the first publish request again,
+  with no idempotency key, puts the bad driver back. Nobody has to look at a new preview.
+- **`curl -C -` can't resume a file.** The server sends a range only with `If-Range`, and files may
+  be 2 GiB.
+- **On a large fleet, a suggestion can give up nearly everything.** With 2,000 models of 30 devices,
+  90% of them intended, one package's suggestion reached 1,000 claims and gave up about 208,000 of
+  some 216,000 intended changes. `gives_up` does list them.
+
+### What was tried, on the built server
+- 45,000 random drafts of up to eight packages, most of them at or just under 1,000 claims, against
+  a model written for this review. All 21,000 suggestions kept their promises and could be saved,
+  and then previewed with no unintended model. 18 searches on 240,000 choices took under 5 s each.
+- Data from 8b466de and d8a426c, opened by this build after a stop and after a kill. Downloads, files,
+  sessions and an idempotency key were kept, and old releases could be replaced and brought back.
+- A stored file altered, cut short or removed (503, and never wrong bytes), a journal cut short
+  (it won't start), a second server on the same data (refused), and the data reached by a link.
+- A file withdrawn and replaced during its download, and resumed with its old ETag. Neither mixed
+  the two files.
+- 64 large previews at once beside downloads and writes, with 1G and 4G. With 1G many previews were
+  refused, but the server stayed up and nothing else failed. With 500 callers downloading at once,
+  a quarter of the requests got 503, and with 50 none did.
+- A withdrawal that passes 4,500 replaced releases on, and one that brings them back (under 0.1 s).
+- 150 races of two engineers demoting each other, of which one always remained. Paging, another
+  vendor's cursor, very long ids, a role sent with `/join`, and other sessions after a new password.
