@@ -11,6 +11,11 @@ def unique(count):
     return [long(f"X{next(serials)}") for _ in range(count)]
 
 
+def largest_set(version, padding="_"):
+    claims = [["A"] + [each.replace("_", padding) for each in unique(999)] for _ in range(8)]
+    return [package(f"p{n}", claims[n], version) for n in range(8)]
+
+
 def fill(shop, vendors):
     """Saves large drafts until one is refused, and then smaller ones."""
     for packages, claims in (8, 1000), (1, 100):
@@ -22,13 +27,33 @@ def fill(shop, vendors):
             assert status == 201, (status, reply)
 
 
+def all_releases(shop):
+    ids, cursor = [], ""
+    while True:
+        page = shop.call("GET", f"/releases?from={cursor}")
+        ids += [release["id"] for release in page["items"]]
+        if not (cursor := page.get("next")):
+            return ids
+
+
 with Shop("data", STET_MEMORY="512M") as shop:
     shop.register("aero", [["A"]])
-    bad = shop.publish(shop.add_vendor("ann"), [package(f"p{n}", ["A"] + unique(999)) for n in range(8)])
-    fill(shop, [shop.add_vendor(f"v{n}") for n in range(3)])
-    assert shop.call("POST", f"{bad}/withdraw")["status"] == "draft"
-    assert shop.downloads("aero")["packages"] == []
+    ann, *others = [shop.add_vendor(name) for name in ("ann", "v1", "v2", "v3")]
 
-    shop.restart()
-    assert shop.call("GET", bad)["status"] == "draft"
-    assert shop.downloads("aero")["packages"] == []
+    # Each replaces the one before. A quote is escaped, so the last has the longest possible reply.
+    models = [f"m{n}".ljust(64, "_") for n in range(2000)]
+    first = shop.publish(ann, largest_set(1))
+    second = shop.publish(ann, largest_set(2), replaces=[first])
+    third = shop.publish(ann, largest_set(3, '"'), replaces=[second], intended=models)
+
+    # A replaced release, one that brings another back, and one that leaves nothing.
+    for path, left in (second, ["3.0.0.0"] * 8), (third, ["1.0.0.0"] * 8), (first, []):
+        as_draft = shop.call("GET", path) | {"status": "draft", "replaced_by": None}
+        fill(shop, others)
+        stored = all_releases(shop)
+        eve = shop.sign_in("/login", "eve") | {"idempotency-key": path}
+        assert shop.call("POST", f"{path}/withdraw", by=eve) == as_draft
+        for _ in "before", "after a restart":
+            assert [each["version"] for each in shop.downloads("aero")["packages"]] == left
+            assert shop.call("GET", path) == as_draft and all_releases(shop) == stored
+            shop.restart()
