@@ -25,6 +25,7 @@ None.
 14. Publishing a release and then withdrawing it, with nothing changed between, gives every laptop
     exactly the downloads that it had before.
 15. A device gets the same choice whichever other devices are named with it.
+16. Drafts that fill the server's memory never stop an engineer from withdrawing a release.
 
 ## Other rules
 - On a model and system, a matched set is *split* wherever the set is downloaded, one of its members

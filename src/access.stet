@@ -65,10 +65,10 @@ pub fn draft(state: State, viewer: Viewer, id: Str) -> Release {
     viewer.rank >= 2 or (viewer.rank == 1 and result.vendor_id == viewer.id)
   }
 
-  claim if succeeds { result.live_since is none }
+  claim if succeeds { not state.is_published(id) }
 
   found = release(state, viewer, id)
-  match state.status(id, found) {
+  match state.status(id) {
     :draft => found
     :live => fail error.conflict("It is live. An engineer can withdraw it.", code: "live")
     :replaced =>
@@ -90,13 +90,13 @@ pub fn check_replaces(state: State, draft: Release) {
 
 // Anyone may download a live release's files, and a replaced one's, so that a laptop can finish.
 pub fn downloadable(state: State, visitor: http.IfSignedIn<Text>, id: Str) -> Release {
-  claim if succeeds and not result.is_published() {
+  claim if succeeds and not state.is_published(id) {
     visitor.caller is some(caller)
       and (caller.role >= 2 or (caller.role == 1 and result.vendor_id == caller.id))
   }
 
   found = error.found(state.releases.get(id))
-  if found.is_published() { return found }
+  if state.is_published(id) { return found }
   caller = error.found(visitor.caller)
   release(state, Viewer { id: caller.id, rank: caller.role }, id)
 }

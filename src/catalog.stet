@@ -25,7 +25,7 @@ pub spec fn State.makes(self, offer: Offer, at: Int, matters: fn(Identifier) -> 
 }
 
 // Where an offer comes in the order of going live: its release's turn, and then its place in that.
-pub spec fn State.turn_of(self, id: Text) -> Int { @releases.row(id)?.live_since else 0 }
+pub spec fn State.turn_of(self, id: Text) -> Int { @releases.row(id)?.last_turn else 0 }
 
 pub spec fn State.place_of(self, offer: Offer) -> Int {
   release = @releases.row(offer.release) else return -1
@@ -55,8 +55,6 @@ pub spec fn State.is_offered(self, offers: [Offer], id: Text) -> Bool {
   }
 }
 
-pub spec fn State.is_published(self, id: Text) -> Bool { @releases.row(id)?.live_since is not none }
-
 pub spec fn State.is_live(self, id: Text) -> Bool {
   @is_published(id) and @replaced_by.row(id) is none
 }
@@ -72,18 +70,16 @@ pub fn State.live_offers(self) -> List<Offer> {
   claim @has_live_offers(result)
 
   published = @releases.all_with_key(it => it.status, "published").keys()
-  @offers_of(@unreplaced(published), _ => true)
+  @offers_of(@live_among(published), _ => true)
 }
 
-// The indexes have the replaced releases too.
-fn State.unreplaced(self, ids: [Text]) -> List<Text> {
-  claim every id: Text {
-    result.has(id) == (ids.has(id) and @replaced_by.row(id) is none)
-  }
+// The indexes have the replaced and the withdrawn releases too.
+fn State.live_among(self, ids: [Text]) -> List<Text> {
+  claim every id: Text { result.has(id) == (ids.has(id) and @is_live(id)) }
 
   claim if ids.all_distinct(id => id) { result.all_distinct(id => id) }
 
-  ids.filter(id => not @replaced_by.has(id))
+  ids.filter(id => @status(id) is :live)
 }
 
 pub spec fn State.claims(self, id: Text, identifier: Identifier) -> Bool {
@@ -105,11 +101,10 @@ pub spec fn State.has_live_offers_for(self, offers: [Offer], wanted: Set<Identif
 pub fn State.live_offers_for(self, wanted: Set<Identifier>) -> List<Offer> {
   claim @has_live_offers_for(result, wanted)
 
-  @offers_of(@unreplaced(@claimants(wanted).keys()), identifier => wanted.has(identifier))
+  @offers_of(@live_among(@claimants(wanted).keys()), identifier => wanted.has(identifier))
 }
 
 fn State.claimants(self, wanted: Set<Identifier>) -> Set<Text> {
-  claim every id in result { @is_published(id) }
   claim every id: Text {
     every identifier in wanted {
       if @is_published(id) and @claims(id, identifier) { result.has(id) }
@@ -173,6 +168,6 @@ fn State.in_turn(self, ids: [Text]) -> List<Text> {
 fn State.turn(self, id: Text) -> Int {
   claim result == @turn_of(id)
 
-  (@releases.read(id, release => release.live_since) else none)
+  (@releases.read(id, release => release.last_turn) else none)
     else panic("an indexed release is live")
 }

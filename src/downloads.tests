@@ -9,7 +9,7 @@ import ./samples { manifest_of, plain_choice, plain_splits, SmallModel, SmallRel
 
 fn release_of(take manifest: Manifest) -> Release {
   files = Map.of(manifest.packages, package => (Text(package.name), attachments.fake_file("abc")))
-  Release { vendor_id: "ann", vendor_name: "ann", manifest, files }
+  Release { vendor_id: "ann", vendor_name: "ann", manifest: Frozen.of(manifest), files }
 }
 
 // Expects each download set to follow from `live`, and returns each device's package.
@@ -147,7 +147,7 @@ test "any run of replacements and withdrawals gives the downloads that it should
       :withdraw(pick) if not shelf.releases.is_empty() => {
         id = shelf.releases[pick % shelf.releases.size].0
         (was_replaced, before) = (shelf.replaced_by.has(id), all_downloads(state))
-        _ = state.withdraw(id, try state.releases.get(id))
+        state.withdraw(id)
         shelf.withdraw(id)
         if was_replaced { expect all_downloads(state) == before }
       }
@@ -175,7 +175,7 @@ fn publish_and_check(edit state: State, edit shelf: Shelf, upload: [Offer], repl
     expected[place] = change.to?.package
   }
 
-  published = state.publish(id, release)
+  _ = state.publish(id, release)
   shelf.releases.push((id, offers))
   for replaced in replaces { shelf.replaced_by[replaced] = id }
   expect checked_choices(state, shelf.offers()) == expected
@@ -184,6 +184,6 @@ fn publish_and_check(edit state: State, edit shelf: Shelf, upload: [Offer], repl
   expect Set.of(effects.split_sets) == added and effects.split_sets.size == added.size
 
   var rolled_back = copy state
-  _ = rolled_back.withdraw(id, published)
+  rolled_back.withdraw(id)
   expect all_downloads(rolled_back) == before
 }

@@ -33,9 +33,9 @@ fn outcome_of(state: State, lookup: Lookup, id: Str) -> Outcome {
 }
 
 // This doesn't call `manages`, or a mistake there would change the rule along with the code.
-fn is_hidden(row: Release?, lookup: Lookup) -> Bool {
+fn is_hidden(row: Release?, is_withdrawn: Bool, lookup: Lookup) -> Bool {
   release = row else return true
-  if release.live_since is not none { return false }
+  if release.last_turn is not none and not is_withdrawn { return false }
   match lookup {
     :release(caller) | :draft(caller) => is_outsider(caller.id, caller.role, release)
     :downloadable(visitor) =>
@@ -58,7 +58,9 @@ pub fn hidden_draft_changes_no_lookup(
 ) -> ProofOnly<Bool> fails nothing {
   claim result
 
-  if not (is_hidden(state.releases.get(id), lookup) and is_hidden(other, lookup)) {
+  is_withdrawn = state.withdrawn.has(id)
+  if not (is_hidden(state.releases.get(id), is_withdrawn, lookup)
+      and is_hidden(other, is_withdrawn, lookup)) {
     return proof_only(true)
   }
 

@@ -172,7 +172,7 @@ fn review_of(state: State, id: Str) -> Review? {
   }
 
   draft = try state.releases.get(id)
-  if draft.is_published() { return none }
+  if state.is_published(id) { return none }
   effects = assess(state, id, draft).effects
   Review {
     revision: state.revision,
@@ -212,7 +212,7 @@ fn publish_approved(
   claim succeeds
     == (old state.releases.row(id) is some(draft)
       and viewer.manages(draft)
-      and (old state).status(id, draft) is :draft
+      and (old state).status(id) is :draft
       and (old state).can_replace(draft)
       and is_good(approval, review, draft, old state.revision))
   claim before State.publish(now, published, draft) {
@@ -273,14 +273,17 @@ fn check_approval(approval: Approval, review: Review?, draft: Release, revision:
 }
 
 // The release becomes a draft again. If it was live, what it had replaced comes back, and its
-// devices go to their next best packages.
+// devices go to their next best packages. It has to work on a full server, so it never copies the
+// release.
 fn withdraw(caller: Engineer, request: Request, id: Str) -> Response {
   database.write(request, caller, (state, tx) => {
     access.check_role(tx, :engineer)
-    release = access.release(state, access.writer_for(tx), id)
-    if not release.is_published() { fail error.conflict("It isn't live.", code: "not_live") }
+    if not state.releases.has(id) { fail error.not_found() }
+    if not state.is_published(id) { fail error.conflict("It isn't live.", code: "not_live") }
     tx.allow_when_full()
-    draft = state.withdraw(id, release)
-    http.json_of(200, releases.reply(state, id, draft))
+    state.withdraw(id)
+    error.found(
+      state.releases.read(id, draft => http.json_of(200, releases.reply(state, id, draft)))
+    )
   })
 }

@@ -2,6 +2,7 @@
 // one row, one status and one list of systems, so no part of a set can be live without the rest.
 import json { Json }
 import server/attachments
+import server/store
 import ./hardware { Systems }
 import ./names { are_distinct, Identifier, Name }
 import ./ranking { Offer }
@@ -100,13 +101,14 @@ pub fn Manifest.offers_claiming(
 pub data Release {
   vendor_id: Text,
   vendor_name: Text,
-  manifest: Manifest,
+  manifest: Frozen<Manifest>,                  // It may take megabytes, so a reply shares it.
   files: Map<Text, attachments.File> = Map(),  // by package name
-  live_since: Int? = none,  // Its turn in the order of going live, or none for a draft.
+
+  // Its latest turn in the order of going live. A withdrawal leaves this, so ask `State.status`.
+  last_turn: Int? = none,
 }
 
-// It has gone live, and hasn't been withdrawn since. So it is either live or replaced.
-pub fn Release.is_published(self) -> Bool { @live_since is not none }
+pub Release is store.Row { last_turn as "live_since" }
 
 pub fn Release.has_all_files(self) -> Bool {
   claim result == every package in @manifest.packages { @files.get(package.name) is not none }
@@ -117,7 +119,7 @@ pub fn Release.has_all_files(self) -> Bool {
 // A package keeps its file if its name and version stay the same, so narrowing the claims takes no
 // new upload, and a new version can't go out with the old one's file.
 pub fn Release.revise(edit self, take manifest: Manifest) {
-  claim identical(@manifest, old manifest)
+  claim identical(@manifest.value, old manifest)
   claim every package in (old @manifest).packages {
     if @manifest.package(package.name)?.version == package.version {
       identical(@files.get(package.name), (old @files).get(package.name))
@@ -126,7 +128,7 @@ pub fn Release.revise(edit self, take manifest: Manifest) {
     }
   }
 
-  was = replace(edit @manifest, manifest)
+  was = replace(edit @manifest, Frozen.of(manifest))
   for package in was.packages {
     if @manifest.package(package.name)?.version != package.version {
       @files.retain((name, _) => name != package.name)

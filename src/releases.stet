@@ -26,7 +26,7 @@ pub data ReleaseReply {
   vendor: Text,
   status: Status,
   replaced_by: Text?,
-  manifest: Manifest,
+  manifest: Frozen<Manifest>,
   files: Map<Text, FileInfo>,
 }
 
@@ -40,7 +40,7 @@ pub fn reply(state: State, id: Str, release: Release) -> ReleaseReply {
   ReleaseReply {
     id,
     vendor: release.vendor_name,
-    status: state.status(id, release),
+    status: state.status(id),
     replaced_by: state.replaced_by.get(id),
     manifest: release.manifest,
     files: package_files.describe(id, release),
@@ -53,7 +53,7 @@ fn summary(state: State, id: Str, release: Release) -> ReleaseSummary {
   ReleaseSummary {
     id,
     vendor: release.vendor_name,
-    status: state.status(id, release),
+    status: state.status(id),
     packages: release.manifest.packages.map(package => "{package.name} {package.version}"),
   }
 }
@@ -82,7 +82,12 @@ fn create(vendor: Vendor, request: Request, manifest: Manifest) -> Response {
   database.write(request, vendor.caller, (state, tx) => {
     access.check_role(tx, :vendor)
     member = tx.members.get(tx.user_id) else panic("a signed-in caller is a member")
-    release = Release { vendor_id: tx.user_id, vendor_name: member.name, manifest }
+    release = Release {
+      vendor_id: tx.user_id,
+      vendor_name: member.name,
+      manifest: Frozen.of(manifest),
+    }
+
     access.check_replaces(state, release)
     id = tx.new_id()
     state.add_draft(id, release)

@@ -9,6 +9,7 @@ import ./names { Identifier }
 import ./ranking { Offer }
 import ./release { Package, Release }
 
+// The last three have each release that has ever been published, even if it was then withdrawn.
 pub data ReleaseIndexes {
   vendor: store.Index<Text>,  // This also adds up each vendor's entries.
   status: store.Index<Text>,  // A proof knows which rows have a key, but not what `all_by` walks.
@@ -22,15 +23,16 @@ pub ReleaseIndexes is store.Indexes<Text, Release> {
       @vendor.has(key) == (old @vendor.has(key) or key == release.vendor_id)
     }
 
-    claim @status.has("published") == (old @status.has("published") or release.is_published())
+    claim @status.has("published")
+      == (old @status.has("published") or release.last_turn is not none)
     claim every key: Text {
       @published_claim.has(key)
         == (old @published_claim.has(key)
-          or (release.is_published() and spells_claim(release.manifest.packages, key)))
+          or (release.last_turn is not none and spells_claim(release.manifest.packages, key)))
     }
 
     @vendor.add_amount(release.vendor_id, release.manifest.entry_count())
-    if release.live_since is some(turn) {
+    if release.last_turn is some(turn) {
       @status.add("published")
       @live_since.add_unique(turn)
       add_claims(edit @published_claim, release.manifest.packages)
@@ -80,6 +82,10 @@ pub type State {
   // change may write only 64 MiB, and the rows that it replaces or brings back may take more.
   pub readonly replaced_by: store.Table<Text, Text, store.InMemory, ReplacementIndexes> =
     store.Table(),
+
+  // The drafts that have had a turn. It isn't in their rows either, since a full server stops any
+  // request that takes more than a few megabytes, as rewriting a large row does.
+  pub readonly withdrawn: store.Table<Text, ()> = store.Table(),
 }
 
 pub State is store.Tables
@@ -95,14 +101,20 @@ pub fn State.next_revision(edit self) -> Int {
 
 pub type Status = draft | live | replaced
 
-pub fn State.status(self, id: Str, release: Release) -> Status {
-  if @replaced_by.has(id) { :replaced } else if release.is_published() { :live } else { :draft }
+pub fn State.status(self, id: Str) -> Status {
+  if @replaced_by.has(id) { :replaced } else if @is_published(id) { :live } else { :draft }
 }
 
-fn State.is_published_by(self, id: Text, vendor_id: Str) -> Bool {
-  @releases.read(id, release => release.is_published() and release.vendor_id == vendor_id)
-    else false
+// Its turn in the order of going live, or none for a draft.
+pub fn State.live_since(self, id: Text) -> Int? {
+  if @withdrawn.has(id) { return none }
+  try @releases.read(id, release => release.last_turn)
 }
+
+// It has gone live, and hasn't been withdrawn since. So it is either live or replaced.
+pub fn State.is_published(self, id: Text) -> Bool { @live_since(id) is not none }
+
+fn State.vendor_of(self, id: Text) -> Text? { @releases.read(id, release => release.vendor_id) }
 
 // Whether each release that the draft would replace is live, and is its vendor's.
 pub fn State.can_replace(self, draft: Release) -> Bool {
@@ -110,31 +122,33 @@ pub fn State.can_replace(self, draft: Release) -> Bool {
     @is_live(id) and @releases.row(id)?.vendor_id == draft.vendor_id
   }
 
-  draft.manifest.replaces.all(id => {
-    @is_published_by(id, draft.vendor_id) and not @replaced_by.has(id)
-  })
+  draft.manifest.replaces.all(id => { @status(id) is :live and @vendor_of(id) == draft.vendor_id })
 }
 
 pub fn State.add_draft(edit self, id: Str, take draft: Release) {
-  proved require not draft.is_published()
+  proved require draft.last_turn is none
 
   @releases.insert(id, draft)
 }
 
 pub fn State.put_draft(edit self, id: Str, take draft: Release) {
-  proved require not draft.is_published()
+  proved require draft.last_turn is none or @withdrawn.has(id)
 
   @releases.put(id, draft)
 }
 
-pub fn State.remove_draft(edit self, id: Str) { @releases.remove(id) }
+pub fn State.remove_draft(edit self, id: Str) {
+  @releases.remove(id)
+  @withdrawn.remove(id)
+}
 
 // This is the only way that a draft goes live, and main.stet says who may call it.
 pub fn State.publish(edit self, id: Str, take draft: Release) -> Release {
   // It is stored as it was given, and takes the newest turn.
   claim @revision == old @revision + 1
-  claim identical(result, Release { ..old draft, live_since: @revision })
+  claim identical(result, Release { ..old draft, last_turn: @revision })
   claim identical(@releases.row(id), some(result)) and @releases.differs_only_at(old @releases, id)
+  claim not @withdrawn.has(id) and @withdrawn.differs_only_at(old @withdrawn, id)
 
   // It replaces just the releases that it names.
   claim every other: Text {
@@ -143,17 +157,18 @@ pub fn State.publish(edit self, id: Str, take draft: Release) -> Release {
   }
 
   for replaced in draft.manifest.replaces { @replaced_by.put(replaced, id) }
-  live = Release { ..draft, live_since: @next_revision() }
+  live = Release { ..draft, last_turn: @next_revision() }
   @releases.put(id, live)
+  @withdrawn.remove(id)
   live
 }
 
 // Makes a live or a replaced release a draft. What it had replaced takes over its place, and so is
 // live again, or passes to its replacement.
-pub fn State.withdraw(edit self, id: Str, take release: Release) -> Release {
+pub fn State.withdraw(edit self, id: Str) {
   claim @revision == old @revision + 1
-  claim identical(result, Release { ..old release, live_since: none })
-  claim identical(@releases.row(id), some(result)) and @releases.differs_only_at(old @releases, id)
+  claim identical(@releases, old @releases)
+  claim @withdrawn.has(id) and @withdrawn.differs_only_at(old @withdrawn, id)
   claim every other: Text {
     was = (old @replaced_by).row(other)
     @replaced_by.row(other)
@@ -177,10 +192,8 @@ pub fn State.withdraw(edit self, id: Str, take release: Release) -> Release {
   }
 
   @replaced_by.remove(id)
+  @withdrawn.put(id, ())
   _ = @next_revision()
-  draft = Release { ..release, live_since: none }
-  @releases.put(id, draft)
-  draft
 }
 
 pub fn State.put_model(edit self, name: Str, take model: Model) {
@@ -199,13 +212,15 @@ fn State.entry_total(self, vendor_id: Text) -> Size { @releases.sum_by(it => it.
 
 // Neither is a draft, both are one vendor's, and the replacement went live later.
 fn State.is_successor(self, replacement: Text, id: Text) -> Bool {
-  (later_vendor, later_turn) = @vendor_and_turn(replacement) else return false
-  (vendor, turn) = @vendor_and_turn(id) else return false
-  later_vendor == vendor and later_turn > turn
+  later_turn = @live_since(replacement) else return false
+  turn = @live_since(id) else return false
+  @vendor_of(replacement) == @vendor_of(id) and later_turn > turn
 }
 
-fn State.vendor_and_turn(self, id: Text) -> (Text, Int)? {
-  try @releases.read(id, release => release.live_since.map(turn => (release.vendor_id, turn)))
+// The rule holds for each release that has been written or withdrawn since `before`.
+fn State.all_touched(self, before: State, rule: fn(Text) -> Bool) -> Bool {
+  @releases.all_changes(before.releases, (id, _, _) => rule(id))
+    and @withdrawn.all_changes(before.withdrawn, (id, _, _) => rule(id))
 }
 
 pub State is saved_state.Stored {
@@ -216,7 +231,7 @@ pub State is saved_state.Stored {
   // Those with a `proved require` are also proved for every route.
   fn rules(before: State, after: State, edit tx: Tx) {
     // A new table won't compile until it's listed here.
-    State { models, releases, replaced_by, choice_count, revision } = after
+    State { models, releases, replaced_by, withdrawn: _, choice_count, revision } = after
     by_engineer = access.is_engineer(tx.role)
 
     same_models = models.all_changes(before.models, (_, _, _) => false)
@@ -244,10 +259,8 @@ pub State is saved_state.Stored {
     kept_only_managed = tx.keeps_rule("a vendor changes only their own releases", only_managed)
     proved require kept_only_managed
 
-    same_live = releases.all_changes(
-      before.releases,
-      (_, was, now) => was?.live_since == now?.live_since,
-    ) and replaced_by.all_changes(before.replaced_by, (_, _, _) => false)
+    same_live = after.all_touched(before, id => before.live_since(id) == after.live_since(id))
+      and replaced_by.all_changes(before.replaced_by, (_, _, _) => false)
     kept_live = tx.keeps_rule("only an engineer publishes or withdraws", by_engineer or same_live)
     proved require kept_live
     kept_revision = tx.keeps_rule(
@@ -256,21 +269,20 @@ pub State is saved_state.Stored {
     )
     proved require kept_revision
 
-    only_status = releases.all_changes(before.releases, (_, was, now) => match (was, now) {
-      (some(earlier), some(later)) => not (earlier.is_published() or later.is_published())
-        or later == Release { ..earlier, live_since: later.live_since }
-      (some(only), none) | (none, some(only)) => not only.is_published()
-      (none, none) => true
+    only_status = releases.all_changes(before.releases, (id, was, now) => {
+      not (before.is_published(id) or after.is_published(id))
+        or (was is some(earlier)
+          and now is some(later)
+          and later == Release { ..earlier, last_turn: later.last_turn })
     })
 
     kept_only_status = tx.keeps_rule("only a draft is added, edited or removed", only_status)
     proved require kept_only_status
 
-    complete = releases.all_new_values(
-      before.releases,
-      release => release.is_published() and not release.has_all_files(),
-      lacks_file => not lacks_file,
-    )
+    complete = after.all_touched(before, id => {
+      not after.is_published(id) or releases.read(id, release => release.has_all_files()) == true
+    })
+
     kept_complete = tx.keeps_rule("a live release has all of its files", complete)
     proved require kept_complete
 
@@ -281,9 +293,9 @@ pub State is saved_state.Stored {
     )
     tx.guard_rule("a release is replaced only by a later one of its vendor's", by_successor)
 
-    unlinked = releases.all_changes(before.releases, (id, was, now) => {
-      was?.live_since is none
-        or was?.live_since == now?.live_since
+    unlinked = after.all_touched(before, id => {
+      not before.is_published(id)
+        or before.live_since(id) == after.live_since(id)
         or (not replaced_by.has(id) and replaced_by.count_by(it => it.replacement, id) == 0)
     })
 

@@ -26,7 +26,7 @@ test "only an engineer changes a model" {
 fn draft_of(vendor: Str) -> Release {
   package = Package { name: "codec", version: Version { major: 1 }, claims: [] }
   manifest = Manifest { systems: ["os-11"], intended_models: [], packages: [package] }
-  Release { vendor_id: vendor, vendor_name: vendor, manifest }
+  Release { vendor_id: vendor, vendor_name: vendor, manifest: Frozen.of(manifest) }
 }
 
 fn holding(take release: Release) -> State {
@@ -58,7 +58,7 @@ fn complete_draft() -> Release {
   Release { ..draft_of("ann"), files: Map.of_pairs([("codec", attachments.fake_file("abc"))]) }
 }
 
-fn live_release() -> Release { Release { ..complete_draft(), live_since: 0 } }
+fn live_release() -> Release { Release { ..complete_draft(), last_turn: 1 } }
 
 // Whether Ann, in this role, may turn one release into another. None stands for no row.
 fn may_replace(role: Role, was: Release?, now: Release?) -> Bool {
@@ -73,7 +73,8 @@ fn may_replace(role: Role, was: Release?, now: Release?) -> Bool {
 test "only an engineer publishes or withdraws" {
   role = each(Role.all)
   expect may_replace(role, complete_draft(), live_release()) == (role == :engineer)
-  expect may_replace(role, live_release(), complete_draft()) == (role == :engineer)
+  expect is_allowed(holding(live_release()), "ann", role, state => state.withdraw("r"))
+    == (role == :engineer)
 }
 
 test "only a draft is added, edited or removed" {
@@ -86,16 +87,26 @@ test "only a draft is added, edited or removed" {
   expect not may_replace(:engineer, complete_draft(), swapped)
   expect not may_replace(:engineer, live_release(), none)
   expect not may_replace(:engineer, none, live_release())
+  expect not is_allowed(holding(live_release()), "eve", :engineer, state => {
+    state.withdraw("r")
+    state.put_draft("r", swapped)
+  })
 }
 
 test "a live release has all of its files" {
-  expect not may_replace(:engineer, draft_of("ann"), Release { ..draft_of("ann"), live_since: 1 })
+  expect not may_replace(:engineer, draft_of("ann"), Release { ..draft_of("ann"), last_turn: 1 })
 }
 
 test "a change to what is served has a new revision" {
   before = holding(complete_draft())
   expect not is_allowed(before, "eve", :engineer, state => state.models.put("aero", empty_model()))
   expect not is_allowed(before, "eve", :engineer, state => state.releases.put("r", live_release()))
+  expect not is_allowed(
+    holding(live_release()),
+    "eve",
+    :engineer,
+    state => state.withdrawn.put("r", ()),
+  )
 }
 
 // Ann's releases "a" and "b" went live in that order, and then Bo's "c". Her "d" is a draft.
@@ -143,12 +154,10 @@ test "a withdrawn release is neither replaced nor a replacement" {
   id = each("a", "b")
   var before = four_releases()
   set_replacement(edit before, "a", "b")
-  expect not is_allowed(
-    before,
-    "eve",
-    :engineer,
-    state => replace_release(edit state, id, complete_draft()),
-  )
+  expect not is_allowed(before, "eve", :engineer, state => {
+    _ = state.next_revision()
+    state.withdrawn.put(id, ())
+  })
 }
 
 test "a revision never comes round again" {
@@ -193,7 +202,7 @@ fn draft_with(vendor: Str, claim_count: Int, model_count: Int) -> Release {
   intended_models = List.filled_by(model_count, at => Name("m{at}"))
   Release {
     ..draft_of(vendor),
-    manifest: Manifest { systems: ["os-11"], intended_models, packages },
+    manifest: Frozen.of(Manifest { systems: ["os-11"], intended_models, packages }),
   }
 }
 
@@ -220,24 +229,36 @@ test "a change is refused just when it raises its vendor's total above 500,000 e
     id = "{vendor}{slot}"
     (stored, size_before) = (state.releases.get(id), entries.get(id) else 0)
     (next, size): (Release?, Int) = match (step, stored) {
-      (:withdraw, some(release)) => (Release { ..release, live_since: none }, size_before)
-      (_, some(release)) if release.is_published() => continue
-      (:save(claims, models), _) => (draft_with(vendor, claims, models), 2 * claims + models)
+      (:withdraw, some(release)) => (release, size_before)
+      (_, _) if state.is_published(id) => continue
+      (:save(claims, models), _) => (
+        Release { ..draft_with(vendor, claims, models), last_turn: stored?.last_turn },
+        2 * claims + models,
+      )
       (:remove, _) => (none, 0)
       (:upload, some(release)) => (with_files(release), size_before)
       (:publish, some(release)) if release.has_all_files() =>
-        (Release { ..release, live_since: state.revision }, size_before)
+        (Release { ..release, last_turn: state.revision + 1 }, size_before)
       else => continue
     }
 
     total = (try totals.get(vendor)) - size_before + size
-    allowed = is_allowed(state, "eve", :engineer, after => replace_release(edit after, id, next))
+    allowed = is_allowed(state, "eve", :engineer, after => take_step(edit after, id, step, next))
     expect allowed == (total <= 500_000 or size <= size_before)
     if allowed {
-      replace_release(edit state, id, next)
+      take_step(edit state, id, step, next)
       entries[id] = size
       totals[vendor] = total
     }
+  }
+}
+
+fn take_step(edit state: State, id: Str, step: Step, next: Release?) {
+  replace_release(edit state, id, next)
+  match step {
+    :withdraw => state.withdraw(id)
+    :publish | :remove => state.withdrawn.remove(id)
+    else => {}
   }
 }
 

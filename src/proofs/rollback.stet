@@ -18,17 +18,22 @@ pub spec fn State.is_valid(self) -> Bool {
 
 pub proof fn new_state_is_valid() { claim State {}.is_valid() }
 
-// It leaves the store as it was, but for its revision.
+spec fn State.contents_of(self, id: Text) -> Release? {
+  Release { ..try @releases.row(id), last_turn: none }
+}
+
+// It leaves the store as it was, but for its revision and the release's last turn.
 pub fn withdrawing_undoes_publishing(edit state: State, id: Str) {
   proved require state.is_valid()
   claim identical(state.models, old state.models)
   claim every other: Text {
-    identical(state.releases.row(other), (old state).releases.row(other))
+    identical(state.contents_of(other), (old state).contents_of(other))
+      and state.live_since(other) == (old state).live_since(other)
       and state.replaced_by.row(other) == (old state).replaced_by.row(other)
   }
 
   draft = state.releases.get(id) else return
-  if draft.is_published() or not state.can_replace(draft) { return }
-  live = state.publish(id, draft)
-  _ = state.withdraw(id, live)
+  if state.is_published(id) or not state.can_replace(draft) { return }
+  _ = state.publish(id, draft)
+  state.withdraw(id)
 }
