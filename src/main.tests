@@ -1093,6 +1093,46 @@ test "a replaced release that is withdrawn never comes back" with scenarios {
   })
 }
 
+test "an approval doesn't outlive a rollback, though another draft's does" with scenarios {
+  with_server(() => {
+    eve = log_in("eve")
+    expect eve.put("/models/aero", laptop(["audio A", "wifi W"])).status() == 201
+    v1 = draft(eve, "aero", [package("codec", "1", "A")])
+    expect publish(eve, v1).status() == 200
+    radio = draft(eve, "aero", [package("radio", "1", "W")])
+    for_radio = approval(eve, radio)
+
+    v2 = draft(eve, "aero", [package("codec", "2", "A")], [v1])
+    (retrying, first) = (eve.with_header("idempotency-key", "k"), approval(eve, v2))
+    published = retrying.post("{v2}/publish", first)
+    expect published.status() == 200 and withdraw(eve, v2).status() == 200
+    expect retrying.post("{v2}/publish", first).body == published.body
+    expect choices("aero") == "codec1 -"
+
+    expect is_refused(eve.post("{v2}/publish", first), "stale_preview")
+    expect eve.put(v2, eve.get(v2).json_at("manifest")).status() == 200
+    expect is_refused(eve.post("{v2}/publish", first), "stale_preview")
+    kill()
+    start([])
+    expect is_refused(eve.post("{v2}/publish", first), "stale_preview")
+    expect eve.post("{radio}/publish", for_radio).status() == 200
+
+    // It goes live again, and this time is withdrawn while it's replaced.
+    expect changes(eve.get("{v2}/preview")) == ["aero/audio codec1 codec2"]
+    second = approval(eve, v2)
+    expect eve.post("{v2}/publish", second).status() == 200
+    v3 = draft(eve, "aero", [package("codec", "3", "A")], [v2])
+    expect publish(eve, v3).status() == 200 and withdraw(eve, v2).status() == 200
+    expect is_refused(eve.post("{v2}/publish", second), "cannot_replace")
+    expect withdraw(eve, v3).status() == 200 and choices("aero") == "codec1 radio1"
+    for body in [first, second] {
+      expect is_refused(eve.post("{v2}/publish", body), "stale_preview")
+    }
+
+    expect publish(eve, v2).status() == 200
+  })
+}
+
 test "whatever fails, no download sees an update or its rollback half done" with scenarios {
   rolls_back = each(false, true)
   with_server(() => {
