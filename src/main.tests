@@ -1133,6 +1133,54 @@ test "an approval doesn't outlive a rollback, though another draft's does" with 
   })
 }
 
+type Detour = same_manifest | edit_and_undo | same_file | same_model | restart
+data Rollback { is_replaced: Bool, detours: List<Detour> }
+
+test "however a release comes back to where it was, only a new preview publishes it" (
+  rollbacks: List<Rollback>,
+) with scenarios {
+  set_time_limit(2m)
+  with_server(() => {
+    (eve, ann) = open_shop()
+    packages = [package("amp", "1", "AMP")]
+    path = draft(ann, "aero", packages)
+    var used = List<Text>()
+    for rollback in rollbacks.first_items(3) {
+      fresh = approval(eve, path)
+      expect eve.post("{path}/publish", fresh).status() == 200
+      used.push(fresh)
+      if rollback.is_replaced {
+        update = draft(ann, "aero", [package("amp", "2", "AMP")], [path])
+        expect publish(eve, update).status() == 200
+        expect withdraw(eve, path).status() == 200 and withdraw(eve, update).status() == 200
+      } else {
+        expect withdraw(eve, path).status() == 200
+      }
+
+      for detour in rollback.detours.first_items(3) {
+        match detour {
+          :same_manifest => expect ann.put(path, manifest("aero", packages)).status() == 200
+          :edit_and_undo => for intended in ["bolt", "aero"] {
+            expect eve.put(path, manifest(intended, packages)).status() == 200
+          }
+          :same_file => expect ann.put("{path}/files/amp", "amp for aero", :text).status() == 204
+          :same_model => expect eve.put("/models/aero", aero).status() == 200
+          :restart => {
+            kill()
+            start([])
+          }
+        }
+      }
+
+      for body in used {
+        expect is_refused(eve.post("{path}/publish", body), "stale_preview")
+      }
+
+      expect served("aero") == ""
+    }
+  })
+}
+
 test "whatever fails, no download sees an update or its rollback half done" with scenarios {
   rolls_back = each(false, true)
   with_server(() => {
