@@ -1,7 +1,8 @@
 # Notes
 
 ## Open questions about the spec
-None.
+Should a fingerprint from a build before rule 17 still work? Those builds didn't record withdrawals,
+so any of their drafts may have been withdrawn. To keep the rule, each needs a fresh preview.
 
 ## Rules that must always hold
 1. A device never gets a more general package when a more specific one is live, however new the
@@ -26,6 +27,7 @@ None.
     exactly the downloads that it had before.
 15. A device gets the same choice whichever other devices are named with it.
 16. Drafts that fill the server's memory never stop an engineer from withdrawing a release.
+17. A withdrawn release goes live again only on a preview made since it was last withdrawn.
 
 ## Other rules
 - On a model and system, a matched set is *split* wherever the set is downloaded, one of its members
@@ -53,8 +55,8 @@ None.
 - A draft keeps a package's file while its name and version stay the same. A file can't be empty.
 - A file is for the version that its package had when the upload began. If the package has another
   by the time the file has arrived, the upload gets 409 `stale_upload`.
-- An approval goes stale when the draft or its effects change. It also does if any model or live
-  release changes while the publish request is running, and can then be sent again.
+- An approval goes stale when the draft or its effects change, or the release is withdrawn. It also
+  does if any model or live release changes during the publish request, and can then be sent again.
 - Only publishing is previewed. Withdrawing a release or registering a model takes effect at once,
   since a bad driver has to be pulled without delay. A new model gets whatever live packages match
   it. Either can split a set without anyone accepting that, and the downloads then show it.

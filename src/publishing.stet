@@ -53,7 +53,7 @@ fn preview_of(state: State, id: Str, draft: Release) -> PreviewReply {
   // It shows this draft and its exact effects, and the fingerprint is of just what it shows.
   claim identical(result.draft, releases.reply(state, id, draft))
   claim identical(result.effects.value, assess(state, id, draft).effects)
-  claim result.fingerprint == fingerprint(result.draft, result.effects.value)
+  claim result.fingerprint == fingerprint(draft.last_turn, result.draft, result.effects.value)
   claim if result.effects.value.unintended_models.is_empty() {
     result.suggestion is none
   } else {
@@ -98,7 +98,7 @@ fn preview_of(state: State, id: Str, draft: Release) -> PreviewReply {
   proof preview.warns_of_unintended(effects, trial, fleet, found, draft.manifest.intended())
   shown = releases.reply(state, id, draft)
   PreviewReply {
-    fingerprint: fingerprint(shown, effects),
+    fingerprint: fingerprint(draft.last_turn, shown, effects),
     draft: shown,
     suggestion: narrowing.suggest(id, draft.manifest, trial, fleet, found),
     outranked_by: rivals.find(trial, fleet, draft.manifest.intended()),
@@ -132,11 +132,17 @@ pub fn assess(state: State, id: Str, draft: Release) -> Assessment {
   Assessment { trial, fleet, found, effects }
 }
 
-fn fingerprint(draft: ReleaseReply, effects: Preview) -> Text {
-  // It covers the whole of both, since an engineer would accept unseen whatever it left out.
-  claim result == codec.hex(sha256.sha256_of(json.encode(draft).bytes + json.encode(effects).bytes))
+// Going live gives a release a new turn, so no earlier fingerprint fits it after a withdrawal.
+fn fingerprint(last_turn: Int?, draft: ReleaseReply, effects: Preview) -> Text {
+  // It covers the whole of each, since an engineer would accept unseen whatever it left out.
+  claim result == codec.hex(
+    sha256.sha256_of(
+      json.encode(last_turn).bytes + json.encode(draft).bytes + json.encode(effects).bytes
+    )
+  )
 
   var hash = sha256.Sha256()
+  hash.add(json.encode(last_turn))
   hash.add(json.encode(draft))
   hash.add(json.encode(effects))
   codec.hex(hash.digest())
@@ -165,7 +171,8 @@ fn review_of(state: State, id: Str) -> Review? {
     effects = assess(state, id, review.draft).effects
     review.revision == state.revision
       and identical(state.releases.row(id), some(review.draft))
-      and review.fingerprint == fingerprint(releases.reply(state, id, review.draft), effects)
+      and review.fingerprint
+        == fingerprint(review.draft.last_turn, releases.reply(state, id, review.draft), effects)
       and review.has_unintended == (effects.unintended_models.size > 0)
       and review.has_split_sets == (effects.split_sets.size > 0)
       and review.leaves_no_driver == any change in effects.changes { change.to is none }
@@ -177,7 +184,7 @@ fn review_of(state: State, id: Str) -> Review? {
   Review {
     revision: state.revision,
     draft,
-    fingerprint: fingerprint(releases.reply(state, id, draft), effects),
+    fingerprint: fingerprint(draft.last_turn, releases.reply(state, id, draft), effects),
     has_unintended: not effects.unintended_models.is_empty(),
     has_split_sets: not effects.split_sets.is_empty(),
     leaves_no_driver: effects.changes.any(change => change.to is none),

@@ -279,6 +279,19 @@ pub State is saved_state.Stored {
     kept_only_status = tx.keeps_rule("only a draft is added, edited or removed", only_status)
     proved require kept_only_status
 
+    // A fingerprint covers the turn, so this keeps an approval from being used twice.
+    new_turns = after.all_touched(before, id => {
+      now = releases.read(id, release => release.last_turn) else return true
+      if after.is_published(id) and not before.is_published(id) {
+        now is some(turn) and turn > before.revision
+      } else {
+        now == (before.releases.read(id, release => release.last_turn) else none)
+      }
+    })
+
+    kept_new_turns = tx.keeps_rule("a release takes a new turn just when it goes live", new_turns)
+    proved require kept_new_turns
+
     complete = after.all_touched(before, id => {
       not after.is_published(id) or releases.read(id, release => release.has_all_files()) == true
     })

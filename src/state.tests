@@ -93,6 +93,18 @@ test "only a draft is added, edited or removed" {
   })
 }
 
+test "a release takes a new turn just when it goes live" {
+  var before = holding(complete_draft())
+  release = before.publish("r", complete_draft())
+  before.withdraw("r")
+  expect is_allowed(before, "eve", :engineer, state => { _ = state.publish("r", release) })
+  expect not is_allowed(before, "eve", :engineer, state => state.put_draft("r", complete_draft()))
+  expect not is_allowed(before, "eve", :engineer, state => {
+    _ = state.next_revision()
+    state.withdrawn.remove("r")
+  })
+}
+
 test "a live release has all of its files" {
   expect not may_replace(:engineer, draft_of("ann"), Release { ..draft_of("ann"), last_turn: 1 })
 }
