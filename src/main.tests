@@ -482,6 +482,25 @@ test "anyone downloads what is live, and a withdrawal brings back what was there
   })
 }
 
+fn saved_name(file: Reply) -> Text {
+  file.header("content-disposition").split('"').get(1) else panic("a file has a name")
+}
+
+test "two vendors' packages of one name and version are sent under different names" with scenarios {
+  with_server(() => {
+    eve = log_in("eve")
+    expect eve.put("/models/aero", laptop(["a A", "b B"])).status() == 201
+    for (name, identifier) in [("ann", "A"), ("bo", "B")] {
+      vendor = add_member(eve, name, :vendor)
+      path = draft(vendor, "aero", [package("driver", "1", identifier)])
+      expect vendor.put("{path}/files/driver", name, :text).status() == 204
+      expect publish(eve, path).status() == 200
+      file = anonymous().get("{path}/files/driver")
+      expect saved_name(file) == "driver-1.0.0.0-{id_of(path)}.bin" and file.body == name
+    }
+  })
+}
+
 test "a tie stays with the release that went live first, not the one uploaded first"
     with scenarios {
   with_server(() => {
