@@ -501,6 +501,30 @@ test "two vendors' packages of one name and version are sent under different nam
   })
 }
 
+// A name that was cut short would lose the id at its end.
+test "a laptop's files can all be saved in one folder" with scenarios {
+  name = each("p", "p-1.0.0.0", "p".repeat(64))
+  version = each("1.0.0.0", "4294967295.4294967295.4294967295.4294967295")
+  with_server(() => {
+    (eve, ann) = open_shop()
+    for identifier in ["SND&AERO", "AMP"] {
+      set = [package(name, version, identifier), package("panel", version, "")]
+      expect publish(eve, draft(ann, "aero", set)).status() == 200
+    }
+
+    listed = anonymous().get("/models/aero/downloads/os-11")
+    var folder = Set<Text>()
+    for at in 0..4 {
+      saved = saved_name(anonymous().get(listed.text_at("packages.{at}.file.url")))
+      parts = ["package", "version", "release"].map(part => listed.text_at("packages.{at}.{part}"))
+      expect saved == parts.join("-") + ".bin"
+      folder.add(saved)
+    }
+
+    expect folder.size == listed.int_at("packages.size")
+  })
+}
+
 test "a tie stays with the release that went live first, not the one uploaded first"
     with scenarios {
   with_server(() => {
