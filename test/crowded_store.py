@@ -29,3 +29,7 @@ with Shop("data") as shop:
 
     # The crowd is for a system that the laptop doesn't run.
     assert served(shop, [own + ["A"] for own in DEVICES], "os-11") == {one}
+
+    # It loses by being more general, and then by being older or later in a tie.
+    assert served(shop, [["A"] + own for own in DEVICES], "os-10") == {one}
+    assert served(shop, DEVICES, "os-10") == {crowd[40]}
