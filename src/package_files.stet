@@ -83,7 +83,7 @@ fn download(
     )
   })
 
-  name = "{package}-{version}.bin"
+  name = "{package}-{version}-{id}.bin"
   attachments.send(
     request,
     database.upload_folder(),
