@@ -28,6 +28,7 @@ so any of their drafts may have been withdrawn. To keep the rule, each needs a f
 15. A device gets the same choice whichever other devices are named with it.
 16. Drafts that fill the server's memory never stop an engineer from withdrawing a release.
 17. A withdrawn release goes live again only on a preview made since it was last withdrawn.
+18. Downloads never fail because of the claims of releases that the laptop doesn't get.
 
 ## Other rules
 - On a model and system, a matched set is *split* wherever the set is downloaded, one of its members

@@ -87,21 +87,16 @@ pub spec fn State.claims(self, id: Text, identifier: Identifier) -> Bool {
     and any package in release.manifest.packages { package.claims.has(identifier) }
 }
 
-// The same, but only the releases and the claims that match one of these identifiers.
-pub spec fn State.has_live_offers_for(self, offers: [Offer], wanted: Set<Identifier>) -> Bool {
+// The offers are those of just these live releases, with only the claims that are wanted.
+pub spec fn State.has_offers_of(
+  self,
+  offers: [Offer],
+  ids: [Text],
+  wanted: Set<Identifier>,
+) -> Bool {
   @are_live(offers, identifier => wanted.has(identifier))
-    and (every offer in offers { @is_offered(offers, offer.release) })
-    and every id: Text {
-      every identifier in wanted {
-        if @is_live(id) and @claims(id, identifier) { @is_offered(offers, id) }
-      }
-    }
-}
-
-pub fn State.live_offers_for(self, wanted: Set<Identifier>) -> List<Offer> {
-  claim @has_live_offers_for(result, wanted)
-
-  @offers_of(@live_among(@claimants(wanted).keys()), identifier => wanted.has(identifier))
+    and (every offer in offers { ids.has(offer.release) })
+    and every id in ids { @is_offered(offers, id) }
 }
 
 fn State.claimants(self, wanted: Set<Identifier>) -> Set<Text> {
@@ -125,7 +120,7 @@ fn State.claimants(self, wanted: Set<Identifier>) -> Set<Text> {
   ids
 }
 
-fn State.offers_of(self, ids: [Text], matters: fn(Identifier) -> Bool) -> List<Offer> {
+pub fn State.offers_of(self, ids: [Text], matters: fn(Identifier) -> Bool) -> List<Offer> {
   proved require ids.all_distinct(id => id) and every id in ids { @is_live(id) }
   claim @are_live(result, matters)
   claim every id in ids { @is_offered(result, id) }
@@ -170,4 +165,10 @@ fn State.turn(self, id: Text) -> Int {
 
   (@releases.read(id, release => release.last_turn) else none)
     else panic("an indexed release is live")
+}
+
+fn State.manifest(self, id: Text) -> Frozen<Manifest> {
+  claim @releases.row(id) is some(release) and identical(result, release.manifest)
+
+  @releases.read(id, release => release.manifest) else panic("an indexed release exists")
 }

@@ -12,11 +12,14 @@ import ./package_files { FileInfo }
 import ./preview { Choice, names_choice }
 import ./ranking { is_best, Match, Offer, Ranking }
 import ./release { Manifest, Package, Release }
-import ./state { database, State }
+import ./state { Bid, database, State }
 import ./versions { Version }
 
 pub fn add_routes(edit router: http.Router<Text>) {
-  router.read("GET /models/:model/downloads/:system", show)
+  // These cover the most that a laptop can get: 256 sets, which all claim each of its devices.
+  router.with(http.Options { cpu: 10s, memory: 1 << 30 }, group => {
+    group.read("GET /models/:model/downloads/:system", show)
+  })
 }
 
 data DeviceReply { name: Text, choice: Choice? }
@@ -113,7 +116,8 @@ fn downloads_for(state: State, name: Str, system: Str) -> Downloads {
   if not model.runs(system) { fail error.not_found() }
 
   wanted = model.identifiers()
-  offers = state.live_offers_for(wanted)
+  ids = state.winners(model, system)
+  offers = state.offers_of(ids, identifier => wanted.has(identifier))
   set = download_set.build(Ranking(offers, system), model.devices)
   splits = SplitFinder(offers).splits(model.devices, set.choices)
   downloads = Downloads {
@@ -123,9 +127,9 @@ fn downloads_for(state: State, name: Str, system: Str) -> Downloads {
     ),
   }
 
-  proof choices_are_best(downloads, state, offers, wanted, system, model.devices, set)
-  proof sets_are_whole(downloads, state, offers, wanted, model.devices, set)
-  proof splits_are_shown(downloads, state, offers, wanted, model.devices, set)
+  proof choices_are_best(downloads, state, offers, ids, wanted, system, model.devices, set)
+  proof sets_are_whole(downloads, state, offers, ids, wanted, model.devices, set)
+  proof splits_are_shown(downloads, state, offers, ids, wanted, model.devices, set)
   downloads
 }
 

@@ -38,6 +38,12 @@ pub fn Manifest.package(self, name: Str) -> read Package? {
   @packages.first_where(package => package.name == name)
 }
 
+pub fn Manifest.is_for(self, system: Str) -> Bool {
+  claim result == any listed in @systems { listed == system }
+
+  @systems.any(listed => listed == system)
+}
+
 // What it counts for in its vendor's quota.
 pub fn Manifest.entry_count(self) -> Size {
   @packages.sum(package => package.claims.size) + @intended_models.size

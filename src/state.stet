@@ -1,13 +1,14 @@
 // The stored data, and the rules that it follows.
-part catalog, proofs/rollback
+part catalog, winners, proofs/rollback
 
 import server/saved_state { Tx }
 import server/store
 import ./access
-import ./hardware { Fleet, Model }
+import ./hardware { Device, Fleet, Model }
 import ./names { Identifier }
 import ./ranking { Offer }
-import ./release { Package, Release }
+import ./release { Manifest, Package, Release }
+import ./versions { Version }
 
 // The last three have each release that has ever been published, even if it was then withdrawn.
 pub data ReleaseIndexes {

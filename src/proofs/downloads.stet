@@ -14,8 +14,14 @@ proof fn offer_is_stored(state: State, offer: Offer, wanted: Set<Identifier>) {
   claim is_stored(state, offer, wanted)
 }
 
-proof fn set_is_stored(state: State, offers: [Offer], wanted: Set<Identifier>, at: Int) {
-  require state.has_live_offers_for(offers, wanted), 0 <= at < offers.size
+proof fn set_is_stored(
+  state: State,
+  offers: [Offer],
+  ids: [Text],
+  wanted: Set<Identifier>,
+  at: Int,
+) {
+  require state.has_offers_of(offers, ids, wanted), 0 <= at < offers.size
   claim is_in_set(offers, at)
     == (state.releases.row(offers[at].release) is some(release)
       and release.manifest.packages.size > 1)
@@ -24,14 +30,16 @@ proof fn set_is_stored(state: State, offers: [Offer], wanted: Set<Identifier>, a
 proof fn best_offer_is_best_stored(
   state: State,
   offers: [Offer],
+  ids: [Text],
   wanted: Set<Identifier>,
   system: Str,
   device: Device,
   best: Match?,
   choice: Choice?,
 ) {
-  require state.has_live_offers_for(offers, wanted)
+  require state.has_offers_of(offers, ids, wanted)
   require every identifier in device.identifiers { wanted.has(identifier) }
+  require state.has_winner(ids, system, device)
   require is_best(offers, system, device.identifiers, best),
     names_choice(choice, offers, device, best)
   claim is_best_stored(state, system, device, choice)
@@ -50,7 +58,9 @@ proof fn best_offer_is_best_stored(
           }
         }
       } by {
-        rival_is_beaten(state, offers, wanted, system, device, best, choice, id, release, at, rank)
+        rival_is_beaten(
+          state, offers, ids, wanted, system, device, best, choice, id, release, at, rank,
+        )
       }
     }
   }
@@ -59,6 +69,7 @@ proof fn best_offer_is_best_stored(
 proof fn rival_is_beaten(
   state: State,
   offers: [Offer],
+  ids: [Text],
   wanted: Set<Identifier>,
   system: Str,
   device: Device,
@@ -69,8 +80,9 @@ proof fn rival_is_beaten(
   at: Int,
   rank: Int,
 ) {
-  require state.has_live_offers_for(offers, wanted)
+  require state.has_offers_of(offers, ids, wanted)
   require every identifier in device.identifiers { wanted.has(identifier) }
+  require state.has_winner(ids, system, device)
   require is_best(offers, system, device.identifiers, best),
     names_choice(choice, offers, device, best)
   require identical(state.releases.row(id), some(release)), state.is_live(id)
@@ -79,13 +91,62 @@ proof fn rival_is_beaten(
   claim choice is some(chosen)
     and beats(state, chosen, device, id, release.manifest.packages[at], rank)
 
-  prove state.claims(id, device.identifiers[rank])
-  prove state.is_offered(offers, id)
+  rival = Bid {
+    release: id,
+    turn: state.turn_of(id),
+    version: release.manifest.packages[at].version,
+  }
 
-  if offers.find_where(offer => offer.release == id and state.place_of(offer) == at)
-      is some(rival) {
+  prove state.has_bid(system, device.identifiers[rank], rival)
+  prove state.can_answer(ids, system, device, rank, rival)
+  prove every own, identifier in device.identifiers {
+    every bid: Bid {
+      if state.has_bid(system, identifier, bid) and ids.has(bid.release) {
+        outbids(state, offers, best, own, bid)
+      }
+    }
+  } by {
+    best_offer_outbids(state, offers, ids, wanted, system, device, best, own, bid)
+  }
+}
+
+// The choice is at least as good as a bid for the device's identifier at `rank`.
+spec fn outbids(state: State, offers: [Offer], best: Match?, rank: Int, bid: Bid) -> Bool {
+  best is some(winner)
+    and offers.get(winner.offer) is some(offer)
+    and (winner.rank < rank
+      or (winner.rank == rank
+        and (offer.version > bid.version
+          or (offer.version == bid.version and state.turn_of(offer.release) <= bid.turn))))
+}
+
+proof fn best_offer_outbids(
+  state: State,
+  offers: [Offer],
+  ids: [Text],
+  wanted: Set<Identifier>,
+  system: Str,
+  device: Device,
+  best: Match?,
+  rank: Int,
+  bid: Bid,
+) {
+  require state.has_offers_of(offers, ids, wanted),
+    is_best(offers, system, device.identifiers, best)
+  require 0 <= rank < device.identifiers.size, wanted.has(device.identifiers[rank])
+  require state.has_bid(system, device.identifiers[rank], bid), ids.has(bid.release)
+  claim outbids(state, offers, best, rank, bid)
+
+  prove state.is_offered(offers, bid.release)
+
+  if state.releases.row(bid.release) is some(release)
+      and release.manifest.packages.find_where(
+        package => package.version == bid.version and package.claims.has(device.identifiers[rank])
+      ) is some(at)
+      and offers.find_where(offer => offer.release == bid.release and state.place_of(offer) == at)
+        is some(rival) {
     prove ranking.fits(offers[rival], system, device.identifiers[rank])
-    prove offers[rival].version == release.manifest.packages[at].version
+    prove offers[rival].version == bid.version
     if best is some(winner) {
       prove if winner.offer < rival { state.goes_before(offers[winner.offer], offers[rival]) }
     }
@@ -115,16 +176,18 @@ proof fn choices_are_best(
   downloads: Downloads,
   state: State,
   offers: [Offer],
+  ids: [Text],
   wanted: Set<Identifier>,
   system: Str,
   devices: [Device],
   set: DownloadSet,
 ) {
-  require state.has_live_offers_for(offers, wanted), downloads.names(offers, devices, set)
+  require state.has_offers_of(offers, ids, wanted), downloads.names(offers, devices, set)
   require every device in devices {
     every identifier in device.identifiers { wanted.has(identifier) }
   }
 
+  require every device in devices { state.has_winner(ids, system, device) }
   require ranking.are_best(offers, system, devices, set.choices)
   claim has_best_choices(downloads.devices, state, system, devices)
 
@@ -134,6 +197,7 @@ proof fn choices_are_best(
     best_offer_is_best_stored(
       state,
       offers,
+      ids,
       wanted,
       system,
       device,
@@ -147,11 +211,12 @@ proof fn sets_are_whole(
   downloads: Downloads,
   state: State,
   offers: [Offer],
+  ids: [Text],
   wanted: Set<Identifier>,
   devices: [Device],
   set: DownloadSet,
 ) {
-  require state.has_live_offers_for(offers, wanted), downloads.names(offers, devices, set)
+  require state.has_offers_of(offers, ids, wanted), downloads.names(offers, devices, set)
   require every at, offer in offers {
     set.offers.has(at) == is_chosen(offers, set.choices, offer.release)
   }
@@ -180,11 +245,12 @@ proof fn splits_are_shown(
   downloads: Downloads,
   state: State,
   offers: [Offer],
+  ids: [Text],
   wanted: Set<Identifier>,
   devices: [Device],
   set: DownloadSet,
 ) {
-  require state.has_live_offers_for(offers, wanted), downloads.names(offers, devices, set)
+  require state.has_offers_of(offers, ids, wanted), downloads.names(offers, devices, set)
   require every device in devices {
     every identifier in device.identifiers { wanted.has(identifier) }
   }
@@ -204,6 +270,6 @@ proof fn splits_are_shown(
     downloads.shows_splits_of(downloads.packages[at], state, devices)
   } by {
     offer_is_stored(state, offers[set.offers[at]], wanted)
-    set_is_stored(state, offers, wanted, set.offers[at])
+    set_is_stored(state, offers, ids, wanted, set.offers[at])
   }
 }
