@@ -33,3 +33,8 @@ with Shop("data") as shop:
     # It loses by being more general, and then by being older or later in a tie.
     assert served(shop, [["A"] + own for own in DEVICES], "os-10") == {one}
     assert served(shop, DEVICES, "os-10") == {crowd[40]}
+
+    # No model has the crowd's identifiers.
+    shop.register("aero", [["A1", "A"]], ["os-11"])
+    shop.register("bolt", [["B1", "A"]], ["os-10"])
+    specific = shop.publish(ann, [package("gfx", ["A1"])], systems=["os-10", "os-11"])
