@@ -38,3 +38,17 @@ with Shop("data") as shop:
     shop.register("aero", [["A1", "A"]], ["os-11"])
     shop.register("bolt", [["B1", "A"]], ["os-10"])
     specific = shop.publish(ann, [package("gfx", ["A1"])], systems=["os-10", "os-11"])
+
+    # A set needs a suggestion, with or without replacing. The crowd's identifiers are on no model,
+    # and then only on one that runs another system.
+    for devices in [], DEVICES:
+        shop.register("aero", [["A1", "A"]] + devices, ["os-11"])
+        for replaces in [], [specific]:
+            packages = [package("gfx", ["A1", "A"], 2), package("panel", [])]
+            path = shop.draft(ann, packages, systems=["os-10", "os-11"], intended=["aero"], replaces=replaces)
+            preview = shop.preview(path)
+            assert preview["unintended_models"] == ["bolt"]
+            assert preview["suggestion"]["manifest"]["packages"][0]["claims"] == ["A1"]
+            approval = {"fingerprint": preview["fingerprint"], "accept_unintended": True}
+            shop.call("POST", f"{path}/publish", approval)
+            shop.call("POST", f"{path}/withdraw")
