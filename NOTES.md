@@ -29,6 +29,7 @@ so any of their drafts may have been withdrawn. To keep the rule, each needs a f
 16. Drafts that fill the server's memory never stop an engineer from withdrawing a release.
 17. A withdrawn release goes live again only on a preview made since it was last withdrawn.
 18. Downloads never fail because of the claims of releases that the laptop doesn't get.
+19. Previewing or publishing never fails because of live claims that match no registered device.
 
 ## Other rules
 - On a model and system, a matched set is *split* wherever the set is downloaded, one of its members

@@ -103,7 +103,7 @@ on their own releases, and an engineer on all of them.
 | `POST /releases/:id/publish` | engineer | `{fingerprint, accept_unintended?, accept_split_sets?, accept_no_driver?}` |
 | `POST /releases/:id/withdraw` | engineer | Makes a live or a replaced release a draft again |
 | `GET /models/:model/downloads/:system` | anyone | Each device's choice, and the packages to fetch. Takes `devices` |
-| `GET /releases/:id/files/:package` | anyone, if live or replaced | The file |
+| `GET /releases/:id/files/:package` | anyone, if live or replaced | The file, named `PACKAGE-VERSION-RELEASE.bin` |
 | `GET /healthz` | anyone | |
 
 A preview has:
@@ -118,6 +118,7 @@ A preview has:
 - `outranked_by`: the releases of any vendor that would stay live, and that beat the whole draft on
   a device that it matches, on an intended model and system. They're in the order of going live.
 - `draft`, and a `fingerprint` of it and its effects, but not of `suggestion` or `outranked_by`.
+  Withdrawing a release makes all of its earlier fingerprints stale.
 
 Publishing gets 409 with the first that applies of `cannot_replace`, `missing_file`,
 `stale_preview`, `unintended_changes`, `split_sets` and `no_driver`.
@@ -139,6 +140,13 @@ just those devices and the packages that they need, both in the order of the ful
   `not_found`, and then a name that the model doesn't have gets 404 `unknown_device`, whose message
   gives the first such name.
 
+## What may surprise you
+- A preview doesn't mention a set's package that claims nothing when a laptop would lose it.
+- Two sets can bring a laptop two versions of one package.
+- A suggestion for one package can split a live set, which the next preview shows.
+- A suggestion stops at 1,000 claims for a package, and gives up the rest.
+- Resuming a file takes `If-Range`. With `Range` alone, the whole file is sent.
+
 ## Limits
 - A vendor's releases, whatever their status, hold at most 500,000 **entries** in all. Each claim of
   each package is one, and so is each intended model. Making or editing a draft gets 409 `conflict`
@@ -153,17 +161,25 @@ measures it, with every identifier at its longest:
 |-|-|
 | 5,000 releases with 500,000 claims, as drafts | 160 MB |
 | 500 kept replies of 1 MiB each | 560 MB |
-| All those claims live or replaced | 150 MB more |
+| All those claims live, replaced or withdrawn | 150 MB more |
 | 100 ids in every release's `replaces` | 30 MB more |
 
 With all of that, the server took 917 MB after a restart. Previews need more while they run, and it
 held 1.5 GB just after publishing or replacing it all. NOTES.md has the other limits.
 
+A store can still grow too large. With the longest identifiers, and memory to spare:
+- **A preview** has 4 GiB, for the models and the live releases that match a registered device. It
+  runs out at about 3.5 million such claims, or 2 million if a matched set needs a suggestion. The
+  largest fleet takes over half of that room. Publishing has the same limit.
+- **The downloads** have 1 GiB, for the claims of the releases that the laptop gets. Any other release
+  that claims its identifiers costs only its id, and the time to read it, of the 30 s allowed.
+- **A withdrawal** needs room for its reply. A full server has that if `STET_MEMORY` is 256M or more.
+
 ## What's proved, and what's tested
 The numbers are those of the rules in NOTES.md. The proofs take the server library's word for its
 store, its JSON and who is signed in. They say nothing of a request that panics, or that runs out of
-time or memory. The downloads can run out of memory within the limits above, if about 850,000 live
-claims match one model (see REVIEWS.md).
+time or memory. So rules 16, 18 and 19 are only tested, by test/full_memory.py,
+test/crowded_store.py and slow/many_vendors.py.
 
 **Proved of the downloads,** from any stored models and releases:
 - A device gets the most specific live match for its system, then the newest, then the first to go
@@ -178,8 +194,8 @@ claims match one model (see REVIEWS.md).
   with the same `outranked_on` (8).
 
 **Proved of a preview,** likewise:
-- It is worked out from every model, every live package and no draft but its own. It compares those
-  with the draft added and just the releases in `replaces` gone.
+- It is worked out from every model, every live claim that matches one, and no draft but its own. It
+  compares those with the draft added and just the releases in `replaces` gone.
 - It lists every device whose package would change, once for each system, and no other (3). Its
   unintended and unchanged models are just those that follow from that list.
 - It lists every split that the upload would add, and no other (7).
@@ -188,8 +204,8 @@ claims match one model (see REVIEWS.md).
 - Following the suggestion takes over no model that the upload wasn't meant for. It adds no system,
   keeps `replaces`, and has no package match a registered device that it didn't match in the draft
   (5). This holds for the models and live releases at the time of the preview.
-- Its fingerprint is the SHA-256 of the draft, its files' hashes, and the changes, models and splits
-  that it lists (4). That leaves out the suggestion and `outranked_by`.
+- Its fingerprint is the SHA-256 of the draft, its last turn, its files' hashes, and the changes,
+  models and splits that it lists (4). That leaves out the suggestion and `outranked_by`.
 
 For both downloads and previews, what's proved is the answer that is worked out. Passing on the names
 in the path and the query, and sending the answer as JSON, are only tested. So are the order of the
@@ -202,6 +218,8 @@ lists, that a split or a downloaded package isn't listed twice, and which file a
   - The engineer quoted that preview's fingerprint, and accepted any unintended models, splits and
     devices left with no driver.
   - Since that preview, the draft hasn't changed, and no model or live release has been written.
+- A release takes a new turn each time it goes live, and keeps it through edits and withdrawals. That
+  its earlier fingerprints are therefore refused (17) is only tested.
 - A live or a replaced release has all of its files, and can't be edited or removed (4).
 - A release is replaced only by a later one of the same vendor, and neither is a draft.
 - A vendor changes only their own drafts. Only an engineer changes a model, publishes, replaces or
@@ -213,7 +231,8 @@ replacements.
 **Proved of replacing.** Publishing replaces just the releases that the draft names. Withdrawing
 brings back just those that a live release replaced, or passes a replaced one's on to its
 replacement. Publishing and then withdrawing, with nothing changed between, leaves every model,
-release and replacement as it was (14). It's only tested that publishing changes the downloads just
+release and replacement as it was, but for that release's last turn (14).
+It's only tested that publishing changes the downloads just
 as previewed (12), that withdrawing puts them back exactly (14), and that the route for withdrawing
 calls the proved step.
 

@@ -1,4 +1,6 @@
 # Reviews
+The three bugs below are fixed, as are old approvals and shared file names. The owner kept the other
+behaviors.
 
 ## 2027-01-08, of 0f6ba21
 One bug, which takes a very large store. No wrong choice, wrong preview or lost data was seen.

@@ -59,18 +59,143 @@ pub spec fn State.is_live(self, id: Text) -> Bool {
   @is_published(id) and @replaced_by.row(id) is none
 }
 
-// The offers are those of all the live packages.
-pub spec fn State.has_live_offers(self, offers: [Offer]) -> Bool {
-  @are_live(offers, _ => true) and every id: Text {
-    if @is_live(id) { @is_offered(offers, id) }
+// The release claims an identifier of a registered device, for a system that its model runs.
+pub spec fn State.matches(self, id: Text, fleet: Fleet) -> Bool {
+  any place: Place { fleet.has_place(place) and @claims_place(id, place) }
+}
+
+spec fn State.claims_place(self, id: Text, place: Place) -> Bool {
+  @claims(id, place.identifier)
+    and @releases.row(id) is some(release)
+    and release.manifest.systems.has(place.system)
+}
+
+// The offers are of live releases, with all their claims on the fleet's identifiers. Each release
+// that matches the fleet is among them, and each comes whole.
+pub spec fn State.has_live_offers(self, offers: [Offer], fleet: Fleet) -> Bool {
+  @are_live(offers, identifier => fleet.has_identifier(identifier))
+    and (every offer in offers { @is_offered(offers, offer.release) })
+    and every id: Text {
+      if @is_live(id) and @matches(id, fleet) { @is_offered(offers, id) }
+    }
+}
+
+// It also has the releases in `replaces`, whose systems decide the order of a preview's changes.
+pub fn State.live_offers(self, fleet: Fleet, replaces: [Text]) -> List<Offer> {
+  claim @has_live_offers(result, fleet)
+
+  demand = @demand(fleet)
+  wanted = Set.of(demand.keys())
+  var ids = Set.of(@claimants(wanted).keys().filter(id => @meets(id, demand)))
+  ids.extend(replaces)
+  prove every id: Text {
+    if @is_live(id) and @matches(id, fleet) { ids.has(id) }
+  }
+
+  offers = @offers_of(@live_among(ids.keys()), identifier => wanted.has(identifier))
+  prove every offer in offers {
+    @makes(offer, @place_of(offer), identifier => fleet.has_identifier(identifier))
+  }
+
+  offers
+}
+
+// The systems on which each identifier is registered.
+type Demand = Map<Identifier, Set<Name>>
+
+spec fn has_place(demand: Demand, place: Place) -> Bool {
+  demand.get(place.identifier) is some(systems) and systems.has(place.system)
+}
+
+// A fleet may have millions of identifiers, so this leaves out those that nobody claims.
+fn State.demand(self, fleet: Fleet) -> Demand {
+  claim every identifier: Identifier {
+    result.has(identifier) == (fleet.has_identifier(identifier) and @is_claimed(identifier))
+  }
+
+  claim every place: Place {
+    if fleet.has_place(place) and @is_claimed(place.identifier) { has_place(result, place) }
+  }
+
+  var demand = Demand()
+  for at, model in fleet.models {
+    invariant every identifier: Identifier {
+      demand.has(identifier)
+        == (@is_claimed(identifier)
+          and any done in fleet.models[..at] { done.has_identifier(identifier) })
+    }
+
+    invariant every done in fleet.models[..at] {
+      every place: Place {
+        if done.has_place(place) and @is_claimed(place.identifier) { has_place(demand, place) }
+      }
+    }
+
+    add_demand(edit demand, @claimed_of(model), model.systems)
+  }
+
+  demand
+}
+
+fn add_demand(edit demand: Demand, identifiers: [Identifier], systems: [Name]) {
+  claim every identifier: Identifier {
+    demand.has(identifier) == ((old demand).has(identifier) or identifiers.has(identifier))
+  }
+
+  claim every place: Place {
+    if has_place(old demand, place)
+        or (identifiers.has(place.identifier) and systems.has(place.system)) {
+      has_place(demand, place)
+    }
+  }
+
+  for at, identifier in identifiers {
+    invariant every place: Place {
+      if has_place(old demand, place)
+          or (identifiers[..at].has(place.identifier) and systems.has(place.system)) {
+        has_place(demand, place)
+      }
+    }
+
+    demand.get_or_insert(identifier, Set()).extend(systems)
   }
 }
 
-pub fn State.live_offers(self) -> List<Offer> {
-  claim @has_live_offers(result)
+spec fn State.is_claimed(self, identifier: Identifier) -> Bool {
+  any id: Text {
+    @releases.row(id)?.last_turn is not none and @claims(id, identifier)
+  }
+}
 
-  published = @releases.all_with_key(it => it.status, "published").keys()
-  @offers_of(@live_among(published), _ => true)
+fn State.has_claimant(self, identifier: Identifier) -> Bool {
+  claim result == @is_claimed(identifier)
+
+  not @releases
+    .all_with_key(it => it.published_claim, identifier.spelling)
+    .limit(1)
+    .keys()
+    .is_empty()
+}
+
+fn State.claimed_of(self, model: Model) -> List<Identifier> {
+  claim every identifier: Identifier {
+    result.has(identifier) == (model.has_identifier(identifier) and @is_claimed(identifier))
+  }
+
+  model.devices
+    .flat_map(device => device.identifiers)
+    .filter(identifier => @has_claimant(identifier))
+}
+
+fn State.meets(self, id: Text, demand: Demand) -> Bool {
+  claim every place: Place {
+    if has_place(demand, place) and @claims_place(id, place) { result }
+  }
+
+  manifest = @manifest(id)
+  manifest.packages.any(package => package.claims.any(identifier => {
+    demand.get(identifier) is some(systems) and manifest.systems.any(system => systems.has(system))
+  }))
 }
 
 // The indexes have the replaced and the withdrawn releases too.

@@ -108,9 +108,9 @@ fn preview_of(state: State, id: Str, draft: Release) -> PreviewReply {
 
 pub data Assessment { trial: Trial, fleet: Fleet, found: List<Takeover>, effects: Preview }
 
-// It is worked out from all the live packages and all the models, and its effects are exact.
+// It is worked out from all the models and the live claims on them, and its effects are exact.
 spec fn Assessment.is_of(self, state: State, id: Str, manifest: Manifest) -> Bool {
-  state.has_live_offers(@trial.live())
+  state.has_live_offers(@trial.live(), @fleet)
     and manifest.has_offers(id, @trial.upload(), _ => true)
     and @trial.replaces(manifest.replaces)
     and @trial.replaces_any() == (manifest.replaces.size > 0)
@@ -125,8 +125,9 @@ pub fn assess(state: State, id: Str, draft: Release) -> Assessment {
   proved require not state.is_published(id)
   claim result.is_of(state, id, draft.manifest)
 
-  trial = Trial(state.live_offers(), draft.manifest.offers(id), draft.manifest.replaces)
   fleet = state.fleet()
+  live = state.live_offers(fleet, draft.manifest.replaces)
+  trial = Trial(live, draft.manifest.offers(id), draft.manifest.replaces)
   found = takeovers.find(trial, fleet.models)
   effects = preview.build(trial, fleet, draft.manifest.intended(), found)
   Assessment { trial, fleet, found, effects }

@@ -4,8 +4,8 @@ part catalog, winners, proofs/rollback
 import server/saved_state { Tx }
 import server/store
 import ./access
-import ./hardware { Device, Fleet, Model }
-import ./names { Identifier }
+import ./hardware { Device, Fleet, Model, Place }
+import ./names { Identifier, Name }
 import ./ranking { Offer }
 import ./release { Manifest, Package, Release }
 import ./versions { Version }
