@@ -169,10 +169,13 @@ held 1.5 GB just after publishing or replacing it all. NOTES.md has the other li
 
 A store can still grow too large. With the longest identifiers, and memory to spare:
 - **A preview** has 4 GiB, for the models and the live releases that match a registered device. It
-  runs out at about 3.5 million such claims, or 2 million if a matched set needs a suggestion. The
-  largest fleet takes over half of that room. Publishing has the same limit.
-- **The downloads** have 1 GiB, for the claims of the releases that the laptop gets. Any other release
-  that claims its identifiers costs only its id, and the time to read it, of the 30 s allowed.
+  has room for about 3.5 million such claims, or 2 million if a matched set needs a suggestion, less
+  what the models take, which is up to half. If the claims share a thousand identifiers, 4 million
+  still fit. Publishing has the same limit.
+- **The downloads** have 1 GiB, for the claims of the releases that the laptop gets, and the most
+  that it can get fits. Any other release that claims its identifiers costs only its id, and the time
+  to read it. With 4 million matching claims they took under 2 s, so the 30 s allowed should cover 60
+  million.
 - **A withdrawal** needs room for its reply. A full server has that if `STET_MEMORY` is 256M or more.
 
 ## What's proved, and what's tested

@@ -1,5 +1,5 @@
-// The routes gather their offers from the store in two ways: a preview takes every live release,
-// and a download only those that an index finds. This checks both against the spec's plain rule.
+// The routes gather their offers from the store in two ways: a preview takes the releases that
+// match a model, and a download those that win. This checks both against the spec's plain rule.
 import server/attachments
 import ./added_splits { SplitSet }
 import ./publishing
