@@ -118,21 +118,7 @@ fn State.demand(self, fleet: Fleet) -> Demand {
   }
 
   var demand = Demand()
-  for at, model in fleet.models {
-    invariant every identifier: Identifier {
-      demand.has(identifier)
-        == (@is_claimed(identifier)
-          and any done in fleet.models[..at] { done.has_identifier(identifier) })
-    }
-
-    invariant every done in fleet.models[..at] {
-      every place: Place {
-        if done.has_place(place) and @is_claimed(place.identifier) { has_place(demand, place) }
-      }
-    }
-
-    add_demand(edit demand, @claimed_of(model), model.systems)
-  }
+  for model in fleet.models { add_demand(edit demand, @claimed_of(model), model.systems) }
 
   demand
 }

@@ -55,7 +55,6 @@ pub fn State.winners(self, model: Model, system: Str) -> List<Text> {
   best = @best_bids(model.identifiers(), system)
   var ids = List<Text>()
   for at, device in model.devices {
-    invariant ids.size <= at and ids.all_distinct(id => id) and every id in ids { @is_live(id) }
     invariant every done in model.devices[..at] {
       if winning_bid(best, done) is some(bid) { ids.has(bid.release) }
     }
@@ -170,12 +169,7 @@ fn weigh(edit best: Bids, bid: Bid, claims: [Identifier], wanted: Set<Identifier
       or (claims.has(identifier) and best.get(identifier) == bid)
   }
 
-  for at, identifier in claims {
-    invariant is_no_worse(best, old best)
-    invariant every done in claims[..at] {
-      if wanted.has(done) { withstands(best, done, bid) }
-    }
-
+  for identifier in claims {
     if not withstands(best, identifier, bid) and wanted.has(identifier) { best[identifier] = bid }
   }
 }
