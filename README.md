@@ -1,16 +1,36 @@
 # Driver store
 
-An HTTP service that chooses a driver package for each device of each laptop model, builds each
-model's download set, and shows what an upload would take over before it goes live.
+A driver that is meant for one laptop can accidentally claim the hardware in twenty others. This
+HTTP service stores drivers, chooses one for each device of each laptop model, and tells each laptop
+what to download. Before an upload goes live, it shows what the upload would take over.
 
-- Engineers register **models**: their system versions, and each device's identifiers from specific
-  to general.
-- Vendors upload **releases**. A release is one package, or several that form a matched set.
-- A device gets the live package that claims its most specific identifier. Among those it gets the
-  highest version, and on a tie the one that went live first.
-- A draft's **preview** lists every choice that would change, and suggests narrower claims if any
-  is on a model that the draft isn't meant for.
-- A release may **replace** some of its vendor's live ones, and withdrawing it brings them back.
+## How it works
+Engineers register **models**. A model has the system versions that it runs, and its devices. Each
+device has a list of identifiers, from the most specific to the most general.
+
+Vendors upload **releases**. A release's **manifest** names its systems, the models that it's meant
+for, and its packages. Each package has a version and a file, and **claims** the identifiers that it
+can drive. A release of several packages is a **matched set**, which is downloaded whole or not at
+all.
+
+A release starts as a **draft**, and is **live** once an engineer publishes it. It may replace some
+of its vendor's live releases, which are then **replaced**. Live and replaced releases both count as
+**published**. Withdrawing one makes it a draft again, and brings back what it had replaced.
+
+Each time that a release goes live, it takes the next **turn**, which is its place in the order of
+going live. A device gets the live package that claims its most specific identifier. Among those it
+gets the highest version, and on a tie the one with the earliest turn. So a release that is withdrawn
+and published again is last in a tie.
+
+A laptop downloads a matched set if any of its devices gets one of the set's packages. Another
+release may still win a device that a member of the set claims, and the laptop then runs a pairing
+that nobody matched. Each such member and device, on a model and system, is one **split**. A release
+of one package is never split.
+
+A draft's **preview** lists every choice that would change, and every split that would be added. If
+a change is on a model that the draft isn't meant for, it also suggests narrower claims. The preview
+has a **fingerprint**, which is a hash of the draft and those effects. An engineer publishes by
+quoting it, and is refused if the draft or its effects are no longer the same.
 
 ## Run it
 
@@ -110,8 +130,7 @@ A preview has:
 - `changes`: each model, system and device whose package would change, `from` what and `to` what.
   With `replaces`, `to` may be another live package, or null for no driver.
 - `unintended_models`, and `unchanged_intended_models`, which also shows up a misspelled name.
-- `split_sets`: the splits that it would add, in its own set or a live one. A split is a member of a
-  downloaded set, and a device that it claims but that gets a package from another release.
+- `split_sets`: the splits that it would add, in its own set or a live one.
 - `suggestion`: a narrower `manifest`, and the intended changes that it `gives_up`. It's null if
   every change is intended, or if a model that isn't, or something given up, would lose a replaced
   release. A matched set is kept or given up as a whole on each model and system.
@@ -179,36 +198,35 @@ A store can still grow too large. With the longest identifiers, and memory to sp
 - **A withdrawal** needs room for its reply. A full server has that if `STET_MEMORY` is 256M or more.
 
 ## What's proved, and what's tested
-The numbers are those of the rules in NOTES.md. The proofs take the server library's word for its
-store, its JSON and who is signed in. They say nothing of a request that panics, or that runs out of
-time or memory. So rules 16, 18 and 19 are only tested, by test/full_memory.py,
-test/crowded_store.py and slow/many_vendors.py.
+The proofs take the server library's word for its store, its JSON and who is signed in. They say
+nothing of a request that panics, or that runs out of time or memory. So what works on a full or a
+crowded store is only tested, by test/full_memory.py, test/crowded_store.py and slow/many_vendors.py.
 
 **Proved of the downloads,** from any stored models and releases:
 - A device gets the most specific live match for its system, then the newest, then the first to go
-  live. It gets nothing only if nothing matches (1).
-- They have the chosen packages and the rest of their matched sets, and nothing else (2). So they
+  live. It gets nothing only if nothing matches.
+- They have the chosen packages and the rest of their matched sets, and nothing else. So they
   have nothing of a replaced release.
-- `outranked_on` shows every split that stands, and no other (8).
+- `outranked_on` shows every split that stands, and no other.
 - A well-formed request is refused just when the model isn't registered, doesn't run that system, or
   lacks a named device. Reading `devices`, and the refusals' order and wording, are only tested.
 - With `devices`, they have just the named devices, in the same order and with the same choices as
-  the full reply (15). They have just those devices' packages and the rest of their sets (2), each
-  with the same `outranked_on` (8).
+  the full reply. They have just those devices' packages and the rest of their sets, each
+  with the same `outranked_on`.
 
 **Proved of a preview,** likewise:
 - It is worked out from every model, every live claim that matches one, and no draft but its own. It
   compares those with the draft added and just the releases in `replaces` gone.
-- It lists every device whose package would change, once for each system, and no other (3). Its
+- It lists every device whose package would change, once for each system, and no other. Its
   unintended and unchanged models are just those that follow from that list.
-- It lists every split that the upload would add, and no other (7).
+- It lists every split that the upload would add, and no other.
 - It has a suggestion only if a change is unintended. A draft that replaces nothing then always gets
   one.
 - Following the suggestion takes over no model that the upload wasn't meant for. It adds no system,
   keeps `replaces`, and has no package match a registered device that it didn't match in the draft
-  (5). This holds for the models and live releases at the time of the preview.
+ . This holds for the models and live releases at the time of the preview.
 - Its fingerprint is the SHA-256 of the draft, its last turn, its files' hashes, and the changes,
-  models and splits that it lists (4). That leaves out the suggestion and `outranked_by`.
+  models and splits that it lists. That leaves out the suggestion and `outranked_by`.
 
 For both downloads and previews, what's proved is the answer that is worked out. Passing on the names
 in the path and the query, and sending the answer as JSON, are only tested. So are the order of the
@@ -216,17 +234,17 @@ lists, that a split or a downloaded package isn't listed twice, and which file a
 
 **Proved of every route,** including any that is added later:
 - A draft goes live only by being published, which previews it afresh. It goes live just when all of
-  these hold (4, 7, 12):
+  these hold:
   - It has all of its files, and whatever it replaces is live and its own vendor's.
   - The engineer quoted that preview's fingerprint, and accepted any unintended models, splits and
     devices left with no driver.
   - Since that preview, the draft hasn't changed, and no model or live release has been written.
 - A release takes a new turn each time it goes live, and keeps it through edits and withdrawals. That
-  its earlier fingerprints are therefore refused (17) is only tested.
-- A live or a replaced release has all of its files, and can't be edited or removed (4).
+  its earlier fingerprints are therefore refused is only tested.
+- A live or a replaced release has all of its files, and can't be edited or removed.
 - A release is replaced only by a later one of the same vendor, and neither is a draft.
 - A vendor changes only their own drafts. Only an engineer changes a model, publishes, replaces or
-  withdraws (6). That only an engineer gives out roles is only tested.
+  withdraws. That only an engineer gives out roles is only tested.
 
 The first of those trusts src/state.stet, the one module that can write the tables of releases and
 replacements.
@@ -234,23 +252,23 @@ replacements.
 **Proved of replacing.** Publishing replaces just the releases that the draft names. Withdrawing
 brings back just those that a live release replaced, or passes a replaced one's on to its
 replacement. Publishing and then withdrawing, with nothing changed between, leaves every model,
-release and replacement as it was, but for that release's last turn (14).
+release and replacement as it was, but for that release's last turn.
 It's only tested that publishing changes the downloads just
-as previewed (12), that withdrawing puts them back exactly (14), and that the route for withdrawing
+as previewed, that withdrawing puts them back exactly, and that the route for withdrawing
 calls the proved step.
 
-**Proved of privacy (6).** Adding, editing or removing a draft makes no difference to what another
+**Proved of privacy.** Adding, editing or removing a draft makes no difference to what another
 vendor or a guest gets by looking up a release or its files, or by naming it in `replaces`, refusals
 included. A vendor's list has only their own releases. That each route uses those lookups with its
 real caller is only tested, as is that no other reply, cursor or order of a list depends on a draft.
 Timing isn't checked.
 
-**Checked at run time.** The quotas on models, choices, and a vendor's releases and entries (11) are
+**Checked at run time.** The quotas on models, choices, and a vendor's releases and entries are
 checked on each write, and so is that no two live releases share a place in the order of going live.
 The proved rules about writes are checked then too, and each suggestion is previewed before it's
 sent.
 
-A suggestion for a matched set is checked on every call (9, 10). On each model and system it has to
+A suggestion for a matched set is checked on every call. On each model and system it has to
 change nothing, or else give every device the draft's package and leave just the draft's splits.
 It's proved that the check lets nothing else through, and that no suggestion skips it. That the
 search always passes it is only tested, and a preview would get 500 if it didn't.
@@ -262,7 +280,7 @@ and is all or nothing for a set. That the check refuses only harmful suggestions
 **Only tested:** how much a suggestion keeps and what it says it `gives_up`, `outranked_by`, that an
 upload is stored under the version that it was sent for, which of a set's tied members a download
 chooses, reading versions and identifiers, the limit on idempotency keys, simultaneous requests, and
-recovery from crashes and disk faults (13). Previews and downloads are also compared with a slow,
+recovery from crashes and disk faults. Previews and downloads are also compared with a slow,
 plain version on generated catalogs.
 
 test/large_fleet.py previews 250,000 changes and nearly as many splits on the built server, which
