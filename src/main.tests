@@ -123,10 +123,14 @@ fn package(name: Str, version: Str, claims: Str) -> Text {
   "\{\"name\":\"{name}\",\"version\":\"{version}\",\"claims\":{json.encode(claims.words().list())}}"
 }
 
-// The manifest of a release for os-11. `intended` is names, separated by spaces.
-// `replaces` is the paths of releases.
-fn manifest(intended: Str, packages: [Text], replaces: [Text] = []) -> Text {
-  "\{\"systems\":[\"os-11\"],\"intended_models\":{json.encode(intended.words().list())},\"packages\":[{packages.join(",")}],\"replaces\":{ids_of(replaces)}}"
+// `intended` and `systems` are names, separated by spaces. `replaces` is the paths of releases.
+fn manifest(
+  intended: Str,
+  packages: [Text],
+  replaces: [Text] = [],
+  systems: Str = "os-11",
+) -> Text {
+  "\{\"systems\":{json.encode(systems.words().list())},\"intended_models\":{json.encode(intended.words().list())},\"packages\":[{packages.join(",")}],\"replaces\":{ids_of(replaces)}}"
 }
 
 fn id_of(path: Str) -> Text { path.trim_prefix("/releases/") }
@@ -297,8 +301,14 @@ fn open_shop() -> (TestClient, TestClient) {
 }
 
 // Uploads a release and its files, and returns its path.
-fn draft(vendor: TestClient, intended: Str, packages: [Text], replaces: [Text] = []) -> Text {
-  created = vendor.post("/releases", manifest(intended, packages, replaces))
+fn draft(
+  vendor: TestClient,
+  intended: Str,
+  packages: [Text],
+  replaces: [Text] = [],
+  systems: Str = "os-11",
+) -> Text {
+  created = vendor.post("/releases", manifest(intended, packages, replaces, systems))
   path = "/releases/{created.text_at("id")}"
   for at in 0..packages.size {
     name = created.text_at("manifest.packages.{at}.name")
@@ -861,9 +871,9 @@ fn general_set(version: Str) -> List<Text> {
   [package("gfx", version, "G"), package("snd", version, "H")]
 }
 
-// A model for os-11. Each device is its name and then its identifiers, separated by spaces.
-fn laptop(devices: [Str]) -> Text {
-  json.encode(samples.model("os-11", devices.map(words => {
+// Each device is its name and then its identifiers, separated by spaces.
+fn laptop(devices: [Str], systems: Str = "os-11") -> Text {
+  json.encode(samples.model(systems, devices.map(words => {
     (name, identifiers) = words.cut(' ')
     samples.device(Name(name), identifiers else "")
   })))
@@ -1474,6 +1484,159 @@ test "a member may use 500 idempotency keys in a day" with scenarios {
 
 fn keyed(member: TestClient, key: Int) -> TestClient {
   member.with_header("idempotency-key", "key-{key}")
+}
+
+test "editing a withdrawn release changes no download, and no other vendor's preview"
+    with scenarios {
+  with_server(() => {
+    eve = log_in("eve")
+    expect eve.put("/models/aero", laptop(["a A", "b B"])).status() == 201
+    (ann, bob) = (add_member(eve, "ann", :vendor), add_member(eve, "bob", :vendor))
+    codec = draft(ann, "aero", [package("codec", "1", "A")])
+    expect publish(eve, codec).status() == 200 and withdraw(eve, codec).status() == 200
+    radio = draft(bob, "aero", [package("radio", "1", "B")])
+    seen = bob.get("{radio}/preview")
+    expect seen.json_at("outranked_by") == "[]"
+
+    expect ann.put(codec, manifest("aero", [package("codec", "1", "A B")])).status() == 200
+    for _ in 0..2 {
+      expect served("aero") == "" and bob.get("{radio}/preview").body == seen.body
+      kill()
+      start([])
+    }
+
+    expect ann.delete(codec).status() == 204 and withdraw(eve, codec).status() == 404
+  })
+}
+
+test "the changes come on the draft's systems first, and then on those of what it replaces"
+    with scenarios {
+  (replaces_spare, expected) =
+    each((false, "os-11:codec2 os-10:- os-12:-"), (true, "os-11:codec2 os-12:- os-10:-"))
+
+  with_server(() => {
+    eve = log_in("eve")
+    expect eve.put("/models/aero", laptop(["a A"], "os-10 os-11 os-12")).status() == 201
+    ann = add_member(eve, "ann", :vendor)
+    spare = draft(ann, "aero", [package("spare", "1", "Z")], systems: "os-12")
+    codec = draft(ann, "aero", [package("codec", "1", "A")], systems: "os-10 os-11 os-12")
+    for path in [spare, codec] { expect publish(eve, path).status() == 200 }
+
+    replaces: List<Text> = if replaces_spare { [codec, spare] } else { [codec] }
+    preview = ann.get("{draft(ann, "aero", [package("codec", "2", "A")], replaces)}/preview")
+    listed = List.filled_by(
+      preview.int_at("changes.size"),
+      at => "{preview.text_at("changes.{at}.system")}:{chosen(preview, "changes.{at}.to")}",
+    )
+    expect listed.join(" ") == expected
+  })
+}
+
+// The packages that aero downloads, with their major versions.
+fn served_versions() -> Text {
+  reply = anonymous().get("/models/aero/downloads/os-11")
+  List.filled_by(reply.int_at("packages.size"), at => chosen(reply, "packages.{at}")).join(" ")
+}
+
+test "a package that claims nothing comes and goes with its set, and no preview mentions it"
+    with scenarios {
+  with_server(() => {
+    eve = log_in("eve")
+    expect eve.put("/models/aero", laptop(["g G", "h H"])).status() == 201
+    for (name, version, claims) in [("gfx", "1", "G"), ("snd", "2", "H")] {
+      set = draft(eve, "aero", [package(name, version, claims), package("panel", version, "")])
+      expect publish(eve, set).status() == 200
+    }
+
+    expect served_versions() == "gfx1 panel1 snd2 panel2"
+    expect outranked() == "gfx[] panel[] snd[] panel[]"
+
+    alone = draft(eve, "aero", [package("gfx", "2", "G")])
+    preview = eve.get("{alone}/preview")
+    expect changes(preview) == ["aero/g gfx1 gfx2"] and not preview.contains("panel")
+    expect publish(eve, alone).status() == 200 and served_versions() == "snd2 panel2 gfx2"
+  })
+}
+
+test "a suggestion for one package may split a live set, which the next preview shows"
+    with scenarios {
+  with_server(() => {
+    eve = log_in("eve")
+    expect eve.put("/models/aero", laptop(["g G", "a A"])).status() == 201
+    expect eve.put("/models/bolt", laptop(["a A"])).status() == 201
+    set = draft(eve, "aero", [package("gfx", "1", "G"), package("snd", "1", "A")])
+    expect publish(eve, set, ["accept_unintended"]).status() == 200
+
+    both = draft(eve, "aero", [package("both", "2", "G A")])
+    expect previewed_splits(eve, both) == "[]"
+    expect suggested(eve, both)
+      == (manifest("aero", [package("both", "2.0.0.0", "G")]), "aero/os-11/a")
+
+    follow_suggestion(eve, both)
+    expect previewed_splits(eve, both) == snd_split(set, "g").replace("snd", "gfx")
+    expect is_refused(publish(eve, both), "split_sets")
+  })
+}
+
+test "a withdrawal may bring back a split set, with nothing to accept" with scenarios {
+  with_server(() => {
+    eve = log_in("eve")
+    expect eve.put("/models/aero", laptop(["g G1 G", "a A1 A"])).status() == 201
+    set = draft(eve, "aero", [package("gfx", "1", "G"), package("snd", "1", "A")])
+    vga = draft(eve, "aero", [package("vga", "1", "G1")])
+    amp = draft(eve, "aero", [package("amp", "1", "A1")])
+    for path in [set, vga, amp] {
+      expect publish(eve, path, ["accept_split_sets"]).status() == 200
+    }
+
+    expect served("aero") == "vga amp"
+
+    expect withdraw(eve, vga).status() == 200
+    expect outranked() == `gfx[] snd["a"] amp[]`
+  })
+}
+
+test "a demoted vendor's release stays live, and what it replaced still comes back" with scenarios {
+  with_server(() => {
+    eve = log_in("eve")
+    expect eve.put("/models/aero", laptop(["a A"])).status() == 201
+    ann = add_member(eve, "ann", :vendor)
+    v1 = draft(ann, "aero", [package("codec", "1", "A")])
+    expect publish(eve, v1).status() == 200
+    v2 = draft(ann, "aero", [package("codec", "2", "A")], [v1])
+    expect publish(eve, v2).status() == 200
+
+    expect set_role(eve, "ann", :pending).status() == 204 and choices("aero") == "codec2"
+    expect withdraw(eve, v2).status() == 200 and choices("aero") == "codec1"
+  })
+}
+
+test "a download is resumed only with the file's own tag in If-Range" with scenarios {
+  with_server(() => {
+    (eve, ann) = open_shop()
+    path = draft(ann, "aero", [package("amp", "1", "AMP")])
+    file = "{path}/files/amp"
+    expect ann.put(file, "0123456789", :text).status() == 204 and publish(eve, path).status() == 200
+
+    resuming = anonymous().with_header("range", "bytes=4-")
+    rest = resuming.with_header("if-range", anonymous().get(file).header("etag")).get(file)
+    expect rest.status() == 206 and rest.body == "456789"
+    for whole in [resuming.get(file), resuming.with_header("if-range", `"other"`).get(file)] {
+      expect whole.status() == 200 and whole.body == "0123456789"
+    }
+  })
+}
+
+test "a repeat whose first reply was too large to keep is refused, and saves nothing"
+    with scenarios {
+  with_server(() => {
+    ann = add_member(log_in("eve"), "ann", :vendor)
+    claims = List.filled_by(1_000, at => "{at}".pad_end(200, '_')).join(" ")
+    body = manifest("aero", List.filled_by(8, at => package("p{at}", "1", claims)))
+    expect keyed(ann, 0).post("/releases", body).status() == 201
+    expect is_refused(keyed(ann, 0).post("/releases", body), "already_done")
+    expect ann.get("/releases").int_at("items.size") == 1
+  })
 }
 
 // A vendor with a draft, and a second session of theirs that logs out.
