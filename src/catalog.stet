@@ -157,7 +157,7 @@ fn State.has_claimant(self, identifier: Identifier) -> Bool {
   claim result == @is_claimed(identifier)
 
   not @releases
-    .all_with_key(it => it.published_claim, identifier.spelling)
+    .all_with_key(it => it.claimed_identifier, identifier.spelling)
     .limit(1)
     .keys()
     .is_empty()
@@ -225,7 +225,7 @@ fn State.claimants(self, wanted: Set<Identifier>) -> Set<Text> {
       }
     }
 
-    ids.extend(@releases.all_with_key(it => it.published_claim, identifier.spelling).keys())
+    ids.extend(@releases.all_with_key(it => it.claimed_identifier, identifier.spelling).keys())
   }
 
   ids
@@ -275,7 +275,7 @@ fn State.turn(self, id: Text) -> Int {
   claim result == @turn_of(id)
 
   (@releases.read(id, release => release.last_turn) else none)
-    else panic("an indexed release is live")
+    else panic("an indexed release has had a turn")
 }
 
 fn State.manifest(self, id: Text) -> Frozen<Manifest> {

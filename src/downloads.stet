@@ -178,7 +178,7 @@ fn describe_package(state: State, offer: Offer, take outranked_on: List<Text>) -
     package: offer.name,
     version: offer.version,
     file: (file else panic("an offer comes from a release"))
-      else panic("a live release has all of its files"),
+      else panic("a published release has all of its files"),
     outranked_on,
   }
 }

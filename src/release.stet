@@ -114,6 +114,7 @@ pub data Release {
   last_turn: Int? = none,
 }
 
+// Stored rows keep the name that this field had when they were first written.
 pub Release is store.Row { last_turn as "live_since" }
 
 pub fn Release.has_all_files(self) -> Bool {

@@ -10,12 +10,12 @@ import ./ranking { Offer }
 import ./release { Manifest, Package, Release }
 import ./versions { Version }
 
-// The last three have each release that has ever been published, even if it was then withdrawn.
+// An index sees only a release's row, so the last two have each release that has had a turn, even
+// if it is now replaced or a draft.
 pub data ReleaseIndexes {
-  vendor: store.Index<Text>,  // This also adds up each vendor's entries.
-  status: store.Index<Text>,  // A proof knows which rows have a key, but not what `all_by` walks.
-  live_since: store.Index<Int>,  // This keeps two releases from sharing a turn.
-  published_claim: store.Index<Text>,
+  vendor: store.Index<Text>,    // This also adds up each vendor's entries.
+  last_turn: store.Index<Int>,  // This keeps two releases from sharing a turn.
+  claimed_identifier: store.Index<Text>,
 }
 
 pub ReleaseIndexes is store.Indexes<Text, Release> {
@@ -24,19 +24,16 @@ pub ReleaseIndexes is store.Indexes<Text, Release> {
       @vendor.has(key) == (old @vendor.has(key) or key == release.vendor_id)
     }
 
-    claim @status.has("published")
-      == (old @status.has("published") or release.last_turn is not none)
     claim every key: Text {
-      @published_claim.has(key)
-        == (old @published_claim.has(key)
+      @claimed_identifier.has(key)
+        == (old @claimed_identifier.has(key)
           or (release.last_turn is not none and spells_claim(release.manifest.packages, key)))
     }
 
     @vendor.add_amount(release.vendor_id, release.manifest.entry_count())
     if release.last_turn is some(turn) {
-      @status.add("published")
-      @live_since.add_unique(turn)
-      add_claims(edit @published_claim, release.manifest.packages)
+      @last_turn.add_unique(turn)
+      add_claims(edit @claimed_identifier, release.manifest.packages)
     }
   }
 }
@@ -75,7 +72,7 @@ pub ReplacementIndexes is store.Indexes<Text, Text> {
 pub type State {
   pub models: store.Table<Text, Model> = store.Table(),  // by name
   choice_count: Int = 0,  // of all the models
-  pub readonly revision: Int = 0,  // It rises whenever the models or the live releases change.
+  pub readonly revision: Int = 0,  // It rises whenever a model or a published release changes.
   // by id
   pub readonly releases: store.Table<Text, Release, store.InMemory, ReleaseIndexes> = store.Table(),
 
@@ -100,20 +97,21 @@ pub fn State.next_revision(edit self) -> Int {
   @revision
 }
 
+// A release is *published* if it is live or replaced. A withdrawn one is a draft like any other,
+// except that its row still has its last turn.
 pub type Status = draft | live | replaced
 
 pub fn State.status(self, id: Str) -> Status {
   if @replaced_by.has(id) { :replaced } else if @is_published(id) { :live } else { :draft }
 }
 
-// Its turn in the order of going live, or none for a draft.
-pub fn State.live_since(self, id: Text) -> Int? {
+// The turn of a live or a replaced release, or none for a draft.
+pub fn State.published_turn(self, id: Text) -> Int? {
   if @withdrawn.has(id) { return none }
   try @releases.read(id, release => release.last_turn)
 }
 
-// It has gone live, and hasn't been withdrawn since. So it is either live or replaced.
-pub fn State.is_published(self, id: Text) -> Bool { @live_since(id) is not none }
+pub fn State.is_published(self, id: Text) -> Bool { @published_turn(id) is not none }
 
 fn State.vendor_of(self, id: Text) -> Text? { @releases.read(id, release => release.vendor_id) }
 
@@ -213,8 +211,8 @@ fn State.entry_total(self, vendor_id: Text) -> Size { @releases.sum_by(it => it.
 
 // Neither is a draft, both are one vendor's, and the replacement went live later.
 fn State.is_successor(self, replacement: Text, id: Text) -> Bool {
-  later_turn = @live_since(replacement) else return false
-  turn = @live_since(id) else return false
+  later_turn = @published_turn(replacement) else return false
+  turn = @published_turn(id) else return false
   @vendor_of(replacement) == @vendor_of(id) and later_turn > turn
 }
 
@@ -260,25 +258,29 @@ pub State is saved_state.Stored {
     kept_only_managed = tx.keeps_rule("a vendor changes only their own releases", only_managed)
     proved require kept_only_managed
 
-    same_live = after.all_touched(before, id => before.live_since(id) == after.live_since(id))
-      and replaced_by.all_changes(before.replaced_by, (_, _, _) => false)
-    kept_live = tx.keeps_rule("only an engineer publishes or withdraws", by_engineer or same_live)
-    proved require kept_live
+    same_published = after.all_touched(
+      before,
+      id => before.published_turn(id) == after.published_turn(id),
+    ) and replaced_by.all_changes(before.replaced_by, (_, _, _) => false)
+    kept_published =
+      tx.keeps_rule("only an engineer publishes or withdraws", by_engineer or same_published)
+    proved require kept_published
     kept_revision = tx.keeps_rule(
       "a change to what is served has a new revision",
-      revision > before.revision or (revision == before.revision and same_models and same_live),
+      revision > before.revision
+        or (revision == before.revision and same_models and same_published),
     )
     proved require kept_revision
 
-    only_status = releases.all_changes(before.releases, (id, was, now) => {
+    only_drafts = releases.all_changes(before.releases, (id, was, now) => {
       not (before.is_published(id) or after.is_published(id))
         or (was is some(earlier)
           and now is some(later)
           and later == Release { ..earlier, last_turn: later.last_turn })
     })
 
-    kept_only_status = tx.keeps_rule("only a draft is added, edited or removed", only_status)
-    proved require kept_only_status
+    kept_only_drafts = tx.keeps_rule("only a draft is added, edited or removed", only_drafts)
+    proved require kept_only_drafts
 
     // A fingerprint covers the turn, so this keeps an approval from being used twice.
     new_turns = after.all_touched(before, id => {
@@ -297,7 +299,7 @@ pub State is saved_state.Stored {
       not after.is_published(id) or releases.read(id, release => release.has_all_files()) == true
     })
 
-    kept_complete = tx.keeps_rule("a live release has all of its files", complete)
+    kept_complete = tx.keeps_rule("a published release has all of its files", complete)
     proved require kept_complete
 
     // So a withdrawal always has a live release to start from, and brings back no draft.
@@ -309,7 +311,7 @@ pub State is saved_state.Stored {
 
     unlinked = after.all_touched(before, id => {
       not before.is_published(id)
-        or before.live_since(id) == after.live_since(id)
+        or before.published_turn(id) == after.published_turn(id)
         or (not replaced_by.has(id) and replaced_by.count_by(it => it.replacement, id) == 0)
     })
 

@@ -105,7 +105,7 @@ test "a release takes a new turn just when it goes live" {
   })
 }
 
-test "a live release has all of its files" {
+test "a published release has all of its files" {
   expect not may_replace(:engineer, draft_of("ann"), Release { ..draft_of("ann"), last_turn: 1 })
 }
 

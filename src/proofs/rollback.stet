@@ -28,7 +28,7 @@ pub fn withdrawing_undoes_publishing(edit state: State, id: Str) {
   claim identical(state.models, old state.models)
   claim every other: Text {
     identical(state.contents_of(other), (old state).contents_of(other))
-      and state.live_since(other) == (old state).live_since(other)
+      and state.published_turn(other) == (old state).published_turn(other)
       and state.replaced_by.row(other) == (old state).replaced_by.row(other)
   }
 
