@@ -6,5 +6,5 @@ limits src/main.stet
   may read $BACKUP_SENT
   // `including` lets an operator link a subfolder to another disk, which they name in MORE_DATA.
   may edit ($DATA or data) including $MORE_DATA
-  // The rules in src/state.stet are proved for every change.
+  // The rules in src/change_rules.stet are proved for every change.
   nobody may use saved_state.Tx.skip_proof

@@ -1711,7 +1711,7 @@ fn set_up_busy_customer(name: Str) -> Customer {
   customer
 }
 
-// This fails if a request breaks a rule in state.stet, causes a panic or gets a 500.
+// This fails if a request breaks a rule in change_rules.stet, causes a panic or gets a 500.
 test "no sequence of requests breaks a rule" (seed: request_search.Seed) with scenarios {
   set_time_limit(5m)
   request_search.run(with_server, seed, set_up_busy_customer)

@@ -1,5 +1,5 @@
-// The stored data, and the rules that it follows.
-part catalog, winners, proofs/rollback
+// The stored data, and the steps that change it.
+part change_rules, catalog, winners, proofs/rollback
 
 import server/saved_state { Tx }
 import server/store
@@ -207,138 +207,21 @@ pub fn State.remove_model(edit self, name: Str) {
   _ = @next_revision()
 }
 
-fn State.entry_total(self, vendor_id: Text) -> Size { @releases.sum_by(it => it.vendor, vendor_id) }
-
-// Neither is a draft, both are one vendor's, and the replacement went live later.
-fn State.is_successor(self, replacement: Text, id: Text) -> Bool {
-  later_turn = @published_turn(replacement) else return false
-  turn = @published_turn(id) else return false
-  @vendor_of(replacement) == @vendor_of(id) and later_turn > turn
-}
-
-// The rule holds for each release that has been written or withdrawn since `before`.
-fn State.all_touched(self, before: State, rule: fn(Text) -> Bool) -> Bool {
-  @releases.all_changes(before.releases, (id, _, _) => rule(id))
-    and @withdrawn.all_changes(before.withdrawn, (id, _, _) => rule(id))
-}
-
 pub State is saved_state.Stored {
   keeps_members = true
   keeps_files = true
 
-  // This runs after every change, whichever route made it. If a rule is broken, nothing is saved.
-  // Those with a `proved require` are also proved for every route.
+  // This runs after every change, whichever route made it. The rules are in change_rules.stet.
   fn rules(before: State, after: State, edit tx: Tx) {
-    // A new table won't compile until it's listed here.
-    State { models, releases, replaced_by, withdrawn: _, choice_count, revision } = after
-    by_engineer = access.is_engineer(tx.role)
+    // A new table won't compile until it's listed here, so decide then which rules it needs.
+    State { models: _, choice_count: _, revision: _, releases: _, replaced_by: _, withdrawn: _ } =
+      after
 
-    same_models = models.all_changes(before.models, (_, _, _) => false)
-    kept_models = tx.keeps_rule("only an engineer changes a model", by_engineer or same_models)
-    proved require kept_models
-
-    counted = models.total_change(before.models, model => model.choice_count())
-      == i128(choice_count) - i128(before.choice_count)
-    kept_counted = tx.keeps_rule("the count of choices adds up", counted)
-    proved require kept_counted
-
-    // These keep the largest preview small enough to send whole.
-    tx.guard_rule(
-      "there are at most 2,000 models and 250,000 choices",
-      models.size() <= 2_000 and choice_count <= 250_000,
-      message: "There are too many models or devices.",
-    )
-
-    writer = access.writer_for(tx)
-    only_managed = releases.all_changes(before.releases, (_, was, now) => {
-      (was.map(release => writer.manages(release)) else true)
-        and (now.map(release => writer.manages(release)) else true)
-    })
-
-    kept_only_managed = tx.keeps_rule("a vendor changes only their own releases", only_managed)
-    proved require kept_only_managed
-
-    same_published = after.all_touched(
-      before,
-      id => before.published_turn(id) == after.published_turn(id),
-    ) and replaced_by.all_changes(before.replaced_by, (_, _, _) => false)
-    kept_published =
-      tx.keeps_rule("only an engineer publishes or withdraws", by_engineer or same_published)
-    proved require kept_published
-    kept_revision = tx.keeps_rule(
-      "a change to what is served has a new revision",
-      revision > before.revision
-        or (revision == before.revision and same_models and same_published),
-    )
-    proved require kept_revision
-
-    only_drafts = releases.all_changes(before.releases, (id, was, now) => {
-      not (before.is_published(id) or after.is_published(id))
-        or (was is some(earlier)
-          and now is some(later)
-          and later == Release { ..earlier, last_turn: later.last_turn })
-    })
-
-    kept_only_drafts = tx.keeps_rule("only a draft is added, edited or removed", only_drafts)
-    proved require kept_only_drafts
-
-    // A fingerprint covers the turn, so this keeps an approval from being used twice.
-    new_turns = after.all_touched(before, id => {
-      now = releases.read(id, release => release.last_turn) else return true
-      if after.is_published(id) and not before.is_published(id) {
-        now is some(turn) and turn > before.revision
-      } else {
-        now == (before.releases.read(id, release => release.last_turn) else none)
-      }
-    })
-
-    kept_new_turns = tx.keeps_rule("a release takes a new turn just when it goes live", new_turns)
-    proved require kept_new_turns
-
-    complete = after.all_touched(before, id => {
-      not after.is_published(id) or releases.read(id, release => release.has_all_files()) == true
-    })
-
-    kept_complete = tx.keeps_rule("a published release has all of its files", complete)
-    proved require kept_complete
-
-    // So a withdrawal always has a live release to start from, and brings back no draft.
-    by_successor = replaced_by.all_changes(
-      before.replaced_by,
-      (id, _, now) => now.map(replacement => after.is_successor(replacement, id)) else true,
-    )
-    tx.guard_rule("a release is replaced only by a later one of its vendor's", by_successor)
-
-    unlinked = after.all_touched(before, id => {
-      not before.is_published(id)
-        or before.published_turn(id) == after.published_turn(id)
-        or (not replaced_by.has(id) and replaced_by.count_by(it => it.replacement, id) == 0)
-    })
-
-    tx.guard_rule("a withdrawn release is neither replaced nor a replacement", unlinked)
-
-    within_quota = releases.all_new_values(
-      before.releases,
-      release => release.vendor_id,
-      id => releases.count_by(it => it.vendor, id) <= 5_000,
-    )
-    tx.guard_rule(
-      "a vendor has at most 5,000 releases",
-      within_quota,
-      message: "You have too many releases. Delete some drafts.",
-    )
-
-    // A store may have been over this before there was a limit, so it only stops a total rising.
-    within_entries = releases.all_changes(before.releases, (_, _, now) => {
-      vendor = now?.vendor_id else return true
-      after.entry_total(vendor) <= max(before.entry_total(vendor), 500_000)
-    })
-
-    tx.guard_rule(
-      "no change raises a vendor's total above 500,000 entries",
-      within_entries,
-      message: "A vendor's releases may hold at most 500,000 claims and intended models in all.",
-    )
+    check_models(before, after, edit tx)
+    check_writer(before, after, edit tx)
+    check_publishing(before, after, edit tx)
+    check_replacements(before, after, edit tx)
+    check_vendor_quotas(before, after, edit tx)
 
     if not tx.skips_proof {
       proved require if before.is_valid() { after.is_valid() }
