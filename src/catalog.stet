@@ -24,17 +24,17 @@ pub spec fn State.makes(self, offer: Offer, at: Int, matters: fn(Identifier) -> 
     and release.manifest.makes(offer, at, matters)
 }
 
-// Where an offer comes in the order of going live: its release's turn, and then its place in that.
+// Offers go live in the order of their releases' turns, and then of their packages' positions.
 pub spec fn State.turn_of(self, id: Text) -> Int { @releases.row(id)?.last_turn else 0 }
 
-pub spec fn State.place_of(self, offer: Offer) -> Int {
+pub spec fn State.package_position(self, offer: Offer) -> Int {
   release = @releases.row(offer.release) else return -1
   release.manifest.packages.find_where(package => package.name == offer.name) else -1
 }
 
 // Each offer is of a live package, and comes once, in the order of going live.
 pub spec fn State.are_live(self, offers: [Offer], matters: fn(Identifier) -> Bool) -> Bool {
-  (every offer in offers { @makes(offer, @place_of(offer), matters) })
+  (every offer in offers { @makes(offer, @package_position(offer), matters) })
     and every later in 0..offers.size {
       every earlier in 0..later { @goes_before(offers[earlier], offers[later]) }
     }
@@ -42,7 +42,7 @@ pub spec fn State.are_live(self, offers: [Offer], matters: fn(Identifier) -> Boo
 
 pub spec fn State.goes_before(self, one: Offer, other: Offer) -> Bool {
   if one.release == other.release {
-    @place_of(one) < @place_of(other)
+    @package_position(one) < @package_position(other)
   } else {
     @turn_of(one.release) <= @turn_of(other.release)
   }
@@ -51,7 +51,7 @@ pub spec fn State.goes_before(self, one: Offer, other: Offer) -> Bool {
 // Every package of this release has an offer.
 pub spec fn State.is_offered(self, offers: [Offer], id: Text) -> Bool {
   @releases.row(id) is some(release) and every at in 0..release.manifest.packages.size {
-    any offer in offers { offer.release == id and @place_of(offer) == at }
+    any offer in offers { offer.release == id and @package_position(offer) == at }
   }
 }
 
@@ -61,13 +61,13 @@ pub spec fn State.is_live(self, id: Text) -> Bool {
 
 // The release claims an identifier of a registered device, for a system that its model runs.
 pub spec fn State.matches(self, id: Text, fleet: Fleet) -> Bool {
-  any place: Place { fleet.has_place(place) and @claims_place(id, place) }
+  any target: Target { fleet.has_target(target) and @claims_target(id, target) }
 }
 
-spec fn State.claims_place(self, id: Text, place: Place) -> Bool {
-  @claims(id, place.identifier)
+spec fn State.claims_target(self, id: Text, target: Target) -> Bool {
+  @claims(id, target.identifier)
     and @releases.row(id) is some(release)
-    and release.manifest.systems.has(place.system)
+    and release.manifest.systems.has(target.system)
 }
 
 // The offers are of live releases, with all their claims on the fleet's identifiers. Each release
@@ -94,7 +94,7 @@ pub fn State.live_offers(self, fleet: Fleet, replaces: [Text]) -> List<Offer> {
 
   offers = @offers_of(@live_among(ids.keys()), identifier => wanted.has(identifier))
   prove every offer in offers {
-    @makes(offer, @place_of(offer), identifier => fleet.has_identifier(identifier))
+    @makes(offer, @package_position(offer), identifier => fleet.has_identifier(identifier))
   }
 
   offers
@@ -103,8 +103,8 @@ pub fn State.live_offers(self, fleet: Fleet, replaces: [Text]) -> List<Offer> {
 // The systems on which each identifier is registered.
 type Demand = Map<Identifier, Set<Name>>
 
-spec fn has_place(demand: Demand, place: Place) -> Bool {
-  demand.get(place.identifier) is some(systems) and systems.has(place.system)
+spec fn has_target(demand: Demand, target: Target) -> Bool {
+  demand.get(target.identifier) is some(systems) and systems.has(target.system)
 }
 
 // A fleet may have millions of identifiers, so this leaves out those that nobody claims.
@@ -113,8 +113,8 @@ fn State.demand(self, fleet: Fleet) -> Demand {
     result.has(identifier) == (fleet.has_identifier(identifier) and @is_claimed(identifier))
   }
 
-  claim every place: Place {
-    if fleet.has_place(place) and @is_claimed(place.identifier) { has_place(result, place) }
+  claim every target: Target {
+    if fleet.has_target(target) and @is_claimed(target.identifier) { has_target(result, target) }
   }
 
   var demand = Demand()
@@ -128,18 +128,18 @@ fn add_demand(edit demand: Demand, identifiers: [Identifier], systems: [Name]) {
     demand.has(identifier) == ((old demand).has(identifier) or identifiers.has(identifier))
   }
 
-  claim every place: Place {
-    if has_place(old demand, place)
-        or (identifiers.has(place.identifier) and systems.has(place.system)) {
-      has_place(demand, place)
+  claim every target: Target {
+    if has_target(old demand, target)
+        or (identifiers.has(target.identifier) and systems.has(target.system)) {
+      has_target(demand, target)
     }
   }
 
   for at, identifier in identifiers {
-    invariant every place: Place {
-      if has_place(old demand, place)
-          or (identifiers[..at].has(place.identifier) and systems.has(place.system)) {
-        has_place(demand, place)
+    invariant every target: Target {
+      if has_target(old demand, target)
+          or (identifiers[..at].has(target.identifier) and systems.has(target.system)) {
+        has_target(demand, target)
       }
     }
 
@@ -174,8 +174,8 @@ fn State.claimed_of(self, model: Model) -> List<Identifier> {
 }
 
 fn State.meets(self, id: Text, demand: Demand) -> Bool {
-  claim every place: Place {
-    if has_place(demand, place) and @claims_place(id, place) { result }
+  claim every target: Target {
+    if has_target(demand, target) and @claims_target(id, target) { result }
   }
 
   manifest = @manifest(id)
@@ -257,7 +257,7 @@ fn State.offers_in(self, id: Text, matters: fn(Identifier) -> Bool) -> List<Offe
 
   offers = @releases.read(id, release => release.manifest.offers_claiming(id, matters))
     else panic("an indexed release exists")
-  prove every at, offer in offers { @place_of(offer) == at }
+  prove every at, offer in offers { @package_position(offer) == at }
   offers
 }
 

@@ -169,10 +169,10 @@ fn publish_and_check(edit state: State, edit shelf: Shelf, upload: [Offer], repl
   standing = checked_splits(state, shelf.offers())
   effects = publishing.assess(state, id, release).effects
   for change in effects.changes {
-    place = (change.model, change.system, change.device)
-    expect expected.get(place) == some(change.from?.package)
+    key = (change.model, change.system, change.device)
+    expect expected.get(key) == some(change.from?.package)
       and change.from?.package != change.to?.package
-    expected[place] = change.to?.package
+    expected[key] = change.to?.package
   }
 
   _ = state.publish(id, release)

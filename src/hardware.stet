@@ -38,20 +38,20 @@ pub fn Model.choice_count(self) -> Int { @systems.size * @devices.size }
 pub data Fleet { names: List<Text>, models: List<Model> } where names.size == models.size
 
 // An identifier on a system, which is what a claim has to match.
-pub data Place { system: Name, identifier: Identifier }
+pub data Target { system: Name, identifier: Identifier }
 
 pub spec fn Model.has_identifier(self, identifier: Identifier) -> Bool {
   any device in @devices { device.identifiers.has(identifier) }
 }
 
-pub spec fn Model.has_place(self, place: Place) -> Bool {
-  @systems.has(place.system) and @has_identifier(place.identifier)
+pub spec fn Model.has_target(self, target: Target) -> Bool {
+  @systems.has(target.system) and @has_identifier(target.identifier)
 }
 
 pub spec fn Fleet.has_identifier(self, identifier: Identifier) -> Bool {
   any model in @models { model.has_identifier(identifier) }
 }
 
-pub spec fn Fleet.has_place(self, place: Place) -> Bool {
-  any model in @models { model.has_place(place) }
+pub spec fn Fleet.has_target(self, target: Target) -> Bool {
+  any model in @models { model.has_target(target) }
 }

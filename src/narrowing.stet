@@ -506,7 +506,7 @@ fn hazards_of(manifest: Manifest, live: [Offer], fleet: Fleet, wanted: [Takeover
     result.cover(live, system, fleet, wanted, fleet.models.size)
   }
 
-  exempt = Set.of(wanted.map(takeover => takeover.place()))
+  exempt = Set.of(wanted.map(takeover => takeover.device_key()))
   var hazards = Hazards {}
   for turn, system in manifest.systems {
     ranking = Ranking(live, system)

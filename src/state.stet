@@ -4,7 +4,7 @@ part change_rules, catalog, winners, proofs/rollback
 import server/saved_state { Tx }
 import server/store
 import ./access
-import ./hardware { Device, Fleet, Model, Place }
+import ./hardware { Device, Fleet, Model, Target }
 import ./names { Identifier, Name }
 import ./ranking { Offer }
 import ./release { Manifest, Package, Release }

@@ -105,10 +105,11 @@ pub data Takeover { system: Text, model: Size, device: Size, from: Match?, to: M
 // For a trial that replaces nothing.
 pub fn Takeover.winner(self) -> Match { @to else panic("only a replacement leaves no driver") }
 
-pub fn Takeover.place(self) -> (Text, Int, Int) { (@system, @model, @device) }
+// The same device on another system has another key.
+pub fn Takeover.device_key(self) -> (Text, Int, Int) { (@system, @model, @device) }
 
 // Which package it gives to which device, by whatever identifier.
-pub fn Takeover.outcome(self) -> ((Text, Int, Int), Size?) { (@place(), @to?.offer) }
+pub fn Takeover.outcome(self) -> ((Text, Int, Int), Size?) { (@device_key(), @to?.offer) }
 
 // The device exists, `from` and `to` are its choices before and after, and they differ.
 pub spec fn is_real(takeover: Takeover, trial: Trial, models: [Model]) -> Bool {

@@ -10,7 +10,7 @@ spec fn is_stored(state: State, offer: Offer, wanted: Set<Identifier>) -> Bool {
 }
 
 proof fn offer_is_stored(state: State, offer: Offer, wanted: Set<Identifier>) {
-  require state.makes(offer, state.place_of(offer), identifier => wanted.has(identifier))
+  require state.makes(offer, state.package_position(offer), identifier => wanted.has(identifier))
   claim is_stored(state, offer, wanted)
 }
 
@@ -143,8 +143,9 @@ proof fn best_offer_outbids(
       and release.manifest.packages.find_where(
         package => package.version == bid.version and package.claims.has(device.identifiers[rank])
       ) is some(at)
-      and offers.find_where(offer => offer.release == bid.release and state.place_of(offer) == at)
-        is some(rival) {
+      and offers.find_where(
+        offer => offer.release == bid.release and state.package_position(offer) == at
+      ) is some(rival) {
     prove ranking.fits(offers[rival], system, device.identifiers[rank])
     prove offers[rival].version == bid.version
     if best is some(winner) {
