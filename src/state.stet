@@ -1,5 +1,5 @@
 // The stored data, and the steps that change it.
-part change_rules, catalog, winners, proofs/rollback
+part change_rules, catalog, catalog_rules, contenders, winners, proofs/rollback
 
 import server/saved_state { Tx }
 import server/store

@@ -1,5 +1,5 @@
-// Finds the releases that one laptop gets. Any number of others may claim its identifiers, so this
-// reads each release where it's stored, and keeps only the best claim on each identifier.
+// The downloads' loader. It finds the releases that one laptop gets. Any number of others may claim
+// its identifiers, so it reads each where it's stored, and keeps only the best claim on each one.
 part of state
 
 // What decides between two claims on one identifier.
@@ -45,6 +45,18 @@ pub spec fn State.has_winner(self, ids: [Text], system: Str, device: Device) -> 
       if @has_bid(system, identifier, rival) { @can_answer(ids, system, device, rank, rival) }
     }
   }
+}
+
+// The offers are those of just these live releases, with only the claims that are wanted.
+pub spec fn State.has_offers_of(
+  self,
+  offers: [Offer],
+  ids: [Text],
+  wanted: Set<Identifier>,
+) -> Bool {
+  @are_live(offers, identifier => wanted.has(identifier))
+    and (every offer in offers { ids.has(offer.release) })
+    and every id in ids { @is_offered(offers, id) }
 }
 
 pub fn State.winners(self, model: Model, system: Str) -> List<Text> {
