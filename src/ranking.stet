@@ -72,6 +72,21 @@ spec fn is_preferred(offers: [Offer], one: Int, other: Int) -> Bool {
       or (offers[one].version == offers[other].version and one <= other))
 }
 
+// What decides between two claims on one identifier. `order` rises in the order of going live, so
+// it is a turn, or a position in a list of offers.
+pub data Precedence { version: Version, order: Int }
+
+pub fn Precedence.at(offers: [Offer], position: Size) -> Precedence {
+  Precedence { version: offers[position].version, order: position }
+}
+
+// The newer wins, and then the earlier. All the code that compares two such claims calls this, and
+// `is_preferred` says it again for the proofs. A draft comes last, so `Hazards` and rivals.stet
+// only need its version.
+pub fn Precedence.beats(self, other: Precedence) -> Bool {
+  @version > other.version or (@version == other.version and @order < other.order)
+}
+
 // The offers for one system version, with the best of them for each identifier.
 pub type Ranking {
   pub readonly offers: [Offer],
@@ -120,7 +135,8 @@ pub fn Ranking.new(offers: [Offer], system: Str) -> Ranking {
       invariant every _, holder in holders { holder <= at }
       invariant every done in offer.claims { _rest.has(done) or is_held(offers, holders, done, at) }
 
-      if holders.get(identifier) is some(holder) and offers[holder].version >= offer.version {
+      if holders.get(identifier) is some(holder)
+          and not Precedence.at(offers, at).beats(Precedence.at(offers, holder)) {
         continue
       }
 

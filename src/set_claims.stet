@@ -4,7 +4,7 @@
 import ./download_set { SplitFinder }
 import ./hardware { Fleet }
 import ./names { Identifier, Name }
-import ./ranking { Match, Offer, Ranking }
+import ./ranking { Match, Offer, Precedence, Ranking }
 import ./release { max_claims }
 import ./takeovers { Takeover, Trial }
 
@@ -185,9 +185,8 @@ fn beating(
   from identifiers
 
   held = holder else return identifiers
-  (version, held_version) = (offers[offer].version, offers[held.offer].version)
-  wins_tie = version > held_version or (version == held_version and offer < held.offer)
-  identifiers[..held.rank + if wins_tie { 1 } else { 0 }]
+  wins_same_rank = Precedence.at(offers, offer).beats(Precedence.at(offers, held.offer))
+  identifiers[..held.rank + if wins_same_rank { 1 } else { 0 }]
 }
 
 // Keeps the draft's usable claims, and adds what the kept laptops need. Also returns the laptops

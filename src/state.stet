@@ -6,7 +6,7 @@ import server/store
 import ./access
 import ./hardware { Device, Fleet, Model, Target }
 import ./names { Identifier, Name }
-import ./ranking { Offer }
+import ./ranking { Offer, Precedence }
 import ./release { Manifest, Package, Release }
 import ./versions { Version }
 

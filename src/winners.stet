@@ -2,12 +2,11 @@
 // its identifiers, so it reads each where it's stored, and keeps only the best claim on each one.
 part of state
 
-// What decides between two claims on one identifier.
+// A stored package's claim on an identifier.
 pub data Bid { release: Text, turn: Int, version: Version }
 
-pub fn Bid.beats(self, other: Bid) -> Bool {
-  @version > other.version or (@version == other.version and @turn < other.turn)
-}
+fn Bid.precedence(self) -> Precedence { Precedence { version: @version, order: @turn } }
+pub fn Bid.beats(self, other: Bid) -> Bool { @precedence().beats(other.precedence()) }
 
 // A live package makes this bid for the identifier, on this system.
 pub spec fn State.has_bid(self, system: Str, identifier: Identifier, bid: Bid) -> Bool {
