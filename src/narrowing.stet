@@ -79,7 +79,7 @@ pub proof fn following_takes_no_other_model(
   require spares_unintended(manifest, followed.live(), fleet, intended)
   require manifest.has_offers(id, followed.upload(), _ => true)
   require takeovers.is_real(takeover, followed, fleet.models), not followed.replaces_any()
-  claim intended.has(fleet.names[takeover.model])
+  claim takeovers.is_on(takeover, fleet, intended)
 
   device = fleet.models[takeover.model].devices[takeover.device]
   at = takeover.winner().offer - followed.live_count
@@ -134,7 +134,7 @@ pub spec fn changes_only_as_intended(
 ) -> Bool {
   every takeover: Takeover {
     if takeovers.is_real(takeover, followed, fleet.models) {
-      intended.has(fleet.names[takeover.model])
+      takeovers.is_on(takeover, fleet, intended)
         and any planned in found { planned.outcome() == takeover.outcome() }
     }
   }
@@ -149,7 +149,7 @@ pub fn suggest(
   fleet: Fleet,
   found: [Takeover],
 ) -> Suggestion? {
-  spec all_intended = are_intended(found, fleet, manifest.intended())
+  spec all_intended = takeovers.are_on(found, fleet, manifest.intended())
   claim if all_intended { result is none } else { result is not none or trial.replaces_any() }
   claim if result is some(suggestion) {
     suggestion.manifest.intended_models == manifest.intended_models
@@ -170,7 +170,7 @@ pub fn suggest(
 
   if not trial.replaces_any() { return search(id, manifest, trial, fleet, found) }
   intended = manifest.intended()
-  if found.all(takeover => intended.has(fleet.names[takeover.model])) { return none }
+  if found.all(takeover => takeover.is_intended(fleet, intended)) { return none }
 
   as_if_gone = Trial(trial.staying(), trial.upload())
   suggestion = try search(id, manifest, as_if_gone, fleet, takeovers.find(as_if_gone, fleet.models))
@@ -201,9 +201,7 @@ fn keeps_promises(
     takeovers.real_is_listed(takeover, made, followed, fleet.models)
   }
 
-  made.all(
-    takeover => intended.has(fleet.names[takeover.model]) and planned.has(takeover.outcome())
-  )
+  made.all(takeover => takeover.is_intended(fleet, intended) and planned.has(takeover.outcome()))
     and (followed.upload().size == 1
       or whole_sets.follows_draft(followed, drafted, fleet.models, made))
 }
@@ -217,8 +215,7 @@ fn search(
   found: [Takeover],
 ) -> Suggestion? {
   proved require not trial.replaces_any()
-  claim (result is none)
-    == every takeover in found { manifest.intended().has(fleet.names[takeover.model]) }
+  claim (result is none) == takeovers.are_on(found, fleet, manifest.intended())
   claim if result is some(suggestion) {
     suggestion.manifest.intended_models == manifest.intended_models
       and suggestion.manifest.replaces == manifest.replaces
@@ -229,8 +226,8 @@ fn search(
   claim if result is some(suggestion) { keeps_set_whole(id, suggestion.manifest, trial, fleet) }
 
   intended = manifest.intended()
-  wanted = found.filter(takeover => intended.has(fleet.names[takeover.model]))
-  unwanted = found.filter(takeover => not intended.has(fleet.names[takeover.model]))
+  wanted = found.filter(takeover => takeover.is_intended(fleet, intended))
+  unwanted = found.filter(takeover => not takeover.is_intended(fleet, intended))
   if unwanted.is_empty() { return none }
 
   var best: (Manifest, List<Takeover>)? = none
@@ -292,7 +289,7 @@ fn check_proposal(
   }
 
   made = takeovers.find(proposal, fleet.models)
-  if not made.all(takeover => intended.has(fleet.names[takeover.model])) {
+  if not made.all(takeover => takeover.is_intended(fleet, intended)) {
     panic("a suggestion takes over a model that isn't intended")
   }
 
@@ -309,7 +306,7 @@ fn narrowed(manifest: Manifest, trial: Trial, fleet: Fleet, wanted: [Takeover]) 
   claim result.intended_models == manifest.intended_models and result.replaces == manifest.replaces
   claim identical(result.systems, manifest.systems) and is_narrower(result, manifest, fleet)
   claim every intended: Set<Text> {
-    if are_intended(wanted, fleet, intended) {
+    if takeovers.are_on(wanted, fleet, intended) {
       spares_unintended(result, trial.live(), fleet, intended)
     }
   }
@@ -455,12 +452,6 @@ fn remove_wider(edit spellings: Set<Str>, package: Package, systems: [Name], fle
       if device.identifiers.any(identifier => claims.has(identifier)) { continue }
       for identifier in device.identifiers { _ = spellings.swap_remove(identifier.spelling) }
     }
-  }
-}
-
-spec fn are_intended(wanted: [Takeover], fleet: Fleet, intended: Set<Text>) -> Bool {
-  every takeover in wanted {
-    takeover.model < fleet.names.size and intended.has(fleet.names[takeover.model])
   }
 }
 

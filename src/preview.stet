@@ -100,8 +100,7 @@ pub proof fn warns_of_unintended(
   intended: Set<Text>,
 ) {
   require lists_changes(effects.changes, trial, fleet, found), effects.flags_models(intended)
-  claim effects.unintended_models.is_empty()
-    == every takeover in found { intended.has(fleet.names[takeover.model]) }
+  claim effects.unintended_models.is_empty() == takeovers.are_on(found, fleet, intended)
 }
 
 pub fn build(trial: Trial, fleet: Fleet, intended: Set<Text>, found: [Takeover]) -> Preview {
@@ -171,7 +170,7 @@ pub fn describe(takeover: Takeover, trial: Trial, fleet: Fleet, intended: Set<Te
     model,
     system: takeover.system,
     device: device.name,
-    intended: intended.has(model),
+    intended: takeover.is_intended(fleet, intended),
     from: takeover.from.map(from => Choice(trial.offers, device, from)),
     to: takeover.to.map(to => Choice(trial.offers, device, to)),
   }

@@ -1,5 +1,5 @@
 // Finds the devices whose package would change if an upload went live.
-import ./hardware { Model }
+import ./hardware { Fleet, Model }
 import ./names { Identifier }
 import ./ranking { is_best, Match, Offer, Ranking }
 
@@ -110,6 +110,21 @@ pub fn Takeover.device_key(self) -> (Text, Int, Int) { (@system, @model, @device
 
 // Which package it gives to which device, by whatever identifier.
 pub fn Takeover.outcome(self) -> ((Text, Int, Int), Size?) { (@device_key(), @to?.offer) }
+
+pub fn Takeover.is_intended(self, fleet: Fleet, intended: Set<Text>) -> Bool {
+  claim result == is_on(self, fleet, intended)
+
+  intended.has(fleet.names[@model])
+}
+
+// It is on one of the models that have these names.
+pub spec fn is_on(takeover: Takeover, fleet: Fleet, names: Set<Text>) -> Bool {
+  takeover.model < fleet.names.size and names.has(fleet.names[takeover.model])
+}
+
+pub spec fn are_on(takeovers: [Takeover], fleet: Fleet, names: Set<Text>) -> Bool {
+  every takeover in takeovers { is_on(takeover, fleet, names) }
+}
 
 // The device exists, `from` and `to` are its choices before and after, and they differ.
 pub spec fn is_real(takeover: Takeover, trial: Trial, models: [Model]) -> Bool {
