@@ -1,144 +1,21 @@
 // Suggests narrower claims for a draft that would take over models it isn't meant for. The search
 // only proposes. Each proposal is previewed in full before it is returned.
 import json { Json }
-import ./hardware { Device, Fleet }
+import ./hardware { Fleet }
+import ./hazards { Hazards, reach_no_further, remove_wider }
 import ./names { Identifier, Name }
 import ./preview { Change }
-import ./ranking { is_best, Match, Offer, Ranking }
+import ./promises {
+  changes_only_as_intended, is_narrower, keeps_set_whole, spares_unintended, stays_within,
+}
 import ./release { Manifest, max_claims, Package }
 import ./set_claims { Laptop }
 import ./takeovers { Takeover, Trial }
-import ./versions { Version }
 import ./whole_sets
 
 // `manifest` can replace the draft's as it is. `gives_up` has the intended changes that it would
 // no longer make, as when two models' devices have the same identifiers.
 pub data Suggestion is Json { manifest: Manifest, gives_up: List<Change> }
-
-// A package that claims this identifier at this version wouldn't win the device by it. The device
-// doesn't have it, or has a more specific match, or an equal one that is at least as new.
-spec fn cannot_win(
-  live: [Offer],
-  system: Str,
-  device: Device,
-  identifier: Identifier,
-  version: Version,
-) -> Bool {
-  every rank, own in device.identifiers {
-    if own == identifier {
-      any held: Match {
-        is_best(live, system, device.identifiers, held)
-          and (held.rank < rank or (held.rank == rank and version <= live[held.offer].version))
-      }
-    }
-  }
-}
-
-// None of the manifest's claims would win a device of a model that isn't intended.
-pub spec fn spares_unintended(
-  manifest: Manifest,
-  live: [Offer],
-  fleet: Fleet,
-  intended: Set<Text>,
-) -> Bool {
-  every package in manifest.packages {
-    every identifier in package.claims {
-      is_harmless(identifier, package.version, manifest.systems, live, fleet, intended)
-    }
-  }
-}
-
-spec fn is_harmless(
-  identifier: Identifier,
-  version: Version,
-  systems: [Name],
-  live: [Offer],
-  fleet: Fleet,
-  intended: Set<Text>,
-) -> Bool {
-  every system in systems {
-    every at, model in fleet.models {
-      every device in model.devices {
-        if model.runs(system) and not intended.has(fleet.names[at]) {
-          cannot_win(live, system, device, identifier, version)
-        }
-      }
-    }
-  }
-}
-
-// The harm: the preview of such a manifest has a change on a model that isn't intended.
-pub proof fn following_takes_no_other_model(
-  id: Str,
-  manifest: Manifest,
-  followed: Trial,
-  fleet: Fleet,
-  intended: Set<Text>,
-  takeover: Takeover,
-) {
-  require spares_unintended(manifest, followed.live(), fleet, intended)
-  require manifest.has_offers(id, followed.upload(), _ => true)
-  require takeovers.is_real(takeover, followed, fleet.models), not followed.replaces_any()
-  claim takeovers.is_on(takeover, fleet, intended)
-
-  device = fleet.models[takeover.model].devices[takeover.device]
-  at = takeover.winner().offer - followed.live_count
-  prove not cannot_win(
-    followed.live(),
-    takeover.system,
-    device,
-    device.identifiers[takeover.winner().rank],
-    manifest.packages[at].version,
-  )
-}
-
-spec fn matches(package: Package, device: Device) -> Bool {
-  any identifier in device.identifiers { package.claims.has(identifier) }
-}
-
-// It is the same package, and on these systems it matches no device that it didn't in the draft.
-spec fn stays_within(package: Package, drafted: Package, systems: [Name], fleet: Fleet) -> Bool {
-  package.name == drafted.name
-    and package.version == drafted.version
-    and every model in fleet.models {
-      every device in model.devices {
-        if matches(package, device) and any system in systems { model.runs(system) } {
-          matches(drafted, device)
-        }
-      }
-    }
-}
-
-// The other harm: a package is offered to a device or a system that its vendor never claimed.
-pub spec fn is_narrower(manifest: Manifest, draft: Manifest, fleet: Fleet) -> Bool {
-  (every system in manifest.systems { draft.systems.has(system) })
-    and manifest.packages.size == draft.packages.size
-    and every at, package in manifest.packages {
-      stays_within(package, draft.packages[at], manifest.systems, fleet)
-    }
-}
-
-// The third harm: a laptop gets part of a matched set, or gets it with a split hidden.
-pub spec fn keeps_set_whole(id: Str, manifest: Manifest, drafted: Trial, fleet: Fleet) -> Bool {
-  manifest.packages.size == 1
-    or whole_sets.is_all_or_nothing(drafted.with_upload(manifest.offers(id)), drafted, fleet.models)
-}
-
-// The harm of replacing: a device that the suggestion leaves out loses the driver that it has
-// today. So each change has to be an intended one of the draft's, which are in `found`.
-pub spec fn changes_only_as_intended(
-  followed: Trial,
-  fleet: Fleet,
-  intended: Set<Text>,
-  found: [Takeover],
-) -> Bool {
-  every takeover: Takeover {
-    if takeovers.is_real(takeover, followed, fleet.models) {
-      takeovers.is_on(takeover, fleet, intended)
-        and any planned in found { planned.outcome() == takeover.outcome() }
-    }
-  }
-}
 
 // `found` is the takeovers of `trial`, which is of `manifest`. Returns none if all are intended, or
 // if what it finds would take a replaced release from a device that has to stay as it is.
@@ -311,7 +188,7 @@ fn narrowed(manifest: Manifest, trial: Trial, fleet: Fleet, wanted: [Takeover]) 
     }
   }
 
-  hazards = hazards_of(manifest, trial.live(), fleet, wanted)
+  hazards = Hazards(manifest, trial.live(), fleet, wanted)
   [package] = manifest.packages else return Manifest {
     ..manifest,
     packages: narrowed_set(manifest, trial, fleet, wanted, hazards),
@@ -421,138 +298,4 @@ fn options(takeover: Takeover, fleet: Fleet) -> [Identifier] {
   from fleet
 
   fleet.models[takeover.model].devices[takeover.device].identifiers[..takeover.winner().rank + 1]
-}
-
-// No device that the package doesn't match has one of these identifiers.
-spec fn reach_no_further(
-  spellings: Set<Str>,
-  package: Package,
-  systems: [Name],
-  fleet: Fleet,
-) -> Bool {
-  every model in fleet.models {
-    every device in model.devices {
-      if not matches(package, device) and any system in systems { model.runs(system) } {
-        every identifier in device.identifiers { not spellings.has(identifier.spelling) }
-      }
-    }
-  }
-}
-
-// Removes the identifiers of each device that the package doesn't match.
-fn remove_wider(edit spellings: Set<Str>, package: Package, systems: [Name], fleet: Fleet) {
-  claim every spelling in spellings { (old spellings).has(spelling) }
-  claim reach_no_further(spellings, package, systems, fleet)
-
-  claims = Set.of(package.claims)
-  for model in fleet.models {
-    if spellings.is_empty() { return }
-    if not systems.any(system => model.runs(system)) { continue }
-    for device in model.devices {
-      if device.identifiers.any(identifier => claims.has(identifier)) { continue }
-      for identifier in device.identifiers { _ = spellings.swap_remove(identifier.spelling) }
-    }
-  }
-}
-
-// The identifiers by which a package would win a device that has to be left alone. They are
-// borrowed from the fleet, which may have millions.
-type Hazards { at_any_version: Set<Str> = Set(), above_version: Map<Str, Version> = Map() }
-
-fn Hazards.allow(self, identifier: Identifier, version: Version) -> Bool {
-  not @at_any_version.has(identifier.spelling)
-    and not (@above_version.get(identifier.spelling) is some(held) and version > held)
-}
-
-// No claim that is allowed would win the device.
-spec fn Hazards.protect(self, live: [Offer], system: Str, device: Device) -> Bool {
-  every identifier: Identifier {
-    every version: Version {
-      if @allow(identifier, version) { cannot_win(live, system, device, identifier, version) }
-    }
-  }
-}
-
-// On this system, each device of the first `count` models is protected or else wanted.
-spec fn Hazards.cover(
-  self,
-  live: [Offer],
-  system: Str,
-  fleet: Fleet,
-  wanted: [Takeover],
-  count: Int,
-) -> Bool {
-  every at, model in fleet.models {
-    every position, device in model.devices {
-      if at < count and model.runs(system) {
-        takeovers.is_listed(wanted, system, at, position) or @protect(live, system, device)
-      }
-    }
-  }
-}
-
-// Every device but the wanted ones has to be left alone, even on an intended model.
-fn hazards_of(manifest: Manifest, live: [Offer], fleet: Fleet, wanted: [Takeover]) -> Hazards {
-  claim every system in manifest.systems {
-    result.cover(live, system, fleet, wanted, fleet.models.size)
-  }
-
-  exempt = Set.of(wanted.map(takeover => takeover.device_key()))
-  var hazards = Hazards {}
-  for turn, system in manifest.systems {
-    ranking = Ranking(live, system)
-    for at, model in fleet.models {
-      invariant every done in manifest.systems[..turn] {
-        hazards.cover(live, done, fleet, wanted, fleet.models.size)
-      }
-
-      invariant hazards.cover(live, system, fleet, wanted, at)
-
-      if not model.runs(system) { continue }
-      for position, device in model.devices {
-        invariant every done in manifest.systems[..turn] {
-          hazards.cover(live, done, fleet, wanted, fleet.models.size)
-        }
-
-        invariant hazards.cover(live, system, fleet, wanted, at)
-        invariant every done in 0..position {
-          takeovers.is_listed(wanted, system, at, done)
-            or hazards.protect(live, system, model.devices[done])
-        }
-
-        if not exempt.has((system, at, position)) { hazards.add(device, ranking) }
-      }
-    }
-  }
-
-  hazards
-}
-
-spec fn Hazards.include(self, earlier: Hazards) -> Bool {
-  every identifier: Identifier {
-    every version: Version {
-      if @allow(identifier, version) { earlier.allow(identifier, version) }
-    }
-  }
-}
-
-fn Hazards.add(edit self, device: Device, ranking: Ranking) {
-  from device
-
-  claim @include(old self) and @protect(ranking.offers, ranking.system, device)
-
-  current = ranking.choose(device.identifiers)
-  for rank, identifier in device.identifiers {
-    invariant @include(old self)
-    invariant every done in device.identifiers[..rank] { @at_any_version.has(done.spelling) }
-
-    if current is some(held) and held.rank == rank {
-      version = ranking.offers[held.offer].version
-      edit lowest = @above_version.get_or_insert(identifier.spelling, version)
-      if version < lowest { lowest = version }
-      break
-    }
-
-    @at_any_version.add(identifier.spelling)
-  }
 }

@@ -1,9 +1,11 @@
 import random
-import ./hardware { Model }
+import ./hardware { Device, Model }
+import ./ranking { Offer }
 import ./samples {
   device, identifiers, live_offers, manifest_of, model, offer, plain_choice, plain_splits,
   SmallModel, SmallRelease, without,
 }
+import ./versions { Version }
 
 fn fleet_of(models: [Model]) -> Fleet {
   Fleet { names: List.filled_by(models.size, at => "m{at}"), models }

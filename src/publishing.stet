@@ -11,6 +11,7 @@ import ./added_splits
 import ./hardware { Fleet }
 import ./narrowing { Suggestion }
 import ./preview { Preview }
+import ./promises
 import ./release { Manifest, Release }
 import ./releases { ReleaseReply }
 import ./rivals
@@ -62,7 +63,7 @@ fn preview_of(state: State, id: Str, draft: Release) -> PreviewReply {
 
   claim if result.suggestion is some(suggestion) {
     suggestion.manifest.replaces == draft.manifest.replaces
-      and narrowing.spares_unintended(
+      and promises.spares_unintended(
         suggestion.manifest,
         assess(state, id, draft).trial.staying(),
         state.fleet(),
@@ -71,7 +72,7 @@ fn preview_of(state: State, id: Str, draft: Release) -> PreviewReply {
   }
 
   claim if result.suggestion is some(suggestion) and draft.manifest.replaces.size > 0 {
-    narrowing.changes_only_as_intended(
+    promises.changes_only_as_intended(
       assess(state, id, draft).trial.with_upload(suggestion.manifest.offers(id)),
       state.fleet(),
       draft.manifest.intended(),
@@ -80,16 +81,11 @@ fn preview_of(state: State, id: Str, draft: Release) -> PreviewReply {
   }
 
   claim if result.suggestion is some(suggestion) {
-    narrowing.is_narrower(suggestion.manifest, draft.manifest, state.fleet())
+    promises.is_narrower(suggestion.manifest, draft.manifest, state.fleet())
   }
 
   claim if result.suggestion is some(suggestion) {
-    narrowing.keeps_set_whole(
-      id,
-      suggestion.manifest,
-      assess(state, id, draft).trial,
-      state.fleet(),
-    )
+    promises.keeps_set_whole(id, suggestion.manifest, assess(state, id, draft).trial, state.fleet())
   }
 
   Assessment { trial, fleet, found, effects } = assess(state, id, draft)

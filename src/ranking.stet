@@ -81,7 +81,7 @@ pub fn Precedence.at(offers: [Offer], position: Size) -> Precedence {
 }
 
 // The newer wins, and then the earlier. All the code that compares two such claims calls this, and
-// `is_preferred` says it again for the proofs. A draft comes last, so `Hazards` and rivals.stet
+// `is_preferred` says it again for the proofs. A draft comes last, so hazards.stet and rivals.stet
 // only need its version.
 pub fn Precedence.beats(self, other: Precedence) -> Bool {
   @version > other.version or (@version == other.version and @order < other.order)
