@@ -2,14 +2,13 @@
 // only proposes. Each proposal is previewed in full before it is returned.
 import json { Json }
 import ./hardware { Fleet }
-import ./hazards { Hazards, reach_no_further, remove_wider }
-import ./names { Identifier, Name }
+import ./hazards { Hazards }
+import ./names { Name }
+import ./package_claims
 import ./preview { Change }
-import ./promises {
-  changes_only_as_intended, is_narrower, keeps_set_whole, spares_unintended, stays_within,
-}
-import ./release { Manifest, max_claims, Package }
-import ./set_claims { Laptop }
+import ./promises { changes_only_as_intended, is_narrower, keeps_set_whole, spares_unintended }
+import ./release { Manifest }
+import ./set_claims
 import ./takeovers { Takeover, Trial }
 import ./whole_sets
 
@@ -191,111 +190,12 @@ fn narrowed(manifest: Manifest, trial: Trial, fleet: Fleet, wanted: [Takeover]) 
   hazards = Hazards(manifest, trial.live(), fleet, wanted)
   [package] = manifest.packages else return Manifest {
     ..manifest,
-    packages: narrowed_set(manifest, trial, fleet, wanted, hazards),
+    packages: set_claims.narrowed(manifest, trial, fleet, wanted, hazards),
   }
 
   won = wanted.filter(takeover => manifest.systems.any(system => system == takeover.system))
   Manifest {
     ..manifest,
-    packages: [narrowed_package(package, manifest.systems, fleet, won, hazards)],
+    packages: [package_claims.narrowed(package, manifest.systems, fleet, won, hazards)],
   }
-}
-
-// Each member claims only what is harmless, and reaches no device that it didn't match.
-fn narrowed_set(
-  manifest: Manifest,
-  trial: Trial,
-  fleet: Fleet,
-  wanted: [Takeover],
-  hazards: Hazards,
-) -> List<Package> {
-  claim result.size == manifest.packages.size
-  claim every at, package in result {
-    stays_within(package, manifest.packages[at], manifest.systems, fleet)
-      and every identifier in package.claims { hazards.allow(identifier, package.version) }
-  }
-
-  laptops = set_claims.laptops(manifest.systems, trial, fleet, wanted)
-  usable = List.filled_by(
-    manifest.packages.size,
-    at => usable_by(manifest.packages[at], at, laptops, manifest.systems, fleet, hazards),
-  )
-  members = set_claims.choose(trial, laptops, usable)
-  List.filled_by(manifest.packages.size, at => Package {
-    ..manifest.packages[at],
-    claims: members[at].claims.keys(),
-  })
-}
-
-// The draft's claims and the identifiers that could replace them, less the harmful and the wider.
-fn usable_by(
-  package: Package,
-  member: Size,
-  laptops: [Laptop],
-  systems: [Name],
-  fleet: Fleet,
-  hazards: Hazards,
-) -> Set<Str> {
-  claim every identifier: Identifier {
-    if result.has(identifier.spelling) { hazards.allow(identifier, package.version) }
-  }
-
-  claim reach_no_further(result, package, systems, fleet)
-
-  var usable =
-    set_claims.replacements(laptops, member, option => hazards.allow(option, package.version))
-  for identifier in package.claims {
-    if hazards.allow(identifier, package.version) { usable.add(identifier.spelling) }
-  }
-
-  remove_wider(edit usable, package, systems, fleet)
-  usable
-}
-
-// Keeps each harmless claim. A device in `won` that is left without one gets the most general of
-// its options that is harmless, and that reaches no device which the package didn't match.
-fn narrowed_package(
-  package: Package,
-  systems: [Name],
-  fleet: Fleet,
-  won: [Takeover],
-  hazards: Hazards,
-) -> Package {
-  claim every identifier in result.claims { hazards.allow(identifier, result.version) }
-  claim stays_within(result, package, systems, fleet)
-
-  var narrower = Set<Str>()
-  for takeover in won {
-    for identifier in options(takeover, fleet) { narrower.add(identifier.spelling) }
-  }
-
-  remove_wider(edit narrower, package, systems, fleet)
-
-  var claims =
-    Set.of(package.claims.filter(identifier => hazards.allow(identifier, package.version)))
-  for takeover in won {
-    invariant every identifier in claims {
-      hazards.allow(identifier, package.version)
-        and (package.claims.has(identifier) or narrower.has(identifier.spelling))
-    }
-
-    identifiers = options(takeover, fleet)
-    if claims.size == max_claims or identifiers.any(identifier => claims.has(identifier)) {
-      continue
-    }
-
-    replacement = identifiers.last_where(
-      identifier => narrower.has(identifier.spelling) and hazards.allow(identifier, package.version)
-    )
-    if replacement is some(identifier) { claims.add(identifier) }
-  }
-
-  Package { ..package, claims: claims.keys() }
-}
-
-// The device's identifiers that are at least as specific as the one it matched, so still win it.
-fn options(takeover: Takeover, fleet: Fleet) -> [Identifier] {
-  from fleet
-
-  fleet.models[takeover.model].devices[takeover.device].identifiers[..takeover.winner().rank + 1]
 }

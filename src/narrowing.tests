@@ -1,6 +1,7 @@
 import random
 import ./hardware { Device, Model }
 import ./ranking { Offer }
+import ./release { max_claims, Package }
 import ./samples {
   device, identifiers, live_offers, manifest_of, model, offer, plain_choice, plain_splits,
   SmallModel, SmallRelease, without,

@@ -3,14 +3,66 @@
 // use, which decides what is kept, and then picks the most general of the rest.
 import ./download_set { SplitFinder }
 import ./hardware { Fleet }
+import ./hazards { Hazards, reach_no_further, remove_wider }
 import ./names { Identifier, Name }
+import ./promises { stays_within }
 import ./ranking { Match, Offer, Precedence, Ranking }
-import ./release { max_claims }
+import ./release { Manifest, max_claims, Package }
 import ./takeovers { Takeover, Trial }
+
+// Each member claims only what is harmless, and reaches no device that it didn't match.
+pub fn narrowed(
+  manifest: Manifest,
+  trial: Trial,
+  fleet: Fleet,
+  wanted: [Takeover],
+  hazards: Hazards,
+) -> List<Package> {
+  claim result.size == manifest.packages.size
+  claim every at, package in result {
+    stays_within(package, manifest.packages[at], manifest.systems, fleet)
+      and every identifier in package.claims { hazards.allow(identifier, package.version) }
+  }
+
+  laptops = wanted_laptops(manifest.systems, trial, fleet, wanted)
+  usable = List.filled_by(
+    manifest.packages.size,
+    at => usable_by(manifest.packages[at], at, laptops, manifest.systems, fleet, hazards),
+  )
+  members = choose(trial, laptops, usable)
+  List.filled_by(manifest.packages.size, at => Package {
+    ..manifest.packages[at],
+    claims: members[at].claims.keys(),
+  })
+}
+
+// The draft's claims and the identifiers that could replace them, less the harmful and the wider.
+fn usable_by(
+  package: Package,
+  member: Size,
+  laptops: [Laptop],
+  systems: [Name],
+  fleet: Fleet,
+  hazards: Hazards,
+) -> Set<Str> {
+  claim every identifier: Identifier {
+    if result.has(identifier.spelling) { hazards.allow(identifier, package.version) }
+  }
+
+  claim reach_no_further(result, package, systems, fleet)
+
+  var usable = replacements(laptops, member, option => hazards.allow(option, package.version))
+  for identifier in package.claims {
+    if hazards.allow(identifier, package.version) { usable.add(identifier.spelling) }
+  }
+
+  remove_wider(edit usable, package, systems, fleet)
+  usable
+}
 
 // What the draft has a member do on one device. `member` is a position in the upload. `options` is
 // those of the device's `identifiers` that could meet the need.
-pub type Need { member: Size, identifiers: [Identifier], options: [Identifier], role: Role }
+type Need { member: Size, identifiers: [Identifier], options: [Identifier], role: Role }
 
 // It wins the device by its identifier at `rank`, or claims it and is split from its set there.
 type Role = wins(rank: Size, from: Match?) | outranked
@@ -23,11 +75,11 @@ fn Need.replacements(self) -> [Identifier] {
   }
 }
 
-pub type Laptop { model: Size, needs: List<Need> }
+type Laptop { model: Size, needs: List<Need> }
 
 // The laptops that have a wanted takeover. A model's systems come together, since they mostly need
 // the same claims.
-pub fn laptops(systems: [Name], trial: Trial, fleet: Fleet, wanted: [Takeover]) -> List<Laptop> {
+fn wanted_laptops(systems: [Name], trial: Trial, fleet: Fleet, wanted: [Takeover]) -> List<Laptop> {
   from fleet
 
   finder = SplitFinder(trial.offers)
@@ -64,11 +116,7 @@ pub fn laptops(systems: [Name], trial: Trial, fleet: Fleet, wanted: [Takeover]) 
 }
 
 // The replacements for all of the member's needs, of those that are allowed.
-pub fn replacements(
-  laptops: [Laptop],
-  member: Size,
-  is_allowed: fn(Identifier) -> Bool,
-) -> Set<Str> {
+fn replacements(laptops: [Laptop], member: Size, is_allowed: fn(Identifier) -> Bool) -> Set<Str> {
   claim every identifier: Identifier {
     if result.has(identifier.spelling) { is_allowed(identifier) }
   }
@@ -88,7 +136,7 @@ pub fn replacements(
 
 // Returns the upload with its new claims. `usable` has the identifiers that each member may claim,
 // none of which may win a device that the laptops don't need it to.
-pub fn choose(trial: Trial, laptops: [Laptop], take usable: List<Set<Str>>) -> List<Offer> {
+fn choose(trial: Trial, laptops: [Laptop], take usable: List<Set<Str>>) -> List<Offer> {
   claim claim_only(result, old usable)
 
   var search = Search { trial, laptops, usable }
@@ -107,7 +155,7 @@ pub fn choose(trial: Trial, laptops: [Laptop], take usable: List<Set<Str>>) -> L
 }
 
 // Each member claims only identifiers that it may use.
-pub spec fn claim_only(members: [Offer], usable: [Set<Str>]) -> Bool {
+spec fn claim_only(members: [Offer], usable: [Set<Str>]) -> Bool {
   every at, member in members {
     every identifier in member.claims { at < usable.size and usable[at].has(identifier.spelling) }
   }
