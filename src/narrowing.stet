@@ -6,7 +6,7 @@ import ./hazards { Hazards }
 import ./names { Name }
 import ./package_claims
 import ./preview { Change }
-import ./promises { changes_only_as_intended, is_narrower, keeps_set_whole, spares_unintended }
+import ./promises { is_narrower, spares_unintended }
 import ./release { Manifest }
 import ./set_claims
 import ./takeovers { Takeover, Trial }
@@ -28,97 +28,66 @@ pub fn suggest(
   spec all_intended = takeovers.are_on(found, fleet, manifest.intended())
   claim if all_intended { result is none } else { result is not none or trial.replaces_any() }
   claim if result is some(suggestion) {
-    suggestion.manifest.intended_models == manifest.intended_models
-      and suggestion.manifest.replaces == manifest.replaces
-      and spares_unintended(suggestion.manifest, trial.staying(), fleet, manifest.intended())
+    promises.are_kept(id, suggestion.manifest, manifest, trial, fleet, found)
   }
 
-  claim if result is some(suggestion) { is_narrower(suggestion.manifest, manifest, fleet) }
-  claim if result is some(suggestion) { keeps_set_whole(id, suggestion.manifest, trial, fleet) }
-  claim if result is some(suggestion) and trial.replaces_any() {
-    changes_only_as_intended(
-      trial.with_upload(suggestion.manifest.offers(id)),
-      fleet,
-      manifest.intended(),
-      found,
-    )
-  }
-
-  if not trial.replaces_any() { return search(id, manifest, trial, fleet, found) }
   intended = manifest.intended()
   if found.all(takeover => takeover.is_intended(fleet, intended)) { return none }
+  if not trial.replaces_any() { return search(id, manifest, trial, fleet, found) }
 
+  // The search can't replace anything, so it looks as if those releases were already gone.
   as_if_gone = Trial(trial.staying(), trial.upload())
-  suggestion = try search(id, manifest, as_if_gone, fleet, takeovers.find(as_if_gone, fleet.models))
+  won = takeovers.find(as_if_gone, fleet.models)
+
+  // If the claims win nothing unintended, the replacing does the harm, and narrowing can't undo it.
+  if won.all(takeover => takeover.is_intended(fleet, intended)) { return none }
+  suggestion = search(id, manifest, as_if_gone, fleet, won)
+
+  // Measured against today's downloads, it may only make changes that the draft meant to.
+  planned = takeovers.outcomes(found)
   followed = trial.with_upload(suggestion.manifest.offers(id))
-  if keeps_promises(followed, trial, fleet, intended, found) { suggestion } else { none }
+  made = try checked_takeovers(
+    followed,
+    trial,
+    fleet,
+    takeover => takeover.is_intended(fleet, intended) and planned.has(takeover.outcome()),
+  )
+  proof promises.listed_changes_suffice(followed, fleet, intended, found, made)
+  suggestion
 }
 
-// Measures a suggestion against today's downloads.
-fn keeps_promises(
-  followed: Trial,
-  drafted: Trial,
-  fleet: Fleet,
-  intended: Set<Text>,
-  found: [Takeover],
-) -> Bool {
-  claim if result { changes_only_as_intended(followed, fleet, intended, found) }
-  claim if result and followed.upload().size > 1 {
-    whole_sets.is_all_or_nothing(followed, drafted, fleet.models)
-  }
-
-  planned = Set.of(found.map(takeover => takeover.outcome()))
-  made = takeovers.find(followed, fleet.models)
-  prove every takeover: Takeover {
-    if takeovers.is_real(takeover, followed, fleet.models) {
-      any listed in made { listed.outcome() == takeover.outcome() }
-    }
-  } by {
-    takeovers.real_is_listed(takeover, made, followed, fleet.models)
-  }
-
-  made.all(takeover => takeover.is_intended(fleet, intended) and planned.has(takeover.outcome()))
-    and (followed.upload().size == 1
-      or whole_sets.follows_draft(followed, drafted, fleet.models, made))
-}
-
-// The same as `suggest`, where nothing is replaced.
+// Tries each choice of systems, and returns the proposal that gives up least.
 fn search(
   id: Str,
   manifest: Manifest,
   trial: Trial,
   fleet: Fleet,
   found: [Takeover],
-) -> Suggestion? {
+) -> Suggestion {
   proved require not trial.replaces_any()
-  claim (result is none) == takeovers.are_on(found, fleet, manifest.intended())
-  claim if result is some(suggestion) {
-    suggestion.manifest.intended_models == manifest.intended_models
-      and suggestion.manifest.replaces == manifest.replaces
-      and spares_unintended(suggestion.manifest, trial.live(), fleet, manifest.intended())
-  }
-
-  claim if result is some(suggestion) { is_narrower(suggestion.manifest, manifest, fleet) }
-  claim if result is some(suggestion) { keeps_set_whole(id, suggestion.manifest, trial, fleet) }
+  claim promises.are_kept(id, result.manifest, manifest, trial, fleet, found)
 
   intended = manifest.intended()
   wanted = found.filter(takeover => takeover.is_intended(fleet, intended))
   unwanted = found.filter(takeover => not takeover.is_intended(fleet, intended))
-  if unwanted.is_empty() { return none }
 
   var best: (Manifest, List<Takeover>)? = none
   for systems in system_choices(manifest, wanted, unwanted) {
     invariant if best is some((kept, _)) {
-      kept.intended_models == manifest.intended_models
-        and kept.replaces == manifest.replaces
-        and spares_unintended(kept, trial.live(), fleet, intended)
-        and is_narrower(kept, manifest, fleet)
-        and keeps_set_whole(id, kept, trial, fleet)
+      promises.are_kept(id, kept, manifest, trial, fleet, found)
     }
 
     proposal = narrowed(Manifest { ..manifest, systems }, trial, fleet, wanted)
     prove spares_unintended(proposal, trial.live(), fleet, intended)
-    lost = check_proposal(trial.with_upload(proposal.offers(id)), trial, fleet, intended, wanted)
+    made = checked_takeovers(
+      trial.with_upload(proposal.offers(id)),
+      trial,
+      fleet,
+      takeover => takeover.is_intended(fleet, intended),
+    ) else panic("a suggestion takes over a model that isn't intended, or breaks up a matched set")
+
+    still_made = takeovers.outcomes(made)
+    lost = wanted.filter(takeover => not still_made.has(takeover.outcome()))
     if best is some((_, fewest)) and fewest.size <= lost.size { continue }
     best = (proposal, lost)
     if lost.is_empty() { break }
@@ -152,32 +121,6 @@ fn system_choices(
   choices
 }
 
-// Returns the wanted takeovers that the proposal doesn't make with the same package.
-fn check_proposal(
-  proposal: Trial,
-  drafted: Trial,
-  fleet: Fleet,
-  intended: Set<Text>,
-  wanted: [Takeover],
-) -> List<Takeover> {
-  claim if proposal.upload().size > 1 {
-    whole_sets.is_all_or_nothing(proposal, drafted, fleet.models)
-  }
-
-  made = takeovers.find(proposal, fleet.models)
-  if not made.all(takeover => takeover.is_intended(fleet, intended)) {
-    panic("a suggestion takes over a model that isn't intended")
-  }
-
-  if proposal.upload().size > 1
-      and not whole_sets.follows_draft(proposal, drafted, fleet.models, made) {
-    panic("a suggestion breaks up a matched set")
-  }
-
-  kept = Set.of(made.map(takeover => takeover.outcome()))
-  wanted.filter(takeover => not kept.has(takeover.outcome()))
-}
-
 fn narrowed(manifest: Manifest, trial: Trial, fleet: Fleet, wanted: [Takeover]) -> Manifest {
   claim result.intended_models == manifest.intended_models and result.replaces == manifest.replaces
   claim identical(result.systems, manifest.systems) and is_narrower(result, manifest, fleet)
@@ -198,4 +141,28 @@ fn narrowed(manifest: Manifest, trial: Trial, fleet: Fleet, wanted: [Takeover]) 
     ..manifest,
     packages: [package_claims.narrowed(package, manifest.systems, fleet, won, hazards)],
   }
+}
+
+// Previews a proposal. Returns its takeovers, or none if one of them isn't allowed, or if a laptop
+// would get only part of what the draft of a matched set would give it.
+fn checked_takeovers(
+  followed: Trial,
+  drafted: Trial,
+  fleet: Fleet,
+  is_allowed: fn(Takeover) -> Bool,
+) -> List<Takeover>? {
+  claim if result is some(made) {
+    takeovers.are_exact(made, followed, fleet.models)
+      and every takeover in made { is_allowed(takeover) }
+  }
+
+  claim if result is not none and followed.upload().size > 1 {
+    whole_sets.is_all_or_nothing(followed, drafted, fleet.models)
+  }
+
+  made = takeovers.find(followed, fleet.models)
+  if not made.all(takeover => is_allowed(takeover)) { return none }
+  is_set = followed.upload().size > 1
+  if is_set and not whole_sets.follows_draft(followed, drafted, fleet.models, made) { return none }
+  made
 }

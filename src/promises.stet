@@ -7,6 +7,30 @@ import ./takeovers { Takeover, Trial }
 import ./versions { Version }
 import ./whole_sets
 
+// All of the promises. `drafted` is the trial of `draft`, and `found` is its takeovers.
+pub spec fn are_kept(
+  id: Str,
+  suggested: Manifest,
+  draft: Manifest,
+  drafted: Trial,
+  fleet: Fleet,
+  found: [Takeover],
+) -> Bool {
+  suggested.intended_models == draft.intended_models
+    and suggested.replaces == draft.replaces
+    and spares_unintended(suggested, drafted.staying(), fleet, draft.intended())
+    and is_narrower(suggested, draft, fleet)
+    and keeps_set_whole(id, suggested, drafted, fleet)
+    and if drafted.replaces_any() {
+      changes_only_as_intended(
+        drafted.with_upload(suggested.offers(id)),
+        fleet,
+        draft.intended(),
+        found,
+      )
+    }
+}
+
 // A package that claims this identifier at this version wouldn't win the device by it. The device
 // doesn't have it, or has a more specific match, or an equal one that is at least as new.
 pub spec fn cannot_win(
@@ -134,5 +158,29 @@ pub spec fn changes_only_as_intended(
       takeovers.is_on(takeover, fleet, intended)
         and any planned in found { planned.outcome() == takeover.outcome() }
     }
+  }
+}
+
+// It's enough to look at the takeovers that `takeovers.find` lists, which are in `made`.
+pub proof fn listed_changes_suffice(
+  followed: Trial,
+  fleet: Fleet,
+  intended: Set<Text>,
+  found: [Takeover],
+  made: [Takeover],
+) {
+  require takeovers.are_exact(made, followed, fleet.models), takeovers.are_on(made, fleet, intended)
+  require every listed in made {
+    any planned in found { planned.outcome() == listed.outcome() }
+  }
+
+  claim changes_only_as_intended(followed, fleet, intended, found)
+
+  prove every takeover: Takeover {
+    if takeovers.is_real(takeover, followed, fleet.models) {
+      any listed in made { listed.outcome() == takeover.outcome() }
+    }
+  } by {
+    takeovers.real_is_listed(takeover, made, followed, fleet.models)
   }
 }

@@ -108,8 +108,14 @@ pub fn Takeover.winner(self) -> Match { @to else panic("only a replacement leave
 // The same device on another system has another key.
 pub fn Takeover.device_key(self) -> (Text, Int, Int) { (@system, @model, @device) }
 
-// Which package it gives to which device, by whatever identifier.
-pub fn Takeover.outcome(self) -> ((Text, Int, Int), Size?) { (@device_key(), @to?.offer) }
+// Which package a takeover gives to which device, by whatever identifier.
+pub type Outcome = ((Text, Int, Int), Size?)
+
+pub fn Takeover.outcome(self) -> Outcome { (@device_key(), @to?.offer) }
+
+pub fn outcomes(takeovers: [Takeover]) -> Set<Outcome> {
+  Set.of(takeovers.map(takeover => takeover.outcome()))
+}
 
 pub fn Takeover.is_intended(self, fleet: Fleet, intended: Set<Text>) -> Bool {
   claim result == is_on(self, fleet, intended)
