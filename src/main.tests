@@ -5,8 +5,6 @@ import server/access_test { Customer }
 import server/request_search
 import server/scenarios { Reply, TestClient, anonymous, as_user, kill, start, wait }
 import server/two_worlds
-import ./names { Name }
-import ./samples
 
 fn with_server(scene: fn()) {
   scenarios.run(main, settings: ["ENGINEER_NAME=eve", "ENGINEER_PASSWORD=eve password"], scene)
@@ -31,9 +29,21 @@ fn add_member(eve: TestClient, name: Str, role: Role) -> TestClient {
   member
 }
 
+fn json_words(words: Str) -> Text { json.encode(words.words().list()) }
+
+// A model. Each device is its name and then its identifiers, separated by spaces.
+fn laptop(devices: [Str], systems: Str = "os-11") -> Text {
+  listed = devices.map(words => {
+    (name, identifiers) = words.cut(' ')
+    "\{\"name\":\"{name}\",\"identifiers\":{json_words(identifiers else "")}}"
+  })
+
+  "\{\"systems\":{json_words(systems)},\"devices\":[{listed.join(",")}]}"
+}
+
 // Two laptops with the same audio chip, each wired in its own way.
-const aero = `{"systems":["os-10","os-11"],"devices":[{"name":"audio","identifiers":["SND&AERO","SND"]},{"name":"amp","identifiers":["AMP&AERO","AMP"]}]}`
-const bolt = `{"systems":["os-11"],"devices":[{"name":"audio","identifiers":["SND&BOLT","SND"]}]}`
+const aero = laptop(["audio SND&AERO SND", "amp AMP&AERO AMP"], "os-10 os-11")
+const bolt = laptop(["audio SND&BOLT SND"])
 
 test "a model is registered, replaced and kept through a crash" with scenarios {
   with_server(() => {
@@ -120,7 +130,7 @@ test "a new password ends the old sessions" with scenarios {
 }
 
 fn package(name: Str, version: Str, claims: Str) -> Text {
-  "\{\"name\":\"{name}\",\"version\":\"{version}\",\"claims\":{json.encode(claims.words().list())}}"
+  "\{\"name\":\"{name}\",\"version\":\"{version}\",\"claims\":{json_words(claims)}}"
 }
 
 // `intended` and `systems` are names, separated by spaces. `replaces` is the paths of releases.
@@ -130,7 +140,7 @@ fn manifest(
   replaces: [Text] = [],
   systems: Str = "os-11",
 ) -> Text {
-  "\{\"systems\":{json.encode(systems.words().list())},\"intended_models\":{json.encode(intended.words().list())},\"packages\":[{packages.join(",")}],\"replaces\":{ids_of(replaces)}}"
+  "\{\"systems\":{json_words(systems)},\"intended_models\":{json_words(intended)},\"packages\":[{packages.join(",")}],\"replaces\":{ids_of(replaces)}}"
 }
 
 fn id_of(path: Str) -> Text { path.trim_prefix("/releases/") }
@@ -292,11 +302,14 @@ test "whatever happens during an upload, a package only has a file sent for its 
   })
 }
 
-// Registers aero and bolt, and returns an engineer and a vendor.
-fn open_shop() -> (TestClient, TestClient) {
+// Registers the models as aero, bolt, cove and dune, and returns the engineer Eve and the vendor
+// Ann.
+fn open_shop(models: [Text] = [aero, bolt]) -> (TestClient, TestClient) {
   eve = log_in("eve")
-  expect eve.put("/models/aero", aero).status() == 201
-  expect eve.put("/models/bolt", bolt).status() == 201
+  for at, model in models {
+    expect eve.put("/models/{["aero", "bolt", "cove", "dune"][at]}", model).status() == 201
+  }
+
   (eve, add_member(eve, "ann", :vendor))
 }
 
@@ -498,15 +511,13 @@ fn saved_name(file: Reply) -> Text {
 
 test "two vendors' packages of one name and version are sent under different names" with scenarios {
   with_server(() => {
-    eve = log_in("eve")
-    expect eve.put("/models/aero", laptop(["a A", "b B"])).status() == 201
-    for (name, identifier) in [("ann", "A"), ("bo", "B")] {
-      vendor = add_member(eve, name, :vendor)
+    (eve, ann) = open_shop([laptop(["a A", "b B"])])
+    for (vendor, identifier) in [(ann, "A"), (add_member(eve, "bo", :vendor), "B")] {
       path = draft(vendor, "aero", [package("driver", "1", identifier)])
-      expect vendor.put("{path}/files/driver", name, :text).status() == 204
+      expect vendor.put("{path}/files/driver", vendor.name, :text).status() == 204
       expect publish(eve, path).status() == 200
       file = anonymous().get("{path}/files/driver")
-      expect saved_name(file) == "driver-1.0.0.0-{id_of(path)}.bin" and file.body == name
+      expect saved_name(file) == "driver-1.0.0.0-{id_of(path)}.bin" and file.body == vendor.name
     }
   })
 }
@@ -592,14 +603,7 @@ test "a suggestion can be sent back as it is, and then spares the other model" w
 }
 
 // An aero whose two audio devices share an identifier.
-const docked = `{"systems":["os-11"],"devices":[{"name":"gpu","identifiers":["GPU&AERO","GPU"]},{"name":"hdmi","identifiers":["SND&HDMI","SND"]},{"name":"dock","identifiers":["SND&DOCK","SND"]}]}`
-
-// Registers that aero, and returns an engineer.
-fn open_docked_shop() -> TestClient {
-  eve = log_in("eve")
-  expect eve.put("/models/aero", docked).status() == 201
-  eve
-}
+const docked = laptop(["gpu GPU&AERO GPU", "hdmi SND&HDMI SND", "dock SND&DOCK SND"])
 
 fn gfx_and_snd() -> List<Text> { [package("gfx", "1", "GPU"), package("snd", "1", "SND")] }
 fn hdmi_driver(version: Str) -> List<Text> { [package("other", version, "SND&HDMI")] }
@@ -632,7 +636,7 @@ fn outranked() -> Text {
 
 test "an upload splits a live set though the member keeps another device" with scenarios {
   with_server(() => {
-    eve = open_docked_shop()
+    (eve, _) = open_shop([docked])
     set = draft(eve, "aero", gfx_and_snd())
     expect publish(eve, set).status() == 200
 
@@ -646,7 +650,7 @@ test "an upload splits a live set though the member keeps another device" with s
 
 test "a new set is split by a live package though the member wins another device" with scenarios {
   with_server(() => {
-    eve = open_docked_shop()
+    (eve, _) = open_shop([docked])
     expect publish(eve, draft(eve, "aero", hdmi_driver("5"))).status() == 200
 
     set = draft(eve, "aero", gfx_and_snd())
@@ -660,14 +664,13 @@ test "a new set is split by a live package though the member wins another device
 }
 
 test "an approval goes stale when its splits change, though its changes don't" with scenarios {
-  dp = `{"name":"dp","identifiers":["SND&DP","SND"]}`
   (rewired, split_count) = each(
-    (docked.replace("]}]}", "]},{dp}]}"), 2),
-    (docked.replace(`{"name":"hdmi","identifiers":["SND&HDMI","SND"]}`, dp), 1),
+    (laptop(["gpu GPU&AERO GPU", "hdmi SND&HDMI SND", "dock SND&DOCK SND", "dp SND&DP SND"]), 2),
+    (laptop(["gpu GPU&AERO GPU", "dp SND&DP SND", "dock SND&DOCK SND"]), 1),
   )
 
   with_server(() => {
-    eve = open_docked_shop()
+    (eve, _) = open_shop([docked])
     other = draft(eve, "aero", [package("other", "5", "SND&HDMI SND&DP")])
     expect publish(eve, other).status() == 200
 
@@ -696,7 +699,7 @@ fn publish_split_set(eve: TestClient) -> Text {
 
 test "a split that stands needn't be accepted again, and is still shown" with scenarios {
   with_server(() => {
-    eve = open_docked_shop()
+    (eve, _) = open_shop([docked])
     _ = publish_split_set(eve)
 
     newer = draft(eve, "aero", hdmi_driver("6"))
@@ -708,7 +711,7 @@ test "a split that stands needn't be accepted again, and is still shown" with sc
 
 test "a member that loses a second device has one more split" with scenarios {
   with_server(() => {
-    eve = open_docked_shop()
+    (eve, _) = open_shop([docked])
     set = publish_split_set(eve)
 
     rival = draft(eve, "aero", [package("port", "1", "SND&DOCK")])
@@ -720,7 +723,7 @@ test "a member that loses a second device has one more split" with scenarios {
 
 test "a release of one package is never split" with scenarios {
   with_server(() => {
-    eve = open_docked_shop()
+    (eve, _) = open_shop([docked])
     expect publish(eve, draft(eve, "aero", [package("snd", "1", "SND")])).status() == 200
 
     other = draft(eve, "aero", hdmi_driver("5"))
@@ -732,7 +735,7 @@ test "a release of one package is never split" with scenarios {
 
 test "a set isn't split by one of its own members" with scenarios {
   with_server(() => {
-    eve = open_docked_shop()
+    (eve, _) = open_shop([docked])
     set = draft(eve, "aero", gfx_and_snd() + hdmi_driver("5"))
     expect previewed_splits(eve, set) == "[]"
     expect publish(eve, set).status() == 200
@@ -741,7 +744,7 @@ test "a set isn't split by one of its own members" with scenarios {
 
 test "a set that is replaced on every device isn't split" with scenarios {
   with_server(() => {
-    eve = open_docked_shop()
+    (eve, _) = open_shop([docked])
     expect publish(eve, draft(eve, "aero", gfx_and_snd())).status() == 200
 
     all = draft(eve, "aero", [package("all", "2", "GPU SND")])
@@ -751,18 +754,9 @@ test "a set that is replaced on every device isn't split" with scenarios {
   })
 }
 
-// A model with graphics and HDMI audio. Each list is words, separated by spaces.
-fn hdmi_laptop(gpu: Str, hdmi: Str, systems: Str = "os-11") -> Text {
-  json.encode(samples.model(systems, [samples.device("gpu", gpu), samples.device("hdmi", hdmi)]))
-}
-
-// Registers an aero and a bolt with different graphics, and returns an engineer.
-fn open_hdmi_shop(aero_hdmi: Str = "SND") -> TestClient {
-  eve = log_in("eve")
-  expect eve.put("/models/aero", hdmi_laptop("GPU&AERO GPU", aero_hdmi)).status() == 201
-  expect eve.put("/models/bolt", hdmi_laptop("GPU&BOLT GPU", "SND")).status() == 201
-  eve
-}
+// Two laptops that can be told apart by their graphics, but not by their audio.
+const hdmi_aero = laptop(["gpu GPU&AERO GPU", "hdmi SND"])
+const hdmi_bolt = laptop(["gpu GPU&BOLT GPU", "hdmi SND"])
 
 fn publish_inbox(eve: TestClient) {
   expect publish(eve, draft(eve, "aero bolt", [package("inbox", "1", "SND")])).status() == 200
@@ -791,7 +785,7 @@ fn follow_suggestion(eve: TestClient, path: Str) {
 test "a suggestion gives up a model that could only get half of a set" with scenarios {
   gfx_claims = each("GPU", "GPU&AERO")
   with_server(() => {
-    eve = open_hdmi_shop()
+    (eve, _) = open_shop([hdmi_aero, hdmi_bolt])
     publish_inbox(eve)
     expect suggested(eve, draft(eve, "aero", hdmi_set(gfx_claims)))
       == (manifest("aero", hdmi_set("", "")), "aero/os-11/gpu aero/os-11/hdmi")
@@ -800,9 +794,9 @@ test "a suggestion gives up a model that could only get half of a set" with scen
 
 test "giving up one model forces giving up its lookalike, but no other" with scenarios {
   with_server(() => {
-    eve = open_hdmi_shop()
-    expect eve.put("/models/cove", hdmi_laptop("GPU&COVE GPU", "SND&COVE SND")).status() == 201
-    expect eve.put("/models/dune", hdmi_laptop("GPU&AERO GPU", "SND&DUNE SND")).status() == 201
+    cove = laptop(["gpu GPU&COVE GPU", "hdmi SND&COVE SND"])
+    dune = laptop(["gpu GPU&AERO GPU", "hdmi SND&DUNE SND"])
+    (eve, _) = open_shop([hdmi_aero, hdmi_bolt, cove, dune])
     expect publish(eve, draft(eve, "aero bolt cove dune", [package("inbox", "1", "SND")])).status()
       == 200
 
@@ -822,10 +816,11 @@ test "giving up one model forces giving up its lookalike, but no other" with sce
 
 test "a suggestion drops a system to keep a set whole on another" with scenarios {
   with_server(() => {
-    eve = log_in("eve")
-    expect eve.put("/models/aero", hdmi_laptop("GPU&AERO GPU", "SND", "os-10 os-11")).status()
-      == 201
-    expect eve.put("/models/bolt", hdmi_laptop("GPU&BOLT GPU", "SND", "os-10")).status() == 201
+    (eve, _) = open_shop([
+      laptop(["gpu GPU&AERO GPU", "hdmi SND"], "os-10 os-11"),
+      laptop(["gpu GPU&BOLT GPU", "hdmi SND"], "os-10"),
+    ])
+
     for_both = manifest("aero", hdmi_set()).replace(`"os-11"`, `"os-10","os-11"`)
     expect suggested(eve, "/releases/{eve.post("/releases", for_both).text_at("id")}")
       == (manifest("aero", hdmi_set()), "aero/os-10/gpu aero/os-10/hdmi")
@@ -834,7 +829,7 @@ test "a suggestion drops a system to keep a set whole on another" with scenarios
 
 test "a suggestion keeps the split that the draft's preview listed" with scenarios {
   with_server(() => {
-    eve = open_hdmi_shop("SND&AERO&R1 SND&AERO SND")
+    (eve, _) = open_shop([laptop(["gpu GPU&AERO GPU", "hdmi SND&AERO&R1 SND&AERO SND"]), hdmi_bolt])
     expect publish(eve, draft(eve, "aero", [package("other", "5", "SND&AERO&R1")])).status() == 200
     set = draft(eve, "aero", hdmi_set())
     expect previewed_splits(eve, set) == snd_split(set, "hdmi")
@@ -848,7 +843,7 @@ test "a suggestion keeps the split that the draft's preview listed" with scenari
 
 test "a suggestion gives up a model whose split it can't keep" with scenarios {
   with_server(() => {
-    eve = open_hdmi_shop("SND&AERO SND")
+    (eve, _) = open_shop([laptop(["gpu GPU&AERO GPU", "hdmi SND&AERO SND"]), hdmi_bolt])
     expect publish(eve, draft(eve, "aero", [package("other", "1", "SND&AERO")])).status() == 200
     expect suggested(eve, draft(eve, "aero", hdmi_set()))
       == (manifest("aero", hdmi_set("", "")), "aero/os-11/gpu")
@@ -857,7 +852,7 @@ test "a suggestion gives up a model whose split it can't keep" with scenarios {
 
 test "a suggestion for one package gives up only the device that it has to" with scenarios {
   with_server(() => {
-    eve = open_hdmi_shop()
+    (eve, _) = open_shop([hdmi_aero, hdmi_bolt])
     publish_inbox(eve)
     expect suggested(eve, draft(eve, "aero", [package("all", "2", "GPU SND")]))
       == (manifest("aero", [package("all", "2.0.0.0", "GPU&AERO")]), "aero/os-11/hdmi")
@@ -871,19 +866,8 @@ fn general_set(version: Str) -> List<Text> {
   [package("gfx", version, "G"), package("snd", version, "H")]
 }
 
-// Each device is its name and then its identifiers, separated by spaces.
-fn laptop(devices: [Str], systems: Str = "os-11") -> Text {
-  json.encode(samples.model(systems, devices.map(words => {
-    (name, identifiers) = words.cut(' ')
-    samples.device(Name(name), identifiers else "")
-  })))
-}
-
 fn prepare_update() -> Update {
-  eve = log_in("eve")
-  expect eve.put("/models/aero", laptop(["gpu G&A G", "hdmi H&A H"])).status() == 201
-  expect eve.put("/models/bolt", laptop(["gpu G&B G"])).status() == 201
-  ann = add_member(eve, "ann", :vendor)
+  (eve, ann) = open_shop([laptop(["gpu G&A G", "hdmi H&A H"]), laptop(["gpu G&B G"])])
   v1 = draft(ann, "aero", [package("gfx", "1", "G&A"), package("snd", "1", "H")])
   expect publish(eve, v1).status() == 200
   Update { eve, ann, v1, v2: draft(ann, "aero bolt", general_set("2"), [v1]) }
@@ -1148,8 +1132,7 @@ test "a replaced release that is withdrawn never comes back" with scenarios {
 
 test "an approval doesn't outlive a rollback, though another draft's does" with scenarios {
   with_server(() => {
-    eve = log_in("eve")
-    expect eve.put("/models/aero", laptop(["audio A", "wifi W"])).status() == 201
+    (eve, _) = open_shop([laptop(["audio A", "wifi W"])])
     v1 = draft(eve, "aero", [package("codec", "1", "A")])
     expect publish(eve, v1).status() == 200
     radio = draft(eve, "aero", [package("radio", "1", "W")])
@@ -1285,11 +1268,10 @@ test "a release that is withdrawn during its replacement's publishing stays a dr
   })
 }
 
-// Gives each of aero's devices a driver but cam. Returns an engineer, and the path of radio 1.
-fn open_parts_shop() -> (TestClient, Text) {
-  eve = log_in("eve")
-  hardware = laptop(["gpu G", "wifi W&A W", "bt B", "disk D", "cam C"])
-  expect eve.put("/models/aero", hardware).status() == 201
+const five_devices = laptop(["gpu G", "wifi W&A W", "bt B", "disk D", "cam C"])
+
+// Gives each of those devices a driver but cam. Returns the path of radio 1.
+fn publish_drivers(eve: TestClient) -> Text {
   paths = [
     package("gfx", "1", "G"),
     package("radio", "1", "W&A B"),
@@ -1297,7 +1279,7 @@ fn open_parts_shop() -> (TestClient, Text) {
     package("nvme", "1", "D"),
   ].map(driver => draft(eve, "aero", [driver]))
   for path in paths { expect publish(eve, path).status() == 200 }
-  (eve, paths[1])
+  paths[1]
 }
 
 fn ask_for(devices: Str, model: Str = "aero", system: Str = "os-11") -> Reply {
@@ -1322,7 +1304,7 @@ fn many_names(count: Size) -> Text {
 
 test "a guest downloads the drivers for just the devices that they name" with scenarios {
   with_server(() => {
-    _ = open_parts_shop()
+    _ = publish_drivers(open_shop([five_devices]).0)
     expect served_for("wifi") == "wifi:radio1 | radio1"
     wifi = ask_for("wifi")
     expect wifi.text_at("devices.0.choice.matched") == "W&A"
@@ -1348,7 +1330,7 @@ test "a guest downloads the drivers for just the devices that they name" with sc
 test "the first device that the model doesn't have is named, once the model is found"
     with scenarios {
   with_server(() => {
-    _ = open_parts_shop()
+    _ = publish_drivers(open_shop([five_devices]).0)
     for names in ["wifi,modem,fax", many_names(32)] {
       reply = ask_for(names)
       expect reply.status() == 404 and reply.header("cache-control") == "no-store"
@@ -1365,7 +1347,7 @@ test "the first device that the model doesn't have is named, once the model is f
 
 test "a bad list of devices is refused before anything else" with scenarios {
   with_server(() => {
-    _ = open_parts_shop()
+    _ = publish_drivers(open_shop([five_devices]).0)
     for names in [
       "",
       "wifi,",
@@ -1384,7 +1366,8 @@ test "a bad list of devices is refused before anything else" with scenarios {
 
 test "the named devices follow an update and its rollback" with scenarios {
   with_server(() => {
-    (eve, radio) = open_parts_shop()
+    (eve, _) = open_shop([five_devices])
+    radio = publish_drivers(eve)
     update = draft(eve, "aero", [package("radio", "2", "W&A")], [radio])
     expect publish(eve, update, ["accept_no_driver"]).status() == 200
     expect served_for("wifi") == "wifi:radio2 | radio2" and served_for("bt") == "bt:- |"
@@ -1396,7 +1379,7 @@ test "the named devices follow an update and its rollback" with scenarios {
 
 test "a named device gets the whole of its set, with the splits on other devices" with scenarios {
   with_server(() => {
-    _ = publish_split_set(open_docked_shop())
+    _ = publish_split_set(open_shop([docked]).0)
     expect served_for("gpu") == "gpu:gfx1 | gfx1 snd1"
     expect ask_for("gpu").json_at("packages.1.outranked_on") == `["hdmi"]`
     expect served_for("dock,gpu") == "gpu:gfx1 dock:snd1 | gfx1 snd1"
@@ -1489,9 +1472,8 @@ fn keyed(member: TestClient, key: Int) -> TestClient {
 test "editing a withdrawn release changes no download, and no other vendor's preview"
     with scenarios {
   with_server(() => {
-    eve = log_in("eve")
-    expect eve.put("/models/aero", laptop(["a A", "b B"])).status() == 201
-    (ann, bob) = (add_member(eve, "ann", :vendor), add_member(eve, "bob", :vendor))
+    (eve, ann) = open_shop([laptop(["a A", "b B"])])
+    bob = add_member(eve, "bob", :vendor)
     codec = draft(ann, "aero", [package("codec", "1", "A")])
     expect publish(eve, codec).status() == 200 and withdraw(eve, codec).status() == 200
     radio = draft(bob, "aero", [package("radio", "1", "B")])
@@ -1515,9 +1497,7 @@ test "the changes come on the draft's systems first, and then on those of what i
     each((false, "os-11:codec2 os-10:- os-12:-"), (true, "os-11:codec2 os-12:- os-10:-"))
 
   with_server(() => {
-    eve = log_in("eve")
-    expect eve.put("/models/aero", laptop(["a A"], "os-10 os-11 os-12")).status() == 201
-    ann = add_member(eve, "ann", :vendor)
+    (eve, ann) = open_shop([laptop(["a A"], "os-10 os-11 os-12")])
     spare = draft(ann, "aero", [package("spare", "1", "Z")], systems: "os-12")
     codec = draft(ann, "aero", [package("codec", "1", "A")], systems: "os-10 os-11 os-12")
     for path in [spare, codec] { expect publish(eve, path).status() == 200 }
@@ -1541,8 +1521,7 @@ fn served_versions() -> Text {
 test "a package that claims nothing comes and goes with its set, and no preview mentions it"
     with scenarios {
   with_server(() => {
-    eve = log_in("eve")
-    expect eve.put("/models/aero", laptop(["g G", "h H"])).status() == 201
+    (eve, _) = open_shop([laptop(["g G", "h H"])])
     for (name, version, claims) in [("gfx", "1", "G"), ("snd", "2", "H")] {
       set = draft(eve, "aero", [package(name, version, claims), package("panel", version, "")])
       expect publish(eve, set).status() == 200
@@ -1561,9 +1540,7 @@ test "a package that claims nothing comes and goes with its set, and no preview 
 test "a suggestion for one package may split a live set, which the next preview shows"
     with scenarios {
   with_server(() => {
-    eve = log_in("eve")
-    expect eve.put("/models/aero", laptop(["g G", "a A"])).status() == 201
-    expect eve.put("/models/bolt", laptop(["a A"])).status() == 201
+    (eve, _) = open_shop([laptop(["g G", "a A"]), laptop(["a A"])])
     set = draft(eve, "aero", [package("gfx", "1", "G"), package("snd", "1", "A")])
     expect publish(eve, set, ["accept_unintended"]).status() == 200
 
@@ -1580,8 +1557,7 @@ test "a suggestion for one package may split a live set, which the next preview 
 
 test "a withdrawal may bring back a split set, with nothing to accept" with scenarios {
   with_server(() => {
-    eve = log_in("eve")
-    expect eve.put("/models/aero", laptop(["g G1 G", "a A1 A"])).status() == 201
+    (eve, _) = open_shop([laptop(["g G1 G", "a A1 A"])])
     set = draft(eve, "aero", [package("gfx", "1", "G"), package("snd", "1", "A")])
     vga = draft(eve, "aero", [package("vga", "1", "G1")])
     amp = draft(eve, "aero", [package("amp", "1", "A1")])
@@ -1598,9 +1574,7 @@ test "a withdrawal may bring back a split set, with nothing to accept" with scen
 
 test "a demoted vendor's release stays live, and what it replaced still comes back" with scenarios {
   with_server(() => {
-    eve = log_in("eve")
-    expect eve.put("/models/aero", laptop(["a A"])).status() == 201
-    ann = add_member(eve, "ann", :vendor)
+    (eve, ann) = open_shop([laptop(["a A"])])
     v1 = draft(ann, "aero", [package("codec", "1", "A")])
     expect publish(eve, v1).status() == 200
     v2 = draft(ann, "aero", [package("codec", "2", "A")], [v1])
