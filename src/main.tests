@@ -143,6 +143,7 @@ fn manifest(
   "\{\"systems\":{json_words(systems)},\"intended_models\":{json_words(intended)},\"packages\":[{packages.join(",")}],\"replaces\":{ids_of(replaces)}}"
 }
 
+fn path_of(release: Reply) -> Text { "/releases/{release.text_at("id")}" }
 fn id_of(path: Str) -> Text { path.trim_prefix("/releases/") }
 fn ids_of(paths: [Text]) -> Text { json.encode(paths.map(path => id_of(path))) }
 
@@ -152,7 +153,7 @@ test "a draft is for its vendor and the engineers" with scenarios {
     (ann, bo) = (add_member(eve, "ann", :vendor), add_member(eve, "bo", :vendor))
     first = manifest("aero", [package("codec", "1.0.0.0", "SND")])
     second = manifest("aero", [package("codec", "1.1.0.0", "SND&AERO")])
-    path = "/releases/{ann.post("/releases", first).text_at("id")}"
+    path = path_of(ann.post("/releases", first))
 
     expect [bo.get(path), bo.put(path, second), bo.delete(path)].all(reply => reply.status() == 404)
     expect bo.get("/releases").int_at("items.size") == 0
@@ -203,7 +204,7 @@ test "a file stays with its package until the version changes" with scenarios {
   with_server(() => {
     eve = log_in("eve")
     (ann, bo) = (add_member(eve, "ann", :vendor), add_member(eve, "bo", :vendor))
-    path = "/releases/{ann.post("/releases", manifest("aero", [package("codec", "1", "SND")])).text_at("id")}"
+    path = path_of(ann.post("/releases", manifest("aero", [package("codec", "1", "SND")])))
     file = "{path}/files/codec"
     expect ann.get(file).status() == 404
     expect ann.put(file, "", :text).status() == 400
@@ -287,7 +288,7 @@ test "whatever happens during an upload, a package only has a file sent for its 
           :go_live if shown.text_at("status") == "live" =>
             eve.post("{path}/publish", `{"fingerprint":""}`)
           :go_live => publish(eve, path)
-          :withdraw => eve.post("{path}/withdraw", "")
+          :withdraw => withdraw(eve, path)
         }
       }
     })
@@ -322,7 +323,7 @@ fn draft(
   systems: Str = "os-11",
 ) -> Text {
   created = vendor.post("/releases", manifest(intended, packages, replaces, systems))
-  path = "/releases/{created.text_at("id")}"
+  path = path_of(created)
   for at in 0..packages.size {
     name = created.text_at("manifest.packages.{at}.name")
     expect vendor.put("{path}/files/{name}", "{name} for {intended}", :text).status() == 204
@@ -338,7 +339,7 @@ test "a preview shows the other model that an upload would take over" with scena
     preview = ann.get("{path}/preview")
     expect preview.json_at("unintended_models") == `["bolt"]`
     expect preview.int_at("changes.size") == 2
-    expect preview.json_at("changes.1").replace(path.trim_prefix("/releases/"), "ID")
+    expect preview.json_at("changes.1").replace(id_of(path), "ID")
       == `{"model":"bolt","system":"os-11","device":"audio","intended":false,"from":null,"to":{"release":"ID","package":"codec","version":"2.0.0.0","matched":"SND"}}`
     expect add_member(eve, "bo", :vendor).get("{path}/preview").status() == 404
   })
@@ -400,9 +401,9 @@ test "a live release is frozen until it is withdrawn" with scenarios {
       expect is_refused(reply, "live")
     }
 
-    expect ann.post("{path}/withdraw", "").status() == 403
-    expect eve.post("{path}/withdraw", "").text_at("status") == "draft"
-    expect is_refused(eve.post("{path}/withdraw", ""), "not_live")
+    expect withdraw(ann, path).status() == 403
+    expect withdraw(eve, path).text_at("status") == "draft"
+    expect is_refused(withdraw(eve, path), "not_live")
     expect ann.delete(path).status() == 204
   })
 }
@@ -464,9 +465,13 @@ test "a vendor can't swap a file while its release is being published" with scen
   })
 }
 
+fn get_downloads(model: Str, system: Str = "os-11") -> Reply {
+  anonymous().get("/models/{model}/downloads/{system}")
+}
+
 // The names of the packages that a guest is told to download.
 fn served(model: Str, system: Str = "os-11") -> Text {
-  reply = anonymous().get("/models/{model}/downloads/{system}")
+  reply = get_downloads(model, system)
   List
     .filled_by(reply.int_at("packages.size"), at => reply.text_at("packages.{at}.package"))
     .join(" ")
@@ -489,18 +494,18 @@ test "anyone downloads what is live, and a withdrawal brings back what was there
     start([])
     expect served("aero") == "codec amp panel" and served("bolt") == "generic"
     expect served("aero", "os-10") == ""
-    expect anonymous().get("/models/bolt/downloads/os-10").status() == 404
+    expect get_downloads("bolt", "os-10").status() == 404
 
     expect publish(eve, draft(ann, "aero", [package("loud", "1", "AMP&AERO")]), [
       "accept_split_sets",
     ]).status() == 200
-    downloads = anonymous().get("/models/aero/downloads/os-11")
+    downloads = get_downloads("aero")
     expect served("aero") == "codec amp panel loud"
     expect downloads.text_at("devices.1.choice.package") == "loud"
     expect downloads.json_at("packages.1.outranked_on") == `["amp"]`
     expect anonymous().get(downloads.text_at("packages.1.file.url")).body == "amp for aero"
 
-    expect eve.post("{set}/withdraw", "").status() == 200
+    expect withdraw(eve, set).status() == 200
     expect served("aero") == "generic loud" and anonymous().get("{set}/files/amp").status() == 404
   })
 }
@@ -533,7 +538,7 @@ test "a laptop's files can all be saved in one folder" with scenarios {
       expect publish(eve, draft(ann, "aero", set)).status() == 200
     }
 
-    listed = anonymous().get("/models/aero/downloads/os-11")
+    listed = get_downloads("aero")
     var folder = Set<Text>()
     for at in 0..4 {
       saved = saved_name(anonymous().get(listed.text_at("packages.{at}.file.url")))
@@ -564,7 +569,7 @@ test "a release that is published again is last in a tie" with scenarios {
     for path in paths { expect publish(eve, path).status() == 200 }
     expect served("aero") == "early"
 
-    expect eve.post("{paths[0]}/withdraw", "").status() == 200 and served("aero") == "late"
+    expect withdraw(eve, paths[0]).status() == 200 and served("aero") == "late"
     expect eve.get("{paths[0]}/preview").int_at("changes.size") == 0
     expect publish(eve, paths[0]).status() == 200 and served("aero") == "late"
 
@@ -605,27 +610,31 @@ test "a suggestion can be sent back as it is, and then spares the other model" w
 // An aero whose two audio devices share an identifier.
 const docked = laptop(["gpu GPU&AERO GPU", "hdmi SND&HDMI SND", "dock SND&DOCK SND"])
 
-fn gfx_and_snd() -> List<Text> { [package("gfx", "1", "GPU"), package("snd", "1", "SND")] }
+// A matched set. Its version is written in full, as a reply has it.
+fn gfx_and_snd(major: Int, gfx_claims: Str = "GPU", snd_claims: Str = "SND") -> List<Text> {
+  [package("gfx", "{major}.0.0.0", gfx_claims), package("snd", "{major}.0.0.0", snd_claims)]
+}
+
 fn hdmi_driver(version: Str) -> List<Text> { [package("other", version, "SND&HDMI")] }
 
 fn previewed_splits(eve: TestClient, path: Str) -> Text {
   eve.get("{path}/preview").json_at("split_sets")
 }
 
-// The `split_sets` of a preview that only splits `snd`, of the release at `path`, on this device.
-fn snd_split(path: Str, device: Str) -> Text {
+// The `split_sets` of a preview whose only split is of this package, on this device of aero's.
+fn one_split(path: Str, member: Str, device: Str) -> Text {
   split = json.object()
     .put("model", "aero")
     .put("system", "os-11")
     .put("device", device)
-    .put("release", path.trim_prefix("/releases/"))
-    .put("package", "snd")
+    .put("release", id_of(path))
+    .put("package", member)
   "[{split.finish()}]"
 }
 
 // Each package that aero downloads, followed by its `outranked_on`.
 fn outranked() -> Text {
-  reply = anonymous().get("/models/aero/downloads/os-11")
+  reply = get_downloads("aero")
   List
     .filled_by(
       reply.int_at("packages.size"),
@@ -637,11 +646,11 @@ fn outranked() -> Text {
 test "an upload splits a live set though the member keeps another device" with scenarios {
   with_server(() => {
     (eve, _) = open_shop([docked])
-    set = draft(eve, "aero", gfx_and_snd())
+    set = draft(eve, "aero", gfx_and_snd(1))
     expect publish(eve, set).status() == 200
 
     other = draft(eve, "aero", hdmi_driver("5"))
-    expect previewed_splits(eve, other) == snd_split(set, "hdmi")
+    expect previewed_splits(eve, other) == one_split(set, "snd", "hdmi")
     expect is_refused(publish(eve, other), "split_sets")
     expect publish(eve, other, ["accept_split_sets"]).status() == 200
     expect outranked() == `gfx[] snd["hdmi"] other[]`
@@ -653,12 +662,12 @@ test "a new set is split by a live package though the member wins another device
     (eve, _) = open_shop([docked])
     expect publish(eve, draft(eve, "aero", hdmi_driver("5"))).status() == 200
 
-    set = draft(eve, "aero", gfx_and_snd())
+    set = draft(eve, "aero", gfx_and_snd(1))
     preview = eve.get("{set}/preview")
     changed =
       List.filled_by(preview.int_at("changes.size"), at => preview.text_at("changes.{at}.device"))
     expect changed == ["gpu", "dock"]
-    expect previewed_splits(eve, set) == snd_split(set, "hdmi")
+    expect previewed_splits(eve, set) == one_split(set, "snd", "hdmi")
     expect is_refused(publish(eve, set), "split_sets")
   })
 }
@@ -674,7 +683,7 @@ test "an approval goes stale when its splits change, though its changes don't" w
     other = draft(eve, "aero", [package("other", "5", "SND&HDMI SND&DP")])
     expect publish(eve, other).status() == 200
 
-    set = draft(eve, "aero", gfx_and_snd())
+    set = draft(eve, "aero", gfx_and_snd(1))
     seen = eve.get("{set}/preview")
     body = approval(eve, set, ["accept_split_sets"])
     expect eve.put("/models/aero", rewired).status() == 200
@@ -691,7 +700,7 @@ test "an approval goes stale when its splits change, though its changes don't" w
 
 // Publishes gfx and snd, and then a package that takes hdmi from them. Returns the set's path.
 fn publish_split_set(eve: TestClient) -> Text {
-  set = draft(eve, "aero", gfx_and_snd())
+  set = draft(eve, "aero", gfx_and_snd(1))
   expect publish(eve, set).status() == 200
   expect publish(eve, draft(eve, "aero", hdmi_driver("5")), ["accept_split_sets"]).status() == 200
   set
@@ -715,7 +724,7 @@ test "a member that loses a second device has one more split" with scenarios {
     set = publish_split_set(eve)
 
     rival = draft(eve, "aero", [package("port", "1", "SND&DOCK")])
-    expect previewed_splits(eve, rival) == snd_split(set, "dock")
+    expect previewed_splits(eve, rival) == one_split(set, "snd", "dock")
     expect publish(eve, rival, ["accept_split_sets"]).status() == 200
     expect outranked() == `gfx[] snd["hdmi","dock"] other[] port[]`
   })
@@ -736,7 +745,7 @@ test "a release of one package is never split" with scenarios {
 test "a set isn't split by one of its own members" with scenarios {
   with_server(() => {
     (eve, _) = open_shop([docked])
-    set = draft(eve, "aero", gfx_and_snd() + hdmi_driver("5"))
+    set = draft(eve, "aero", gfx_and_snd(1) + hdmi_driver("5"))
     expect previewed_splits(eve, set) == "[]"
     expect publish(eve, set).status() == 200
   })
@@ -745,7 +754,7 @@ test "a set isn't split by one of its own members" with scenarios {
 test "a set that is replaced on every device isn't split" with scenarios {
   with_server(() => {
     (eve, _) = open_shop([docked])
-    expect publish(eve, draft(eve, "aero", gfx_and_snd())).status() == 200
+    expect publish(eve, draft(eve, "aero", gfx_and_snd(1))).status() == 200
 
     all = draft(eve, "aero", [package("all", "2", "GPU SND")])
     expect previewed_splits(eve, all) == "[]"
@@ -760,10 +769,6 @@ const hdmi_bolt = laptop(["gpu GPU&BOLT GPU", "hdmi SND"])
 
 fn publish_inbox(eve: TestClient) {
   expect publish(eve, draft(eve, "aero bolt", [package("inbox", "1", "SND")])).status() == 200
-}
-
-fn hdmi_set(gfx_claims: Str = "GPU", snd_claims: Str = "SND") -> List<Text> {
-  [package("gfx", "2.0.0.0", gfx_claims), package("snd", "2.0.0.0", snd_claims)]
 }
 
 // The suggestion's manifest, and each change that it gives up, as model/system/device.
@@ -787,8 +792,8 @@ test "a suggestion gives up a model that could only get half of a set" with scen
   with_server(() => {
     (eve, _) = open_shop([hdmi_aero, hdmi_bolt])
     publish_inbox(eve)
-    expect suggested(eve, draft(eve, "aero", hdmi_set(gfx_claims)))
-      == (manifest("aero", hdmi_set("", "")), "aero/os-11/gpu aero/os-11/hdmi")
+    expect suggested(eve, draft(eve, "aero", gfx_and_snd(2, gfx_claims)))
+      == (manifest("aero", gfx_and_snd(2, "", "")), "aero/os-11/gpu aero/os-11/hdmi")
   })
 }
 
@@ -800,10 +805,10 @@ test "giving up one model forces giving up its lookalike, but no other" with sce
     expect publish(eve, draft(eve, "aero bolt cove dune", [package("inbox", "1", "SND")])).status()
       == 200
 
-    set = draft(eve, "aero cove dune", hdmi_set())
+    set = draft(eve, "aero cove dune", gfx_and_snd(2))
     expect suggested(eve, set)
       == (
-        manifest("aero cove dune", hdmi_set("GPU&COVE", "SND&COVE")),
+        manifest("aero cove dune", gfx_and_snd(2, "GPU&COVE", "SND&COVE")),
         "aero/os-11/gpu aero/os-11/hdmi dune/os-11/gpu dune/os-11/hdmi",
       )
 
@@ -821,9 +826,9 @@ test "a suggestion drops a system to keep a set whole on another" with scenarios
       laptop(["gpu GPU&BOLT GPU", "hdmi SND"], "os-10"),
     ])
 
-    for_both = manifest("aero", hdmi_set()).replace(`"os-11"`, `"os-10","os-11"`)
-    expect suggested(eve, "/releases/{eve.post("/releases", for_both).text_at("id")}")
-      == (manifest("aero", hdmi_set()), "aero/os-10/gpu aero/os-10/hdmi")
+    for_both = manifest("aero", gfx_and_snd(2), systems: "os-10 os-11")
+    expect suggested(eve, path_of(eve.post("/releases", for_both)))
+      == (manifest("aero", gfx_and_snd(2)), "aero/os-10/gpu aero/os-10/hdmi")
   })
 }
 
@@ -831,12 +836,12 @@ test "a suggestion keeps the split that the draft's preview listed" with scenari
   with_server(() => {
     (eve, _) = open_shop([laptop(["gpu GPU&AERO GPU", "hdmi SND&AERO&R1 SND&AERO SND"]), hdmi_bolt])
     expect publish(eve, draft(eve, "aero", [package("other", "5", "SND&AERO&R1")])).status() == 200
-    set = draft(eve, "aero", hdmi_set())
-    expect previewed_splits(eve, set) == snd_split(set, "hdmi")
-    expect suggested(eve, set) == (manifest("aero", hdmi_set("GPU&AERO", "SND&AERO")), "")
+    set = draft(eve, "aero", gfx_and_snd(2))
+    expect previewed_splits(eve, set) == one_split(set, "snd", "hdmi")
+    expect suggested(eve, set) == (manifest("aero", gfx_and_snd(2, "GPU&AERO", "SND&AERO")), "")
 
     follow_suggestion(eve, set)
-    expect previewed_splits(eve, set) == snd_split(set, "hdmi")
+    expect previewed_splits(eve, set) == one_split(set, "snd", "hdmi")
     expect is_refused(publish(eve, set), "split_sets")
   })
 }
@@ -845,8 +850,8 @@ test "a suggestion gives up a model whose split it can't keep" with scenarios {
   with_server(() => {
     (eve, _) = open_shop([laptop(["gpu GPU&AERO GPU", "hdmi SND&AERO SND"]), hdmi_bolt])
     expect publish(eve, draft(eve, "aero", [package("other", "1", "SND&AERO")])).status() == 200
-    expect suggested(eve, draft(eve, "aero", hdmi_set()))
-      == (manifest("aero", hdmi_set("", "")), "aero/os-11/gpu")
+    expect suggested(eve, draft(eve, "aero", gfx_and_snd(2)))
+      == (manifest("aero", gfx_and_snd(2, "", "")), "aero/os-11/gpu")
   })
 }
 
@@ -862,18 +867,15 @@ test "a suggestion for one package gives up only the device that it has to" with
 // Ann's set v1 is live, and her set v2 is a draft that replaces it. Those two are paths.
 data Update { eve: TestClient, ann: TestClient, v1: Text, v2: Text }
 
-fn general_set(version: Str) -> List<Text> {
-  [package("gfx", version, "G"), package("snd", version, "H")]
-}
-
 fn prepare_update() -> Update {
-  (eve, ann) = open_shop([laptop(["gpu G&A G", "hdmi H&A H"]), laptop(["gpu G&B G"])])
-  v1 = draft(ann, "aero", [package("gfx", "1", "G&A"), package("snd", "1", "H")])
+  (eve, ann) =
+    open_shop([laptop(["gpu GPU&AERO GPU", "hdmi SND&AERO SND"]), laptop(["gpu GPU&BOLT GPU"])])
+  v1 = draft(ann, "aero", gfx_and_snd(1, "GPU&AERO"))
   expect publish(eve, v1).status() == 200
-  Update { eve, ann, v1, v2: draft(ann, "aero bolt", general_set("2"), [v1]) }
+  Update { eve, ann, v1, v2: draft(ann, "aero bolt", gfx_and_snd(2), [v1]) }
 }
 
-fn replacing(paths: [Text]) -> Text { manifest("aero bolt", general_set("2"), paths) }
+fn replacing(paths: [Text]) -> Text { manifest("aero bolt", gfx_and_snd(2), paths) }
 
 test "`replaces` is empty if it's left out, and has at most 100 different ids" with scenarios {
   with_server(() => {
@@ -892,7 +894,7 @@ test "a draft can only replace a live release of its own vendor" with scenarios 
   with_server(() => {
     Update { eve, ann, v1, v2 } = prepare_update()
     bob = add_member(eve, "bob", :vendor)
-    his = draft(bob, "aero", general_set("2"))
+    his = draft(bob, "aero", gfx_and_snd(2))
     refusal = bob.post("/releases", replacing(["unknown"]))
     expect is_refused(refusal, "cannot_replace")
     for reply in [
@@ -916,9 +918,9 @@ test "a draft whose release was withdrawn can't be previewed or published until 
     with scenarios {
   with_server(() => {
     Update { eve, ann, v1, v2 } = prepare_update()
-    expect ann.put(v2, manifest("aero bolt", general_set("3"), [v1])).json_at("files") == "\{}"
+    expect ann.put(v2, manifest("aero bolt", gfx_and_snd(3), [v1])).json_at("files") == "\{}"
     body = approval(eve, v2)
-    expect eve.post("{v1}/withdraw", "").status() == 200
+    expect withdraw(eve, v1).status() == 200
 
     expect is_refused(ann.get("{v2}/preview"), "cannot_replace")
     expect is_refused(eve.post("{v2}/publish", body), "cannot_replace")
@@ -942,9 +944,7 @@ fn changes(preview: Reply) -> List<Text> {
 }
 
 // What each of the model's devices gets.
-fn choices(model: Str) -> Text {
-  choices_in(anonymous().get("/models/{model}/downloads/os-11"))
-}
+fn choices(model: Str) -> Text { choices_in(get_downloads(model)) }
 
 fn choices_in(reply: Reply) -> Text {
   List.filled_by(reply.int_at("devices.size"), at => chosen(reply, "devices.{at}.choice")).join(" ")
@@ -958,7 +958,7 @@ fn has_status(reply: Reply, status: Str, replaced_by: Text? = none) -> Bool {
 test "an update takes every device from the release that it replaces" with scenarios {
   with_server(() => {
     Update { eve, ann, v1, v2 } = prepare_update()
-    alongside = ann.get("{draft(ann, "aero bolt", general_set("2"))}/preview")
+    alongside = ann.get("{draft(ann, "aero bolt", gfx_and_snd(2))}/preview")
     expect changes(alongside) == ["aero/hdmi snd1 snd2", "bolt/gpu - gfx2"]
     expect alongside.int_at("split_sets.size") == 2
     expect alongside.json_at("outranked_by") == ids_of([v1])
@@ -993,10 +993,10 @@ test "an update takes every device from the release that it replaces" with scena
 test "an engineer has to accept leaving a device with no driver, last of all" with scenarios {
   with_server(() => {
     Update { eve, ann, v1, v2 } = prepare_update()
-    expect ann.put(v2, manifest("aero", general_set("2")[..1], [v1])).status() == 200
+    expect ann.put(v2, manifest("aero", gfx_and_snd(2)[..1], [v1])).status() == 200
     expect is_refused(publish(eve, v2), "unintended_changes")
 
-    expect ann.put(v2, manifest("aero bolt", general_set("2")[..1], [v1])).status() == 200
+    expect ann.put(v2, manifest("aero bolt", gfx_and_snd(2)[..1], [v1])).status() == 200
     expect changes(ann.get("{v2}/preview")).has("aero/hdmi snd1 -")
     expect is_refused(publish(eve, v2), "no_driver") and has_status(ann.get(v1), "live")
     expect publish(eve, v2, ["accept_no_driver"]).status() == 200
@@ -1007,7 +1007,7 @@ test "an engineer has to accept leaving a device with no driver, last of all" wi
 // Publishes Bob's set, which is older and more general than v1, and returns its path.
 fn publish_base(eve: TestClient) -> Text {
   bob = add_member(eve, "bob", :vendor)
-  base = draft(bob, "aero bolt", [package("bgfx", "0.5", "G"), package("bsnd", "0.5", "H")])
+  base = draft(bob, "aero bolt", [package("bgfx", "0.5", "GPU"), package("bsnd", "0.5", "SND")])
   expect publish(eve, base).status() == 200
   base
 }
@@ -1016,10 +1016,10 @@ test "a replacement may split the set that a laptop falls back on" with scenario
   with_server(() => {
     Update { eve, ann, v1, .. } = prepare_update()
     base = publish_base(eve)
-    path = draft(ann, "aero", [package("gfx", "2", "G&A")], [v1])
+    path = draft(ann, "aero", [package("gfx", "2", "GPU&AERO")], [v1])
     preview = ann.get("{path}/preview")
     expect changes(preview) == ["aero/gpu gfx1 gfx2", "aero/hdmi snd1 bsnd0"]
-    expect preview.json_at("split_sets") == snd_split(base, "gpu").replace("snd", "bgfx")
+    expect preview.json_at("split_sets") == one_split(base, "bgfx", "gpu")
     expect is_refused(publish(eve, path), "split_sets")
   })
 }
@@ -1028,11 +1028,11 @@ test "a preview names whatever outranks the draft, but not in its fingerprint" w
   with_server(() => {
     Update { eve, ann, v1, .. } = prepare_update()
     base = publish_base(eve)
-    path = draft(ann, "aero", [package("gfx", "0.1", "G")])
+    path = draft(ann, "aero", [package("gfx", "0.1", "GPU")])
     seen = ann.get("{path}/preview")
     expect seen.json_at("outranked_by") == ids_of([v1, base])
 
-    later = draft(ann, "aero", [package("later", "0.2", "G")])
+    later = draft(ann, "aero", [package("later", "0.2", "GPU")])
     expect publish(eve, later).status() == 200
     now = ann.get("{path}/preview")
     expect now.json_at("outranked_by") == ids_of([v1, base, later])
@@ -1043,11 +1043,12 @@ test "a preview names whatever outranks the draft, but not in its fingerprint" w
 test "a suggestion keeps `replaces`, unless another model would lose its driver" with scenarios {
   with_server(() => {
     Update { eve, ann, v1, v2 } = prepare_update()
-    expect ann.put(v2, manifest("aero", general_set("2"), [v1])).status() == 200
+    expect ann.put(v2, manifest("aero", gfx_and_snd(2), [v1])).status() == 200
     expect ann.get("{v2}/preview").json_at("unintended_models") == `["bolt"]`
-    expect suggested(ann, v2) == (manifest("aero", hdmi_set("G&A", "H"), [v1]), "")
+    expect suggested(ann, v2) == (manifest("aero", gfx_and_snd(2, "GPU&AERO", "SND"), [v1]), "")
 
-    expect eve.put("/models/cove", laptop(["hdmi H"])).status() == 201 and choices("cove") == "snd1"
+    expect eve.put("/models/cove", laptop(["hdmi SND"])).status() == 201
+      and choices("cove") == "snd1"
     preview = ann.get("{v2}/preview")
     expect preview.json_at("unintended_models") == `["bolt","cove"]`
     expect preview.json_at("suggestion") == "null"
@@ -1057,14 +1058,16 @@ test "a suggestion keeps `replaces`, unless another model would lose its driver"
 test "a suggestion only gives up what would stay as it is today" with scenarios {
   with_server(() => {
     Update { eve, ann, v1, .. } = prepare_update()
-    expect eve.put("/models/aero", laptop(["gpu G&A G", "hdmi H&A H", "cam C"])).status() == 200
-    expect eve.put("/models/bolt", laptop(["gpu G&B G", "cam C"])).status() == 200
-    set = draft(ann, "aero", general_set("2") + [package("cam", "2", "C")], [v1])
+    expect eve.put("/models/aero", laptop(["gpu GPU&AERO GPU", "hdmi SND&AERO SND", "cam C"]))
+        .status()
+      == 200
+    expect eve.put("/models/bolt", laptop(["gpu GPU&BOLT GPU", "cam C"])).status() == 200
+    set = draft(ann, "aero", gfx_and_snd(2) + [package("cam", "2", "C")], [v1])
     expect ann.get("{set}/preview").json_at("suggestion") == "null"
 
-    single = draft(ann, "aero", [package("all", "2", "G H C")], [v1])
+    single = draft(ann, "aero", [package("all", "2", "GPU SND C")], [v1])
     expect suggested(ann, single)
-      == (manifest("aero", [package("all", "2.0.0.0", "H G&A")], [v1]), "aero/os-11/cam")
+      == (manifest("aero", [package("all", "2.0.0.0", "SND GPU&AERO")], [v1]), "aero/os-11/cam")
   })
 }
 
@@ -1072,7 +1075,7 @@ test "of two drafts that replace one release, only one goes live" with scenarios
   at_once = each(false, true)
   with_server(() => {
     Update { eve, ann, v1, v2 } = prepare_update()
-    paths = [v2, draft(ann, "aero bolt", general_set("3"), [v1])]
+    paths = [v2, draft(ann, "aero bolt", gfx_and_snd(3), [v1])]
     bodies = paths.map(path => approval(eve, path))
     replies = if at_once {
       simulate(only: [], () => tasks.map_index(2, i => eve.post("{paths[i]}/publish", bodies[i])))
@@ -1087,16 +1090,14 @@ test "of two drafts that replace one release, only one goes live" with scenarios
   })
 }
 
-fn withdraw(eve: TestClient, path: Str) -> Reply { eve.post("{path}/withdraw", "") }
+fn withdraw(by: TestClient, path: Str) -> Reply { by.post("{path}/withdraw", "") }
 
-fn all_downloads() -> List<Text> {
-  ["aero", "bolt"].map(model => anonymous().get("/models/{model}/downloads/os-11").body)
-}
+fn all_downloads() -> List<Text> { ["aero", "bolt"].map(model => get_downloads(model).body) }
 
 test "a withdrawal brings back what was replaced, with its old place in a tie" with scenarios {
   with_server(() => {
     Update { eve, ann, v1, v2 } = prepare_update()
-    rival = draft(add_member(eve, "bob", :vendor), "aero", [package("rival", "1", "H")])
+    rival = draft(add_member(eve, "bob", :vendor), "aero", [package("rival", "1", "SND")])
     expect publish(eve, rival).status() == 200 and publish(eve, v2).status() == 200
 
     kill()
@@ -1114,7 +1115,7 @@ test "a replaced release that is withdrawn never comes back" with scenarios {
     Update { eve, ann, v1, v2 } = prepare_update()
     at_start = all_downloads()
     expect publish(eve, v2).status() == 200
-    v3 = draft(ann, "aero bolt", general_set("3"), [v2])
+    v3 = draft(ann, "aero bolt", gfx_and_snd(3), [v2])
     expect publish(eve, v3).status() == 200 and withdraw(eve, v3).status() == 200
     expect has_status(ann.get(v2), "live") and has_status(ann.get(v1), "replaced", v2)
 
@@ -1221,7 +1222,7 @@ test "whatever fails, no download sees an update or its rollback half done" with
   rolls_back = each(false, true)
   with_server(() => {
     Update { eve, ann, v1, v2 } = prepare_update()
-    patch = draft(ann, "aero", [package("patch", "1", "H&A")])
+    patch = draft(ann, "aero", [package("patch", "1", "SND&AERO")])
     expect publish(eve, patch, ["accept_split_sets"]).status() == 200
     expect ann.put(v2, replacing([v1, patch])).status() == 200
     body = approval(eve, v2)
@@ -1234,12 +1235,8 @@ test "whatever fails, no download sees an update or its rollback half done" with
     }
 
     retrying = eve.with_header("idempotency-key", "k")
-    (reply, seen) = simulate(
-      () => tasks.all(
-        () => retrying.post(route, sent),
-        () => anonymous().get("/models/aero/downloads/os-11"),
-      )
-    )
+    (reply, seen) =
+      simulate(() => tasks.all(() => retrying.post(route, sent), () => get_downloads("aero")))
 
     if seen.end is :status(200) { expect choices_in(seen) == was or choices_in(seen) == wanted }
     expect choices("aero") == wanted or (choices("aero") == was and reply.end is not :status(200))
@@ -1321,7 +1318,7 @@ test "a guest downloads the drivers for just the devices that they name" with sc
     expect cam.status() == 200
     expect cam.body == `{"devices":[{"name":"cam","choice":null}],"packages":[]}`
 
-    all = anonymous().get("/models/aero/downloads/os-11").body
+    all = get_downloads("aero").body
     expect ask_for("cam,disk,bt,wifi,gpu").body == all
     expect anonymous().get("/models/aero/downloads/os-11?x=%ZZ&x=2").body == all
   })
@@ -1405,7 +1402,7 @@ test "a vendor's releases hold at most 500,000 entries" with scenarios {
     eve = log_in("eve")
     (ann, bob) = (add_member(eve, "ann", :vendor), add_member(eve, "bob", :vendor))
     body = thousands(8)
-    large = List.filled_by(62, _ => "/releases/{ann.post("/releases", body).text_at("id")}")
+    large = List.filled_by(62, _ => path_of(ann.post("/releases", body)))
     for at in 0..8 {
       expect ann.put("{large[0]}/files/p{at}", "abc", :text).status() == 204
     }
@@ -1416,8 +1413,7 @@ test "a vendor's releases hold at most 500,000 entries" with scenarios {
     last = ann.post("/releases", thousands(4))
     expect last.status() == 201
 
-    (path, one_more) =
-      ("/releases/{last.text_at("id")}", thousands(4, more: [package("x", "1", "X")]))
+    (path, one_more) = (path_of(last), thousands(4, more: [package("x", "1", "X")]))
     expect is_over_limit(ann.put(path, one_more)) and is_over_limit(eve.put(path, one_more))
     expect ann.put(path, thousands(4, word: "B")).status() == 200
     expect bob.post("/releases", body).status() == 201
@@ -1450,7 +1446,7 @@ test "a member may use 500 idempotency keys in a day" with scenarios {
     kill()
     start([])
     expect keyed(ann, 500).post("/releases", body).status() == 429
-    file = "/releases/{replies[0].text_at("id")}/files/codec"
+    file = "{path_of(replies[0])}/files/codec"
     expect keyed(ann, 500).put(file, "abc", :text).status() == 429
 
     repeat = keyed(ann, 0).post("/releases", body)
@@ -1514,7 +1510,7 @@ test "the changes come on the draft's systems first, and then on those of what i
 
 // The packages that aero downloads, with their major versions.
 fn served_versions() -> Text {
-  reply = anonymous().get("/models/aero/downloads/os-11")
+  reply = get_downloads("aero")
   List.filled_by(reply.int_at("packages.size"), at => chosen(reply, "packages.{at}")).join(" ")
 }
 
@@ -1541,7 +1537,7 @@ test "a suggestion for one package may split a live set, which the next preview 
     with scenarios {
   with_server(() => {
     (eve, _) = open_shop([laptop(["g G", "a A"]), laptop(["a A"])])
-    set = draft(eve, "aero", [package("gfx", "1", "G"), package("snd", "1", "A")])
+    set = draft(eve, "aero", gfx_and_snd(1, "G", "A"))
     expect publish(eve, set, ["accept_unintended"]).status() == 200
 
     both = draft(eve, "aero", [package("both", "2", "G A")])
@@ -1550,7 +1546,7 @@ test "a suggestion for one package may split a live set, which the next preview 
       == (manifest("aero", [package("both", "2.0.0.0", "G")]), "aero/os-11/a")
 
     follow_suggestion(eve, both)
-    expect previewed_splits(eve, both) == snd_split(set, "g").replace("snd", "gfx")
+    expect previewed_splits(eve, both) == one_split(set, "gfx", "g")
     expect is_refused(publish(eve, both), "split_sets")
   })
 }
@@ -1558,7 +1554,7 @@ test "a suggestion for one package may split a live set, which the next preview 
 test "a withdrawal may bring back a split set, with nothing to accept" with scenarios {
   with_server(() => {
     (eve, _) = open_shop([laptop(["g G1 G", "a A1 A"])])
-    set = draft(eve, "aero", [package("gfx", "1", "G"), package("snd", "1", "A")])
+    set = draft(eve, "aero", gfx_and_snd(1, "G", "A"))
     vga = draft(eve, "aero", [package("vga", "1", "G1")])
     amp = draft(eve, "aero", [package("amp", "1", "A1")])
     for path in [set, vga, amp] {
@@ -1625,16 +1621,14 @@ fn set_up_customer(name: Str) -> Customer {
   _ = draft(vendor, "aero", set)
 
   // This one has no files, so it stays a draft when the test has the staff publish what they can.
-  unfinished = "/releases/{vendor.post("/releases", manifest("aero", set)).text_at("id")}"
+  unfinished = path_of(vendor.post("/releases", manifest("aero", set)))
   expect vendor.put(unfinished, manifest("aero", set[..1])).status() == 200
 
   // The test needs a manifest that has two items in each of its lists.
   earlier = ["1", "2"].map(version => draft(vendor, "aero", [package("panel", version, "")]))
   for path in earlier { expect publish(eve, path).status() == 200 }
-  update = manifest("aero bolt", [package("amp", "1", "AMP SND"), set[1]], earlier)
-    .replace(`"os-11"`, `"os-10","os-11"`)
-  expect vendor.put("/releases/{vendor.post("/releases", update).text_at("id")}", update).status()
-    == 200
+  update = manifest("aero bolt", [package("amp", "1", "AMP SND"), set[1]], earlier, "os-10 os-11")
+  expect vendor.put(path_of(vendor.post("/releases", update)), update).status() == 200
   Customer {
     people: [vendor],
     staff: [eve],
@@ -1677,7 +1671,7 @@ fn set_up_busy_customer(name: Str) -> Customer {
   (vendor, eve) = (customer.people[0], customer.staff[0])
   path = draft(vendor, "bolt", [package("codec", "1", "SND"), package("panel", "1", "")])
   expect publish(eve, path, ["accept_unintended"]).status() == 200
-  expect eve.post("{path}/withdraw", "").status() == 200
+  expect withdraw(eve, path).status() == 200
   expect publish(eve, path, ["accept_unintended"]).status() == 200
   update = draft(vendor, "bolt", [package("codec", "2", "SND")], [path])
   expect publish(eve, update, ["accept_unintended"]).status() == 200
@@ -1702,8 +1696,7 @@ test "no other vendor or guest can tell that Ann has a draft" with scenarios {
     )
 
     expect bo.delete("/models/aero").status() == 403
-    withdraw = "/releases/{secret.text_at("id")}/withdraw"
-    expect bo.post(withdraw, "").status() == 403
-    expect anonymous().post(withdraw, "").status() == 401
+    expect withdraw(bo, path_of(secret)).status() == 403
+    expect withdraw(anonymous(), path_of(secret)).status() == 401
   })
 }

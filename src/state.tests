@@ -60,19 +60,19 @@ fn complete_draft() -> Release {
 
 fn live_release() -> Release { Release { ..complete_draft(), last_turn: 1 } }
 
-// Whether Ann, in this role, may turn one release into another. None stands for no row.
-fn may_replace(role: Role, was: Release?, now: Release?) -> Bool {
+// Whether Ann, in this role, may write one release over another. None stands for no row.
+fn may_overwrite(role: Role, was: Release?, now: Release?) -> Bool {
   is_allowed(
     was.map(release => holding(release)) else State {},
     "ann",
     role,
-    state => replace_release(edit state, "r", now),
+    state => write_row(edit state, "r", now),
   )
 }
 
 test "only an engineer publishes or withdraws" {
   role = each(Role.all)
-  expect may_replace(role, complete_draft(), live_release()) == (role == :engineer)
+  expect may_overwrite(role, complete_draft(), live_release()) == (role == :engineer)
   expect is_allowed(holding(live_release()), "ann", role, state => state.withdraw("r"))
     == (role == :engineer)
 }
@@ -83,10 +83,10 @@ test "only a draft is added, edited or removed" {
     files: Map.of_pairs([("codec", attachments.fake_file("xyz"))]),
   }
 
-  expect not may_replace(:engineer, live_release(), swapped)
-  expect not may_replace(:engineer, complete_draft(), swapped)
-  expect not may_replace(:engineer, live_release(), none)
-  expect not may_replace(:engineer, none, live_release())
+  expect not may_overwrite(:engineer, live_release(), swapped)
+  expect not may_overwrite(:engineer, complete_draft(), swapped)
+  expect not may_overwrite(:engineer, live_release(), none)
+  expect not may_overwrite(:engineer, none, live_release())
   expect not is_allowed(holding(live_release()), "eve", :engineer, state => {
     state.withdraw("r")
     state.put_draft("r", swapped)
@@ -106,7 +106,7 @@ test "a release takes a new turn just when it goes live" {
 }
 
 test "a published release has all of its files" {
-  expect not may_replace(:engineer, draft_of("ann"), Release { ..draft_of("ann"), last_turn: 1 })
+  expect not may_overwrite(:engineer, draft_of("ann"), Release { ..draft_of("ann"), last_turn: 1 })
 }
 
 test "a change to what is served has a new revision" {
@@ -266,7 +266,7 @@ test "a change is refused just when it raises its vendor's total above 500,000 e
 }
 
 fn take_step(edit state: State, id: Str, step: Step, next: Release?) {
-  replace_release(edit state, id, next)
+  write_row(edit state, id, next)
   match step {
     :withdraw => state.withdraw(id)
     :publish | :remove => state.withdrawn.remove(id)
@@ -280,7 +280,7 @@ fn with_files(release: Release) -> Release {
   Release { ..release, files }
 }
 
-fn replace_release(edit state: State, id: Str, next: Release?) {
+fn write_row(edit state: State, id: Str, next: Release?) {
   _ = state.next_revision()
   if next is some(release) { state.releases.put(id, release) } else { state.releases.remove(id) }
 }
