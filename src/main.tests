@@ -5,45 +5,22 @@ import server/access_test { Customer }
 import server/request_search
 import server/scenarios { Reply, TestClient, anonymous, as_user, kill, start, wait }
 import server/two_worlds
+import ./scenes/bodies {
+  aero, bolt, docked, gfx_and_snd, hdmi_driver, id_of, ids_of, laptop, manifest, package, path_of,
+}
+import ./scenes/replies {
+  changes, choices, choices_in, chosen, has_status, is_refused, one_split, outranked,
+  previewed_splits, served,
+}
+import ./scenes/shop {
+  add_member, approval, draft, get_downloads, log_in, open_shop, prepare_update, publish,
+  publish_split_set, replacing, set_role, sign_up, Update, withdraw,
+}
 
-fn with_server(scene: fn()) {
+// The tests in scenes/ use this too.
+pub fn with_server(scene: fn()) {
   scenarios.run(main, settings: ["ENGINEER_NAME=eve", "ENGINEER_PASSWORD=eve password"], scene)
 }
-
-fn sign_up(name: Str) -> TestClient {
-  as_user(name).with_login(anonymous().post("/join", "name={name}&password={name}+password", :form))
-}
-
-fn log_in(name: Str) -> TestClient {
-  as_user(name)
-    .with_login(anonymous().post("/login", "name={name}&password={name}+password", :form))
-}
-
-fn set_role(by: TestClient, name: Str, role: Role) -> Reply {
-  by.put("/members/{name}/role", json.object().put("role", role.name).finish())
-}
-
-fn add_member(eve: TestClient, name: Str, role: Role) -> TestClient {
-  member = sign_up(name)
-  expect set_role(eve, name, role).status() == 204
-  member
-}
-
-fn json_words(words: Str) -> Text { json.encode(words.words().list()) }
-
-// A model. Each device is its name and then its identifiers, separated by spaces.
-fn laptop(devices: [Str], systems: Str = "os-11") -> Text {
-  listed = devices.map(words => {
-    (name, identifiers) = words.cut(' ')
-    "\{\"name\":\"{name}\",\"identifiers\":{json_words(identifiers else "")}}"
-  })
-
-  "\{\"systems\":{json_words(systems)},\"devices\":[{listed.join(",")}]}"
-}
-
-// Two laptops with the same audio chip, each wired in its own way.
-const aero = laptop(["audio SND&AERO SND", "amp AMP&AERO AMP"], "os-10 os-11")
-const bolt = laptop(["audio SND&BOLT SND"])
 
 test "a model is registered, replaced and kept through a crash" with scenarios {
   with_server(() => {
@@ -128,24 +105,6 @@ test "a new password ends the old sessions" with scenarios {
     expect eve.get("/models").status() == 401
   })
 }
-
-fn package(name: Str, version: Str, claims: Str) -> Text {
-  "\{\"name\":\"{name}\",\"version\":\"{version}\",\"claims\":{json_words(claims)}}"
-}
-
-// `intended` and `systems` are names, separated by spaces. `replaces` is the paths of releases.
-fn manifest(
-  intended: Str,
-  packages: [Text],
-  replaces: [Text] = [],
-  systems: Str = "os-11",
-) -> Text {
-  "\{\"systems\":{json_words(systems)},\"intended_models\":{json_words(intended)},\"packages\":[{packages.join(",")}],\"replaces\":{ids_of(replaces)}}"
-}
-
-fn path_of(release: Reply) -> Text { "/releases/{release.text_at("id")}" }
-fn id_of(path: Str) -> Text { path.trim_prefix("/releases/") }
-fn ids_of(paths: [Text]) -> Text { json.encode(paths.map(path => id_of(path))) }
 
 test "a draft is for its vendor and the engineers" with scenarios {
   with_server(() => {
@@ -303,35 +262,6 @@ test "whatever happens during an upload, a package only has a file sent for its 
   })
 }
 
-// Registers the models as aero, bolt, cove and dune, and returns the engineer Eve and the vendor
-// Ann.
-fn open_shop(models: [Text] = [aero, bolt]) -> (TestClient, TestClient) {
-  eve = log_in("eve")
-  for at, model in models {
-    expect eve.put("/models/{["aero", "bolt", "cove", "dune"][at]}", model).status() == 201
-  }
-
-  (eve, add_member(eve, "ann", :vendor))
-}
-
-// Uploads a release and its files, and returns its path.
-fn draft(
-  vendor: TestClient,
-  intended: Str,
-  packages: [Text],
-  replaces: [Text] = [],
-  systems: Str = "os-11",
-) -> Text {
-  created = vendor.post("/releases", manifest(intended, packages, replaces, systems))
-  path = path_of(created)
-  for at in 0..packages.size {
-    name = created.text_at("manifest.packages.{at}.name")
-    expect vendor.put("{path}/files/{name}", "{name} for {intended}", :text).status() == 204
-  }
-
-  path
-}
-
 test "a preview shows the other model that an upload would take over" with scenarios {
   with_server(() => {
     (eve, ann) = open_shop()
@@ -343,21 +273,6 @@ test "a preview shows the other model that an upload would take over" with scena
       == `{"model":"bolt","system":"os-11","device":"audio","intended":false,"from":null,"to":{"release":"ID","package":"codec","version":"2.0.0.0","matched":"SND"}}`
     expect add_member(eve, "bo", :vendor).get("{path}/preview").status() == 404
   })
-}
-
-// The body that publishes a draft as it previews now, with these flags set.
-fn approval(eve: TestClient, path: Str, flags: [Str] = []) -> Text {
-  var body = json.object().put("fingerprint", eve.get("{path}/preview").text_at("fingerprint"))
-  for flag in flags { body = body.put(flag, true) }
-  body.finish()
-}
-
-fn publish(eve: TestClient, path: Str, flags: [Str] = []) -> Reply {
-  eve.post("{path}/publish", approval(eve, path, flags))
-}
-
-fn is_refused(reply: Reply, code: Str) -> Bool {
-  reply.status() == 409 and reply.contains("\"{code}\"")
 }
 
 test "an engineer has to accept a takeover or a split set" with scenarios {
@@ -463,18 +378,6 @@ test "a vendor can't swap a file while its release is being published" with scen
     expect statuses == [200, 409] or statuses == [409, 204]
     expect (eve.get("{path}/files/amp").body == "amp for aero") == (statuses[0] == 200)
   })
-}
-
-fn get_downloads(model: Str, system: Str = "os-11") -> Reply {
-  anonymous().get("/models/{model}/downloads/{system}")
-}
-
-// The names of the packages that a guest is told to download.
-fn served(model: Str, system: Str = "os-11") -> Text {
-  reply = get_downloads(model, system)
-  List
-    .filled_by(reply.int_at("packages.size"), at => reply.text_at("packages.{at}.package"))
-    .join(" ")
 }
 
 test "anyone downloads what is live, and a withdrawal brings back what was there" with scenarios {
@@ -607,42 +510,6 @@ test "a suggestion can be sent back as it is, and then spares the other model" w
   })
 }
 
-// An aero whose two audio devices share an identifier.
-const docked = laptop(["gpu GPU&AERO GPU", "hdmi SND&HDMI SND", "dock SND&DOCK SND"])
-
-// A matched set. Its version is written in full, as a reply has it.
-fn gfx_and_snd(major: Int, gfx_claims: Str = "GPU", snd_claims: Str = "SND") -> List<Text> {
-  [package("gfx", "{major}.0.0.0", gfx_claims), package("snd", "{major}.0.0.0", snd_claims)]
-}
-
-fn hdmi_driver(version: Str) -> List<Text> { [package("other", version, "SND&HDMI")] }
-
-fn previewed_splits(eve: TestClient, path: Str) -> Text {
-  eve.get("{path}/preview").json_at("split_sets")
-}
-
-// The `split_sets` of a preview whose only split is of this package, on this device of aero's.
-fn one_split(path: Str, member: Str, device: Str) -> Text {
-  split = json.object()
-    .put("model", "aero")
-    .put("system", "os-11")
-    .put("device", device)
-    .put("release", id_of(path))
-    .put("package", member)
-  "[{split.finish()}]"
-}
-
-// Each package that aero downloads, followed by its `outranked_on`.
-fn outranked() -> Text {
-  reply = get_downloads("aero")
-  List
-    .filled_by(
-      reply.int_at("packages.size"),
-      at => reply.text_at("packages.{at}.package") + reply.json_at("packages.{at}.outranked_on"),
-    )
-    .join(" ")
-}
-
 test "an upload splits a live set though the member keeps another device" with scenarios {
   with_server(() => {
     (eve, _) = open_shop([docked])
@@ -696,14 +563,6 @@ test "an approval goes stale when its splits change, though its changes don't" w
     expect served("aero") == "other"
     expect publish(eve, set, ["accept_split_sets"]).status() == 200
   })
-}
-
-// Publishes gfx and snd, and then a package that takes hdmi from them. Returns the set's path.
-fn publish_split_set(eve: TestClient) -> Text {
-  set = draft(eve, "aero", gfx_and_snd(1))
-  expect publish(eve, set).status() == 200
-  expect publish(eve, draft(eve, "aero", hdmi_driver("5")), ["accept_split_sets"]).status() == 200
-  set
 }
 
 test "a split that stands needn't be accepted again, and is still shown" with scenarios {
@@ -864,19 +723,6 @@ test "a suggestion for one package gives up only the device that it has to" with
   })
 }
 
-// Ann's set v1 is live, and her set v2 is a draft that replaces it. Those two are paths.
-data Update { eve: TestClient, ann: TestClient, v1: Text, v2: Text }
-
-fn prepare_update() -> Update {
-  (eve, ann) =
-    open_shop([laptop(["gpu GPU&AERO GPU", "hdmi SND&AERO SND"]), laptop(["gpu GPU&BOLT GPU"])])
-  v1 = draft(ann, "aero", gfx_and_snd(1, "GPU&AERO"))
-  expect publish(eve, v1).status() == 200
-  Update { eve, ann, v1, v2: draft(ann, "aero bolt", gfx_and_snd(2), [v1]) }
-}
-
-fn replacing(paths: [Text]) -> Text { manifest("aero bolt", gfx_and_snd(2), paths) }
-
 test "`replaces` is empty if it's left out, and has at most 100 different ids" with scenarios {
   with_server(() => {
     Update { ann, v1, v2, .. } = prepare_update()
@@ -927,32 +773,6 @@ test "a draft whose release was withdrawn can't be previewed or published until 
     expect ann.put("{v2}/files/gfx", "abc", :text).status() == 204
     expect ann.put(v2, replacing([])).status() == 200 and ann.get("{v2}/preview").status() == 200
   })
-}
-
-// A device's package and its major version, as in "gfx1", or "-" for none.
-fn chosen(reply: Reply, at: Str) -> Text {
-  if reply.json_at(at) == "null" { return "-" }
-  reply.text_at("{at}.package") + reply.text_at("{at}.version").cut('.').0
-}
-
-// Each change in a preview, as in "aero/gpu gfx1 gfx2".
-fn changes(preview: Reply) -> List<Text> {
-  List.filled_by(preview.int_at("changes.size"), at => {
-    place = ["model", "device"].map(field => preview.text_at("changes.{at}.{field}")).join("/")
-    "{place} {chosen(preview, "changes.{at}.from")} {chosen(preview, "changes.{at}.to")}"
-  })
-}
-
-// What each of the model's devices gets.
-fn choices(model: Str) -> Text { choices_in(get_downloads(model)) }
-
-fn choices_in(reply: Reply) -> Text {
-  List.filled_by(reply.int_at("devices.size"), at => chosen(reply, "devices.{at}.choice")).join(" ")
-}
-
-fn has_status(reply: Reply, status: Str, replaced_by: Text? = none) -> Bool {
-  reply.text_at("status") == status
-    and reply.json_at("replaced_by") == json.encode(replaced_by.map(path => id_of(path)))
 }
 
 test "an update takes every device from the release that it replaces" with scenarios {
@@ -1089,8 +909,6 @@ test "of two drafts that replace one release, only one goes live" with scenarios
     expect has_status(ann.get(v1), "replaced", paths[won])
   })
 }
-
-fn withdraw(by: TestClient, path: Str) -> Reply { by.post("{path}/withdraw", "") }
 
 fn all_downloads() -> List<Text> { ["aero", "bolt"].map(model => get_downloads(model).body) }
 
