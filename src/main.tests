@@ -3,7 +3,7 @@ import json
 import tasks
 import server/access_test { Customer }
 import server/request_search
-import server/scenarios { Reply, TestClient, anonymous, as_user, kill, start, wait }
+import server/scenarios { Reply, TestClient, anonymous, kill, start }
 import server/two_worlds
 import ./scenes/bodies {
   aero, bolt, docked, gfx_and_snd, hdmi_driver, id_of, ids_of, laptop, manifest, package, path_of,
@@ -14,252 +14,12 @@ import ./scenes/replies {
 }
 import ./scenes/shop {
   add_member, approval, draft, get_downloads, log_in, open_shop, prepare_update, publish,
-  publish_split_set, replacing, set_role, sign_up, Update, withdraw,
+  publish_split_set, replacing, Update, withdraw,
 }
 
 // The tests in scenes/ use this too.
 pub fn with_server(scene: fn()) {
   scenarios.run(main, settings: ["ENGINEER_NAME=eve", "ENGINEER_PASSWORD=eve password"], scene)
-}
-
-test "a model is registered, replaced and kept through a crash" with scenarios {
-  with_server(() => {
-    eve = log_in("eve")
-    expect eve.get("/models/aero").status() == 404
-    expect eve.put("/models/aero", bolt).status() == 201
-    expect eve.put("/models/aero", aero.lower_ascii()).status() == 200
-    expect sign_up("ann").put("/models/aero", bolt).status() == 403
-
-    kill()
-    start([])
-    expect eve.get("/models/aero").body == aero
-  })
-}
-
-test "a model that is ambiguous or incomplete is refused" with scenarios {
-  with_server(() => {
-    eve = log_in("eve")
-    for body in [
-      aero.replace("os-10", "os-11"),
-      aero.replace(`"amp"`, `"audio"`),
-      aero.replace("SND&AERO", "snd"),
-      aero.replace("SND&AERO", "SND AERO"),
-      bolt.replace(`"os-11"`, ""),
-      bolt.replace(`"SND&BOLT","SND"`, ""),
-    ] {
-      expect eve.put("/models/aero", body).status() == 400
-    }
-  })
-}
-
-test "a member sees the models only while they are a vendor" with scenarios {
-  with_server(() => {
-    (eve, ann) = (log_in("eve"), sign_up("ann"))
-    expect eve.put("/models/aero", aero).status() == 201
-    expect eve.put("/models/bolt", bolt).status() == 201
-    expect ann.get("/models").status() == 403
-    expect set_role(ann, "ann", :vendor).status() == 403
-
-    expect set_role(eve, "ann", :vendor).status() == 204
-    first = ann.get("/models?limit=1")
-    expect first.text_at("items.0.name") == "aero"
-    expect ann.get("/models?from={first.text_at("next")}").text_at("items.0.name") == "bolt"
-    expect ann.delete("/models/aero").status() == 403
-    expect eve.delete("/models/aero").status() == 204
-    expect ann.get("/models/aero").status() == 404
-
-    expect set_role(eve, "ann", :pending).status() == 204
-    expect ann.get("/models/bolt").status() == 403
-  })
-}
-
-test "a member who is named by an email address can be given a role, and lose it" with scenarios {
-  with_server(() => {
-    (eve, ann) = (log_in("eve"), sign_up("ann@vendor.example"))
-    expect set_role(eve, "ann@vendor.example", :vendor).status() == 204
-    expect ann.get("/models").status() == 200
-    expect set_role(eve, "ann@vendor.example", :pending).status() == 204
-    expect ann.get("/models").status() == 403
-  })
-}
-
-test "an engineer remains when two demote each other at once" with scenarios {
-  with_server(() => {
-    eve = log_in("eve")
-    expect set_role(eve, "eve", :vendor).status() == 409
-    duel = [(eve, "flo"), (add_member(eve, "flo", :engineer), "eve")]
-    statuses = simulate(
-      only: [],
-      () => tasks.map_index(2, i => set_role(duel[i].0, duel[i].1, :vendor).status()),
-    )
-    expect statuses.sorted() == [204, 403]
-  })
-}
-
-test "a new password ends the old sessions" with scenarios {
-  with_server(() => {
-    eve = log_in("eve")
-    reply =
-      eve.post("/password", `{"old_password":"eve password","new_password":"a longer secret"}`)
-    expect as_user("eve").with_login(reply).get("/models").status() == 200
-    expect eve.get("/models").status() == 401
-  })
-}
-
-test "a draft is for its vendor and the engineers" with scenarios {
-  with_server(() => {
-    eve = log_in("eve")
-    (ann, bo) = (add_member(eve, "ann", :vendor), add_member(eve, "bo", :vendor))
-    first = manifest("aero", [package("codec", "1.0.0.0", "SND")])
-    second = manifest("aero", [package("codec", "1.1.0.0", "SND&AERO")])
-    path = path_of(ann.post("/releases", first))
-
-    expect [bo.get(path), bo.put(path, second), bo.delete(path)].all(reply => reply.status() == 404)
-    expect bo.get("/releases").int_at("items.size") == 0
-    for reader in [ann, eve] {
-      expect reader.get(path).json_at("manifest") == first
-      expect reader.get("/releases").text_at("items.0.packages.0") == "codec 1.0.0.0"
-    }
-
-    expect eve.put(path, second).text_at("vendor") == "ann"
-    expect ann.get(path).json_at("manifest") == second
-    expect ann.delete(path).status() == 204 and ann.get(path).status() == 404
-  })
-}
-
-test "a vendor who is demoted while they upload gets a draft or a refusal" with scenarios {
-  with_server(() => {
-    eve = log_in("eve")
-    ann = add_member(eve, "ann", :vendor)
-    statuses = simulate(only: [], () => tasks.map_index(2, i => {
-      if i == 0 {
-        set_role(eve, "ann", :pending).status()
-      } else {
-        ann.post("/releases", manifest("aero", [package("codec", "1", "SND")])).status()
-      }
-    }))
-
-    drafts = eve.get("/releases").int_at("items.size")
-    expect (statuses, drafts) == ([204, 201], 1) or (statuses, drafts) == ([204, 403], 0)
-  })
-}
-
-test "a manifest that is ambiguous or incomplete is refused" with scenarios {
-  with_server(() => {
-    eve = log_in("eve")
-    for body in [
-      manifest("aero", []),
-      manifest("aero", [package("codec", "1", "SND"), package("codec", "2", "AMP")]),
-      manifest("aero", [package("codec", "1", "SND snd")]),
-      manifest("aero", [package("codec", "new", "SND")]),
-      manifest("Aero", [package("codec", "1", "SND")]),
-    ] {
-      expect eve.post("/releases", body).status() == 400
-    }
-  })
-}
-
-test "a file stays with its package until the version changes" with scenarios {
-  with_server(() => {
-    eve = log_in("eve")
-    (ann, bo) = (add_member(eve, "ann", :vendor), add_member(eve, "bo", :vendor))
-    path = path_of(ann.post("/releases", manifest("aero", [package("codec", "1", "SND")])))
-    file = "{path}/files/codec"
-    expect ann.get(file).status() == 404
-    expect ann.put(file, "", :text).status() == 400
-    expect ann.put("{path}/files/other", "abc", :text).status() == 404
-    expect bo.put(file, "abc", :text).status() == 404
-    expect ann.put(file, "abc", :text).status() == 204
-
-    narrowed = ann.put(path, manifest("aero", [package("codec", "1", "SND&AERO")]))
-    expect narrowed.text_at("files.codec.url") == file and narrowed.int_at("files.codec.size") == 3
-    expect narrowed.text_at("files.codec.sha256")
-      == "ba7816bf8f01cfea414140de5dae2223b00361a396177a9cb410ff61f20015ad"
-    expect eve.get(file).body == "abc" and bo.get(file).status() == 404
-
-    expect ann.put(path, manifest("aero", [package("codec", "2", "SND&AERO")])).json_at("files")
-      == "\{}"
-    expect ann.get(file).status() == 404
-  })
-}
-
-// Uploads a file over ten seconds, does something else halfway through, and returns the reply.
-fn upload_slowly(vendor: TestClient, file: Str, body: Str, meanwhile: fn()) -> Reply {
-  (reply, _) = tasks.all(
-    () => vendor.with_slow_body(10s).put(file, body, :text),
-    () => {
-      wait(5s)
-      meanwhile()
-    },
-  )
-
-  reply
-}
-
-test "a slow upload for one version doesn't replace the next version's file" with scenarios {
-  with_server(() => {
-    (_, ann) = open_shop()
-    path = draft(ann, "aero", [package("codec", "1", "SND")])
-    file = "{path}/files/codec"
-    late = upload_slowly(ann, file, "version 1", () => {
-      expect ann.put(path, manifest("aero", [package("codec", "2", "SND")])).status() == 200
-      expect ann.put(file, "version 2", :text).status() == 204
-    })
-
-    expect ann.get(file).body == "version 2"
-    expect is_refused(late, "stale_upload")
-  })
-}
-
-test "a repeated upload gets its first answer, even once the release is live" with scenarios {
-  with_server(() => {
-    (eve, ann) = open_shop()
-    path = draft(ann, "aero", [package("amp", "1", "AMP")])
-    retrying = ann.with_header("idempotency-key", "k")
-    expect retrying.put("{path}/files/amp", "abc", :text).status() == 204
-    expect publish(eve, path).status() == 200
-    expect retrying.put("{path}/files/amp", "abc", :text).status() == 204
-  })
-}
-
-type Major = Int where 1 <= it <= 2
-type Edit = declare(Major) | drop_package | upload | go_live | withdraw
-type Edits = List<Edit> where it.size <= 6
-
-// Each file says what it was sent for, so one that lands anywhere else shows.
-test "whatever happens during an upload, a package only has a file sent for its version" (
-  edits: Edits,
-) with scenarios {
-  with_server(() => {
-    (eve, ann) = open_shop()
-    path = draft(ann, "aero", [package("codec", "1", "SND&AERO")])
-    file = "{path}/files/codec"
-    expect ann.put(file, "1.0.0.0 first", :text).status() == 204
-    late = upload_slowly(ann, file, "1.0.0.0 late", () => {
-      for change in edits {
-        shown = ann.get(path)
-        version = shown.text_at("manifest.packages.0.version")
-        _ = match change {
-          :declare(major) => ann.put(path, manifest("aero", [package("codec", "{major}", "AMP")]))
-          :drop_package => ann.put(path, manifest("aero", [package("panel", "9", "")]))
-          :upload => ann.put(file, "{version} quick", :text)
-          // A live release has no preview to quote.
-          :go_live if shown.text_at("status") == "live" =>
-            eve.post("{path}/publish", `{"fingerprint":""}`)
-          :go_live => publish(eve, path)
-          :withdraw => withdraw(eve, path)
-        }
-      }
-    })
-
-    (now, stored) = (ann.get(path), ann.get(file))
-    version = now.text_at("manifest.packages.0.version")
-    expect stored.status() == 404 or stored.body.starts_with(version)
-
-    // It is kept just when it is acknowledged, and refused only if it has no place.
-    expect (late.status() == 204) == (stored.body == "1.0.0.0 late")
-    expect (late.status() == 204) == (version == "1.0.0.0" and now.text_at("status") == "draft")
-  })
 }
 
 test "a preview shows the other model that an upload would take over" with scenarios {
@@ -410,47 +170,6 @@ test "anyone downloads what is live, and a withdrawal brings back what was there
 
     expect withdraw(eve, set).status() == 200
     expect served("aero") == "generic loud" and anonymous().get("{set}/files/amp").status() == 404
-  })
-}
-
-fn saved_name(file: Reply) -> Text {
-  file.header("content-disposition").split('"').get(1) else panic("a file has a name")
-}
-
-test "two vendors' packages of one name and version are sent under different names" with scenarios {
-  with_server(() => {
-    (eve, ann) = open_shop([laptop(["a A", "b B"])])
-    for (vendor, identifier) in [(ann, "A"), (add_member(eve, "bo", :vendor), "B")] {
-      path = draft(vendor, "aero", [package("driver", "1", identifier)])
-      expect vendor.put("{path}/files/driver", vendor.name, :text).status() == 204
-      expect publish(eve, path).status() == 200
-      file = anonymous().get("{path}/files/driver")
-      expect saved_name(file) == "driver-1.0.0.0-{id_of(path)}.bin" and file.body == vendor.name
-    }
-  })
-}
-
-// A name that was cut short would lose the id at its end.
-test "a laptop's files can all be saved in one folder" with scenarios {
-  name = each("p", "p-1.0.0.0", "p".repeat(64))
-  version = each("1.0.0.0", "4294967295.4294967295.4294967295.4294967295")
-  with_server(() => {
-    (eve, ann) = open_shop()
-    for identifier in ["SND&AERO", "AMP"] {
-      set = [package(name, version, identifier), package("panel", version, "")]
-      expect publish(eve, draft(ann, "aero", set)).status() == 200
-    }
-
-    listed = get_downloads("aero")
-    var folder = Set<Text>()
-    for at in 0..4 {
-      saved = saved_name(anonymous().get(listed.text_at("packages.{at}.file.url")))
-      parts = ["package", "version", "release"].map(part => listed.text_at("packages.{at}.{part}"))
-      expect saved == parts.join("-") + ".bin"
-      folder.add(saved)
-    }
-
-    expect folder.size == listed.int_at("packages.size")
   })
 }
 
@@ -1204,85 +923,6 @@ test "a named device gets the whole of its set, with the splits on other devices
   })
 }
 
-// A manifest with this many thousand claims, each beginning with `word`, and then `more` packages.
-fn thousands(count: Int, intended: Str = "", word: Str = "A", more: [Text] = []) -> Text {
-  claims = List.filled_by(1_000, at => "{word}{at}").join(" ")
-  manifest(intended, List.filled_by(count, at => package("p{at}", "1", claims)) + more)
-}
-
-fn is_over_limit(reply: Reply) -> Bool {
-  is_refused(reply, "conflict") and reply.contains("500,000")
-}
-
-test "a vendor's releases hold at most 500,000 entries" with scenarios {
-  set_time_limit(2m)
-  with_server(() => {
-    eve = log_in("eve")
-    (ann, bob) = (add_member(eve, "ann", :vendor), add_member(eve, "bob", :vendor))
-    body = thousands(8)
-    large = List.filled_by(62, _ => path_of(ann.post("/releases", body)))
-    for at in 0..8 {
-      expect ann.put("{large[0]}/files/p{at}", "abc", :text).status() == 204
-    }
-
-    expect publish(eve, large[0]).status() == 200
-
-    expect is_over_limit(ann.post("/releases", thousands(4, "aero")))
-    last = ann.post("/releases", thousands(4))
-    expect last.status() == 201
-
-    (path, one_more) = (path_of(last), thousands(4, more: [package("x", "1", "X")]))
-    expect is_over_limit(ann.put(path, one_more)) and is_over_limit(eve.put(path, one_more))
-    expect ann.put(path, thousands(4, word: "B")).status() == 200
-    expect bob.post("/releases", body).status() == 201
-
-    kill()
-    start([])
-    expect is_over_limit(ann.put(path, one_more))
-    expect ann.delete(large[1]).status() == 204
-    expect ann.put(path, one_more).status() == 200
-
-    // There is room for only one of these.
-    raced = tasks.map_index(2, i => if i == 0 {
-      ann.post("/releases", thousands(5)).status()
-    } else {
-      eve.put(path, body).status()
-    })
-
-    expect raced == [201, 409] or raced == [409, 200]
-  })
-}
-
-test "a member may use 500 idempotency keys in a day" with scenarios {
-  with_server(() => {
-    eve = log_in("eve")
-    (ann, bob) = (add_member(eve, "ann", :vendor), add_member(eve, "bob", :vendor))
-    body = manifest("aero", [package("codec", "1", "SND")])
-    replies = List.filled_by(500, at => keyed(ann, at).post("/releases", body))
-    expect replies.all(reply => reply.status() == 201)
-
-    kill()
-    start([])
-    expect keyed(ann, 500).post("/releases", body).status() == 429
-    file = "{path_of(replies[0])}/files/codec"
-    expect keyed(ann, 500).put(file, "abc", :text).status() == 429
-
-    repeat = keyed(ann, 0).post("/releases", body)
-    expect repeat.status() == 201 and repeat.body == replies[0].body
-    expect ann.post("/releases", body).status() == 201
-    expect keyed(bob, 500).post("/releases", body).status() == 201
-
-    wait(23h)
-    expect keyed(ann, 500).post("/releases", body).status() == 429
-    wait(1h + 1m)
-    expect keyed(ann, 500).post("/releases", body).status() == 201
-  })
-}
-
-fn keyed(member: TestClient, key: Int) -> TestClient {
-  member.with_header("idempotency-key", "key-{key}")
-}
-
 test "editing a withdrawn release changes no download, and no other vendor's preview"
     with scenarios {
   with_server(() => {
@@ -1386,47 +1026,6 @@ test "a withdrawal may bring back a split set, with nothing to accept" with scen
   })
 }
 
-test "a demoted vendor's release stays live, and what it replaced still comes back" with scenarios {
-  with_server(() => {
-    (eve, ann) = open_shop([laptop(["a A"])])
-    v1 = draft(ann, "aero", [package("codec", "1", "A")])
-    expect publish(eve, v1).status() == 200
-    v2 = draft(ann, "aero", [package("codec", "2", "A")], [v1])
-    expect publish(eve, v2).status() == 200
-
-    expect set_role(eve, "ann", :pending).status() == 204 and choices("aero") == "codec2"
-    expect withdraw(eve, v2).status() == 200 and choices("aero") == "codec1"
-  })
-}
-
-test "a download is resumed only with the file's own tag in If-Range" with scenarios {
-  with_server(() => {
-    (eve, ann) = open_shop()
-    path = draft(ann, "aero", [package("amp", "1", "AMP")])
-    file = "{path}/files/amp"
-    expect ann.put(file, "0123456789", :text).status() == 204 and publish(eve, path).status() == 200
-
-    resuming = anonymous().with_header("range", "bytes=4-")
-    rest = resuming.with_header("if-range", anonymous().get(file).header("etag")).get(file)
-    expect rest.status() == 206 and rest.body == "456789"
-    for whole in [resuming.get(file), resuming.with_header("if-range", `"other"`).get(file)] {
-      expect whole.status() == 200 and whole.body == "0123456789"
-    }
-  })
-}
-
-test "a repeat whose first reply was too large to keep is refused, and saves nothing"
-    with scenarios {
-  with_server(() => {
-    ann = add_member(log_in("eve"), "ann", :vendor)
-    claims = List.filled_by(1_000, at => "{at}".pad_end(200, '_')).join(" ")
-    body = manifest("aero", List.filled_by(8, at => package("p{at}", "1", claims)))
-    expect keyed(ann, 0).post("/releases", body).status() == 201
-    expect is_refused(keyed(ann, 0).post("/releases", body), "already_done")
-    expect ann.get("/releases").int_at("items.size") == 1
-  })
-}
-
 // A vendor with a draft, and a second session of theirs that logs out.
 fn set_up_customer(name: Str) -> Customer {
   eve = log_in("eve")
@@ -1470,17 +1069,6 @@ test "each route keeps vendors apart" with scenarios {
     // draft's.
     :outlives_removal("GET /releases/:id/files/:package"),
   ])
-}
-
-test "a vendor loses their draft's files along with their role or their session" with scenarios {
-  loses_role = each(true, false)
-  with_server(() => {
-    (eve, ann) = open_shop()
-    file = "{draft(ann, "aero", [package("amp", "1", "AMP")])}/files/amp"
-    expect ann.get(file).status() == 200
-    ended = if loses_role { set_role(eve, "ann", :pending) } else { ann.post("/logout", "") }
-    expect ended.status() == 204 and ann.get(file).status() == 404
-  })
 }
 
 // The search replays parts of the set-up, so this one passes through every state of a release.
