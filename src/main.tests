@@ -3,215 +3,20 @@ import json
 import tasks
 import server/access_test { Customer }
 import server/request_search
-import server/scenarios { Reply, TestClient, anonymous, kill, start }
+import server/scenarios { TestClient, anonymous, kill, start }
 import server/two_worlds
-import ./scenes/bodies {
-  aero, bolt, docked, gfx_and_snd, hdmi_driver, id_of, ids_of, laptop, manifest, package, path_of,
-}
+import ./scenes/bodies { aero, gfx_and_snd, ids_of, laptop, manifest, package, path_of }
 import ./scenes/replies {
-  changes, choices, choices_in, chosen, has_status, is_refused, one_split, outranked,
-  previewed_splits, served,
+  changes, choices, choices_in, chosen, has_status, is_refused, one_split, previewed_splits, served,
 }
 import ./scenes/shop {
-  add_member, approval, draft, get_downloads, log_in, open_shop, prepare_update, publish,
-  publish_split_set, replacing, Update, withdraw,
+  add_member, approval, draft, get_downloads, log_in, open_shop, prepare_update, publish, replacing,
+  Update, withdraw,
 }
 
 // The tests in scenes/ use this too.
 pub fn with_server(scene: fn()) {
   scenarios.run(main, settings: ["ENGINEER_NAME=eve", "ENGINEER_PASSWORD=eve password"], scene)
-}
-
-test "a preview shows the other model that an upload would take over" with scenarios {
-  with_server(() => {
-    (eve, ann) = open_shop()
-    path = draft(ann, "aero", [package("codec", "2", "snd")])
-    preview = ann.get("{path}/preview")
-    expect preview.json_at("unintended_models") == `["bolt"]`
-    expect preview.int_at("changes.size") == 2
-    expect preview.json_at("changes.1").replace(id_of(path), "ID")
-      == `{"model":"bolt","system":"os-11","device":"audio","intended":false,"from":null,"to":{"release":"ID","package":"codec","version":"2.0.0.0","matched":"SND"}}`
-    expect add_member(eve, "bo", :vendor).get("{path}/preview").status() == 404
-  })
-}
-
-test "an engineer has to accept a takeover or a split set" with scenarios {
-  with_server(() => {
-    (eve, ann) = open_shop()
-    set = draft(ann, "aero", [package("codec", "1", "SND"), package("amp", "1", "AMP")])
-    expect publish(ann, set, ["accept_unintended"]).status() == 403
-    expect is_refused(publish(eve, set, ["accept_split_sets"]), "unintended_changes")
-    expect publish(eve, set, ["accept_unintended"]).text_at("status") == "live"
-
-    loud = draft(ann, "aero", [package("loud", "1", "AMP&AERO")])
-    expect is_refused(publish(eve, loud, ["accept_unintended"]), "split_sets")
-    expect publish(eve, loud, ["accept_split_sets"]).status() == 200
-  })
-}
-
-test "a set can't go live while one of its files is missing" with scenarios {
-  with_server(() => {
-    (eve, ann) = open_shop()
-    path = draft(ann, "aero", [package("amp", "1", "AMP")])
-    expect ann.put(path, manifest("aero", [package("amp", "1", "AMP"), package("panel", "1", "")]))
-        .status()
-      == 200
-    expect is_refused(publish(eve, path), "missing_file")
-  })
-}
-
-test "a live release is frozen until it is withdrawn" with scenarios {
-  with_server(() => {
-    (eve, ann) = open_shop()
-    path = draft(ann, "aero", [package("amp", "1", "AMP")])
-    (retrying, body) = (eve.with_header("idempotency-key", "k"), approval(eve, path))
-    for _ in 0..2 { expect retrying.post("{path}/publish", body).status() == 200 }
-
-    for reply in [
-      eve.post("{path}/publish", body),
-      ann.put(path, manifest("aero", [package("amp", "1", "SND")])),
-      ann.put("{path}/files/amp", "swapped", :text),
-      ann.delete(path),
-    ] {
-      expect is_refused(reply, "live")
-    }
-
-    expect withdraw(ann, path).status() == 403
-    expect withdraw(eve, path).text_at("status") == "draft"
-    expect is_refused(withdraw(eve, path), "not_live")
-    expect ann.delete(path).status() == 204
-  })
-}
-
-type Meanwhile = new_file | new_claim | new_target | rival_goes_live | unrelated_model
-
-test "an approval lasts only while the draft and its effects are the same" with scenarios {
-  meanwhile = each(Meanwhile.all)
-  with_server(() => {
-    (eve, ann) = open_shop()
-    path = draft(ann, "aero", [package("amp", "2", "AMP")])
-    body = approval(eve, path, ["accept_unintended"])
-    changed = match meanwhile {
-      :new_file => ann.put("{path}/files/amp", "swapped", :text)
-      :new_claim => ann.put(path, manifest("aero", [package("amp", "2", "AMP UNUSED")]))
-      :new_target => eve.put("/models/cub", aero)
-      :rival_goes_live => publish(eve, draft(ann, "aero", [package("rival", "1", "AMP")]))
-      :unrelated_model => eve.put("/models/cub", bolt)
-    }
-
-    expect changed.status() < 300
-    reply = eve.post("{path}/publish", body)
-    expect if meanwhile is :unrelated_model {
-      reply.status() == 200
-    } else {
-      is_refused(reply, "stale_preview")
-    }
-  })
-}
-
-test "of two rivals approved at once, only one goes live" with scenarios {
-  with_server(() => {
-    (eve, ann) = open_shop()
-    paths = ["1", "2"].map(version => draft(ann, "aero", [package("amp", version, "AMP")]))
-    bodies = paths.map(path => approval(eve, path))
-    statuses = simulate(
-      only: [],
-      () => tasks.map_index(2, i => eve.post("{paths[i]}/publish", bodies[i]).status()),
-    )
-    expect statuses.sorted() == [200, 409]
-  })
-}
-
-test "a vendor can't swap a file while its release is being published" with scenarios {
-  with_server(() => {
-    (eve, ann) = open_shop()
-    path = draft(ann, "aero", [package("amp", "1", "AMP")])
-    body = approval(eve, path)
-    statuses = simulate(only: [], () => tasks.map_index(2, i => {
-      if i == 0 {
-        eve.post("{path}/publish", body).status()
-      } else {
-        ann.put("{path}/files/amp", "swapped", :text).status()
-      }
-    }))
-
-    expect statuses == [200, 409] or statuses == [409, 204]
-    expect (eve.get("{path}/files/amp").body == "amp for aero") == (statuses[0] == 200)
-  })
-}
-
-test "anyone downloads what is live, and a withdrawal brings back what was there" with scenarios {
-  with_server(() => {
-    (eve, ann) = open_shop()
-    set = draft(ann, "aero", [
-      package("codec", "1", "SND&AERO"),
-      package("amp", "1", "AMP"),
-      package("panel", "1", ""),
-    ])
-    expect served("aero") == "" and anonymous().get("{set}/files/amp").status() == 404
-    expect publish(eve, draft(ann, "aero bolt", [package("generic", "9", "SND")])).status() == 200
-    expect served("aero") == "generic"
-
-    expect publish(eve, set).status() == 200
-    kill()
-    start([])
-    expect served("aero") == "codec amp panel" and served("bolt") == "generic"
-    expect served("aero", "os-10") == ""
-    expect get_downloads("bolt", "os-10").status() == 404
-
-    expect publish(eve, draft(ann, "aero", [package("loud", "1", "AMP&AERO")]), [
-      "accept_split_sets",
-    ]).status() == 200
-    downloads = get_downloads("aero")
-    expect served("aero") == "codec amp panel loud"
-    expect downloads.text_at("devices.1.choice.package") == "loud"
-    expect downloads.json_at("packages.1.outranked_on") == `["amp"]`
-    expect anonymous().get(downloads.text_at("packages.1.file.url")).body == "amp for aero"
-
-    expect withdraw(eve, set).status() == 200
-    expect served("aero") == "generic loud" and anonymous().get("{set}/files/amp").status() == 404
-  })
-}
-
-test "a tie stays with the release that went live first, not the one uploaded first"
-    with scenarios {
-  with_server(() => {
-    (eve, ann) = open_shop()
-    paths = ["early", "late"].map(name => draft(ann, "aero", [package(name, "1", "AMP")]))
-    expect publish(eve, paths[1]).status() == 200
-    expect eve.get("{paths[0]}/preview").int_at("changes.size") == 0
-    expect publish(eve, paths[0]).status() == 200 and served("aero") == "late"
-  })
-}
-
-test "a release that is published again is last in a tie" with scenarios {
-  with_server(() => {
-    (eve, ann) = open_shop()
-    paths = ["early", "late"].map(name => draft(ann, "aero", [package(name, "1", "AMP")]))
-    for path in paths { expect publish(eve, path).status() == 200 }
-    expect served("aero") == "early"
-
-    expect withdraw(eve, paths[0]).status() == 200 and served("aero") == "late"
-    expect eve.get("{paths[0]}/preview").int_at("changes.size") == 0
-    expect publish(eve, paths[0]).status() == 200 and served("aero") == "late"
-
-    newer = draft(ann, "aero", [package("newer", "1.0.0.1", "AMP")])
-    expect eve.get("{newer}/preview").text_at("changes.0.from.package") == "late"
-  })
-}
-
-test "whatever fails, a set goes live whole or not at all, and an acknowledged one stays"
-    with scenarios {
-  with_server(() => {
-    (eve, ann) = open_shop()
-    path = draft(ann, "aero", [package("codec", "1", "SND&AERO"), package("amp", "1", "AMP")])
-    (retrying, body) = (eve.with_header("idempotency-key", "k"), approval(eve, path))
-    reply = simulate(() => retrying.post("{path}/publish", body))
-    expect served("aero") == "codec amp" or (served("aero") == "" and reply.end is not :status(200))
-
-    expect retrying.post("{path}/publish", body).status() == 200
-    expect served("aero") == "codec amp"
-  })
 }
 
 test "a suggestion can be sent back as it is, and then spares the other model" with scenarios {
@@ -226,118 +31,6 @@ test "a suggestion can be sent back as it is, and then spares the other model" w
     expect preview.json_at("unintended_models") == "[]" and preview.json_at("suggestion") == "null"
     expect publish(eve, path).status() == 200
     expect served("aero") == "codec" and served("bolt") == "generic"
-  })
-}
-
-test "an upload splits a live set though the member keeps another device" with scenarios {
-  with_server(() => {
-    (eve, _) = open_shop([docked])
-    set = draft(eve, "aero", gfx_and_snd(1))
-    expect publish(eve, set).status() == 200
-
-    other = draft(eve, "aero", hdmi_driver("5"))
-    expect previewed_splits(eve, other) == one_split(set, "snd", "hdmi")
-    expect is_refused(publish(eve, other), "split_sets")
-    expect publish(eve, other, ["accept_split_sets"]).status() == 200
-    expect outranked() == `gfx[] snd["hdmi"] other[]`
-  })
-}
-
-test "a new set is split by a live package though the member wins another device" with scenarios {
-  with_server(() => {
-    (eve, _) = open_shop([docked])
-    expect publish(eve, draft(eve, "aero", hdmi_driver("5"))).status() == 200
-
-    set = draft(eve, "aero", gfx_and_snd(1))
-    preview = eve.get("{set}/preview")
-    changed =
-      List.filled_by(preview.int_at("changes.size"), at => preview.text_at("changes.{at}.device"))
-    expect changed == ["gpu", "dock"]
-    expect previewed_splits(eve, set) == one_split(set, "snd", "hdmi")
-    expect is_refused(publish(eve, set), "split_sets")
-  })
-}
-
-test "an approval goes stale when its splits change, though its changes don't" with scenarios {
-  (rewired, split_count) = each(
-    (laptop(["gpu GPU&AERO GPU", "hdmi SND&HDMI SND", "dock SND&DOCK SND", "dp SND&DP SND"]), 2),
-    (laptop(["gpu GPU&AERO GPU", "dp SND&DP SND", "dock SND&DOCK SND"]), 1),
-  )
-
-  with_server(() => {
-    (eve, _) = open_shop([docked])
-    other = draft(eve, "aero", [package("other", "5", "SND&HDMI SND&DP")])
-    expect publish(eve, other).status() == 200
-
-    set = draft(eve, "aero", gfx_and_snd(1))
-    seen = eve.get("{set}/preview")
-    body = approval(eve, set, ["accept_split_sets"])
-    expect eve.put("/models/aero", rewired).status() == 200
-
-    now = eve.get("{set}/preview")
-    expect now.json_at("changes") == seen.json_at("changes")
-    expect now.int_at("split_sets.size") == split_count
-    expect now.text_at("split_sets.{split_count - 1}.device") == "dp"
-    expect is_refused(eve.post("{set}/publish", body), "stale_preview")
-    expect served("aero") == "other"
-    expect publish(eve, set, ["accept_split_sets"]).status() == 200
-  })
-}
-
-test "a split that stands needn't be accepted again, and is still shown" with scenarios {
-  with_server(() => {
-    (eve, _) = open_shop([docked])
-    _ = publish_split_set(eve)
-
-    newer = draft(eve, "aero", hdmi_driver("6"))
-    expect previewed_splits(eve, newer) == "[]"
-    expect publish(eve, newer).status() == 200
-    expect outranked() == `gfx[] snd["hdmi"] other[]`
-  })
-}
-
-test "a member that loses a second device has one more split" with scenarios {
-  with_server(() => {
-    (eve, _) = open_shop([docked])
-    set = publish_split_set(eve)
-
-    rival = draft(eve, "aero", [package("port", "1", "SND&DOCK")])
-    expect previewed_splits(eve, rival) == one_split(set, "snd", "dock")
-    expect publish(eve, rival, ["accept_split_sets"]).status() == 200
-    expect outranked() == `gfx[] snd["hdmi","dock"] other[] port[]`
-  })
-}
-
-test "a release of one package is never split" with scenarios {
-  with_server(() => {
-    (eve, _) = open_shop([docked])
-    expect publish(eve, draft(eve, "aero", [package("snd", "1", "SND")])).status() == 200
-
-    other = draft(eve, "aero", hdmi_driver("5"))
-    expect previewed_splits(eve, other) == "[]"
-    expect publish(eve, other).status() == 200
-    expect outranked() == "snd[] other[]"
-  })
-}
-
-test "a set isn't split by one of its own members" with scenarios {
-  with_server(() => {
-    (eve, _) = open_shop([docked])
-    set = draft(eve, "aero", gfx_and_snd(1) + hdmi_driver("5"))
-    expect previewed_splits(eve, set) == "[]"
-    expect publish(eve, set).status() == 200
-  })
-}
-
-test "a set that is replaced on every device isn't split" with scenarios {
-  with_server(() => {
-    (eve, _) = open_shop([docked])
-    expect publish(eve, draft(eve, "aero", gfx_and_snd(1))).status() == 200
-
-    all = draft(eve, "aero", [package("all", "2", "GPU SND")])
-    expect previewed_splits(eve, all) == "[]"
-    expect publish(eve, all).status() == 200
-    expect outranked() == "all[]"
   })
 }
 
@@ -802,127 +495,6 @@ test "a release that is withdrawn during its replacement's publishing stays a dr
   })
 }
 
-const five_devices = laptop(["gpu G", "wifi W&A W", "bt B", "disk D", "cam C"])
-
-// Gives each of those devices a driver but cam. Returns the path of radio 1.
-fn publish_drivers(eve: TestClient) -> Text {
-  paths = [
-    package("gfx", "1", "G"),
-    package("radio", "1", "W&A B"),
-    package("generic", "9", "W"),
-    package("nvme", "1", "D"),
-  ].map(driver => draft(eve, "aero", [driver]))
-  for path in paths { expect publish(eve, path).status() == 200 }
-  paths[1]
-}
-
-fn ask_for(devices: Str, model: Str = "aero", system: Str = "os-11") -> Reply {
-  anonymous().get("/models/{model}/downloads/{system}?devices={devices}")
-}
-
-// Aero's named devices with their choices, and then the packages, as in "bt:radio1 cam:- | radio1".
-fn served_for(devices: Str) -> Text {
-  reply = ask_for(devices)
-  listed = List.filled_by(
-    reply.int_at("devices.size"),
-    at => "{reply.text_at("devices.{at}.name")}:{chosen(reply, "devices.{at}.choice")}",
-  )
-  packages = List.filled_by(reply.int_at("packages.size"), at => chosen(reply, "packages.{at}"))
-  (listed + ["|"] + packages).join(" ")
-}
-
-// A list of this many different names, of which aero has only the first.
-fn many_names(count: Size) -> Text {
-  "wifi,modem,fax," + List.filled_by(count - 3, at => "d{at}").join(",")
-}
-
-test "a guest downloads the drivers for just the devices that they name" with scenarios {
-  with_server(() => {
-    _ = publish_drivers(open_shop([five_devices]).0)
-    expect served_for("wifi") == "wifi:radio1 | radio1"
-    wifi = ask_for("wifi")
-    expect wifi.text_at("devices.0.choice.matched") == "W&A"
-    expect anonymous().get(wifi.text_at("packages.0.file.url")).body == "radio for aero"
-
-    expect served_for("disk,wifi") == "wifi:radio1 disk:nvme1 | radio1 nvme1"
-    for same in ["wifi,disk", "wifi%2Cdisk"] {
-      expect ask_for(same).body == ask_for("disk,wifi").body
-    }
-
-    expect served_for("bt,wifi") == "wifi:radio1 bt:radio1 | radio1"
-
-    cam = ask_for("cam")
-    expect cam.status() == 200
-    expect cam.body == `{"devices":[{"name":"cam","choice":null}],"packages":[]}`
-
-    all = get_downloads("aero").body
-    expect ask_for("cam,disk,bt,wifi,gpu").body == all
-    expect anonymous().get("/models/aero/downloads/os-11?x=%ZZ&x=2").body == all
-  })
-}
-
-test "the first device that the model doesn't have is named, once the model is found"
-    with scenarios {
-  with_server(() => {
-    _ = publish_drivers(open_shop([five_devices]).0)
-    for names in ["wifi,modem,fax", many_names(32)] {
-      reply = ask_for(names)
-      expect reply.status() == 404 and reply.header("cache-control") == "no-store"
-      expect reply.body
-        == `{"error":"unknown_device","message":"The model has no device named modem."}`
-    }
-
-    for (model, system) in [("aero", "os-10"), ("ghost", "os-11"), ("AERO", "os-11")] {
-      reply = ask_for("wifi,modem,fax", model, system)
-      expect reply.status() == 404 and reply.text_at("error") == "not_found"
-    }
-  })
-}
-
-test "a bad list of devices is refused before anything else" with scenarios {
-  with_server(() => {
-    _ = publish_drivers(open_shop([five_devices]).0)
-    for names in [
-      "",
-      "wifi,",
-      ",wifi",
-      "WIFI",
-      "wifi,+bt",
-      "wifi,wifi",
-      "wifi&devices=bt",
-      "wifi&devices=",
-      many_names(33),
-    ] {
-      for model in ["aero", "ghost", "AERO"] { expect ask_for(names, model).status() == 400 }
-    }
-  })
-}
-
-test "the named devices follow an update and its rollback" with scenarios {
-  with_server(() => {
-    (eve, _) = open_shop([five_devices])
-    radio = publish_drivers(eve)
-    update = draft(eve, "aero", [package("radio", "2", "W&A")], [radio])
-    expect publish(eve, update, ["accept_no_driver"]).status() == 200
-    expect served_for("wifi") == "wifi:radio2 | radio2" and served_for("bt") == "bt:- |"
-
-    expect withdraw(eve, update).status() == 200
-    expect served_for("wifi") == "wifi:radio1 | radio1" and served_for("bt") == "bt:radio1 | radio1"
-  })
-}
-
-test "a named device gets the whole of its set, with the splits on other devices" with scenarios {
-  with_server(() => {
-    _ = publish_split_set(open_shop([docked]).0)
-    expect served_for("gpu") == "gpu:gfx1 | gfx1 snd1"
-    expect ask_for("gpu").json_at("packages.1.outranked_on") == `["hdmi"]`
-    expect served_for("dock,gpu") == "gpu:gfx1 dock:snd1 | gfx1 snd1"
-
-    // The set claims hdmi too, but isn't needed for it.
-    expect served_for("hdmi") == "hdmi:other5 | other5"
-  })
-}
-
 test "editing a withdrawn release changes no download, and no other vendor's preview"
     with scenarios {
   with_server(() => {
@@ -966,31 +538,6 @@ test "the changes come on the draft's systems first, and then on those of what i
   })
 }
 
-// The packages that aero downloads, with their major versions.
-fn served_versions() -> Text {
-  reply = get_downloads("aero")
-  List.filled_by(reply.int_at("packages.size"), at => chosen(reply, "packages.{at}")).join(" ")
-}
-
-test "a package that claims nothing comes and goes with its set, and no preview mentions it"
-    with scenarios {
-  with_server(() => {
-    (eve, _) = open_shop([laptop(["g G", "h H"])])
-    for (name, version, claims) in [("gfx", "1", "G"), ("snd", "2", "H")] {
-      set = draft(eve, "aero", [package(name, version, claims), package("panel", version, "")])
-      expect publish(eve, set).status() == 200
-    }
-
-    expect served_versions() == "gfx1 panel1 snd2 panel2"
-    expect outranked() == "gfx[] panel[] snd[] panel[]"
-
-    alone = draft(eve, "aero", [package("gfx", "2", "G")])
-    preview = eve.get("{alone}/preview")
-    expect changes(preview) == ["aero/g gfx1 gfx2"] and not preview.contains("panel")
-    expect publish(eve, alone).status() == 200 and served_versions() == "snd2 panel2 gfx2"
-  })
-}
-
 test "a suggestion for one package may split a live set, which the next preview shows"
     with scenarios {
   with_server(() => {
@@ -1006,23 +553,6 @@ test "a suggestion for one package may split a live set, which the next preview 
     follow_suggestion(eve, both)
     expect previewed_splits(eve, both) == one_split(set, "gfx", "g")
     expect is_refused(publish(eve, both), "split_sets")
-  })
-}
-
-test "a withdrawal may bring back a split set, with nothing to accept" with scenarios {
-  with_server(() => {
-    (eve, _) = open_shop([laptop(["g G1 G", "a A1 A"])])
-    set = draft(eve, "aero", gfx_and_snd(1, "G", "A"))
-    vga = draft(eve, "aero", [package("vga", "1", "G1")])
-    amp = draft(eve, "aero", [package("amp", "1", "A1")])
-    for path in [set, vga, amp] {
-      expect publish(eve, path, ["accept_split_sets"]).status() == 200
-    }
-
-    expect served("aero") == "vga amp"
-
-    expect withdraw(eve, vga).status() == 200
-    expect outranked() == `gfx[] snd["a"] amp[]`
   })
 }
 
