@@ -53,8 +53,8 @@ test "each route keeps vendors apart" with scenarios {
     // Every vendor sees the same models.
     :shared_reply("GET /models"),
     :shared("GET /models/*"),
-    // The staff may publish the draft, which makes its files public. The next test covers a
-    // draft's.
+    // The staff may publish the draft, which makes its files public. scenes/members.tests
+    // covers a draft's.
     :outlives_removal("GET /releases/:id/files/:package"),
   ])
 }
