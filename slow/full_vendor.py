@@ -3,118 +3,65 @@
 
 Start it in an empty folder, with the server's path in PROGRAM and a free port in PORT.
 """
-import http.client
-import json
 import os
-import subprocess
+import sys
 
-PORT = int(os.environ["PORT"])
-PASSWORD = "a long password"
-
-
-def start():
-    settings = {"ENGINEER_NAME": "eve", "ENGINEER_PASSWORD": PASSWORD}
-    server = subprocess.Popen(
-        [os.environ["PROGRAM"]], env=os.environ | settings, stdout=subprocess.PIPE, stderr=log
-    )
-    assert server.stdout.readline(), "the server didn't start"
-    return server, http.client.HTTPConnection("127.0.0.1", PORT, timeout=300)
+sys.path.insert(0, os.path.join(os.path.dirname(__file__), "../test"))
+from shop import Shop, long, manifest, package
 
 
-def call(headers, method, path, body=None, status=200):
-    sent = None if body is None else json.dumps(body)
-    connection.request(method, path, sent, headers | {"content-type": "application/json"})
-    reply = connection.getresponse()
-    text = reply.read()
-    assert reply.status == status, (method, path, reply.status, text[:200])
-    return json.loads(text) if text else None
-
-
-def sign_in(path, name):
-    token = call({}, "POST", path, {"name": name, "password": PASSWORD})["token"]
-    return {"authorization": f"Bearer {token}"}
-
-
-def add_vendor(name):
-    vendor = sign_in("/join", name)
-    call(eve, "PUT", f"/members/{name}/role", {"role": "vendor"}, 204)
-    return vendor
-
-
-def manifest(label, claim_count):
-    """Has the most packages, and every name and identifier is at its longest."""
-    claims = [f"{label}_{n}".ljust(200, "_") for n in range(claim_count)]
-    packages = [
-        {"name": f"p{n}".ljust(64, "_"), "version": "1", "claims": claims[n::8]} for n in range(8)
-    ]
+def longest(label, claim_count):
+    """A manifest's packages and systems. It has the most packages, and the longest names."""
+    claims = [long(f"{label}_{n}") for n in range(claim_count)]
+    packages = [package(f"p{n}".ljust(64, "_"), claims[n::8]) for n in range(8)]
     # A preview ranks every live claim for each system, which would make publishing slow.
     systems = [f"os-{n}".ljust(64, "_") for n in range(1 if claim_count else 16)]
-    return {"systems": systems, "intended_models": [], "packages": packages}
-
-
-def draft(label, claim_count):
-    release = call(ann, "POST", "/releases", manifest(label, claim_count), 201)
-    path = f"/releases/{release['id']}"
-    for package in release["manifest"]["packages"]:
-        call(ann, "PUT", f"{path}/files/{package['name']}", "driver", 204)
-    return path
-
-
-def publish(path):
-    fingerprint = call(eve, "GET", f"{path}/preview")["fingerprint"]
-    call(eve, "POST", f"{path}/publish", {"fingerprint": fingerprint})
+    return {"packages": packages, "systems": systems}
 
 
 def report(stage):
-    status = dict(line.split(":", 1) for line in open(f"/proc/{server.pid}/status"))
+    status = dict(line.split(":", 1) for line in open(f"/proc/{shop.server.pid}/status"))
     now, peak = (int(status[field].split()[0]) * 1024 // 10**6 for field in ("VmRSS", "VmHWM"))
     print(f"{stage}: {now} MB, and at most {peak} MB so far", flush=True)
 
 
-log = open("server.log", "w")
-server, connection = start()
-try:
-    eve = sign_in("/login", "eve")
-    ann, bob = add_vendor("ann"), add_vendor("bob")
+with Shop("data", keep_alive=True) as shop:
+    ann, bob = shop.add_vendor("ann"), shop.add_vendor("bob")
     report("empty")
 
     # A reply is kept only up to 1 MiB, and that of a release with 5,000 claims is just under it.
-    large = [draft(f"R{n}", 5_000) for n in range(100)]
-    call(ann, "POST", "/releases", manifest("MORE", 1), 409)
+    large = [shop.draft(ann, **longest(f"R{n}", 5_000)) for n in range(100)]
+    shop.call("POST", "/releases", manifest(**longest("MORE", 1)), ann, 409)
     report("500,000 claims")
 
-    small = [draft("", 0) for _ in range(4_900)]
+    small = [shop.draft(ann, **longest("", 0)) for _ in range(4_900)]
     report("5,000 releases with their files")
 
+    same = manifest(**longest("R0", 5_000))
     for key in range(500):
-        call(ann | {"idempotency-key": str(key)}, "PUT", large[0], manifest("R0", 5_000))
-    call(ann | {"idempotency-key": "0"}, "PUT", large[0], manifest("R0", 5_000))
-    call(ann | {"idempotency-key": "500"}, "PUT", large[0], manifest("R0", 5_000), 429)
+        shop.call("PUT", large[0], same, ann | {"idempotency-key": str(key)})
+    shop.call("PUT", large[0], same, ann | {"idempotency-key": "0"})
+    shop.call("PUT", large[0], same, ann | {"idempotency-key": "500"}, 429)
     report("500 replies")
 
     # A live claim is in an index too.
     for path in large:
-        publish(path)
+        shop.approve(path)
     report("every claim live")
 
-    replacing = manifest("", 0) | {"replaces": [path.removeprefix("/releases/") for path in large]}
+    replacing = manifest(**longest("", 0), replaces=large)
     for path in small:
-        call(ann, "PUT", path, replacing)
+        shop.call("PUT", path, replacing, ann)
     report("100 ids to replace in each draft")
 
     # These releases take more than one change may write.
-    publish(small[0])
-    assert call(ann, "GET", large[-1])["status"] == "replaced"
+    shop.approve(small[0])
+    assert shop.call("GET", large[-1], by=ann)["status"] == "replaced"
     report("every claim replaced")
 
-    server.kill()
-    server.wait()
-    server, connection = start()
-    call(bob, "POST", "/releases", manifest("BOB", 8_000), 201)
+    shop.restart()
+    shop.call("POST", "/releases", manifest(**longest("BOB", 8_000)), bob, 201)
     report("after a restart")
 
-    call(eve, "POST", f"{small[0]}/withdraw")
-    assert all(call(ann, "GET", path)["status"] == "live" for path in large)
-finally:
-    server.kill()
-    server.wait()
+    shop.withdraw(small[0])
+    assert all(shop.call("GET", path, by=ann)["status"] == "live" for path in large)

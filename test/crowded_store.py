@@ -46,9 +46,7 @@ with Shop("data") as shop:
         for replaces in [], [specific]:
             packages = [package("gfx", ["A1", "A"], 2), package("panel", [])]
             path = shop.draft(ann, packages, systems=["os-10", "os-11"], intended=["aero"], replaces=replaces)
-            preview = shop.preview(path)
+            preview = shop.approve(path, "unintended")
             assert preview["unintended_models"] == ["bolt"]
             assert preview["suggestion"]["manifest"]["packages"][0]["claims"] == ["A1"]
-            approval = {"fingerprint": preview["fingerprint"], "accept_unintended": True}
-            shop.call("POST", f"{path}/publish", approval)
-            shop.call("POST", f"{path}/withdraw")
+            shop.withdraw(path)

@@ -52,7 +52,7 @@ with Shop("data", STET_MEMORY="512M") as shop:
         fill(shop, others)
         stored = all_releases(shop)
         eve = shop.sign_in("/login", "eve") | {"idempotency-key": path}
-        assert shop.call("POST", f"{path}/withdraw", by=eve) == as_draft
+        assert shop.withdraw(path, eve) == as_draft
         for _ in "before", "after a restart":
             assert [each["version"] for each in shop.downloads("aero")["packages"]] == left
             assert shop.call("GET", path) == as_draft and all_releases(shop) == stored

@@ -4,19 +4,16 @@
 With --largest, every name, identifier, list and file is as long as the limits allow too.
 """
 import hashlib
-import http.client
-import json
 import os
-import subprocess
 import sys
-import time
+
+from shop import Shop, long, package
 
 LARGEST = "--largest" in sys.argv
 MODELS, DEVICES, SYSTEMS = (976, 256, 1) if LARGEST else (625, 100, 4)
 IDENTIFIERS = 32 if LARGEST else 6
 LIVE_SETS = 50 if LARGEST else 10
 FILE_MIB = 2048 if LARGEST else 16
-PORT = int(os.environ["PORT"])
 
 
 def name(text):
@@ -24,33 +21,11 @@ def name(text):
 
 
 def identifier(text):
-    return text.ljust(200, "_") if LARGEST else text
+    return long(text) if LARGEST else text
 
 
-def start():
-    settings = {"ENGINEER_NAME": "eve", "ENGINEER_PASSWORD": "a long password"}
-    server = subprocess.Popen(
-        [os.environ["PROGRAM"]], env=os.environ | settings, stdout=subprocess.PIPE, stderr=log
-    )
-    assert server.stdout.readline(), "the server didn't start"
-    return server
-
-
-def send(method, path, body=None, headers={}):
-    connection = http.client.HTTPConnection("127.0.0.1", PORT, timeout=300)
-    connection.request(method, path, body, headers | credentials)
-    reply = connection.getresponse()
-    assert reply.status < 300, (method, path, reply.status, reply.read())
-    return reply
-
-
-def call(method, path, body=None):
-    began = time.monotonic()
-    sent = None if body is None else json.dumps(body)
-    text = send(method, path, sent, {"content-type": "application/json"}).read()
-    if time.monotonic() - began > 0.25:
-        print(f"{method} {path}: {len(text):,} bytes in {time.monotonic() - began:.1f} s", flush=True)
-    return json.loads(text) if text else None
+def device_name(device):
+    return name(f"d{device}")
 
 
 def register_fleet():
@@ -59,8 +34,8 @@ def register_fleet():
         for device in range(DEVICES):
             own = [f"DEV_{device}&MODEL_{model}&REV_{n}" for n in range(IDENTIFIERS - 2)]
             words = own + [f"DEV_{device}&MODEL_{model}", f"DEV_{device}"]
-            devices.append({"name": name(f"d{device}"), "identifiers": list(map(identifier, words))})
-        call("PUT", f"/models/{name(f'm{model}')}", {"systems": systems, "devices": devices})
+            devices.append(list(map(identifier, words)))
+        shop.register(name(f"m{model}"), devices, systems, device_name)
 
 
 def draft_set(version, intended, replaces=()):
@@ -70,25 +45,8 @@ def draft_set(version, intended, replaces=()):
         claims = [f"DEV_{device}" for device in range(member, DEVICES, 8)]
         claims += [f"SPARE_{version}_{member}_{n}" for n in range(1000 - len(claims) - 100)]
         claims += [f"SHARED_{n}" for n in range(100)]
-        packages.append(
-            {"name": name(f"p{member}"), "version": str(version), "claims": list(map(identifier, claims))}
-        )
-    return draft(packages, intended, replaces)
-
-
-def draft(packages, intended, replaces=()):
-    manifest = {"systems": systems, "intended_models": intended, "packages": packages}
-    manifest["replaces"] = [path.removeprefix("/releases/") for path in replaces]
-    path = "/releases/" + call("POST", "/releases", manifest)["id"]
-    for package in packages:
-        send("PUT", f"{path}/files/{package['name']}", b"driver").read()
-    return path
-
-
-def publish(path, **accepted):
-    preview = call("GET", f"{path}/preview")
-    call("POST", f"{path}/publish", {"fingerprint": preview["fingerprint"]} | accepted)
-    return preview
+        packages.append(package(name(f"p{member}"), list(map(identifier, claims)), version))
+    return shop.draft(shop.eve, packages, systems=systems, intended=intended, replaces=replaces)
 
 
 def upload_large_file(path):
@@ -97,62 +55,56 @@ def upload_large_file(path):
     for _ in range(FILE_MIB):
         digest.update(chunk)
     chunks = (chunk for _ in range(FILE_MIB))
-    send("PUT", path, chunks, {"content-length": str(FILE_MIB << 20)}).read()
+    shop.upload(path, chunks, headers={"content-length": str(FILE_MIB << 20)})
     return digest.hexdigest()
 
 
 def downloads(model, devices=()):
-    query = "?devices=" + ",".join(name(f"d{n}") for n in devices) if devices else ""
-    return call("GET", f"/models/{name(model)}/downloads/{systems[0]}{query}")["packages"]
+    query = "?devices=" + ",".join(map(device_name, devices)) if devices else ""
+    return shop.downloads(name(model), systems[0], query)["packages"]
 
 
-log = open("server.log", "w")
 systems = [name(f"os-{n}") for n in range(SYSTEMS)]
-credentials = {}
-server = start()
-try:
-    token = call("POST", "/login", {"name": "eve", "password": "a long password"})["token"]
-    credentials = {"authorization": f"Bearer {token}"}
+with Shop("data") as shop:
     old_sets = [draft_set(version, []) for version in range(1, LIVE_SETS + 1)]
     for path in old_sets:
-        publish(path)
+        shop.approve(path)
     register_fleet()
 
     path = draft_set(1000, [name("m0")])
     file_hash = upload_large_file(f"{path}/files/{name('p0')}")
-    preview = call("GET", f"{path}/preview")
+    preview = shop.preview(path)
     assert len(preview["changes"]) == MODELS * DEVICES * SYSTEMS
     assert len(preview["unintended_models"]) == MODELS - 1
     assert preview["suggestion"]["gives_up"] == []
 
-    call("PUT", path, preview["suggestion"]["manifest"])
-    assert len(publish(path)["changes"]) == DEVICES * SYSTEMS
+    shop.call("PUT", path, preview["suggestion"]["manifest"])
+    assert len(shop.approve(path)["changes"]) == DEVICES * SYSTEMS
 
-    server.kill()
-    server.wait()
-    server = start()
-    assert [package["version"] for package in downloads("m0")] == ["1000.0.0.0"] * 8
-    assert [package["version"] for package in downloads("m1")] == [f"{LIVE_SETS}.0.0.0"] * 8
+    shop.restart()
+    assert [each["version"] for each in downloads("m0")] == ["1000.0.0.0"] * 8
+    assert [each["version"] for each in downloads("m1")] == [f"{LIVE_SETS}.0.0.0"] * 8
     file = downloads("m0")[0]["file"]
-    reply, digest = send("GET", file["url"]), hashlib.sha256()
+    reply, digest = shop.request("GET", file["url"]), hashlib.sha256()
+    assert reply.status == 200
     while chunk := reply.read(1 << 20):
         digest.update(chunk)
     assert digest.hexdigest() == file["sha256"] == file_hash
 
-    call("POST", f"{path}/withdraw")
+    shop.withdraw(path)
     assert downloads("m0") == downloads("m1")
 
     # The largest publication: one that is meant for every model.
     every_model = [name(f"m{model}") for model in range(MODELS)]
     everywhere = draft_set(1001, every_model)
-    assert len(publish(everywhere)["changes"]) == MODELS * DEVICES * SYSTEMS
+    assert len(shop.approve(everywhere)["changes"]) == MODELS * DEVICES * SYSTEMS
 
     # A rival splits that set on every device but the first, which p0 keeps.
     claims = [identifier(f"DEV_{device}") for device in range(1, DEVICES)]
-    rival = draft([{"name": name("rival"), "version": "1002", "claims": claims}], every_model)
-    splits = publish(rival, accept_split_sets=True)["split_sets"]
+    rival = shop.draft(shop.eve, [package(name("rival"), claims, 1002)], systems=systems, intended=every_model)
+    splits = shop.approve(rival, "split_sets")["split_sets"]
     assert len(splits) == MODELS * (DEVICES - 1) * SYSTEMS
-    assert downloads("m0")[0]["outranked_on"] == [name(f"d{n}") for n in range(8, DEVICES, 8)]
+    assert downloads("m0")[0]["outranked_on"] == [device_name(n) for n in range(8, DEVICES, 8)]
 
     # The longest list of devices. Only the first device needs the set, which then comes whole.
     *whole_set, rival_package = downloads("m0")
@@ -163,30 +115,23 @@ try:
     # The largest searches for a set: one that is split nearly everywhere, and one that wins it all.
     # Each member has room for just one model's claims.
     for version, won in (1002, 1), (1003, DEVICES):
-        preview = call("GET", f"{draft_set(version, every_model[:-1])}/preview")
+        preview = shop.preview(draft_set(version, every_model[:-1]))
         assert len(preview["split_sets"]) == MODELS * (DEVICES - won) * SYSTEMS
         assert len(preview["suggestion"]["gives_up"]) == (MODELS - 2) * won * SYSTEMS
         assert len(preview["outranked_by"]) == (version == 1002)
 
     # The same search for a replacement, whose suggestion is also measured against today.
-    preview = call("GET", f"{draft_set(1004, every_model[:-1], old_sets)}/preview")
+    preview = shop.preview(draft_set(1004, every_model[:-1], old_sets))
     assert len(preview["suggestion"]["gives_up"]) == (MODELS - 2) * DEVICES * SYSTEMS
 
     # The largest replacement: an older set takes every device from all that is live.
     before = downloads("m0")
     update = draft_set(0, every_model, old_sets + [everywhere, rival])
-    preview = publish(update)
+    preview = shop.approve(update)
     assert len(preview["changes"]) == MODELS * DEVICES * SYSTEMS
     assert preview["split_sets"] == preview["outranked_by"] == []
-    assert [package["version"] for package in downloads("m0")] == ["0.0.0.0"] * 8
-    call("POST", f"{update}/withdraw")
+    assert [each["version"] for each in downloads("m0")] == ["0.0.0.0"] * 8
+    shop.withdraw(update)
     assert downloads("m0") == before
 
-    server.terminate()
-    assert server.wait(60) == 0
-except BaseException:
-    print(open("server.log").read()[-1500:], file=sys.stderr)
-    raise
-finally:
-    server.kill()
-    server.wait()
+    shop.stop()
