@@ -167,7 +167,7 @@ fn publish_and_check(edit state: State, edit shelf: Shelf, upload: [Offer], repl
   before = all_downloads(state)
   var expected = checked_choices(state, shelf.offers())
   standing = checked_splits(state, shelf.offers())
-  effects = publishing.assess(state, id, release).effects
+  effects = publishing.try_out(state, id, release).effects
   for change in effects.changes {
     key = (change.model, change.system, change.device)
     expect expected.get(key) == some(change.from?.package)

@@ -59,7 +59,8 @@ spec fn Change.names(self, takeover: Takeover, trial: Trial, fleet: Fleet) -> Bo
     and names_choice(@to, trial.offers, device, takeover.to)
 }
 
-pub data Preview is Json {
+// What publishing a draft would do. A preview's fingerprint covers all of this.
+pub data Effects is Json {
   unintended_models: List<Text>,
   unchanged_intended_models: List<Text>,
   split_sets: List<SplitSet>,
@@ -83,7 +84,7 @@ pub spec fn lists_changes(
 }
 
 // Its warnings about models, and each change's `intended`, follow from its changes.
-pub spec fn Preview.flags_models(self, intended: Set<Text>) -> Bool {
+pub spec fn Effects.flags_models(self, intended: Set<Text>) -> Bool {
   (every change in @changes { change.intended == intended.has(change.model) })
     and every model: Text {
       is_changed = any change in @changes { change.model == model }
@@ -93,7 +94,7 @@ pub spec fn Preview.flags_models(self, intended: Set<Text>) -> Bool {
 }
 
 pub proof fn warns_of_unintended(
-  effects: Preview,
+  effects: Effects,
   trial: Trial,
   fleet: Fleet,
   found: [Takeover],
@@ -103,7 +104,7 @@ pub proof fn warns_of_unintended(
   claim effects.unintended_models.is_empty() == takeovers.are_on(found, fleet, intended)
 }
 
-pub fn build(trial: Trial, fleet: Fleet, intended: Set<Text>, found: [Takeover]) -> Preview {
+pub fn build(trial: Trial, fleet: Fleet, intended: Set<Text>, found: [Takeover]) -> Effects {
   proved require takeovers.are_exact(found, trial, fleet.models) and trial.is_of_draft()
   proved require fleet.names.all_distinct(name => name)
   claim lists_changes(result.changes, trial, fleet, found)
@@ -111,7 +112,7 @@ pub fn build(trial: Trial, fleet: Fleet, intended: Set<Text>, found: [Takeover])
   claim added_splits.are_exact(result.split_sets, trial, fleet)
 
   changed = Set.of(found.map(takeover => fleet.names[takeover.model]))
-  Preview {
+  Effects {
     unintended_models: names_outside(changed, intended),
     unchanged_intended_models: names_outside(intended, changed),
     split_sets: added_splits.find(trial, fleet, found),

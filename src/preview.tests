@@ -11,7 +11,7 @@ fn fleet() -> Fleet {
   }
 }
 
-fn preview_of(take live: List<Offer>, upload: [Offer], replaces: [Text] = []) -> Preview {
+fn effects_of(take live: List<Offer>, upload: [Offer], replaces: [Text] = []) -> Effects {
   trial = Trial(live, upload, replaces)
   build(
     trial,
@@ -21,15 +21,15 @@ fn preview_of(take live: List<Offer>, upload: [Offer], replaces: [Text] = []) ->
   )
 }
 
-fn split_packages(preview: Preview) -> List<Text> {
-  preview.split_sets.map(split => "{split.package} on {split.model} {split.device}")
+fn split_packages(effects: Effects) -> List<Text> {
+  effects.split_sets.map(split => "{split.package} on {split.model} {split.device}")
 }
 
 test "it names the models taken by surprise, and the intended ones that are missed" {
-  preview = preview_of([offer("old", 1, "snd")], [offer("new", 2, "snd")])
-  expect preview.unintended_models == ["bolt"]
-  expect preview.unchanged_intended_models == ["cub", "typo"]
-  expect preview.changes.map(change => change.intended) == [true, false]
+  effects = effects_of([offer("old", 1, "snd")], [offer("new", 2, "snd")])
+  expect effects.unintended_models == ["bolt"]
+  expect effects.unchanged_intended_models == ["cub", "typo"]
+  expect effects.changes.map(change => change.intended) == [true, false]
 }
 
 test "it reports the splits that the upload causes, and not those that were there" {
@@ -38,10 +38,10 @@ test "it reports the splits that the upload causes, and not those that were ther
     offer("amp", 1, "amp", release: "set"),
   ]
   loud = offer("loud", 1, "amp&aero")
-  expect split_packages(preview_of(set, [loud])) == ["amp on aero speaker"]
-  expect split_packages(preview_of([loud], set)) == ["amp on aero speaker"]
-  expect split_packages(preview_of(set + [loud], [offer("louder", 2, "amp&aero")])).is_empty()
-  expect split_packages(preview_of(set, [offer("both", 2, "snd amp")])).is_empty()
+  expect split_packages(effects_of(set, [loud])) == ["amp on aero speaker"]
+  expect split_packages(effects_of([loud], set)) == ["amp on aero speaker"]
+  expect split_packages(effects_of(set + [loud], [offer("louder", 2, "amp&aero")])).is_empty()
+  expect split_packages(effects_of(set, [offer("both", 2, "snd amp")])).is_empty()
 }
 
 test "it reports a split in a set that a laptop falls back on, and a model that only loses" {
@@ -51,8 +51,8 @@ test "it reports a split in a set that a laptop falls back on, and a model that 
     offer("old", 2, "snd amp"),
   ]
 
-  preview = preview_of(live, [offer("loud", 1, "amp&aero")], ["old"])
-  expect preview.changes.map(change => change.to?.package else "") == ["codec", "loud", "codec"]
-  expect split_packages(preview) == ["amp on aero speaker"]
-  expect preview.unintended_models == ["bolt"]
+  effects = effects_of(live, [offer("loud", 1, "amp&aero")], ["old"])
+  expect effects.changes.map(change => change.to?.package else "") == ["codec", "loud", "codec"]
+  expect split_packages(effects) == ["amp on aero speaker"]
+  expect effects.unintended_models == ["bolt"]
 }

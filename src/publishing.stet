@@ -10,7 +10,7 @@ import ./access { Engineer, Vendor, Viewer }
 import ./added_splits
 import ./hardware { Fleet }
 import ./narrowing { Suggestion }
-import ./preview { Preview }
+import ./preview { Effects }
 import ./promises
 import ./release { Manifest, Release }
 import ./releases { ReleaseReply }
@@ -28,13 +28,14 @@ pub fn add_routes(edit router: http.Router<Text>) {
   router.write("POST /releases/:id/withdraw", withdraw)
 }
 
-// `fingerprint` is a hash of the draft and its effects, and an engineer publishes by quoting it.
+// All that a preview shows. `fingerprint` is a hash of the draft and its effects, and an engineer
+// publishes by quoting it.
 data PreviewReply {
   fingerprint: Text,
   draft: ReleaseReply,
   suggestion: Suggestion?,
   outranked_by: List<Text>,
-  effects: Flat<Preview>,
+  effects: Flat<Effects>,
 }
 
 PreviewReply is Json { writes_null = true }
@@ -53,7 +54,7 @@ fn preview_of(state: State, id: Str, draft: Release) -> PreviewReply {
 
   // It shows this draft and its exact effects, and the fingerprint is of just what it shows.
   claim identical(result.draft, releases.reply(state, id, draft))
-  claim identical(result.effects.value, assess(state, id, draft).effects)
+  claim identical(result.effects.value, try_out(state, id, draft).effects)
   claim result.fingerprint == fingerprint(draft.last_turn, result.draft, result.effects.value)
   claim if result.effects.value.unintended_models.is_empty() {
     result.suggestion is none
@@ -65,7 +66,7 @@ fn preview_of(state: State, id: Str, draft: Release) -> PreviewReply {
     suggestion.manifest.replaces == draft.manifest.replaces
       and promises.spares_unintended(
         suggestion.manifest,
-        assess(state, id, draft).trial.staying(),
+        try_out(state, id, draft).trial.staying(),
         state.fleet(),
         draft.manifest.intended(),
       )
@@ -73,10 +74,10 @@ fn preview_of(state: State, id: Str, draft: Release) -> PreviewReply {
 
   claim if result.suggestion is some(suggestion) and draft.manifest.replaces.size > 0 {
     promises.changes_only_as_intended(
-      assess(state, id, draft).trial.with_upload(suggestion.manifest.offers(id)),
+      try_out(state, id, draft).trial.with_upload(suggestion.manifest.offers(id)),
       state.fleet(),
       draft.manifest.intended(),
-      assess(state, id, draft).found,
+      try_out(state, id, draft).found,
     )
   }
 
@@ -85,10 +86,15 @@ fn preview_of(state: State, id: Str, draft: Release) -> PreviewReply {
   }
 
   claim if result.suggestion is some(suggestion) {
-    promises.keeps_set_whole(id, suggestion.manifest, assess(state, id, draft).trial, state.fleet())
+    promises.keeps_set_whole(
+      id,
+      suggestion.manifest,
+      try_out(state, id, draft).trial,
+      state.fleet(),
+    )
   }
 
-  Assessment { trial, fleet, found, effects } = assess(state, id, draft)
+  TrialResult { trial, fleet, found, effects } = try_out(state, id, draft)
 
   // The preview and the suggestion each work out for themselves whether every change is intended.
   proof preview.warns_of_unintended(effects, trial, fleet, found, draft.manifest.intended())
@@ -102,10 +108,12 @@ fn preview_of(state: State, id: Str, draft: Release) -> PreviewReply {
   }
 }
 
-pub data Assessment { trial: Trial, fleet: Fleet, found: List<Takeover>, effects: Preview }
+// A draft's effects, with what they were worked out from, which the search for a suggestion uses
+// too.
+pub data TrialResult { trial: Trial, fleet: Fleet, found: List<Takeover>, effects: Effects }
 
 // It is worked out from all the models and the live claims on them, and its effects are exact.
-spec fn Assessment.is_of(self, state: State, id: Str, manifest: Manifest) -> Bool {
+spec fn TrialResult.is_of(self, state: State, id: Str, manifest: Manifest) -> Bool {
   state.has_live_offers(@trial.live(), @fleet)
     and manifest.has_offers(id, @trial.upload(), _ => true)
     and @trial.replaces(manifest.replaces)
@@ -117,7 +125,7 @@ spec fn Assessment.is_of(self, state: State, id: Str, manifest: Manifest) -> Boo
     and added_splits.are_exact(@effects.split_sets, @trial, @fleet)
 }
 
-pub fn assess(state: State, id: Str, draft: Release) -> Assessment {
+pub fn try_out(state: State, id: Str, draft: Release) -> TrialResult {
   proved require not state.is_published(id)
   claim result.is_of(state, id, draft.manifest)
 
@@ -126,11 +134,11 @@ pub fn assess(state: State, id: Str, draft: Release) -> Assessment {
   trial = Trial(live, draft.manifest.offers(id), draft.manifest.replaces)
   found = takeovers.find(trial, fleet.models)
   effects = preview.build(trial, fleet, draft.manifest.intended(), found)
-  Assessment { trial, fleet, found, effects }
+  TrialResult { trial, fleet, found, effects }
 }
 
 // Going live gives a release a new turn, so no earlier fingerprint fits it after a withdrawal.
-fn fingerprint(last_turn: Int?, draft: ReleaseReply, effects: Preview) -> Text {
+fn fingerprint(last_turn: Int?, draft: ReleaseReply, effects: Effects) -> Text {
   // It covers the whole of each, since an engineer would accept unseen whatever it left out.
   claim result == codec.hex(
     sha256.sha256_of(
@@ -152,8 +160,8 @@ data Approval is Json {
   accept_no_driver: Bool = false,
 }
 
-// What publishing needs of a preview, and the revision and the draft that it was worked out from.
-data Review {
+// What an approval has to quote and accept, and the revision and the draft that this holds for.
+data ApprovalTerms {
   revision: Int,
   draft: Release,
   fingerprint: Text,
@@ -162,23 +170,23 @@ data Review {
   leaves_no_driver: Bool,
 }
 
-fn review_of(state: State, id: Str) -> Review? {
+fn terms_for(state: State, id: Str) -> ApprovalTerms? {
   claim (result is none) == (state.releases.row(id) is none or state.is_published(id))
-  claim if result is some(review) {
-    effects = assess(state, id, review.draft).effects
-    review.revision == state.revision
-      and identical(state.releases.row(id), some(review.draft))
-      and review.fingerprint
-        == fingerprint(review.draft.last_turn, releases.reply(state, id, review.draft), effects)
-      and review.has_unintended == (effects.unintended_models.size > 0)
-      and review.has_split_sets == (effects.split_sets.size > 0)
-      and review.leaves_no_driver == any change in effects.changes { change.to is none }
+  claim if result is some(terms) {
+    effects = try_out(state, id, terms.draft).effects
+    terms.revision == state.revision
+      and identical(state.releases.row(id), some(terms.draft))
+      and terms.fingerprint
+        == fingerprint(terms.draft.last_turn, releases.reply(state, id, terms.draft), effects)
+      and terms.has_unintended == (effects.unintended_models.size > 0)
+      and terms.has_split_sets == (effects.split_sets.size > 0)
+      and terms.leaves_no_driver == any change in effects.changes { change.to is none }
   }
 
   draft = try state.releases.get(id)
   if state.is_published(id) { return none }
-  effects = assess(state, id, draft).effects
-  Review {
+  effects = try_out(state, id, draft).effects
+  ApprovalTerms {
     revision: state.revision,
     draft,
     fingerprint: fingerprint(draft.last_turn, releases.reply(state, id, draft), effects),
@@ -191,16 +199,16 @@ fn review_of(state: State, id: Str) -> Review? {
 // The preview may take seconds, so it is worked out before the change, which would hold up other
 // writers. The change then checks that nothing it was worked out from has moved.
 fn publish(caller: Engineer, request: Request, id: Str, approval: Approval) -> Response {
-  claim before publish_approved(_, _, published, sent, review) {
+  claim before publish_approved(_, _, published, sent, terms) {
     published == id
       and sent == approval
-      and any review_of(_, reviewed) returned found { reviewed == id and identical(found, review) }
+      and any terms_for(_, asked) returned found { asked == id and identical(found, terms) }
   }
 
-  review = database.read(request, state => review_of(state, id))
+  terms = database.read(request, state => terms_for(state, id))
   database.write(request, caller, (state, tx) => {
     access.check_role(tx, :engineer)
-    live = publish_approved(edit state, access.writer_for(tx), id, approval, review)
+    live = publish_approved(edit state, access.writer_for(tx), id, approval, terms)
     http.json_of(200, releases.reply(state, id, live))
   })
 }
@@ -210,7 +218,7 @@ fn publish_approved(
   viewer: Viewer,
   id: Str,
   approval: Approval,
-  review: Review?,
+  terms: ApprovalTerms?,
 ) -> Release {
   // It publishes the stored draft just when the approval is good for that, at this revision.
   claim succeeds
@@ -218,25 +226,25 @@ fn publish_approved(
       and viewer.manages(draft)
       and (old state).status(id) is :draft
       and (old state).can_replace(draft)
-      and is_good(approval, review, draft, old state.revision))
+      and is_good(approval, terms, draft, old state.revision))
   claim before State.publish(now, published, draft) {
     published == id
       and identical(now.releases.row(id), some(draft))
       and now.can_replace(draft)
-      and is_good(approval, review, draft, now.revision)
+      and is_good(approval, terms, draft, now.revision)
   }
 
   claim if succeeds { state.is_live(id) }
 
   draft = access.draft(state, viewer, id)
   access.check_replaces(state, draft)
-  check_approval(approval, review, draft, state.revision)
+  check_approval(approval, terms, draft, state.revision)
   state.publish(id, draft)
 }
 
-spec fn is_good(approval: Approval, review: Review?, draft: Release, revision: Int) -> Bool {
+spec fn is_good(approval: Approval, terms: ApprovalTerms?, draft: Release, revision: Int) -> Bool {
   draft.has_all_files()
-    and review is some(seen)
+    and terms is some(seen)
     and seen.revision == revision
     and seen.draft == draft
     and seen.fingerprint == approval.fingerprint
@@ -245,33 +253,31 @@ spec fn is_good(approval: Approval, review: Review?, draft: Release, revision: I
     and (approval.accept_no_driver or not seen.leaves_no_driver)
 }
 
-fn check_approval(approval: Approval, review: Review?, draft: Release, revision: Int) {
-  claim succeeds == is_good(approval, review, draft, revision)
+fn check_approval(approval: Approval, terms: ApprovalTerms?, draft: Release, revision: Int) {
+  claim succeeds == is_good(approval, terms, draft, revision)
 
   if not draft.has_all_files() {
     fail error.conflict("A package has no file yet.", code: "missing_file")
   }
 
   stale = error.conflict("Something has changed. Look at the preview again.", code: "stale_preview")
-  reviewed = review else fail stale
-  if reviewed.revision != revision
-      or reviewed.draft != draft
-      or reviewed.fingerprint != approval.fingerprint {
+  seen = terms else fail stale
+  if seen.revision != revision or seen.draft != draft or seen.fingerprint != approval.fingerprint {
     fail stale
   }
 
-  if reviewed.has_unintended and not approval.accept_unintended {
+  if seen.has_unintended and not approval.accept_unintended {
     fail error.conflict(
       "It would take over models that it isn't meant for.",
       code: "unintended_changes",
     )
   }
 
-  if reviewed.has_split_sets and not approval.accept_split_sets {
+  if seen.has_split_sets and not approval.accept_split_sets {
     fail error.conflict("It would split a matched set.", code: "split_sets")
   }
 
-  if reviewed.leaves_no_driver and not approval.accept_no_driver {
+  if seen.leaves_no_driver and not approval.accept_no_driver {
     fail error.conflict("It would leave a device with no driver.", code: "no_driver")
   }
 }
