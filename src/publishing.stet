@@ -51,47 +51,26 @@ fn show_preview(vendor: Vendor, request: Request, id: Str) -> Response {
 
 fn preview_of(state: State, id: Str, draft: Release) -> PreviewReply {
   proved require not state.is_published(id)
+  spec tried = try_out(state, id, draft)
 
   // It shows this draft and its exact effects, and the fingerprint is of just what it shows.
   claim identical(result.draft, releases.reply(state, id, draft))
-  claim identical(result.effects.value, try_out(state, id, draft).effects)
+  claim identical(result.effects.value, tried.effects)
   claim result.fingerprint == fingerprint(draft.last_turn, result.draft, result.effects.value)
-  claim if result.effects.value.unintended_models.is_empty() {
-    result.suggestion is none
-  } else {
-    result.suggestion is not none or draft.manifest.replaces.size > 0
-  }
 
-  claim if result.suggestion is some(suggestion) {
-    suggestion.manifest.replaces == draft.manifest.replaces
-      and promises.spares_unintended(
+  // It has a suggestion only if a change is unintended, and then only replacing can rule one out.
+  spec has_unintended = not tried.effects.unintended_models.is_empty()
+  claim match result.suggestion {
+    some(suggestion) => has_unintended
+      and promises.are_kept(
+        id,
         suggestion.manifest,
-        try_out(state, id, draft).trial.staying(),
+        draft.manifest,
+        tried.trial,
         state.fleet(),
-        draft.manifest.intended(),
+        tried.found,
       )
-  }
-
-  claim if result.suggestion is some(suggestion) and draft.manifest.replaces.size > 0 {
-    promises.changes_only_as_intended(
-      try_out(state, id, draft).trial.with_upload(suggestion.manifest.offers(id)),
-      state.fleet(),
-      draft.manifest.intended(),
-      try_out(state, id, draft).found,
-    )
-  }
-
-  claim if result.suggestion is some(suggestion) {
-    promises.is_narrower(suggestion.manifest, draft.manifest, state.fleet())
-  }
-
-  claim if result.suggestion is some(suggestion) {
-    promises.keeps_set_whole(
-      id,
-      suggestion.manifest,
-      try_out(state, id, draft).trial,
-      state.fleet(),
-    )
+    none => not has_unintended or draft.manifest.replaces.size > 0
   }
 
   TrialResult { trial, fleet, found, effects } = try_out(state, id, draft)
