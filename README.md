@@ -38,57 +38,86 @@ quoting it, and is refused if the draft or its effects are no longer the same.
     ENGINEER_NAME=eve ENGINEER_PASSWORD='a long password' tmp/main
 
 It listens on 127.0.0.1:8080 (`HOST`, `PORT`) and keeps its data in data/ (`DATA`). Behind a proxy,
-set `HOSTS` to its public names. Then, in another shell:
+set `HOSTS` to its public names.
+
+The example below needs an empty store, curl and Python. Paste its parts in order into another shell.
+A comment at the end of a line shows just what that line prints. These helpers keep the replies short:
 
 ```sh
-url=http://127.0.0.1:8080
-field() { python3 -c 'import json,sys; v=json.load(sys.stdin)
-for k in sys.argv[1:]: v=v[k]
-print(v if isinstance(v,str) else json.dumps(v))' "$@"; }
+url=${URL:-http://127.0.0.1:8080}
+
+# Sends a request, and prints nothing unless it's refused.
+send() { curl -fsS -o /dev/null "$@"; }
+
+# Prints one field of a JSON reply.
+field() { python3 -c 'import json, sys
+value = json.load(sys.stdin)
+for name in sys.argv[1:]: value = value[name]
+print(value if isinstance(value, str) else json.dumps(value))' "$@"; }
+
+# Prints the packages that a model downloads on os-11.
+packages() { curl -s "$url/models/$1/downloads/os-11$2" | python3 -c 'import json, sys
+listed = [each["package"] + " " + each["version"] for each in json.load(sys.stdin)["packages"]]
+print(", ".join(listed) or "no packages")'; }
+```
+
+### A driver that claims too much
+Eve is the engineer, and she makes Ann a vendor. Ann's driver is meant for one laptop, but claims a
+chip that two of them have.
+
+```sh
 eve="Authorization: Bearer $(curl -s $url/login --json '{"name":"eve","password":"a long password"}' | field token)"
 ann="Authorization: Bearer $(curl -s $url/join --json '{"name":"ann","password":"another password"}' | field token)"
-curl -s -X PUT $url/members/ann/role -H "$eve" --json '{"role":"vendor"}'
+send -X PUT $url/members/ann/role -H "$eve" --json '{"role":"vendor"}'
 
-# Two laptops have the same audio chip.
-curl -s -X PUT $url/models/aero -H "$eve" --json '{"systems":["os-11"],
+send -X PUT $url/models/aero -H "$eve" --json '{"systems":["os-11"],
   "devices":[{"name":"audio","identifiers":["SND_42&AERO","SND_42"]}]}'
-curl -s -X PUT $url/models/bolt -H "$eve" --json '{"systems":["os-11"],
+send -X PUT $url/models/bolt -H "$eve" --json '{"systems":["os-11"],
   "devices":[{"name":"audio","identifiers":["SND_42&BOLT","SND_42"]}]}'
 
-# Ann's driver is meant for aero, but claims the chip.
 release=$url/releases/$(curl -s $url/releases -H "$ann" --json '{"systems":["os-11"],
   "intended_models":["aero"],"packages":[{"name":"codec","version":"2.1","claims":["SND_42"]}]}' | field id)
-curl -s -X PUT $release/files/codec -H "$ann" --data-binary 'the driver'
+send -X PUT $release/files/codec -H "$ann" --data-binary 'the driver'
 curl -s $release/preview -H "$ann" | field unintended_models    # ["bolt"]
+```
 
-# She takes the suggestion, which claims SND_42&AERO, and Eve publishes what she then sees.
-curl -s $release/preview -H "$ann" | field suggestion manifest | curl -s -X PUT $release -H "$ann" --json @-
+Ann takes the suggestion, which claims `SND_42&AERO` instead. Eve then publishes what she sees, by
+quoting its fingerprint.
+
+```sh
+curl -s $release/preview -H "$ann" | field suggestion manifest | send -X PUT $release -H "$ann" --json @-
+curl -s $release/preview -H "$eve" | field unintended_models    # []
 fingerprint=$(curl -s $release/preview -H "$eve" | field fingerprint)
-curl -s $release/publish -H "$eve" --json "{\"fingerprint\":\"$fingerprint\"}"
-curl -s $url/models/aero/downloads/os-11    # codec
-curl -s $url/models/bolt/downloads/os-11    # no packages
+send $release/publish -H "$eve" --json "{\"fingerprint\":\"$fingerprint\"}"
+packages aero    # codec 2.1.0.0
+packages bolt    # no packages
 ```
 
 ### An update, and its rollback
 Ann's next version is for both laptops. Alongside the first it would lose aero, since `SND_42&AERO`
-is more specific, so she has it replace the first.
+is more specific. The preview's `outranked_by` names the first, so she has the update replace it.
 
 ```sh
 manifest() { echo '{"systems":["os-11"],"intended_models":["aero","bolt"],"replaces":'"$1"',
   "packages":[{"name":"codec","version":"2.2","claims":["SND_42"]}]}'; }
 update=$url/releases/$(manifest '[]' | curl -s $url/releases -H "$ann" --json @- | field id)
-curl -s -X PUT $update/files/codec -H "$ann" --data-binary 'the next driver'
-in_the_way=$(curl -s $update/preview -H "$ann" | field outranked_by)    # the first release's id
-manifest "$in_the_way" | curl -s -X PUT $update -H "$ann" --json @-
+send -X PUT $update/files/codec -H "$ann" --data-binary 'the next driver'
+in_the_way=$(curl -s $update/preview -H "$ann" | field outranked_by)
+manifest "$in_the_way" | send -X PUT $update -H "$ann" --json @-
 
 fingerprint=$(curl -s $update/preview -H "$eve" | field fingerprint)
-curl -s $update/publish -H "$eve" --json "{\"fingerprint\":\"$fingerprint\"}"
-curl -s $url/models/aero/downloads/os-11    # codec 2.2, as on bolt
+send $update/publish -H "$eve" --json "{\"fingerprint\":\"$fingerprint\"}"
+packages aero    # codec 2.2.0.0
+packages bolt    # codec 2.2.0.0
 curl -s $release -H "$ann" | field status    # replaced
+```
 
-# It turns out to be bad, so Eve rolls it back.
-curl -s -X POST $update/withdraw -H "$eve"
-curl -s $url/models/aero/downloads/os-11    # codec 2.1 again, and bolt has no packages
+It turns out to be bad, so Eve rolls it back.
+
+```sh
+send -X POST $update/withdraw -H "$eve"
+packages aero    # codec 2.1.0.0
+packages bolt    # no packages
 curl -s $release -H "$ann" | field status    # live
 ```
 
@@ -96,12 +125,12 @@ curl -s $release -H "$ann" | field status    # live
 A technician who swaps one part names it in `devices`, and gets only what that part needs.
 
 ```sh
-curl -s -X PUT $url/models/aero -H "$eve" --json '{"systems":["os-11"],"devices":[
+send -X PUT $url/models/aero -H "$eve" --json '{"systems":["os-11"],"devices":[
   {"name":"audio","identifiers":["SND_42&AERO","SND_42"]},
   {"name":"wifi","identifiers":["NET_7"]},{"name":"disk","identifiers":["NVME"]}]}'
-curl -s "$url/models/aero/downloads/os-11?devices=disk,audio"    # audio and disk, and codec
-curl -s "$url/models/aero/downloads/os-11?devices=wifi"    # a null choice, and no packages
-curl -s "$url/models/aero/downloads/os-11?devices=wfii"    # 404 unknown_device
+packages aero '?devices=disk,audio'    # codec 2.1.0.0
+packages aero '?devices=wifi'    # no packages
+curl -s "$url/models/aero/downloads/os-11?devices=wfii" | field error    # unknown_device
 ```
 
 ## Routes
