@@ -162,7 +162,8 @@ A preview has:
 - `split_sets`: the splits that it would add, in its own set or a live one.
 - `suggestion`: a narrower `manifest`, and the intended changes that it `gives_up`. It's null if
   every change is intended, or if a model that isn't, or something given up, would lose a replaced
-  release. A matched set is kept or given up as a whole on each model and system.
+  release. One package gives up single devices, but a matched set is kept or given up as a whole on
+  each model and system.
 - `outranked_by`: the releases of any vendor that would stay live, and that beat the whole draft on
   a device that it matches, on an intended model and system. They're in the order of going live.
 - `draft`, and a `fingerprint` of it and its effects, but not of `suggestion` or `outranked_by`.
@@ -198,9 +199,10 @@ just those devices and the packages that they need, both in the order of the ful
 ## Limits
 - A vendor's releases, whatever their status, hold at most 500,000 **entries** in all. Each claim of
   each package is one, and so is each intended model. Making or editing a draft gets 409 `conflict`
-  if it raises the total above that. An engineer's edit counts against the draft's vendor.
-- A member may use 500 **idempotency keys** in a day, and a further new one gets 429. Repeats, and
-  requests without an `idempotency-key` header, are unaffected.
+  if it raises the total above that. An engineer's edit counts against the draft's vendor. A vendor
+  who is already over the limit can do whatever doesn't raise their total.
+- Each vendor or engineer may use 500 **idempotency keys** in a day, and a further new one gets 429.
+  Repeats, and requests without an `idempotency-key` header, are unaffected.
 
 One vendor's stored data then takes at most about **930 MB** of memory. As slow/full_vendor.py
 measures it, with every identifier at its longest:
@@ -227,91 +229,91 @@ A store can still grow too large. With the longest identifiers, and memory to sp
 - **A withdrawal** needs room for its reply. A full server has that if `STET_MEMORY` is 256M or more.
 
 ## What's proved, and what's tested
-The proofs take the server library's word for its store, its JSON and who is signed in. They say
-nothing of a request that panics, or that runs out of time or memory. So what works on a full or a
-crowded store is only tested, by test/full_memory.py, test/crowded_store.py and slow/many_vendors.py.
+NOTES.md lists the rules that must always hold. Each is proved, checked while the server runs, or
+only tested. `stet prove` runs the proofs, and `stet test --scripts` runs the tests.
 
-**Proved of the downloads,** from any stored models and releases:
+### Proved
+The proofs take the server library's word for its store, its JSON and who is signed in. They say
+nothing of a request that panics, or that runs out of time or memory.
+
+**The downloads** are worked out as follows, whatever models and releases are stored.
 - A device gets the most specific live match for its system, then the newest, then the first to go
   live. It gets nothing only if nothing matches.
-- They have the chosen packages and the rest of their matched sets, and nothing else. So they
-  have nothing of a replaced release.
+- They have the chosen packages and the rest of their matched sets, and nothing else. So they have
+  nothing of a replaced release.
 - `outranked_on` shows every split that stands, and no other.
 - A well-formed request is refused just when the model isn't registered, doesn't run that system, or
-  lacks a named device. Reading `devices`, and the refusals' order and wording, are only tested.
+  lacks a named device.
 - With `devices`, they have just the named devices, in the same order and with the same choices as
-  the full reply. They have just those devices' packages and the rest of their sets, each
-  with the same `outranked_on`.
+  the full reply. They have just those devices' packages and the rest of their sets, each with the
+  same `outranked_on`.
 
-**Proved of a preview,** likewise:
-- It is worked out from every model, every live claim that matches one, and no draft but its own. It
-  compares those with the draft added and just the releases in `replaces` gone.
+**A preview** is worked out from every model, every live claim that matches one, and no draft but its
+own. It compares those with the draft added and just the releases in `replaces` gone.
 - It lists every device whose package would change, once for each system, and no other. Its
   unintended and unchanged models are just those that follow from that list.
 - It lists every split that the upload would add, and no other.
 - It has a suggestion only if a change is unintended. A draft that replaces nothing then always gets
   one.
-- Following the suggestion takes over no model that the upload wasn't meant for. It adds no system,
-  keeps `replaces`, and has no package match a registered device that it didn't match in the draft
- . This holds for the models and live releases at the time of the preview.
+- The suggestion's claims win no device of a model that the upload wasn't meant for. It adds no
+  system, keeps the intended models and `replaces`, and has no package match a registered device that
+  it didn't match in the draft. This holds for the models and live releases at the time of the preview.
 - Its fingerprint is the SHA-256 of the draft, its last turn, its files' hashes, and the changes,
-  models and splits that it lists. That leaves out the suggestion and `outranked_by`.
+  models and splits that it lists.
 
-For both downloads and previews, what's proved is the answer that is worked out. Passing on the names
-in the path and the query, and sending the answer as JSON, are only tested. So are the order of the
-lists, that a split or a downloaded package isn't listed twice, and which file a download points to.
-
-**Proved of every route,** including any that is added later:
-- A draft goes live only by being published, which previews it afresh. It goes live just when all of
-  these hold:
+**Every route** keeps to these, including any route that is added later.
+- A draft goes live only by being published, which previews it afresh. That trusts src/state.stet,
+  the one module that can write the tables of releases and replacements. It goes live just when all
+  of these hold:
   - It has all of its files, and whatever it replaces is live and its own vendor's.
   - The engineer quoted that preview's fingerprint, and accepted any unintended models, splits and
     devices left with no driver.
-  - Since that preview, the draft hasn't changed, and no model or live release has been written.
-- A release takes a new turn each time it goes live, and keeps it through edits and withdrawals. That
-  its earlier fingerprints are therefore refused is only tested.
-- A live or a replaced release has all of its files, and can't be edited or removed.
+  - Since that preview, the draft hasn't changed, and no model or published release has either.
+- A release takes a new turn each time it goes live, and keeps it through edits and withdrawals.
+- A published release has all of its files, and can't be edited or removed.
 - A release is replaced only by a later one of the same vendor, and neither is a draft.
 - A vendor changes only their own drafts. Only an engineer changes a model, publishes, replaces or
-  withdraws. That only an engineer gives out roles is only tested.
+  withdraws.
 
-The first of those trusts src/state.stet, the one module that can write the tables of releases and
-replacements.
-
-**Proved of replacing.** Publishing replaces just the releases that the draft names. Withdrawing
+**Replacing can be undone.** Publishing replaces just the releases that the draft names. Withdrawing
 brings back just those that a live release replaced, or passes a replaced one's on to its
 replacement. Publishing and then withdrawing, with nothing changed between, leaves every model,
 release and replacement as it was, but for that release's last turn.
-It's only tested that publishing changes the downloads just
-as previewed, that withdrawing puts them back exactly, and that the route for withdrawing
-calls the proved step.
 
-**Proved of privacy.** Adding, editing or removing a draft makes no difference to what another
+**Drafts are private.** Adding, editing or removing a draft makes no difference to what another
 vendor or a guest gets by looking up a release or its files, or by naming it in `replaces`, refusals
-included. A vendor's list has only their own releases. That each route uses those lookups with its
-real caller is only tested, as is that no other reply, cursor or order of a list depends on a draft.
-Timing isn't checked.
+included. A vendor's list has only their own releases.
 
-**Checked at run time.** The quotas on models, choices, and a vendor's releases and entries are
-checked on each write, and so is that no two live releases share a place in the order of going live.
-The proved rules about writes are checked then too, and each suggestion is previewed before it's
-sent.
+### Checked while the server runs
+- Each write is checked against the quotas on models, choices, and a vendor's releases and entries.
+  It's also checked that no two releases share a turn, and that the proved rules about writes hold.
+- Each suggestion is previewed before it's sent. One for a matched set has to change nothing on a
+  model and system, or else give every device there the draft's package and leave just the draft's
+  splits. A preview would get 500 if the search failed that check.
+- A suggestion that replaces something is checked against today's downloads too, and is null if it
+  fails. It may make no change but the draft's intended ones, and has to be all or nothing for a set.
 
-A suggestion for a matched set is checked on every call. On each model and system it has to
-change nothing, or else give every device the draft's package and leave just the draft's splits.
-It's proved that the check lets nothing else through, and that no suggestion skips it. That the
-search always passes it is only tested, and a preview would get 500 if it didn't.
+It's proved that no suggestion skips those checks, and that they let nothing else through.
 
-A suggestion that replaces something is also checked against today's downloads on every call, and is
-null if it fails. It's proved that one which passes makes no change but the draft's intended ones,
-and is all or nothing for a set. That the check refuses only harmful suggestions is only tested.
+### Only tested
+- **Requests and replies.** Only tests cover reading versions, identifiers, paths and `devices`,
+  sending an answer as JSON, and the order and wording of refusals. They also cover the order of the
+  lists, and that no split or downloaded package is listed twice.
+- **Downloads and files.** It's only tested which of a set's tied members is chosen, which file a
+  download points to, and that an upload is stored under the version that it was sent for.
+- **Suggestions.** It's only tested how much one keeps, what it says it `gives_up`, and that the
+  search always passes its check. The same goes for `outranked_by`, and for a replacement's check
+  refusing only harmful suggestions.
+- **Publishing and withdrawing.** It's only tested that publishing changes the downloads just as
+  previewed, and that withdrawing puts them back exactly. So is it that the route for withdrawing
+  calls the proved step, and that a withdrawn release's earlier fingerprints are refused.
+- **Access.** It's only tested that nobody but an engineer gives out roles, that each route uses the
+  proved lookups with its real caller, and that no other reply, cursor or order of a list depends on
+  another vendor's draft. Nothing checks whether timing gives a draft away.
+- **Failures.** Only tests cover simultaneous requests, the limit on idempotency keys, and recovery
+  from crashes and disk faults, in which no download may see a replacement half done.
+- **Large stores.** test/full_memory.py withdraws releases from a full server. test/crowded_store.py
+  and slow/many_vendors.py show that claims which can't affect an answer don't make it fail.
+  test/large_fleet.py and slow/largest.sh run the largest fleet.
 
-**Only tested:** how much a suggestion keeps and what it says it `gives_up`, `outranked_by`, that an
-upload is stored under the version that it was sent for, which of a set's tied members a download
-chooses, reading versions and identifiers, the limit on idempotency keys, simultaneous requests, and
-recovery from crashes and disk faults. Previews and downloads are also compared with a slow,
-plain version on generated catalogs.
-
-test/large_fleet.py previews 250,000 changes and nearly as many splits on the built server, which
-takes about three seconds. With every name and identifier at its longest (slow/largest.sh), a
-preview takes up to about a minute, and the server needs 6 GB.
+The tests also compare previews and downloads with a slow, plain version on generated catalogs.
