@@ -155,7 +155,7 @@ on their own releases, and an engineer on all of them.
 | `GET /releases/:id/files/:package` | anyone, if live or replaced | The file, named `PACKAGE-VERSION-RELEASE.bin` |
 | `GET /healthz` | anyone | |
 
-A preview has:
+A preview has these fields:
 - `changes`: each model, system and device whose package would change, `from` what and `to` what.
   With `replaces`, `to` may be another live package, or null for no driver.
 - `unintended_models`, and `unchanged_intended_models`, which also shows up a misspelled name.
@@ -204,29 +204,38 @@ just those devices and the packages that they need, both in the order of the ful
 - Each vendor or engineer may use 500 **idempotency keys** in a day, and a further new one gets 429.
   Repeats, and requests without an `idempotency-key` header, are unaffected.
 
-One vendor's stored data then takes at most about **930 MB** of memory. As slow/full_vendor.py
-measures it, with every identifier at its longest:
+NOTES.md has the other limits.
 
-| Stored | Memory |
+### Memory
+A server that holds all that one vendor may store takes about **940 MB**. slow/full_vendor.py measures
+that with every identifier at its longest, and its figures vary by some 20 MB from run to run.
+
+| Once it has | The server takes |
 |-|-|
-| 5,000 releases with 500,000 claims, as drafts | 160 MB |
-| 500 kept replies of 1 MiB each | 560 MB |
-| All those claims live, replaced or withdrawn | 150 MB more |
-| 100 ids in every release's `replaces` | 30 MB more |
+| Nothing stored | 20 MB |
+| 5,000 releases with 500,000 claims, as drafts | 180 MB |
+| Also 500 replies of 1 MiB each, kept for their idempotency keys | 730 MB |
+| All those claims published, and 100 ids in each draft's `replaces` | 880 MB |
+| All of that, and has been restarted | 940 MB |
 
-With all of that, the server took 917 MB after a restart. Previews need more while they run, and it
-held 1.5 GB just after publishing or replacing it all. NOTES.md has the other limits.
-
-A store can still grow too large. With the longest identifiers, and memory to spare:
-- **A preview** has 4 GiB, for the models and the live releases that match a registered device. It
-  has room for about 3.5 million such claims, or 2 million if a matched set needs a suggestion, less
-  what the models take, which is up to half. If the claims share a thousand identifiers, 4 million
-  still fit. Publishing has the same limit.
-- **The downloads** have 1 GiB, for the claims of the releases that the laptop gets, and the most
-  that it can get fits. Any other release that claims its identifiers costs only its id, and the time
-  to read it. With 4 million matching claims they took under 2 s, so the 30 s allowed should cover 60
-  million.
+Requests need more while they run, so a store can still grow too large for them. These sizes are for
+the longest identifiers, on a machine with memory to spare.
+- **A preview** may use 4 GiB, for the models and the live releases that match a registered device.
+  Publishing has the same limit.
+  - It was measured that 4 million matching claims fit, if they share a thousand identifiers.
+  - If they all differ, there is room for an estimated 3.5 million, or 2 million if a matched set needs
+    a suggestion. The models take up to about half of that room. These estimates come from an earlier
+    build, which loaded every live claim.
+- **The downloads** may use 1 GiB, for the claims of the releases that the laptop gets. Any other
+  release that claims its identifiers costs only its id, and the time to read it.
+  - It was measured that the most that a laptop can get fits, and that 4 million matching claims take
+    under 2 s.
+  - From that, the 30 s allowed should cover 60 million. This is an estimate, and hasn't been tried.
 - **A withdrawal** needs room for its reply. A full server has that if `STET_MEMORY` is 256M or more.
+
+The largest fleet has 250,000 choices, and test/large_fleet.py previews a change to all of them in a
+second or two. With every name and identifier at its longest, as in slow/largest.sh, a preview takes
+up to about a minute, and the server needs 6 GB.
 
 ## What's proved, and what's tested
 NOTES.md lists the rules that must always hold. Each is proved, checked while the server runs, or
@@ -255,9 +264,9 @@ own. It compares those with the draft added and just the releases in `replaces` 
 - It lists every split that the upload would add, and no other.
 - It has a suggestion only if a change is unintended. A draft that replaces nothing then always gets
   one.
-- The suggestion's claims win no device of a model that the upload wasn't meant for. It adds no
-  system, keeps the intended models and `replaces`, and has no package match a registered device that
-  it didn't match in the draft. This holds for the models and live releases at the time of the preview.
+- Following the suggestion takes over no model that the upload wasn't meant for. It adds no system,
+  keeps the intended models and `replaces`, and has no package match a registered device that it
+  didn't match in the draft. This holds for the models and live releases at the time of the preview.
 - Its fingerprint is the SHA-256 of the draft, its last turn, its files' hashes, and the changes,
   models and splits that it lists.
 
@@ -305,8 +314,8 @@ It's proved that no suggestion skips those checks, and that they let nothing els
   search always passes its check. The same goes for `outranked_by`, and for a replacement's check
   refusing only harmful suggestions.
 - **Publishing and withdrawing.** It's only tested that publishing changes the downloads just as
-  previewed, and that withdrawing puts them back exactly. So is it that the route for withdrawing
-  calls the proved step, and that a withdrawn release's earlier fingerprints are refused.
+  previewed, that withdrawing puts them back exactly, that the route for withdrawing calls the proved
+  step, and that a withdrawn release's earlier fingerprints are refused.
 - **Access.** It's only tested that nobody but an engineer gives out roles, that each route uses the
   proved lookups with its real caller, and that no other reply, cursor or order of a list depends on
   another vendor's draft. Nothing checks whether timing gives a draft away.
